@@ -1,0 +1,17 @@
+// Steps that the scenario tests share. They run the real server on a simulated network, disk and
+// clock.
+import server/scenarios { TestClient, anonymous, as_user }
+import ./main
+import ./samples
+
+pub fn with_server(scenario: fn()) { scenarios.run(main.main, scenario) }
+
+pub fn sign_up(name: Str) -> TestClient {
+  as_user(name).with_login(anonymous().post("/join", "name={name}&password={name}+password", :form))
+}
+
+// Sets up the sample match, and returns its path.
+pub fn new_match(scorer: TestClient) -> Text {
+  id = scorer.post("/matches", samples.final_json()).text_at("id")
+  "/matches/{id}"
+}
