@@ -1,6 +1,7 @@
 // Values that several test files start from.
 import json
-import ./fixture { Fixture }
+import ./ball { Ball, Kind, Runs, Wicket }
+import ./fixture { Fixture, PlayerId }
 
 // English is 30 seconds behind the ground, and Hindi is two minutes behind.
 pub fn final_json(title: Str = "The final") -> Text {
@@ -19,4 +20,13 @@ pub fn final_json(title: Str = "The final") -> Text {
 
 pub fn final() -> Fixture {
   json.try_decode<Fixture>(final_json()) else panic("a valid sample")
+}
+
+// A ball from Starc in India's first innings.
+pub fn faced(batter: PlayerId, runs: Runs, kind: Kind = :fair) -> Ball {
+  Ball { innings: 1, batter, bowler: "starc", kind, runs }
+}
+
+pub fn bowled(batter: PlayerId) -> Ball {
+  Ball { ..faced(batter, 0), wicket: Wicket { player: batter, how: :bowled } }
 }
