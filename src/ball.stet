@@ -43,7 +43,7 @@ pub data Ball is Json {
   runs: Runs = 0,
   penalty: Runs = 0,
   wicket: Wicket? = none,
-}
+} where kind is not :dead or runs == 0, "a dead ball has no runs"
 
 // What the delivery adds to the team's total.
 pub fn Ball.team_runs(self) -> Int {
@@ -61,8 +61,6 @@ pub fn Ball.dismisses(self, player: Str) -> Bool {
 
 // Returns why no delivery could go this way, or none if one could.
 pub fn Ball.impossibility(self) -> Literal? {
-  if @kind is :dead and @runs > 0 { return "a dead ball has no runs" }
-
   wicket = try @wicket
   if not can_fall(wicket.how, @kind) { return "nobody can be out that way off that kind of ball" }
   if wicket.how.is_bowlers and @runs > 0 { return "no runs count when the bowler takes a wicket" }

@@ -33,5 +33,10 @@ test "a wicket has to suit its ball" {
   expect is_possible(:run_out, :fair, runs: 1) and not is_possible(:caught, :fair, runs: 1)
 }
 
-expect faced("kohli", 1, :dead).impossibility() is not none
+test "a dead ball has no runs" {
+  dead = `{"innings":1,"batter":"kohli","bowler":"starc","kind":"dead","runs":0}`
+  expect json.try_decode<Ball>(dead) is not none
+  expect json.try_decode<Ball>(dead.replace("0", "1")) is none
+}
+
 expect bowled("kohli").dismisses("kohli") and not bowled("kohli").dismisses("gill")

@@ -1,0 +1,91 @@
+// The score of an innings, rebuilt from its deliveries.
+import json { Json }
+import ./ball { Ball, Dismissal, InningsNumber }
+import ./fixture { PlayerId }
+import ./overs
+
+pub data Extras {
+  wides: Int = 0,
+  no_balls: Int = 0,
+  byes: Int = 0,
+  leg_byes: Int = 0,
+  penalty: Int = 0,
+}
+
+pub data Batting { runs: Int = 0, balls: Int = 0, out: Dismissal? = none }
+
+// This is sent as it is, so the claim is about the numbers that a client sees. `batters` is in the
+// order that they came in.
+pub type Scorecard {
+  pub readonly innings: InningsNumber,
+  pub readonly total: Int,
+  pub readonly wickets: Int,
+  pub readonly overs: Text,
+  pub readonly batters: Map<PlayerId, Batting>,
+  pub readonly extras: Extras,
+}
+  claim @batters.values().sum(batting => batting.runs)
+      + @extras.wides
+      + @extras.no_balls
+      + @extras.byes
+      + @extras.leg_byes
+      + @extras.penalty
+    == @total
+
+pub Scorecard is Json
+
+// Returns a card for each innings that has begun.
+pub fn scorecards(balls: [Ball]) -> List<Scorecard> {
+  var cards = List<Scorecard>()
+  for innings in 1..=4 {
+    played = balls.filter(ball => ball.innings == innings)
+    if not played.is_empty() { cards.push(scorecard(innings, played)) }
+  }
+
+  cards
+}
+
+fn scorecard(innings: InningsNumber, balls: [Ball]) -> Scorecard {
+  claim result.total == balls.sum(ball => ball.team_runs())
+
+  var batters = Map<PlayerId, Batting>(), extras = Extras {}, total = 0
+  for ball in balls {
+    total += ball.team_runs()
+    extras.add(ball)
+    credit_batters(edit batters, ball)
+  }
+
+  Scorecard {
+    innings,
+    total,
+    wickets: balls.count(ball => ball.wicket is not none),
+    overs: overs.overs_bowled(balls, innings),
+    batters,
+    extras,
+  }
+}
+
+fn Extras.add(edit self, ball: Ball) {
+  @penalty += ball.penalty
+  if ball.kind is :no_ball | :no_ball_bye | :no_ball_leg_bye { @no_balls += 1 }
+
+  match ball.kind {
+    :wide => @wides += 1 + ball.runs
+    :bye | :no_ball_bye => @byes += ball.runs
+    :leg_bye | :no_ball_leg_bye => @leg_byes += ball.runs
+    :fair | :no_ball | :dead => {}
+  }
+}
+
+fn credit_batters(edit batters: Map<PlayerId, Batting>, ball: Ball) {
+  if ball.kind is not :dead {
+    edit striker = batters.get_or_insert(ball.batter, Batting {})
+    striker.runs += ball.batter_runs()
+    if ball.kind is not :wide { striker.balls += 1 }
+  }
+
+  // A batter can be run out before they've faced a ball.
+  if ball.wicket is some(wicket) {
+    batters.get_or_insert(wicket.player, Batting {}).out = wicket.how
+  }
+}
