@@ -55,6 +55,10 @@ pub fn Ball.batter_runs(self) -> Int {
   if @kind.is_off_the_bat { @runs } else { 0 }
 }
 
+pub fn Ball.counts_for_nothing(self) -> Bool {
+  @kind is :dead and @penalty == 0 and @wicket is none
+}
+
 pub fn Ball.dismisses(self, player: Str) -> Bool {
   @wicket is some(wicket) and wicket.player == player
 }

@@ -36,3 +36,8 @@ pub type Delays = Map<Language, DelaySeconds>
   where it.size <= max_languages, "has too many languages"
 
 pub data Fixture is Json { title: Name, teams: Teams, delay_seconds: Delays }
+
+// Returns the position of the player's team, or none if they aren't playing.
+pub fn Fixture.team_of(self, id: Str) -> Int? {
+  @teams.find_where(team => team.players.any(player => player.id == id))
+}

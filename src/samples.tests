@@ -2,6 +2,7 @@
 import json
 import ./ball { Ball, Kind, Runs, Wicket }
 import ./fixture { Fixture, PlayerId }
+import ./scorebook { Entry, Scorebook }
 
 // English is 30 seconds behind the ground, and Hindi is two minutes behind.
 pub fn final_json(title: Str = "The final") -> Text {
@@ -29,4 +30,16 @@ pub fn faced(batter: PlayerId, runs: Runs, kind: Kind = :fair) -> Ball {
 
 pub fn bowled(batter: PlayerId) -> Ball {
   Ball { ..faced(batter, 0), wicket: Wicket { player: batter, how: :bowled } }
+}
+
+pub fn second(n: Int) -> Moment { Moment.epoch() + Duration.from_seconds(n) }
+
+// A book in which delivery n was recorded at second n.
+pub fn book_of(balls: [Ball]) -> Scorebook {
+  var book = Scorebook([])
+  for at, ball in balls {
+    book.enter(Entry { at: second(at + 1), delivery: at + 1, ball })
+  }
+
+  book
 }
