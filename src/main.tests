@@ -2,8 +2,8 @@
 import server/access_test { Customer }
 import server/request_search
 import server/scenarios { TestClient, anonymous, as_user }
-import ./samples
-import ./scenes { sign_up, with_server }
+import ./samples { bowled, faced }
+import ./scenes { new_match, record, sign_up, with_server }
 
 with scenarios
 
@@ -15,7 +15,9 @@ fn log_in(name: Str) -> TestClient {
 // A customer is the crew of one match.
 fn set_up_customer(name: Str) -> Customer {
   (scorer, spare) = (sign_up(name), log_in(name))
-  _ = scorer.post("/matches", samples.final_json("The final of {name}"))
+  game = new_match(scorer, "The final of {name}")
+  for ball in [faced("kohli", 4), bowled("gill")] { _ = record(scorer, game, ball) }
+
   Customer { people: [scorer], leavers: [(spare, spare.new_request("POST", "/logout", ""))] }
 }
 

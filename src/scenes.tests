@@ -1,6 +1,8 @@
 // Steps that the scenario tests share. They run the real server on a simulated network, disk and
 // clock.
-import server/scenarios { TestClient, anonymous, as_user }
+import json
+import server/scenarios { Reply, TestClient, anonymous, as_user }
+import ./ball { Ball }
 import ./main
 import ./samples
 
@@ -11,7 +13,11 @@ pub fn sign_up(name: Str) -> TestClient {
 }
 
 // Sets up the sample match, and returns its path.
-pub fn new_match(scorer: TestClient) -> Text {
-  id = scorer.post("/matches", samples.final_json()).text_at("id")
+pub fn new_match(scorer: TestClient, title: Str = "The final") -> Text {
+  id = scorer.post("/matches", samples.final_json(title)).text_at("id")
   "/matches/{id}"
+}
+
+pub fn record(scorer: TestClient, game: Str, ball: Ball) -> Reply {
+  scorer.post("{game}/deliveries", json.encode(ball))
 }

@@ -1,7 +1,9 @@
 // The stored data, and the rules that every change to it has to pass.
+import server/private_rows { Private }
 import server/saved_state { Tx }
 import server/store
 import ./fixture { Fixture }
+import ./scorebook { Entry }
 
 pub type MatchId = Text
 pub type MemberId = Text
@@ -13,23 +15,37 @@ pub MatchIndexes is store.Indexes<MatchId, Match> {
   fn add_keys(edit self, _id: MatchId, game: Match) { @scorer.add(game.scorer) }
 }
 
+// A `Private` row belongs to its match, and only access.stet can open it.
 pub type State {
   pub matches: store.Table<MatchId, Match, store.InMemory, MatchIndexes> = store.Table(),
+  // By match and revision.
+  pub entries: store.Table<(MatchId, Int), Private<Entry>> = store.Table(),
 }
 
 pub State is store.Tables
 
 pub const database = saved_state.Database<State>.new()
 
+pub fn State.is_scorer(self, match_id: Str, member: Str) -> Bool {
+  @matches.get(match_id) is some(game) and game.scorer == member
+}
+
 pub State is saved_state.Stored {
   keeps_members = true
 
   fn rules(before: State, after: State, edit tx: Tx) {
     // A new table won't compile until it's listed here.
-    State { matches } = after
+    State { matches, entries } = after
 
     is_own_match = matches.all_old_rows(before.matches, game => game.scorer == tx.user_id)
       and matches.all_new_values(before.matches, game => game.scorer, id => id == tx.user_id)
     tx.guard_rule("only its scorer changes a match", is_own_match)
+
+    by_scorer =
+      entries.all_changes(before.entries, ((id, _), _, _) => before.is_scorer(id, tx.user_id))
+    tx.guard_rule("only its scorer writes in a scorebook", by_scorer)
+
+    // Audiences are still watching the past, so it has to stay as it was.
+    tx.guard_rule("an entry is never changed", entries.all_old_rows(before.entries, _ => false))
   }
 }

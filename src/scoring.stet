@@ -1,0 +1,72 @@
+// The routes by which a scorer keeps the scorebook, and the crew reads it live.
+import error
+import format
+import json { Json }
+import server/http { Created, Reply, Request, Response, SignedIn }
+import server/private_rows { Private }
+import server/verbs { Verbs }
+import ./access { Crew }
+import ./ball { Ball }
+import ./overs
+import ./scorebook { DeliveryId, Entry, Scorebook }
+import ./scorecard { Scorecard, scorecards }
+import ./state { database, State }
+
+// A five-day Test has about 2,700 deliveries.
+const max_entries = 10_000
+
+pub fn add_routes(edit router: http.Router<Text>) {
+  router.write("POST /matches/:id/deliveries", record)
+  router.read("GET /matches/:id/deliveries", list)
+  router.read("GET /matches/:id/score", show_score)
+}
+
+data DeliveryView is Json { id: DeliveryId, label: Text, ball: format.Flat<Ball> }
+
+fn deliveries_in(book: Scorebook) -> List<DeliveryView> {
+  labels = overs.labels(book.balls)
+  List.filled_by(labels.size, at => {
+    DeliveryView { id: at + 1, label: labels[at].text(), ball: format.Flat(book.balls[at]) }
+  })
+}
+
+fn record(caller: SignedIn<Text>, request: Request, id: Str, ball: Ball) -> Response {
+  database.write(request, caller, (state, tx) => {
+    crew = access.writer_for(state, tx, id)
+    var book = crew.scorebook(state)
+    delivery = book.balls.size + 1
+    enter(edit state, crew, edit book, Entry { at: tx.now, delivery, ball })
+    Created(deliveries_in(book)[delivery - 1]).respond()
+  })
+}
+
+fn enter(edit state: State, crew: Crew, edit book: Scorebook, entry: Entry) {
+  if book.objection(crew.fixture, entry) is some(reason) {
+    fail error.new(422, "{reason}", code: "impossible_delivery")
+  }
+
+  if book.revision() >= max_entries {
+    fail error.conflict("the scorebook already has {max_entries} entries", code: "quota")
+  }
+
+  book.enter(entry)
+  state.entries.insert((crew.match_id(), book.revision()), Private(crew.match_id(), entry))
+}
+
+data DeliveriesView is Json { deliveries: List<DeliveryView> }
+
+fn list(caller: SignedIn<Text>, request: Request, id: Str) -> DeliveriesView {
+  database.read(request, state => {
+    book = access.crew_for(state, caller, id).scorebook(state)
+    DeliveriesView { deliveries: deliveries_in(book) }
+  })
+}
+
+data ScoreView is Json { innings: List<Scorecard> }
+
+fn show_score(caller: SignedIn<Text>, request: Request, id: Str) -> ScoreView {
+  database.read(request, state => {
+    book = access.crew_for(state, caller, id).scorebook(state)
+    ScoreView { innings: scorecards(book.balls) }
+  })
+}

@@ -1,0 +1,63 @@
+import tasks
+import server/scenarios { TestClient, anonymous }
+import ./samples { bowled, faced }
+import ./scenes { new_match, sign_up, with_server }
+
+with scenarios
+
+test "the score is rebuilt from the deliveries" {
+  with_server(() => {
+    sam = sign_up("sam")
+    game = new_match(sam)
+    first =
+      sam.post("{game}/deliveries", `{"innings":1,"batter":"kohli","bowler":"starc","runs":4}`)
+    expect (first.status(), first.int_at("id"), first.text_at("label")) == (201, 1, "0.1")
+    expect scenes.record(sam, game, faced("kohli", 0, :wide)).text_at("label") == "0.2"
+    expect scenes.record(sam, game, bowled("kohli")).text_at("label") == "0.2"
+
+    expect sam.get("{game}/deliveries").text_at("deliveries.1.kind") == "wide"
+    expect sam.get("{game}/score").json_at("innings.0")
+      == `{"innings":1,"total":5,"wickets":1,"overs":"0.2",`
+        + `"batters":{"kohli":{"runs":4,"balls":2,"out":"bowled"}},`
+        + `"extras":{"wides":1,"no_balls":0,"byes":0,"leg_byes":0,"penalty":0}}`
+  })
+}
+
+test "an impossible delivery is refused, with the reason" {
+  with_server(() => {
+    sam = sign_up("sam")
+    game = new_match(sam)
+    refused = scenes.record(sam, game, faced("root", 1))
+    expect (refused.status(), refused.text_at("message"))
+      == (422, "the batter isn't in either team")
+    expect sam.get("{game}/deliveries").int_at("deliveries.size") == 0
+  })
+}
+
+test "an outsider can't score a match or see it live" {
+  with_server(() => {
+    (game, bo) = (new_match(sign_up("sam")), sign_up("bo"))
+    expect scenes.record(bo, game, faced("kohli", 1)).status() == 404
+    for path in ["{game}/score", "{game}/deliveries"] {
+      expect bo.get(path).status() == 404 and anonymous().get(path).status() == 401
+    }
+  })
+}
+
+fn record_single(scorer: TestClient, game: Str, key: Int) -> scenarios.Reply {
+  scenes.record(scorer.with_header("idempotency-key", "ball-{key}"), game, faced("kohli", 1))
+}
+
+test "whatever fails, an acknowledged delivery is kept and a retry doesn't score it twice" {
+  with_server(() => {
+    sam = sign_up("sam")
+    game = new_match(sam)
+    replies = simulate(() => tasks.map_index(3, i => record_single(sam, game, i)))
+    acknowledged = replies.count(reply => reply.end is :status(201))
+    expect sam.get("{game}/deliveries").int_at("deliveries.size") >= acknowledged
+
+    retries = tasks.map_index(3, i => record_single(sam, game, i))
+    expect retries.map(reply => reply.int_at("id")).sorted() == [1, 2, 3]
+    expect sam.get("{game}/score").int_at("innings.0.total") == 3
+  })
+}
