@@ -3,7 +3,7 @@ import server/access_test { Customer }
 import server/request_search
 import server/scenarios { TestClient, anonymous, as_user }
 import ./samples { bowled, faced }
-import ./scenes { new_match, record, sign_up, with_server }
+import ./scenes { correct, new_match, record, sign_up, with_server }
 
 with scenarios
 
@@ -16,7 +16,11 @@ fn log_in(name: Str) -> TestClient {
 fn set_up_customer(name: Str) -> Customer {
   (scorer, spare) = (sign_up(name), log_in(name))
   game = new_match(scorer, "The final of {name}")
-  for ball in [faced("kohli", 4), bowled("gill")] { _ = record(scorer, game, ball) }
+  for ball in [faced("kohli", 4), bowled("gill"), faced("kohli", 0, :dead)] {
+    _ = record(scorer, game, ball)
+  }
+
+  _ = correct(scorer, game, 1, faced("kohli", 4, :no_ball))
 
   Customer { people: [scorer], leavers: [(spare, spare.new_request("POST", "/logout", ""))] }
 }

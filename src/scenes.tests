@@ -21,3 +21,7 @@ pub fn new_match(scorer: TestClient, title: Str = "The final") -> Text {
 pub fn record(scorer: TestClient, game: Str, ball: Ball) -> Reply {
   scorer.post("{game}/deliveries", json.encode(ball))
 }
+
+pub fn correct(scorer: TestClient, game: Str, delivery: Int, ball: Ball) -> Reply {
+  scorer.put("{game}/deliveries/{delivery}", json.encode(ball))
+}

@@ -17,6 +17,7 @@ const max_entries = 10_000
 
 pub fn add_routes(edit router: http.Router<Text>) {
   router.write("POST /matches/:id/deliveries", record)
+  router.write("PUT /matches/:id/deliveries/:delivery", correct)
   router.read("GET /matches/:id/deliveries", list)
   router.read("GET /matches/:id/score", show_score)
 }
@@ -37,6 +38,36 @@ fn record(caller: SignedIn<Text>, request: Request, id: Str, ball: Ball) -> Resp
     delivery = book.balls.size + 1
     enter(edit state, crew, edit book, Entry { at: tx.now, delivery, ball })
     Created(deliveries_in(book)[delivery - 1]).respond()
+  })
+}
+
+data Renumbering is Json { id: DeliveryId, was: Text, now: Text }
+data CorrectionView is Json { delivery: DeliveryView, renumbered: List<Renumbering> }
+
+fn correct(
+  caller: SignedIn<Text>,
+  request: Request,
+  id: Str,
+  delivery: DeliveryId,
+  ball: Ball,
+) -> Response {
+  database.write(request, caller, (state, tx) => {
+    crew = access.writer_for(state, tx, id)
+    var book = crew.scorebook(state)
+    old_labels = overs.labels(book.balls)
+
+    // An entry that changed nothing would still hold up the lines that are written after it.
+    if error.found(book.balls.get(delivery - 1)) != ball {
+      enter(edit state, crew, edit book, Entry { at: tx.now, delivery, ball })
+    }
+
+    deliveries = deliveries_in(book)
+    renumbered = deliveries.filter_map(view => {
+      was = old_labels[view.id - 1].text()
+      if was == view.label { none } else { Renumbering { id: view.id, was, now: view.label } }
+    })
+
+    http.json_of(200, CorrectionView { delivery: deliveries[delivery - 1], renumbered })
   })
 }
 

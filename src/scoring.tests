@@ -34,6 +34,39 @@ test "an impossible delivery is refused, with the reason" {
   })
 }
 
+test "a reclassified delivery renumbers the balls after it, and moves its runs" {
+  with_server(() => {
+    sam = sign_up("sam")
+    game = new_match(sam)
+    for _ in 0..7 { _ = scenes.record(sam, game, faced("kohli", 2)) }
+
+    corrected = scenes.correct(sam, game, 5, faced("kohli", 2, :wide))
+    expect (corrected.int_at("delivery.id"), corrected.text_at("delivery.label")) == (5, "0.5")
+    expect corrected.json_at("renumbered")
+      == `[{"id":6,"was":"0.6","now":"0.5"},{"id":7,"was":"1.1","now":"0.6"}]`
+
+    score = sam.get("{game}/score")
+    expect score.int_at("innings.0.total") == 15
+    expect score.int_at("innings.0.batters.kohli.runs") == 12
+    expect score.int_at("innings.0.extras.wides") == 3
+
+    expect scenes.correct(sam, game, 5, faced("kohli", 2, :wide)).int_at("renumbered.size") == 0
+    expect scenes.correct(sam, game, 5, faced("kohli", 2)).text_at("renumbered.1.now") == "1.1"
+  })
+}
+
+test "a correction has to be possible, and of a recorded delivery" {
+  with_server(() => {
+    sam = sign_up("sam")
+    game = new_match(sam)
+    _ = scenes.record(sam, game, faced("kohli", 2))
+    expect scenes.correct(sam, game, 1, faced("root", 1)).status() == 422
+    for delivery in [-1, 0, 2, Int.max_value()] {
+      expect scenes.correct(sam, game, delivery, faced("kohli", 1)).status() == 404
+    }
+  })
+}
+
 test "an outsider can't score a match or see it live" {
   with_server(() => {
     (game, bo) = (new_match(sign_up("sam")), sign_up("bo"))
