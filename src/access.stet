@@ -6,10 +6,15 @@ import server/private_rows { Reader }
 import server/saved_state { Tx }
 import ./fixture { Fixture }
 import ./scorebook { Scorebook }
-import ./state { State }
+import ./state { Commentator, State }
 
 // Someone who works on a match, and so sees its play live.
-pub check Crew { pub readonly fixture: Fixture, reader: Reader }
+pub check Crew {
+  pub readonly fixture: Fixture,
+  pub readonly commentators: List<Commentator>,
+  is_scorer: Bool,
+  reader: Reader,
+}
 
 pub fn crew_for(state: State, caller: SignedIn<Text>, match_id: Str) -> Crew {
   admit(state, caller.id, match_id)
@@ -20,15 +25,31 @@ pub fn writer_for(state: State, tx: Tx, match_id: Str) -> Crew {
   admit(state, tx.user_id, match_id)
 }
 
-// Anyone else gets 404.
-fn admit(state: State, member: Str, match_id: Str) -> Crew {
-  claim if succeeds {
-    result.reader.owner == match_id and state.is_scorer(match_id, member)
+// The same, for a change that only the scorer may make.
+pub fn scorer_for(state: State, tx: Tx, match_id: Str) -> Crew {
+  claim if succeeds { state.is_scorer(match_id, tx.user_id) }
+
+  crew = writer_for(state, tx, match_id)
+  if not crew.is_scorer {
+    fail error.forbidden("only the scorer may do that", code: "not_scorer")
   }
 
+  crew
+}
+
+// Anyone else gets 404.
+fn admit(state: State, member: Str, match_id: Str) -> Crew {
+  claim succeeds == state.is_in_crew(match_id, member)
+  claim if succeeds { result.reader.owner == match_id }
+
   game = error.found(state.matches.get(match_id))
-  if game.scorer != member { fail error.not_found() }
-  Crew { fixture: game.fixture, reader: private_rows.read_as(match_id) }
+  if not game.has_in_crew(member) { fail error.not_found() }
+  Crew {
+    fixture: game.fixture,
+    commentators: game.commentators,
+    is_scorer: game.scorer == member,
+    reader: private_rows.read_as(match_id),
+  }
 }
 
 pub fn Crew.match_id(self) -> Str { @reader.owner }

@@ -4,12 +4,21 @@ import format
 import json { Json }
 import server/http { Created, Reply, Request, Response, SignedIn }
 import server/verbs { Verbs }
+import ./access
 import ./fixture { Fixture }
-import ./state { database, Match, MatchId }
+import ./paging { Paging }
+import ./state { database, Commentator, Match, MatchId }
 
 const max_matches_per_scorer = 10_000
+const max_commentators = 100
 
-pub fn add_routes(edit router: http.Router<Text>) { router.write("POST /matches", create) }
+pub fn add_routes(edit router: http.Router<Text>) {
+  router.write("POST /matches", create)
+  router.read("GET /matches", list)
+  router.write("POST /matches/:id/commentators", add_commentator)
+  router.read("GET /matches/:id/commentators", list_commentators)
+  router.write("DELETE /matches/:id/commentators/:member", remove_commentator)
+}
 
 data MatchView is Json { id: MatchId, fixture: format.Flat<Fixture> }
 
@@ -22,5 +31,64 @@ fn create(caller: SignedIn<Text>, request: Request, new: Fixture) -> Response {
     id = tx.new_id()
     state.matches.insert(id, Match { scorer: tx.user_id, fixture: new })
     Created(MatchView { id, fixture: format.Flat(new) }).respond()
+  })
+}
+
+data MatchSummary is Json { id: MatchId, title: Text }
+data MatchesView is Json { matches: List<MatchSummary>, next: Text? }
+
+// The matches that the caller works on, newest first.
+fn list(caller: SignedIn<Text>, request: Request, paging: Paging) -> MatchesView {
+  database.read(request, state => {
+    own = state.matches.all_with_key(it => it.crew, caller.id).reversed()
+    page = own.page(paging.from, paging.limit, (id, game) => MatchSummary {
+      id,
+      title: game.fixture.title,
+    })
+
+    MatchesView { matches: page.items, next: page.next }
+  })
+}
+
+data NewCommentator is Json { name: Text }
+data CommentatorsView is Json { commentators: List<Commentator> }
+
+fn add_commentator(
+  caller: SignedIn<Text>,
+  request: Request,
+  id: Str,
+  new: NewCommentator,
+) -> Response {
+  database.write(request, caller, (state, tx) => {
+    crew = access.scorer_for(state, tx, id)
+    member = tx.members.by_name(new.name)
+      else fail error.new(422, "nobody has joined under that name", code: "unknown_member")
+
+    commentator = Commentator { id: member.id, name: member.name }
+    if not state.is_in_crew(id, member.id) {
+      if crew.commentators.size >= max_commentators {
+        fail error.conflict("the match already has {max_commentators} commentators", code: "quota")
+      }
+
+      _ = state.matches.update(id, game => game.commentators.push(commentator))
+    }
+
+    http.json_of(200, commentator)
+  })
+}
+
+fn list_commentators(caller: SignedIn<Text>, request: Request, id: Str) -> CommentatorsView {
+  database.read(request, state => {
+    CommentatorsView { commentators: access.crew_for(state, caller, id).commentators }
+  })
+}
+
+fn remove_commentator(caller: SignedIn<Text>, request: Request, id: Str, member: Str) -> Response {
+  database.write(request, caller, (state, tx) => {
+    crew = access.scorer_for(state, tx, id)
+    at = error.found(crew.commentators.find_where(commentator => commentator.id == member))
+    _ = state.matches.update(id, game => { _ = game.commentators.remove(at) })
+    tx.withhold_stored_responses(member)
+    http.empty(204)
   })
 }

@@ -1,6 +1,6 @@
 import server/scenarios { anonymous }
-import ./samples
-import ./scenes { sign_up, with_server }
+import ./samples { faced }
+import ./scenes { correct, hire, new_match, record, sign_up, with_server }
 
 with scenarios
 
@@ -30,5 +30,47 @@ test "a match that makes no sense is refused" {
     for (right, wrong) in mistakes {
       expect sam.post("/matches", samples.final_json().replace(right, wrong)).status() == 400
     }
+  })
+}
+
+test "a commentator sees live play until they're removed, and never scores" {
+  with_server(() => {
+    (sam, ann) = (sign_up("sam"), sign_up("ann"))
+    game = new_match(sam)
+    _ = record(sam, game, faced("kohli", 4))
+    expect ann.get("/matches").int_at("matches.size") == 0
+
+    ann_id = hire(sam, game, "ann")
+    expect hire(sam, game, "ann") == ann_id
+    expect sam.get("{game}/commentators").int_at("commentators.size") == 1
+    expect ann.get("/matches").text_at("matches.0.title") == "The final"
+    expect ann.get("{game}/score").int_at("innings.0.total") == 4
+
+    expect record(ann, game, faced("kohli", 6)).status() == 403
+    expect correct(ann, game, 1, faced("kohli", 6)).status() == 403
+    expect ann.post("{game}/commentators", `{"name":"sam"}`).status() == 403
+    expect ann.delete("{game}/commentators/{ann_id}").status() == 403
+
+    expect sam.delete("{game}/commentators/{ann_id}").status() == 204
+    expect sam.delete("{game}/commentators/{ann_id}").status() == 404
+    expect ann.get("{game}/score").status() == 404
+    expect ann.get("/matches").int_at("matches.size") == 0
+  })
+}
+
+test "only a member can be made a commentator" {
+  with_server(() => {
+    sam = sign_up("sam")
+    expect sam.post("{new_match(sam)}/commentators", `{"name":"nobody"}`).status() == 422
+  })
+}
+
+test "a member's matches come in pages, newest first" {
+  with_server(() => {
+    sam = sign_up("sam")
+    for title in ["First", "Second"] { _ = new_match(sam, title) }
+    page = sam.get("/matches?limit=1")
+    expect page.text_at("matches.0.title") == "Second"
+    expect sam.get("/matches?from={page.text_at("next")}").text_at("matches.0.title") == "First"
   })
 }

@@ -25,3 +25,8 @@ pub fn record(scorer: TestClient, game: Str, ball: Ball) -> Reply {
 pub fn correct(scorer: TestClient, game: Str, delivery: Int, ball: Ball) -> Reply {
   scorer.put("{game}/deliveries/{delivery}", json.encode(ball))
 }
+
+// Returns the commentator's id.
+pub fn hire(scorer: TestClient, game: Str, name: Str) -> Text {
+  scorer.post("{game}/commentators", json.object().put("name", name).finish()).text_at("id")
+}

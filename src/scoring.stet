@@ -33,7 +33,7 @@ fn deliveries_in(book: Scorebook) -> List<DeliveryView> {
 
 fn record(caller: SignedIn<Text>, request: Request, id: Str, ball: Ball) -> Response {
   database.write(request, caller, (state, tx) => {
-    crew = access.writer_for(state, tx, id)
+    crew = access.scorer_for(state, tx, id)
     var book = crew.scorebook(state)
     delivery = book.balls.size + 1
     enter(edit state, crew, edit book, Entry { at: tx.now, delivery, ball })
@@ -52,7 +52,7 @@ fn correct(
   ball: Ball,
 ) -> Response {
   database.write(request, caller, (state, tx) => {
-    crew = access.writer_for(state, tx, id)
+    crew = access.scorer_for(state, tx, id)
     var book = crew.scorebook(state)
     old_labels = overs.labels(book.balls)
 

@@ -1,4 +1,5 @@
 // The stored data, and the rules that every change to it has to pass.
+import json { Json }
 import server/private_rows { Private }
 import server/saved_state { Tx }
 import server/store
@@ -8,11 +9,21 @@ import ./scorebook { Entry }
 pub type MatchId = Text
 pub type MemberId = Text
 
-pub data Match { scorer: MemberId, fixture: Fixture }
-pub data MatchIndexes { scorer: store.Index<MemberId> }
+pub data Commentator is Json { id: MemberId, name: Text }
+pub data Match { scorer: MemberId, fixture: Fixture, commentators: List<Commentator> = [] }
+
+pub fn Match.has_in_crew(self, member: Str) -> Bool {
+  @scorer == member or @commentators.any(commentator => commentator.id == member)
+}
+
+pub data MatchIndexes { scorer: store.Index<MemberId>, crew: store.Index<MemberId> }
 
 pub MatchIndexes is store.Indexes<MatchId, Match> {
-  fn add_keys(edit self, _id: MatchId, game: Match) { @scorer.add(game.scorer) }
+  fn add_keys(edit self, _id: MatchId, game: Match) {
+    @scorer.add(game.scorer)
+    @crew.add(game.scorer)
+    for commentator in game.commentators { @crew.add(commentator.id) }
+  }
 }
 
 // A `Private` row belongs to its match, and only access.stet can open it.
@@ -28,6 +39,10 @@ pub const database = saved_state.Database<State>.new()
 
 pub fn State.is_scorer(self, match_id: Str, member: Str) -> Bool {
   @matches.get(match_id) is some(game) and game.scorer == member
+}
+
+pub fn State.is_in_crew(self, match_id: Str, member: Str) -> Bool {
+  @matches.get(match_id) is some(game) and game.has_in_crew(member)
 }
 
 pub State is saved_state.Stored {
