@@ -4,8 +4,9 @@ import error
 import server/http { SignedIn }
 import server/private_rows { Reader }
 import server/saved_state { Tx }
+import ./broadcast
 import ./fixture { Fixture }
-import ./scorebook { Scorebook }
+import ./scorebook { Entry, Scorebook }
 import ./state { Commentator, State }
 
 // Someone who works on a match, and so sees its play live.
@@ -54,8 +55,28 @@ fn admit(state: State, member: Str, match_id: Str) -> Crew {
 
 pub fn Crew.match_id(self) -> Str { @reader.owner }
 
-pub fn Crew.scorebook(self, state: State) -> Scorebook {
-  Scorebook(state.entries.all().under(@match_id()).map(row => {
-    row.value().read(@reader) else panic("an entry belongs to the match in its key")
-  }))
+pub fn Crew.scorebook(self, state: State) -> Scorebook { Scorebook(entries_of(state, @reader)) }
+
+fn entries_of(state: State, reader: Reader) -> List<Entry> {
+  state.entries.all().under(reader.owner).map(row => {
+    row.value().read(reader) else panic("an entry belongs to the match in its key")
+  })
+}
+
+// Those who watch one language's broadcast. Their `book` ends where that broadcast has got to, so a
+// route that has only an Audience has nothing to spoil the match with.
+pub check Audience { pub readonly fixture: Fixture, pub readonly book: Scorebook }
+
+pub fn audience_for(state: State, match_id: Str, language: Str, now: Moment) -> Audience {
+  claim if succeeds {
+    state.matches.row(match_id) is some(game)
+      and game.fixture.delay_seconds.get(language) is some(delay)
+      and every entry in result.book.entries { broadcast.is_due(entry, delay, now) }
+  }
+
+  fixture = error.found(state.matches.get(match_id)).fixture
+  delay = error.found(fixture.delay_seconds.get(language))
+  var entries = entries_of(state, private_rows.read_as(match_id))
+  entries.truncate(broadcast.aired_revision(entries, delay, now))
+  Audience { fixture, book: Scorebook(entries) }
 }

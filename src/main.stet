@@ -12,17 +12,23 @@ import server/private_rows
 import server/saved_state
 import ./access
 import ./accounts
+import ./feeds
 import ./matches
 import ./scoring
 import ./state { database }
 
 // These are the only ways to look at a match's play, whatever routes are added later.
-claim never uses private_rows.read_as except [access.crew_for, access.writer_for]
+claim never uses private_rows.read_as except [
+  access.crew_for,
+  access.writer_for,
+  access.audience_for,
+]
 
 fn add_routes(edit router: http.Router<Text>) {
   accounts.add_routes(edit router)
   matches.add_routes(edit router)
   scoring.add_routes(edit router)
+  feeds.add_routes(edit router)
   router.health("/healthz", () => true)
 }
 

@@ -1,7 +1,8 @@
 // Tests of the whole server, which find each route by themselves.
 import server/access_test { Customer }
 import server/request_search
-import server/scenarios
+import server/scenarios { Reply, TestClient, anonymous, wait }
+import server/two_worlds
 import ./samples { bowled, faced }
 import ./scenes { correct, hire, new_match, record, sign_up, with_server }
 
@@ -18,10 +19,12 @@ fn set_up_customer(name: Str) -> Customer {
   }
 
   _ = correct(scorer, game, 1, faced("kohli", 4, :no_ball))
+  _ = scorer.put("{game}/feeds/en", `{"delay_seconds":0}`)
   Customer {
     people: [scorer, commentator],
     leavers: [(spare, scorer.new_request("DELETE", "{game}/commentators/{spare_id}", ""))],
     refused: [
+      (commentator, "PUT /matches/:id/feeds/:language"),
       (commentator, "POST PUT /matches/:id/deliveries/*"),
       (commentator, "POST DELETE /matches/:id/commentators/*"),
     ],
@@ -31,12 +34,39 @@ fn set_up_customer(name: Str) -> Customer {
 test "each route keeps crews apart" {
   set_time_limit(5m)
 
-  // A scorer may take on any member, including one who also commentates for someone else.
   access_test.run(with_server, set_up_customer, [
+    // A scorer may take on any member, including one who also commentates for someone else.
     :shared_input("POST /matches/:id/commentators", "name"),
+    // These are for the public.
+    :shared("GET /matches/:id"),
+    :shared("GET /matches/:id/feeds/:language/score"),
   ])
 }
 
 test "no sequence of requests breaks a rule" (seed: request_search.Seed) {
   request_search.run(with_server, seed, set_up_customer)
+}
+
+// Each of these runs in two worlds, and fails if any route tells an outsider which one they're in.
+fn hides_from_viewers(secret: fn(TestClient, Str) -> Reply) {
+  two_worlds.run(with_server, worlds => {
+    (sam, bo) = (sign_up("sam"), sign_up("bo"))
+    game = new_match(sam)
+    for language in ["en", "hi"] {
+      _ = sam.put("{game}/feeds/{language}", `{"delay_seconds":3600}`)
+    }
+
+    _ = record(sam, game, faced("kohli", 0))
+    wait(1h)
+    _ = worlds.secretly(owner: sam, outsiders: [bo, anonymous()], () => secret(sam, game))
+    worlds.also_get(["{game}/feeds/hi/score"])
+  })
+}
+
+test "viewers can't tell that a wicket has fallen" {
+  hides_from_viewers((scorer, game) => record(scorer, game, bowled("kohli")))
+}
+
+test "viewers can't tell that a ball has been corrected" {
+  hides_from_viewers((scorer, game) => correct(scorer, game, 1, bowled("kohli")))
 }

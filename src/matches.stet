@@ -2,10 +2,10 @@
 import error
 import format
 import json { Json }
-import server/http { Created, Reply, Request, Response, SignedIn }
+import server/http { Anyone, Created, Reply, Request, Response, SignedIn }
 import server/verbs { Verbs }
 import ./access
-import ./fixture { Fixture }
+import ./fixture { DelaySeconds, Fixture, Language, max_languages }
 import ./paging { Paging }
 import ./state { database, Commentator, Match, MatchId }
 
@@ -15,6 +15,8 @@ const max_commentators = 100
 pub fn add_routes(edit router: http.Router<Text>) {
   router.write("POST /matches", create)
   router.read("GET /matches", list)
+  router.read("GET /matches/:id", show)
+  router.write("PUT /matches/:id/feeds/:language", set_delay)
   router.write("POST /matches/:id/commentators", add_commentator)
   router.read("GET /matches/:id/commentators", list_commentators)
   router.write("DELETE /matches/:id/commentators/:member", remove_commentator)
@@ -47,6 +49,31 @@ fn list(caller: SignedIn<Text>, request: Request, paging: Paging) -> MatchesView
     })
 
     MatchesView { matches: page.items, next: page.next }
+  })
+}
+
+fn show(_: Anyone, id: Str) -> MatchView {
+  MatchView { id, fixture: format.Flat(error.found(database.state().matches.get(id)).fixture) }
+}
+
+data Feed is Json { delay_seconds: DelaySeconds }
+
+fn set_delay(
+  caller: SignedIn<Text>,
+  request: Request,
+  id: Str,
+  language: Language,
+  feed: Feed,
+) -> Response {
+  database.write(request, caller, (state, tx) => {
+    var delays: Map<Language, DelaySeconds> = access.scorer_for(state, tx, id).fixture.delay_seconds
+    delays[language] = feed.delay_seconds
+    if delays.size > max_languages {
+      fail error.conflict("the match already has {max_languages} languages", code: "quota")
+    }
+
+    _ = state.matches.update(id, game => game.fixture.delay_seconds = delays)
+    http.json_of(200, feed)
   })
 }
 

@@ -1,0 +1,24 @@
+import ./samples { faced, second }
+
+fn recorded_at(seconds: [Int]) -> List<Entry> {
+  List.filled_by(seconds.size, at => Entry {
+    at: second(seconds[at]),
+    delivery: at + 1,
+    ball: faced("kohli", 1),
+  })
+}
+
+test "an entry airs exactly when its delay is over" {
+  entries = recorded_at([10, 10, 20])
+  expect aired_revision(entries, 30, second(40) - 1ms) == 0
+  expect aired_revision(entries, 30, second(40)) == 2
+  expect aired_revision(entries, 30, second(50)) == 3
+  expect aired_revision(entries, 0, second(10)) == 2
+  expect aired_revision([], 30, second(50)) == 0
+}
+
+test "an entry that was made after the clock went back doesn't jump ahead" {
+  entries = recorded_at([100, 10])
+  expect aired_revision(entries, 30, second(129)) == 0
+  expect aired_revision(entries, 30, second(130)) == 2
+}
