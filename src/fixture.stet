@@ -41,3 +41,13 @@ pub data Fixture is Json { title: Name, teams: Teams, delay_seconds: Delays }
 pub fn Fixture.team_of(self, id: Str) -> Int? {
   @teams.find_where(team => team.players.any(player => player.id == id))
 }
+
+pub fn Fixture.name_of(self, id: Str, language: Str) -> Text {
+  for team in @teams {
+    if team.players.first_where(player => player.id == id) is some(player) {
+      return player.names.get(language) else player.name
+    }
+  }
+
+  panic("a player's id is checked before it's saved, and the teams never change")
+}

@@ -1,0 +1,37 @@
+// The running counts that commentary can quote.
+import ./ball { Ball }
+import ./fixture { PlayerId }
+import ./scorebook { DeliveryId }
+
+pub type Tally = total | wickets | runs_of(PlayerId) | wickets_of(PlayerId)
+
+// How much one ball adds to the count.
+pub fn Tally.gain(self, ball: Ball) -> Int {
+  match self {
+    :total => ball.team_runs()
+    :wickets => if ball.wicket is none { 0 } else { 1 }
+    :runs_of(batter) => if ball.batter == batter { ball.batter_runs() } else { 0 }
+    :wickets_of(bowler) => {
+      if ball.wicket is some(wicket) and wicket.how.is_bowlers and ball.bowler == bowler {
+        1
+      } else {
+        0
+      }
+    }
+  }
+}
+
+// The count in that delivery's innings, just after it.
+pub fn Tally.after(self, balls: [Ball], delivery: DeliveryId) -> Int {
+  require delivery <= balls.size
+
+  innings = balls[delivery - 1].innings
+  balls[..delivery].sum(ball => if ball.innings == innings { @gain(ball) } else { 0 })
+}
+
+pub fn Tally.player(self) -> PlayerId? {
+  match self {
+    :total | :wickets => none
+    :runs_of(id) | :wickets_of(id) => id
+  }
+}

@@ -1,0 +1,98 @@
+// A commentator's text, whose references are filled in each time that it's read, as in
+// "{batter} goes to {runs:kohli}, with the same shot as at {ball@12}".
+import ./ball { Ball }
+import ./fixture { Fixture, Language, PlayerId }
+import ./overs { Label }
+import ./scorebook { DeliveryId }
+import ./tally { Tally }
+
+const max_references = 20
+
+pub type Fact = label | batter | bowler | count(Tally)
+pub type Part = words(Text) | player(PlayerId) | fact(Fact, DeliveryId)
+
+pub data Malformed { reason: Literal }
+
+// A reference with no @ is about `own_delivery`. {{ and }} stand for braces.
+pub fn parse(text: Str, own_delivery: DeliveryId) -> List<Part> {
+  var parts = List<Part>(), rest = text, references = 0
+  while rest.find_in(braces) is some(at) {
+    parts.push(:words(rest[..at]))
+    rest = rest[at..]
+    if rest.starts_with(`{{`) or rest.starts_with(`}}`) {
+      parts.push(:words(rest[..1]))
+      rest = rest[2..]
+      continue
+    }
+
+    opened = rest.strip_prefix(`{`)
+      else fail Malformed { reason: "a closing brace has no opening one" }
+    (inside, after) = opened.cut('}')
+    rest = after else fail Malformed { reason: "a reference has no closing brace" }
+    parts.push(parse_reference(inside, own_delivery)
+      else fail Malformed { reason: "a reference isn't of a known form" })
+    references += 1
+    if references > max_references {
+      fail Malformed { reason: "a line can have at most 20 references" }
+    }
+  }
+
+  parts.push(:words(rest))
+  parts
+}
+
+const braces = ascii_set(`{}`)
+
+fn parse_reference(text: Str, own_delivery: DeliveryId) -> Part? {
+  (name, number) = text.cut('@')
+  delivery = if number is some(digits) {
+    try DeliveryId.of(try digits.to_int())
+  } else {
+    own_delivery
+  }
+
+  fact: Fact = match name.cut(':') {
+    ("ball", none) => :label
+    ("batter", none) => :batter
+    ("bowler", none) => :bowler
+    ("total", none) => :count(:total)
+    ("wickets", none) => :count(:wickets)
+    ("runs", some(id)) => :count(:runs_of(try PlayerId.of(id)))
+    ("wickets", some(id)) => :count(:wickets_of(try PlayerId.of(id)))
+    ("player", some(id)) if number is none => return :player(try PlayerId.of(id))
+    else => return none
+  }
+
+  :fact(fact, delivery)
+}
+
+// The player that the part names by id.
+pub fn Part.named_player(self) -> PlayerId? {
+  match self {
+    :player(id) => id
+    :fact(:count(tally), _) => tally.player()
+    :fact(:label | :batter | :bowler, _) | :words(_) => none
+  }
+}
+
+// The play that references are filled in from.
+pub type Play { fixture: read Fixture, balls: [Ball], labels: List<Label> }
+
+pub fn Play.new(fixture: Fixture, balls: [Ball]) -> Play {
+  Play { fixture, balls, labels: overs.labels(balls) }
+}
+
+pub fn Play.label(self, delivery: DeliveryId) -> Text { @labels[delivery - 1].text() }
+
+pub fn Play.render(self, parts: [Part], language: Language) -> Text {
+  parts
+    .map(part => match part {
+      :words(words) => words
+      :player(id) => @fixture.name_of(id, language)
+      :fact(:label, delivery) => @label(delivery)
+      :fact(:batter, delivery) => @fixture.name_of(@balls[delivery - 1].batter, language)
+      :fact(:bowler, delivery) => @fixture.name_of(@balls[delivery - 1].bowler, language)
+      :fact(:count(tally), delivery) => "{tally.after(@balls, delivery)}"
+    })
+    .join("")
+}
