@@ -44,6 +44,18 @@ fn apply(edit balls: List<Ball>, entry: Entry) {
 
 pub fn Scorebook.revision(self) -> Int { @entries.size }
 
+// Returns the revision since which no delivery up to this one has been recorded or corrected.
+pub fn Scorebook.revision_settling(self, delivery: DeliveryId) -> Size {
+  claim result <= @entries.size
+  claim every at, entry in @entries {
+    if entry.delivery <= delivery { at < result }
+  }
+
+  claim result == 0 or @entries[result - 1].delivery <= delivery
+
+  @entries.find_last_where(entry => entry.delivery <= delivery).map(at => at + 1) else 0
+}
+
 // Returns why the entry can't go in this book, or none if it can. This stops slips of the pen, and
 // leaves the strike, the bowling changes and the end of an innings to the umpires.
 pub fn Scorebook.objection(self, fixture: Fixture, entry: Entry) -> Literal? {

@@ -1,0 +1,70 @@
+// What a line says, and which revisions of the scorebook it may be shown with.
+import server/store
+import ./ball { Ball }
+import ./fixture { Fixture }
+import ./scorebook { DeliveryId, Scorebook }
+import ./template { Part }
+
+pub type Source = Text
+  where not it.is_blank() and it.size <= 4_000, "must be 1 to 4000 bytes of text"
+
+// An audience gets it once their broadcast has reached revision `airs_from`. That's a revision and
+// not a time, so that it stays right if the broadcast's delay changes.
+pub type Wording {
+  pub readonly source: Source,
+  pub readonly parts: List<Part>,
+  pub readonly airs_from: Int,
+}
+
+pub Wording is store.Row
+
+pub type Refusal = malformed(Literal) | unrecorded_delivery | unknown_player
+
+// Checks a text for a line about `delivery`, and works out what it has to wait for.
+pub fn draft(fixture: Fixture, book: Scorebook, delivery: DeliveryId, source: Source) -> Wording {
+  // It waits for its own delivery and each that it cites, with all the corrections that its writer
+  // could have known of. Earlier deliveries count too, since they make up the label and the score.
+  claim if succeeds {
+    every at, entry in book.entries {
+      if entry.delivery <= delivery
+          or any part in result.parts { part is :fact(_, cited) and entry.delivery <= cited } {
+        at < result.airs_from
+      }
+    }
+  }
+
+  parts = template.parse(source, delivery) catch e { fail Refusal.malformed(e.reason) }
+  if parts.any(part => part.named_player() is some(id) and fixture.team_of(id) is none) {
+    fail Refusal.unknown_player
+  }
+
+  reach = last_delivery_needed(book.balls, delivery, parts)
+  if reach > book.balls.size { fail Refusal.unrecorded_delivery }
+  Wording { source, parts, airs_from: book.revision_settling(reach) }
+}
+
+fn last_delivery_needed(balls: [Ball], delivery: DeliveryId, parts: [Part]) -> DeliveryId {
+  claim result >= delivery
+  claim every part in parts {
+    if part is :fact(_, cited) { cited <= result }
+  }
+
+  var reach = delivery
+  for part in parts {
+    if part is :fact(_, cited) { reach = max(reach, cited) }
+    if part.named_player() is some(id) { reach = max(reach, entrance_of(id, balls)) }
+  }
+
+  reach
+}
+
+// Naming the next batter gives a wicket away. So a name waits for that player's first delivery, or
+// if they haven't had one yet, for all the play so far.
+fn entrance_of(player: Str, balls: [Ball]) -> Int {
+  first = balls.find_where(
+    ball => ball.batter == player or ball.bowler == player or ball.dismisses(player)
+  )
+  first.map(at => at + 1) else balls.size
+}
+
+pub fn Wording.is_shown_at(self, revision: Int) -> Bool { @airs_from <= revision }

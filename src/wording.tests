@@ -1,0 +1,38 @@
+import ./samples { book_of, bowled, faced, second }
+import ./scorebook { Entry }
+
+fn four_balls() -> Scorebook {
+  book_of([faced("kohli", 4), bowled("kohli"), faced("gill", 1), faced("gill", 0)])
+}
+
+fn airs_from(book: Scorebook, delivery: DeliveryId, source: Source) -> Int {
+  draft(samples.final(), book, delivery, source).airs_from
+}
+
+test "a line waits for its own delivery and those that it cites, and no longer" {
+  expect airs_from(four_balls(), 2, "Gone!") == 2
+  expect airs_from(four_balls(), 2, `Four at {ball@1}, and now this`) == 2
+  expect airs_from(four_balls(), 1, `It would be {total@3} two balls later`) == 3
+}
+
+test "a line waits for a player that it names to come into the match" {
+  expect airs_from(four_balls(), 1, `{player:starc} to {player:kohli}`) == 1
+  expect airs_from(four_balls(), 1, `{player:gill} will be next`) == 3
+  expect airs_from(four_balls(), 1, `He has {runs:gill}`) == 3
+  expect airs_from(four_balls(), 1, `{player:pant} is padded up`) == 4
+}
+
+test "a line waits for a correction of its own ball or an earlier one" {
+  var book = four_balls()
+  book.enter(Entry { at: second(9), delivery: 3, ball: bowled("gill") })
+  expect [2, 3, 4].map(delivery => airs_from(book, delivery, "Out!")) == [2, 5, 5]
+}
+
+test "a line can't refer to what isn't in the book" {
+  expect airs_from(four_balls(), 5, "Out!") fails :unrecorded_delivery
+  expect airs_from(book_of([]), 1, "Play!") fails :unrecorded_delivery
+  expect airs_from(four_balls(), 1, `{ball@5}`) fails :unrecorded_delivery
+  expect airs_from(four_balls(), 1, `{player:root}`) fails :unknown_player
+  expect airs_from(four_balls(), 1, `{wickets:root}`) fails :unknown_player
+  expect airs_from(four_balls(), 1, `{total`) fails :malformed(_)
+}
