@@ -2,10 +2,11 @@
 // don't test the caller themselves.
 import error
 import server/http { SignedIn }
-import server/private_rows { Reader }
+import server/private_rows { Private, Reader }
 import server/saved_state { Tx }
 import ./broadcast
 import ./fixture { Fixture }
+import ./line { Line }
 import ./scorebook { Entry, Scorebook }
 import ./state { Commentator, State }
 
@@ -56,6 +57,14 @@ fn admit(state: State, member: Str, match_id: Str) -> Crew {
 pub fn Crew.match_id(self) -> Str { @reader.owner }
 
 pub fn Crew.scorebook(self, state: State) -> Scorebook { Scorebook(entries_of(state, @reader)) }
+
+pub fn Crew.open(self, stored: Private<Line>) -> Line {
+  stored.read(@reader) else panic("a line belongs to the match in its key")
+}
+
+pub fn Crew.line(self, state: State, line_id: Str) -> Line {
+  @open(error.found(state.lines.get((@match_id(), line_id))))
+}
 
 fn entries_of(state: State, reader: Reader) -> List<Entry> {
   state.entries.all().under(reader.owner).map(row => {

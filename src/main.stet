@@ -12,6 +12,7 @@ import server/private_rows
 import server/saved_state
 import ./access
 import ./accounts
+import ./commentary
 import ./feeds
 import ./matches
 import ./scoring
@@ -22,12 +23,14 @@ claim never uses private_rows.read_as except [
   access.crew_for,
   access.writer_for,
   access.audience_for,
+  state.State.rules,
 ]
 
 fn add_routes(edit router: http.Router<Text>) {
   accounts.add_routes(edit router)
   matches.add_routes(edit router)
   scoring.add_routes(edit router)
+  commentary.add_routes(edit router)
   feeds.add_routes(edit router)
   router.health("/healthz", () => true)
 }

@@ -4,7 +4,7 @@ import server/request_search
 import server/scenarios { Reply, TestClient, anonymous, wait }
 import server/two_worlds
 import ./samples { bowled, faced }
-import ./scenes { correct, hire, new_match, record, sign_up, with_server }
+import ./scenes { comment, correct, hire, new_match, record, sign_up, with_server }
 
 with scenarios
 
@@ -20,6 +20,7 @@ fn set_up_customer(name: Str) -> Customer {
 
   _ = correct(scorer, game, 1, faced("kohli", 4, :no_ball))
   _ = scorer.put("{game}/feeds/en", `{"delay_seconds":0}`)
+  _ = comment(commentator, game, "en", 1, "Four, says {name}")
   Customer {
     people: [scorer, commentator],
     leavers: [(spare, scorer.new_request("DELETE", "{game}/commentators/{spare_id}", ""))],

@@ -30,3 +30,18 @@ pub fn correct(scorer: TestClient, game: Str, delivery: Int, ball: Ball) -> Repl
 pub fn hire(scorer: TestClient, game: Str, name: Str) -> Text {
   scorer.post("{game}/commentators", json.object().put("name", name).finish()).text_at("id")
 }
+
+// Gives the scenario the sample match's path, its scorer Sam and its commentator Ann.
+pub fn with_crew(scenario: fn(Text, TestClient, TestClient)) {
+  with_server(() => {
+    (sam, ann) = (sign_up("sam"), sign_up("ann"))
+    game = new_match(sam)
+    _ = hire(sam, game, "ann")
+    scenario(game, sam, ann)
+  })
+}
+
+pub fn comment(writer: TestClient, game: Str, language: Str, delivery: Int, text: Str) -> Reply {
+  body = json.object().put("language", language).put("delivery", delivery).put("text", text)
+  writer.post("{game}/lines", body.finish())
+}

@@ -4,9 +4,11 @@ import server/private_rows { Private }
 import server/saved_state { Tx }
 import server/store
 import ./fixture { Fixture }
+import ./line { Line }
 import ./scorebook { Entry }
 
 pub type MatchId = Text
+pub type LineId = Text
 pub type MemberId = Text
 
 pub data Commentator is Json { id: MemberId, name: Text }
@@ -31,6 +33,7 @@ pub type State {
   pub matches: store.Table<MatchId, Match, store.InMemory, MatchIndexes> = store.Table(),
   // By match and revision.
   pub entries: store.Table<(MatchId, Int), Private<Entry>> = store.Table(),
+  pub lines: store.Table<(MatchId, LineId), Private<Line>> = store.Table(),
 }
 
 pub State is store.Tables
@@ -50,7 +53,7 @@ pub State is saved_state.Stored {
 
   fn rules(before: State, after: State, edit tx: Tx) {
     // A new table won't compile until it's listed here.
-    State { matches, entries } = after
+    State { matches, entries, lines } = after
 
     is_own_match = matches.all_old_rows(before.matches, game => game.scorer == tx.user_id)
       and matches.all_new_values(before.matches, game => game.scorer, id => id == tx.user_id)
@@ -62,5 +65,20 @@ pub State is saved_state.Stored {
 
     // Audiences are still watching the past, so it has to stay as it was.
     tx.guard_rule("an entry is never changed", entries.all_old_rows(before.entries, _ => false))
+
+    by_crew = lines.all_changes(before.lines, ((id, _), _, _) => before.is_in_crew(id, tx.user_id))
+    tx.guard_rule("only its crew changes a match's lines", by_crew)
+
+    stays_put = lines.all_changes(before.lines, (_, old_row, new_row) => {
+      some(was) = old_row else return true
+      some(now) = new_row else return true
+      some(old_line) = was.read(private_rows.read_as(was.owner)) else return false
+      some(new_line) = now.read(private_rows.read_as(was.owner)) else return false
+      new_line.delivery == old_line.delivery
+        and new_line.language == old_line.language
+        and new_line.writer == old_line.writer
+    })
+
+    tx.guard_rule("a line keeps its delivery, its language and its writer", stays_put)
   }
 }

@@ -2,19 +2,39 @@
 // would notice if a rule were weakened or removed.
 import ./ball { Runs }
 import ./samples
+import ./wording
 
-// Returns whether the rules let `user_id` make this edit, in a match "m" that Sam scores.
+// Returns whether the rules let `user_id` make this edit, in a match "m" that Sam scores, and
+// on which Ann has a line "a".
 fn is_allowed(user_id: Str, make_edit: fn(edit State)) -> Bool {
   var before = State {}
   before.matches.insert("m", match_of("sam"))
   before.entries.insert(("m", 1), entry_of(1))
+  before.lines.insert(("m", "a"), Private("m", anns_line()))
   var after = copy before, tx = saved_state.fake_tx(user_id, Moment.epoch())
   make_edit(edit after)
   saved_state.run_rules(before, after, edit tx)
   tx.broken_rule is none
 }
 
-fn match_of(scorer: Str) -> Match { Match { scorer, fixture: samples.final() } }
+fn match_of(scorer: Str) -> Match {
+  commentators = ["ann", "cy"].map(id => Commentator { id, name: id })
+  Match { scorer, fixture: samples.final(), commentators }
+}
+
+fn anns_line(text: wording.Source = "Four!") -> Line {
+  book = samples.book_of([samples.faced("kohli", 4)])
+  Line {
+    writer: "ann",
+    language: "en",
+    delivery: 1,
+    wording: wording.draft(samples.final(), book, 1, text),
+  }
+}
+
+fn may_save(user_id: Str, line_id: Str, line: Line) -> Bool {
+  is_allowed(user_id, state => state.lines.put(("m", line_id), Private("m", line)))
+}
 
 fn entry_of(runs: Runs) -> Private<Entry> {
   Private("m", Entry { at: Moment.epoch(), delivery: 1, ball: samples.faced("kohli", runs) })
@@ -34,4 +54,17 @@ test "only its scorer writes in a scorebook" {
 test "an entry is never changed" {
   expect not is_allowed("sam", state => state.entries.put(("m", 1), entry_of(4)))
   expect not is_allowed("sam", state => state.entries.remove(("m", 1)))
+}
+
+test "only its crew changes a match's lines" {
+  expect may_save("ann", "b", anns_line())
+  expect not may_save("bo", "b", Line { ..anns_line(), writer: "bo" })
+  expect not is_allowed("bo", state => state.lines.remove(("m", "a")))
+}
+
+test "a line keeps its delivery, its language and its writer" {
+  expect may_save("ann", "a", anns_line("What a shot!"))
+  expect not may_save("ann", "a", Line { ..anns_line(), delivery: 2 })
+  expect not may_save("ann", "a", Line { ..anns_line(), language: "hi" })
+  expect not may_save("ann", "a", Line { ..anns_line(), writer: "cy" })
 }

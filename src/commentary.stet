@@ -1,0 +1,136 @@
+// The routes by which commentators write lines, and the crew follows them.
+import error
+import json { Json }
+import server/http { Created, Reply, Request, Response, SignedIn }
+import server/private_rows { Private }
+import server/verbs { Verbs }
+import ./access { Crew }
+import ./broadcast
+import ./fixture { Language }
+import ./line { Line }
+import ./paging { Paging }
+import ./scorebook { DeliveryId, Scorebook }
+import ./state { database, LineId, MemberId }
+import ./template { Play }
+import ./wording { Source, Wording }
+
+const max_lines = 100_000
+
+pub fn add_routes(edit router: http.Router<Text>) {
+  router.write("POST /matches/:id/lines", create)
+  router.read("GET /matches/:id/lines", list)
+  router.read("GET /matches/:id/lines/:line_id", show)
+}
+
+type Status = held | on_air
+
+// `text` is as it was written, and `preview` has its references filled in from the live score.
+data LineView is Json {
+  id: LineId,
+  writer: MemberId,
+  language: Language,
+  delivery: DeliveryId,
+  label: Text,
+  text: Text,
+  preview: Text,
+  status: Status,
+}
+
+data LinesView is Json { lines: List<LineView>, next: Text? }
+
+// What the crew's view of any line is made from.
+type Desk { play: Play, aired: Map<Language, Int> }
+
+fn Desk.new(crew: Crew, book: Scorebook, now: Moment) -> Desk {
+  Desk {
+    play: Play(crew.fixture, book.balls),
+    aired: broadcast.aired_revisions(crew.fixture, book, now),
+  }
+}
+
+fn Desk.view(self, id: Str, line: Line) -> LineView {
+  aired = @aired.get(line.language) else panic("a language is never removed")
+  LineView {
+    id,
+    writer: line.writer,
+    language: line.language,
+    delivery: line.delivery,
+    label: @play.label(line.delivery),
+    text: line.wording.source,
+    preview: @play.render(line.wording.parts, line.language),
+    status: if line.wording.is_shown_at(aired) { :on_air } else { :held },
+  }
+}
+
+// `delivery` has no default. If it were the latest one, then "Out!" from a commentator who's
+// quicker than the scorer would go on the ball before the wicket, and air ahead of it.
+data NewLine is Json { language: Language, delivery: DeliveryId, text: Source }
+
+fn create(caller: SignedIn<Text>, request: Request, id: Str, new: NewLine) -> Response {
+  database.write(request, caller, (state, tx) => {
+    crew = access.writer_for(state, tx, id)
+    if not crew.fixture.delay_seconds.has(new.language) {
+      fail error.new(422, "the match has no broadcast in that language", code: "unknown_language")
+    }
+
+    if state.lines.count_under(id) >= max_lines {
+      fail error.conflict("the match already has {max_lines} lines", code: "quota")
+    }
+
+    book = crew.scorebook(state)
+    line = Line {
+      writer: tx.user_id,
+      language: new.language,
+      delivery: new.delivery,
+      wording: draft(crew, book, new.delivery, new.text),
+    }
+
+    line_id = tx.new_id()
+    state.lines.insert((id, line_id), Private(id, line))
+    Created(Desk(crew, book, tx.now).view(line_id, line)).respond()
+  })
+}
+
+fn draft(crew: Crew, book: Scorebook, delivery: DeliveryId, text: Source) -> Wording {
+  wording.draft(crew.fixture, book, delivery, text) catch refusal {
+    fail match refusal {
+      :malformed(reason) => error.new(422, "{reason}", code: "malformed_reference")
+      :unknown_player =>
+        error.new(422, "it names a player who's in neither team", code: "unknown_player")
+      :unrecorded_delivery => {
+        error.conflict(
+          "it refers to a delivery that isn't recorded yet",
+          code: "unrecorded_delivery",
+        )
+      }
+    }
+  }
+}
+
+// All of the match's lines, with the last one written first.
+fn list(caller: SignedIn<Text>, request: Request, id: Str, paging: Paging) -> LinesView {
+  now = Clock.now()
+  database.read(request, state => {
+    crew = access.crew_for(state, caller, id)
+    book = crew.scorebook(state)
+    desk = Desk(crew, book, now)
+    page = state.lines.all()
+      .under(id)
+      .reversed()
+      .page(paging.from, paging.limit, ((_, line_id), stored) => {
+        desk.view(line_id, crew.open(stored))
+      })
+
+    LinesView { lines: page.items, next: page.next }
+  })
+}
+
+fn show(caller: SignedIn<Text>, request: Request, id: Str, line_id: Str) -> LineView {
+  now = Clock.now()
+  database.read(request, state => {
+    crew = access.crew_for(state, caller, id)
+    line = crew.line(state, line_id)
+    book = crew.scorebook(state)
+    Desk(crew, book, now).view(line_id, line)
+  })
+}
