@@ -7,8 +7,9 @@ import server/saved_state { Tx }
 import ./broadcast
 import ./fixture { Fixture }
 import ./line { Line }
-import ./scorebook { Entry, Scorebook }
+import ./scorebook { DeliveryId, Entry, Scorebook }
 import ./state { Commentator, State }
+import ./wording { Wording }
 
 // Someone who works on a match, and so sees its play live.
 pub check Crew {
@@ -74,7 +75,7 @@ fn entries_of(state: State, reader: Reader) -> List<Entry> {
 
 // Those who watch one language's broadcast. Their `book` ends where that broadcast has got to, so a
 // route that has only an Audience has nothing to spoil the match with.
-pub check Audience { pub readonly fixture: Fixture, pub readonly book: Scorebook }
+pub check Audience { pub readonly fixture: Fixture, pub readonly book: Scorebook, reader: Reader }
 
 pub fn audience_for(state: State, match_id: Str, language: Str, now: Moment) -> Audience {
   claim if succeeds {
@@ -85,7 +86,18 @@ pub fn audience_for(state: State, match_id: Str, language: Str, now: Moment) -> 
 
   fixture = error.found(state.matches.get(match_id)).fixture
   delay = error.found(fixture.delay_seconds.get(language))
-  var entries = entries_of(state, private_rows.read_as(match_id))
+  reader = private_rows.read_as(match_id)
+  var entries = entries_of(state, reader)
   entries.truncate(broadcast.aired_revision(entries, delay, now))
-  Audience { fixture, book: Scorebook(entries) }
+  Audience { fixture, book: Scorebook(entries), reader }
+}
+
+pub data AiredLine { delivery: DeliveryId, wording: Wording }
+
+// Returns none if the line isn't on air.
+pub fn Audience.open(self, stored: Private<Line>) -> AiredLine? {
+  claim if result is some(aired) { aired.wording.airs_from <= @book.entries.size }
+
+  line = stored.read(@reader) else panic("a line belongs to the match in its key")
+  AiredLine { delivery: line.delivery, wording: try line.shown_at(@book.revision()) }
 }

@@ -1,6 +1,6 @@
 import server/scenarios { anonymous, kill, start, wait }
 import ./samples { bowled, faced }
-import ./scenes { correct, new_match, record, sign_up, with_server }
+import ./scenes { comment, correct, feed, new_match, record, sign_up, with_crew, with_server }
 
 with scenarios
 
@@ -75,5 +75,65 @@ test "a match has at most 32 languages, whose delays can still change" {
     }
 
     expect sam.put("{game}/feeds/en", `{"delay_seconds":5}`).status() == 200
+  })
+}
+
+test "each language's line is released when its own broadcast shows the ball" {
+  with_crew((game, sam, ann) => {
+    _ = record(sam, game, bowled("kohli"))
+    wait(10s)
+    _ = comment(ann, game, "en", 1, `{batter} is out!`)
+    _ = comment(ann, game, "hi", 1, `{batter} आउट!`)
+    wait(19s)
+    expect feed(game, "en").is_empty()
+    wait(1s)
+    expect feed(game, "en") == ["0.1 Virat Kohli is out!"]
+    wait(89s)
+    expect feed(game, "hi").is_empty()
+    wait(1s)
+    expect feed(game, "hi") == ["0.1 विराट कोहली आउट!"]
+  })
+}
+
+test "a line that looks ahead waits, and doesn't hold up the others" {
+  with_crew((game, sam, ann) => {
+    _ = record(sam, game, faced("kohli", 0))
+    wait(60s)
+    _ = record(sam, game, bowled("kohli"))
+    _ = comment(ann, game, "en", 1, `That set up the wicket at {ball@2}`)
+    _ = comment(ann, game, "en", 1, "Beaten")
+    expect feed(game, "en") == ["0.1 Beaten"]
+    wait(30s)
+    expect feed(game, "en") == ["0.1 Beaten", "0.1 That set up the wicket at 0.2"]
+  })
+}
+
+test "lines are repaired when the correction reaches the audience, and not before" {
+  with_crew((game, sam, ann) => {
+    for _ in 0..7 { _ = record(sam, game, faced("kohli", 2)) }
+    _ = comment(ann, game, "en", 7, `He has {runs:kohli} of {total}, as at {ball@6}`)
+    wait(60s)
+    _ = correct(sam, game, 2, faced("kohli", 2, :wide))
+    _ = comment(ann, game, "en", 2, "That's been called wide")
+    wait(29s)
+    expect feed(game, "en") == ["1.1 He has 14 of 14, as at 0.6"]
+    wait(1s)
+    expect feed(game, "en") == ["0.6 He has 12 of 15, as at 0.5", "0.2 That's been called wide"]
+  })
+}
+
+test "a feed comes in pages, in the order of play, and a held line doesn't make another page" {
+  with_crew((game, sam, ann) => {
+    for _ in 0..2 { _ = record(sam, game, faced("kohli", 1)) }
+    wait(30s)
+    _ = record(sam, game, bowled("kohli"))
+    _ = comment(ann, game, "en", 1, `Held for {ball@3}`)
+    _ = comment(ann, game, "en", 2, "Second")
+    _ = comment(ann, game, "en", 1, "First")
+
+    page = anonymous().get("{game}/feeds/en/lines?limit=1")
+    expect page.text_at("lines.0.text") == "Second"
+    rest = anonymous().get("{game}/feeds/en/lines?limit=1&from={page.text_at("next")}")
+    expect rest.text_at("lines.0.text") == "First" and not rest.body.contains("next")
   })
 }

@@ -41,6 +41,7 @@ test "each route keeps crews apart" {
     // These are for the public.
     :shared("GET /matches/:id"),
     :shared("GET /matches/:id/feeds/:language/score"),
+    :shared("GET /matches/:id/feeds/:language/lines"),
   ])
 }
 
@@ -50,7 +51,8 @@ test "no sequence of requests breaks a rule" (seed: request_search.Seed) {
 
 // Each of these runs in two worlds, and fails if any route tells an outsider which one they're in.
 fn hides_from_viewers(secret: fn(TestClient, Str) -> Reply) {
-  two_worlds.run(with_server, worlds => {
+  // An outsider would log in with Sam's password from the scene, and be sent a random token.
+  two_worlds.run(with_server, except: ["POST /login"], worlds => {
     (sam, bo) = (sign_up("sam"), sign_up("bo"))
     game = new_match(sam)
     for language in ["en", "hi"] {
@@ -58,16 +60,27 @@ fn hides_from_viewers(secret: fn(TestClient, Str) -> Reply) {
     }
 
     _ = record(sam, game, faced("kohli", 0))
+    _ = comment(sam, game, "hi", 1, `{total}/{wickets}`)
     wait(1h)
     _ = worlds.secretly(owner: sam, outsiders: [bo, anonymous()], () => secret(sam, game))
-    worlds.also_get(["{game}/feeds/hi/score"])
+    worlds.also_get(["{game}/feeds/hi/score", "{game}/feeds/hi/lines?limit=1"])
   })
 }
 
 test "viewers can't tell that a wicket has fallen" {
+  set_time_limit(5m)
   hides_from_viewers((scorer, game) => record(scorer, game, bowled("kohli")))
 }
 
 test "viewers can't tell that a ball has been corrected" {
+  set_time_limit(5m)
   hides_from_viewers((scorer, game) => correct(scorer, game, 1, bowled("kohli")))
+}
+
+test "viewers can't tell that a line is waiting for them" {
+  set_time_limit(5m)
+  hides_from_viewers((scorer, game) => {
+    _ = correct(scorer, game, 1, bowled("kohli"))
+    comment(scorer, game, "hi", 1, "Out on review!")
+  })
 }

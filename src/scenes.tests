@@ -45,3 +45,11 @@ pub fn comment(writer: TestClient, game: Str, language: Str, delivery: Int, text
   body = json.object().put("language", language).put("delivery", delivery).put("text", text)
   writer.post("{game}/lines", body.finish())
 }
+
+// What that audience reads, from the top of their feed down.
+pub fn feed(game: Str, language: Str) -> List<Text> {
+  page = anonymous().get("{game}/feeds/{language}/lines")
+  List.filled_by(page.int_at("lines.size"), at => {
+    "{page.text_at("lines.{at}.label")} {page.text_at("lines.{at}.text")}"
+  })
+}

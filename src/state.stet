@@ -28,12 +28,22 @@ pub MatchIndexes is store.Indexes<MatchId, Match> {
   }
 }
 
+pub data LineIndexes { feed: store.Index<(MatchId, Text, Int)> }  // By language and delivery.
+
+pub LineIndexes is store.Indexes<(MatchId, LineId), Private<Line>> {
+  fn add_keys(edit self, key: (MatchId, LineId), stored: Private<Line>) {
+    line = stored.read_for_index(@feed)
+    @feed.add((key.0, line.language, line.delivery))
+  }
+}
+
 // A `Private` row belongs to its match, and only access.stet can open it.
 pub type State {
   pub matches: store.Table<MatchId, Match, store.InMemory, MatchIndexes> = store.Table(),
   // By match and revision.
   pub entries: store.Table<(MatchId, Int), Private<Entry>> = store.Table(),
-  pub lines: store.Table<(MatchId, LineId), Private<Line>> = store.Table(),
+  pub lines: store.Table<(MatchId, LineId), Private<Line>, store.InMemory, LineIndexes> =
+    store.Table(),
 }
 
 pub State is store.Tables
