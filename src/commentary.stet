@@ -8,6 +8,7 @@ import ./access { Crew }
 import ./broadcast
 import ./fixture { Language }
 import ./line { Line }
+import ./milestone { Milestone }
 import ./paging { Paging }
 import ./scorebook { DeliveryId, Scorebook }
 import ./state { database, LineId, MemberId }
@@ -33,6 +34,7 @@ data LineView is Json {
   label: Text,
   text: Text,
   preview: Text,
+  milestone: Milestone?,
   status: Status,
 }
 
@@ -58,13 +60,19 @@ fn Desk.view(self, id: Str, line: Line) -> LineView {
     label: @play.label(line.delivery),
     text: line.wording.source,
     preview: @play.render(line.wording.parts, line.language),
+    milestone: line.wording.milestone,
     status: if line.wording.is_shown_at(aired) { :on_air } else { :held },
   }
 }
 
 // `delivery` has no default. If it were the latest one, then "Out!" from a commentator who's
 // quicker than the scorer would go on the ball before the wicket, and air ahead of it.
-data NewLine is Json { language: Language, delivery: DeliveryId, text: Source }
+data NewLine is Json {
+  language: Language,
+  delivery: DeliveryId,
+  text: Source,
+  milestone: Milestone? = none,
+}
 
 fn create(caller: SignedIn<Text>, request: Request, id: Str, new: NewLine) -> Response {
   database.write(request, caller, (state, tx) => {
@@ -82,7 +90,7 @@ fn create(caller: SignedIn<Text>, request: Request, id: Str, new: NewLine) -> Re
       writer: tx.user_id,
       language: new.language,
       delivery: new.delivery,
-      wording: draft(crew, book, new.delivery, new.text),
+      wording: draft(crew, book, new.delivery, new.text, new.milestone),
     }
 
     line_id = tx.new_id()
@@ -91,12 +99,22 @@ fn create(caller: SignedIn<Text>, request: Request, id: Str, new: NewLine) -> Re
   })
 }
 
-fn draft(crew: Crew, book: Scorebook, delivery: DeliveryId, text: Source) -> Wording {
-  wording.draft(crew.fixture, book, delivery, text) catch refusal {
+fn draft(
+  crew: Crew,
+  book: Scorebook,
+  delivery: DeliveryId,
+  text: Source,
+  milestone: Milestone?,
+) -> Wording {
+  wording.draft(crew.fixture, book, delivery, text, milestone) catch refusal {
     fail match refusal {
       :malformed(reason) => error.new(422, "{reason}", code: "malformed_reference")
       :unknown_player =>
         error.new(422, "it names a player who's in neither team", code: "unknown_player")
+      :unsupported_milestone => error.conflict(
+        "the score doesn't reach that milestone on that delivery",
+        code: "unsupported_milestone",
+      )
       :unrecorded_delivery => {
         error.conflict(
           "it refers to a delivery that isn't recorded yet",

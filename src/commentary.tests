@@ -1,6 +1,6 @@
-import server/scenarios { wait }
+import server/scenarios { TestClient, wait }
 import ./samples { faced }
-import ./scenes { comment, correct, with_crew }
+import ./scenes { celebrate, comment, correct, with_crew }
 
 with scenarios
 
@@ -45,5 +45,25 @@ test "a line that can't be held safely is refused" {
     expect ann.post("{game}/lines", `{"language":"en","text":"Out!"}`).status() == 400
     expect comment(scenes.sign_up("bo"), game, "en", 1, "Four!").status() == 404
     expect ann.get("{game}/lines").int_at("lines.size") == 0
+  })
+}
+
+const fifty = `{"kind":"batter_runs","player":"kohli","runs":50}`
+
+// Kohli goes to 48 in eight balls, and to 50 on delivery 9.
+fn score_fifty(scorer: TestClient, game: Str) {
+  for _ in 0..8 { _ = scenes.record(scorer, game, faced("kohli", 6)) }
+  _ = scenes.record(scorer, game, faced("kohli", 2))
+}
+
+test "a milestone is only taken on the delivery that reaches it" {
+  with_crew((game, sam, ann) => {
+    score_fifty(sam, game)
+    _ = scenes.record(sam, game, faced("kohli", 1))
+    expect celebrate(ann, game, 9, "Fifty!", fifty).json_at("milestone") == fifty
+    for delivery in [8, 10] {
+      expect celebrate(ann, game, delivery, "Fifty!", fifty).text_at("error")
+        == "unsupported_milestone"
+    }
   })
 }

@@ -53,3 +53,17 @@ pub fn feed(game: Str, language: Str) -> List<Text> {
     "{page.text_at("lines.{at}.label")} {page.text_at("lines.{at}.text")}"
   })
 }
+
+// Writes an English line that rests on a milestone, which is given as JSON.
+pub fn celebrate(writer: TestClient, game: Str, delivery: Int, text: Str, milestone: Str) -> Reply {
+  writer.post(
+    "{game}/lines",
+    `{"language":"en","delivery":`
+      + "{delivery}"
+      + `,"text":`
+      + json.quote(text)
+      + `,"milestone":`
+      + milestone
+      + `}`,
+  )
+}

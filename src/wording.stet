@@ -2,6 +2,7 @@
 import server/store
 import ./ball { Ball }
 import ./fixture { Fixture }
+import ./milestone { Milestone }
 import ./scorebook { DeliveryId, Scorebook }
 import ./template { Part }
 
@@ -13,15 +14,22 @@ pub type Source = Text
 pub type Wording {
   pub readonly source: Source,
   pub readonly parts: List<Part>,
+  pub readonly milestone: Milestone?,
   pub readonly airs_from: Int,
 }
 
 pub Wording is store.Row
 
-pub type Refusal = malformed(Literal) | unrecorded_delivery | unknown_player
+pub type Refusal = malformed(Literal) | unrecorded_delivery | unknown_player | unsupported_milestone
 
 // Checks a text for a line about `delivery`, and works out what it has to wait for.
-pub fn draft(fixture: Fixture, book: Scorebook, delivery: DeliveryId, source: Source) -> Wording {
+pub fn draft(
+  fixture: Fixture,
+  book: Scorebook,
+  delivery: DeliveryId,
+  source: Source,
+  milestone: Milestone? = none,
+) -> Wording {
   // It waits for its own delivery and each that it cites, with all the corrections that its writer
   // could have known of. Earlier deliveries count too, since they make up the label and the score.
   claim if succeeds {
@@ -33,6 +41,8 @@ pub fn draft(fixture: Fixture, book: Scorebook, delivery: DeliveryId, source: So
     }
   }
 
+  claim if succeeds and milestone is some(claimed) { claimed.is_reached(book.balls, delivery) }
+
   parts = template.parse(source, delivery) catch e { fail Refusal.malformed(e.reason) }
   if parts.any(part => part.named_player() is some(id) and fixture.team_of(id) is none) {
     fail Refusal.unknown_player
@@ -40,7 +50,11 @@ pub fn draft(fixture: Fixture, book: Scorebook, delivery: DeliveryId, source: So
 
   reach = last_delivery_needed(book.balls, delivery, parts)
   if reach > book.balls.size { fail Refusal.unrecorded_delivery }
-  Wording { source, parts, airs_from: book.revision_settling(reach) }
+  if milestone is some(claimed) and not claimed.is_reached(book.balls, delivery) {
+    fail Refusal.unsupported_milestone
+  }
+
+  Wording { source, parts, milestone, airs_from: book.revision_settling(reach) }
 }
 
 fn last_delivery_needed(balls: [Ball], delivery: DeliveryId, parts: [Part]) -> DeliveryId {
