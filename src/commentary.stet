@@ -7,23 +7,25 @@ import server/verbs { Verbs }
 import ./access { Crew }
 import ./broadcast
 import ./fixture { Language }
-import ./line { Line }
+import ./line { Line, Return }
 import ./milestone { Milestone }
 import ./paging { Paging }
-import ./scorebook { DeliveryId, Scorebook }
-import ./state { database, LineId, MemberId }
+import ./scorebook { DeliveryId, Entry, Scorebook }
+import ./state { database, LineId, MemberId, State }
 import ./template { Play }
 import ./wording { Source, Wording }
 
 const max_lines = 100_000
+const max_milestones = 5_000  // A correction may have to check them all.
 
 pub fn add_routes(edit router: http.Router<Text>) {
   router.write("POST /matches/:id/lines", create)
   router.read("GET /matches/:id/lines", list)
   router.read("GET /matches/:id/lines/:line_id", show)
+  router.read("GET /matches/:id/returned-lines", list_returned)
 }
 
-type Status = held | on_air
+type Status = held | on_air | returned
 
 // `text` is as it was written, and `preview` has its references filled in from the live score.
 data LineView is Json {
@@ -36,6 +38,7 @@ data LineView is Json {
   preview: Text,
   milestone: Milestone?,
   status: Status,
+  returned: Return?,
 }
 
 data LinesView is Json { lines: List<LineView>, next: Text? }
@@ -61,7 +64,14 @@ fn Desk.view(self, id: Str, line: Line) -> LineView {
     text: line.wording.source,
     preview: @play.render(line.wording.parts, line.language),
     milestone: line.wording.milestone,
-    status: if line.wording.is_shown_at(aired) { :on_air } else { :held },
+    status: if line.returned is not none {
+      :returned
+    } else if line.wording.is_shown_at(aired) {
+      :on_air
+    } else {
+      :held
+    },
+    returned: line.returned,
   }
 }
 
@@ -94,9 +104,16 @@ fn create(caller: SignedIn<Text>, request: Request, id: Str, new: NewLine) -> Re
     }
 
     line_id = tx.new_id()
-    state.lines.insert((id, line_id), Private(id, line))
+    save(edit state, crew, line_id, line)
     Created(Desk(crew, book, tx.now).view(line_id, line)).respond()
   })
+}
+
+fn save(edit state: State, crew: Crew, line_id: Str, take line: Line) {
+  state.lines.put((crew.match_id(), line_id), Private(crew.match_id(), line))
+  if state.lines.count_by(it => it.milestones, crew.match_id()) > max_milestones {
+    fail error.conflict("the match already has {max_milestones} milestone lines", code: "quota")
+  }
 }
 
 fn draft(
@@ -151,4 +168,49 @@ fn show(caller: SignedIn<Text>, request: Request, id: Str, line_id: Str) -> Line
     book = crew.scorebook(state)
     Desk(crew, book, now).view(line_id, line)
   })
+}
+
+// The caller's own lines that corrections have sent back, oldest first.
+fn list_returned(caller: SignedIn<Text>, request: Request, id: Str, paging: Paging) -> LinesView {
+  now = Clock.now()
+  database.read(request, state => {
+    crew = access.crew_for(state, caller, id)
+    book = crew.scorebook(state)
+    desk = Desk(crew, book, now)
+    own = state.lines.all_with_key(it => it.returned, (id, caller.id))
+    page = own.page(
+      paging.from,
+      paging.limit,
+      ((_, line_id), stored) => desk.view(line_id, crew.open(stored)),
+    )
+    LinesView { lines: page.items, next: page.next }
+  })
+}
+
+// Sends back each line whose milestone a correction has taken away, and returns their ids. Call it
+// in the correction's own change, once `book` has the correction.
+pub fn return_unsupported(
+  edit state: State,
+  crew: Crew,
+  book: Scorebook,
+  correction: Entry,
+) -> List<LineId> {
+  aired = broadcast.aired_revisions(crew.fixture, book, correction.at)
+  var returned = List<LineId>()
+  for (_, line_id) in state.lines.all_with_key(it => it.milestones, crew.match_id()).keys() {
+    var line = crew.line(state, line_id)
+    if line.delivery < correction.delivery { continue }
+
+    line.review(
+      book,
+      correction,
+      aired.get(line.language) else panic("a language is never removed"),
+    )
+    if line.returned is not none {
+      save(edit state, crew, line_id, line)
+      returned.push(line_id)
+    }
+  }
+
+  returned
 }

@@ -1,6 +1,7 @@
+import tasks
 import server/scenarios { TestClient, wait }
-import ./samples { faced }
-import ./scenes { celebrate, comment, correct, with_crew }
+import ./samples { bowled, faced }
+import ./scenes { celebrate, comment, correct, feed, with_crew }
 
 with scenarios
 
@@ -65,5 +66,82 @@ test "a milestone is only taken on the delivery that reaches it" {
       expect celebrate(ann, game, delivery, "Fifty!", fifty).text_at("error")
         == "unsupported_milestone"
     }
+  })
+}
+
+fn returned_to(writer: TestClient, game: Str) -> Int {
+  writer.get("{game}/returned-lines").int_at("lines.size")
+}
+
+test "a milestone that's on air comes back at once, and comes down when the correction airs" {
+  with_crew((game, sam, ann) => {
+    score_fifty(sam, game)
+    id = celebrate(ann, game, 9, "Fifty!", fifty).text_at("id")
+    _ = celebrate(ann, game, 9, "Fifty up for India", `{"kind":"team_runs","runs":50}`)
+    wait(60s)
+
+    corrected = correct(sam, game, 3, faced("kohli", 6, :leg_bye))
+    expect corrected.json_at("returned_lines") == json.encode([id])
+    returned = ann.get("{game}/returned-lines")
+    expect returned.text_at("lines.0.status") == "returned"
+    expect returned.int_at("lines.0.returned.corrected_delivery") == 3
+    expect (returned_to(ann, game), returned_to(sam, game)) == (1, 0)
+
+    wait(29s)
+    expect feed(game, "en") == ["1.3 Fifty up for India", "1.3 Fifty!"]
+    wait(1s)
+    expect feed(game, "en") == ["1.3 Fifty up for India"]
+  })
+}
+
+test "a milestone that comes back while it's held never airs, even if the correction is undone" {
+  with_crew((game, sam, ann) => {
+    _ = scenes.record(sam, game, bowled("kohli"))
+    _ = celebrate(ann, game, 1, "Bowled him!", `{"kind":"wicket","player":"kohli"}`)
+    wait(10s)
+    _ = correct(sam, game, 1, faced("kohli", 0, :no_ball))
+    wait(10s)
+    expect correct(sam, game, 1, bowled("kohli")).int_at("returned_lines.size") == 0
+
+    for _ in 0..8 {
+      wait(5s)
+      expect feed(game, "en").is_empty()
+    }
+
+    expect returned_to(ann, game) == 1
+  })
+}
+
+test "a milestone comes back if a correction brings it forward, but not if it only renumbers it" {
+  with_crew((game, sam, ann) => {
+    score_fifty(sam, game)
+    _ = celebrate(ann, game, 9, "Fifty!", fifty)
+    _ = correct(sam, game, 1, faced("kohli", 6, :no_ball))
+    _ = correct(sam, game, 2, faced("kohli", 7))
+    expect returned_to(ann, game) == 0
+    _ = correct(sam, game, 2, faced("kohli", 8))
+    expect returned_to(ann, game) == 1
+  })
+}
+
+test "whatever fails, a milestone that races its correction is refused or returned" {
+  with_crew((game, sam, ann) => {
+    _ = scenes.record(sam, game, bowled("kohli"))
+    _ = simulate(() => tasks.map_index(3, task => {
+      if task == 1 { return correct(sam, game, 1, faced("kohli", 0)) }
+      celebrate(
+        if task == 0 { ann } else { sam },
+        game,
+        1,
+        "Out!",
+        `{"kind":"wicket","player":"kohli"}`,
+      )
+    }))
+
+    is_corrected = sam.get("{game}/score").int_at("innings.0.wickets") == 0
+    written = sam.get("{game}/lines").int_at("lines.size")
+    expect returned_to(ann, game) + returned_to(sam, game) == if is_corrected { written } else { 0 }
+    wait(30s)
+    expect feed(game, "en").size == if is_corrected { 0 } else { written }
   })
 }

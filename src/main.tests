@@ -4,7 +4,7 @@ import server/request_search
 import server/scenarios { Reply, TestClient, anonymous, wait }
 import server/two_worlds
 import ./samples { bowled, faced }
-import ./scenes { comment, correct, hire, new_match, record, sign_up, with_server }
+import ./scenes { celebrate, comment, correct, hire, new_match, record, sign_up, with_server }
 
 with scenarios
 
@@ -21,6 +21,13 @@ fn set_up_customer(name: Str) -> Customer {
   _ = correct(scorer, game, 1, faced("kohli", 4, :no_ball))
   _ = scorer.put("{game}/feeds/en", `{"delay_seconds":0}`)
   _ = comment(commentator, game, "en", 1, "Four, says {name}")
+  for writer in [scorer, commentator] {
+    _ = celebrate(writer, game, 1, "Five up, says {name}", `{"kind":"team_runs","runs":5}`)
+    _ = celebrate(writer, game, 2, "Out, says {name}", `{"kind":"wicket","player":"gill"}`)
+  }
+
+  _ = correct(scorer, game, 2, faced("gill", 0, :dead))
+  _ = correct(scorer, game, 3, bowled("pant"))
   Customer {
     people: [scorer, commentator],
     leavers: [(spare, scorer.new_request("DELETE", "{game}/commentators/{spare_id}", ""))],

@@ -7,10 +7,11 @@ import server/private_rows { Private }
 import server/verbs { Verbs }
 import ./access { Crew }
 import ./ball { Ball }
+import ./commentary
 import ./overs
 import ./scorebook { DeliveryId, Entry, Scorebook }
 import ./scorecard { Scorecard, scorecards }
-import ./state { database, State }
+import ./state { database, LineId, State }
 
 // A five-day Test has about 2,700 deliveries.
 const max_entries = 10_000
@@ -42,7 +43,12 @@ fn record(caller: SignedIn<Text>, request: Request, id: Str, ball: Ball) -> Resp
 }
 
 data Renumbering is Json { id: DeliveryId, was: Text, now: Text }
-data CorrectionView is Json { delivery: DeliveryView, renumbered: List<Renumbering> }
+
+data CorrectionView is Json {
+  delivery: DeliveryView,
+  renumbered: List<Renumbering>,
+  returned_lines: List<LineId>,
+}
 
 fn correct(
   caller: SignedIn<Text>,
@@ -57,8 +63,11 @@ fn correct(
     old_labels = overs.labels(book.balls)
 
     // An entry that changed nothing would still hold up the lines that are written after it.
+    var returned_lines = List<LineId>()
     if error.found(book.balls.get(delivery - 1)) != ball {
-      enter(edit state, crew, edit book, Entry { at: tx.now, delivery, ball })
+      correction = Entry { at: tx.now, delivery, ball }
+      enter(edit state, crew, edit book, correction)
+      returned_lines = commentary.return_unsupported(edit state, crew, book, correction)
     }
 
     deliveries = deliveries_in(book)
@@ -67,7 +76,11 @@ fn correct(
       if was == view.label { none } else { Renumbering { id: view.id, was, now: view.label } }
     })
 
-    http.json_of(200, CorrectionView { delivery: deliveries[delivery - 1], renumbered })
+    http.json_of(200, CorrectionView {
+      delivery: deliveries[delivery - 1],
+      renumbered,
+      returned_lines,
+    })
   })
 }
 

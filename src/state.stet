@@ -28,12 +28,18 @@ pub MatchIndexes is store.Indexes<MatchId, Match> {
   }
 }
 
-pub data LineIndexes { feed: store.Index<(MatchId, Text, Int)> }  // By language and delivery.
+pub data LineIndexes {
+  feed: store.Index<(MatchId, Text, Int)>,  // by language and delivery
+  milestones: store.Index<MatchId>,
+  returned: store.Index<(MatchId, MemberId)>,  // by writer
+}
 
 pub LineIndexes is store.Indexes<(MatchId, LineId), Private<Line>> {
   fn add_keys(edit self, key: (MatchId, LineId), stored: Private<Line>) {
     line = stored.read_for_index(@feed)
     @feed.add((key.0, line.language, line.delivery))
+    if line.rests_on_milestone() { @milestones.add(key.0) }
+    if line.returned is not none { @returned.add((key.0, line.writer)) }
   }
 }
 

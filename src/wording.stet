@@ -9,13 +9,14 @@ import ./template { Part }
 pub type Source = Text
   where not it.is_blank() and it.size <= 4_000, "must be 1 to 4000 bytes of text"
 
-// An audience gets it once their broadcast has reached revision `airs_from`. That's a revision and
-// not a time, so that it stays right if the broadcast's delay changes.
+// An audience gets it once their broadcast has reached revision `airs_from`, and until it reaches
+// `airs_until`. Those are revisions and not times, so that they stay right if its delay changes.
 pub type Wording {
   pub readonly source: Source,
   pub readonly parts: List<Part>,
   pub readonly milestone: Milestone?,
   pub readonly airs_from: Int,
+  pub readonly airs_until: Int? = none,
 }
 
 pub Wording is store.Row
@@ -81,4 +82,11 @@ fn entrance_of(player: Str, balls: [Ball]) -> Int {
   first.map(at => at + 1) else balls.size
 }
 
-pub fn Wording.is_shown_at(self, revision: Int) -> Bool { @airs_from <= revision }
+pub fn Wording.is_shown_at(self, revision: Int) -> Bool {
+  @airs_from <= revision and not (@airs_until is some(end) and end <= revision)
+}
+
+// Takes it off the air from that revision on, unless it already ends sooner.
+pub fn Wording.end_at(edit self, revision: Int) {
+  @airs_until = min(revision, @airs_until else revision)
+}
