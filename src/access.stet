@@ -15,6 +15,7 @@ import ./wording { Wording }
 pub check Crew {
   pub readonly fixture: Fixture,
   pub readonly commentators: List<Commentator>,
+  member: Text,
   is_scorer: Bool,
   reader: Reader,
 }
@@ -50,6 +51,7 @@ fn admit(state: State, member: Str, match_id: Str) -> Crew {
   Crew {
     fixture: game.fixture,
     commentators: game.commentators,
+    member,
     is_scorer: game.scorer == member,
     reader: private_rows.read_as(match_id),
   }
@@ -65,6 +67,20 @@ pub fn Crew.open(self, stored: Private<Line>) -> Line {
 
 pub fn Crew.line(self, state: State, line_id: Str) -> Line {
   @open(error.found(state.lines.get((@match_id(), line_id))))
+}
+
+pub fn Crew.line_to_rewrite(self, state: State, line_id: Str) -> Line {
+  line = @line(state, line_id)
+  if line.writer != @member {
+    fail error.forbidden("only its writer may do that", code: "not_writer")
+  }
+
+  line
+}
+
+// The scorer may take any line down, such as one whose writer has left.
+pub fn Crew.permit_removal(self, state: State, line_id: Str) {
+  if @is_scorer { _ = @line(state, line_id) } else { _ = @line_to_rewrite(state, line_id) }
 }
 
 fn entries_of(state: State, reader: Reader) -> List<Entry> {

@@ -22,6 +22,8 @@ pub fn add_routes(edit router: http.Router<Text>) {
   router.write("POST /matches/:id/lines", create)
   router.read("GET /matches/:id/lines", list)
   router.read("GET /matches/:id/lines/:line_id", show)
+  router.write("PUT /matches/:id/lines/:line_id", rewrite)
+  router.write("DELETE /matches/:id/lines/:line_id", remove)
   router.read("GET /matches/:id/returned-lines", list_returned)
 }
 
@@ -53,8 +55,12 @@ fn Desk.new(crew: Crew, book: Scorebook, now: Moment) -> Desk {
   }
 }
 
+// The revision that the line's audience has reached.
+fn Desk.aired_for(self, line: Line) -> Int {
+  @aired.get(line.language) else panic("a language is never removed")
+}
+
 fn Desk.view(self, id: Str, line: Line) -> LineView {
-  aired = @aired.get(line.language) else panic("a language is never removed")
   LineView {
     id,
     writer: line.writer,
@@ -66,7 +72,7 @@ fn Desk.view(self, id: Str, line: Line) -> LineView {
     milestone: line.wording.milestone,
     status: if line.returned is not none {
       :returned
-    } else if line.wording.is_shown_at(aired) {
+    } else if line.wording.is_shown_at(@aired_for(line)) {
       :on_air
     } else {
       :held
@@ -106,6 +112,34 @@ fn create(caller: SignedIn<Text>, request: Request, id: Str, new: NewLine) -> Re
     line_id = tx.new_id()
     save(edit state, crew, line_id, line)
     Created(Desk(crew, book, tx.now).view(line_id, line)).respond()
+  })
+}
+
+data Rewrite is Json { text: Source, milestone: Milestone? = none }
+
+fn rewrite(
+  caller: SignedIn<Text>,
+  request: Request,
+  id: Str,
+  line_id: Str,
+  new: Rewrite,
+) -> Response {
+  database.write(request, caller, (state, tx) => {
+    crew = access.writer_for(state, tx, id)
+    var line = crew.line_to_rewrite(state, line_id)
+    book = crew.scorebook(state)
+    desk = Desk(crew, book, tx.now)
+    line.rewrite(draft(crew, book, line.delivery, new.text, new.milestone), desk.aired_for(line))
+    save(edit state, crew, line_id, line)
+    http.json_of(200, desk.view(line_id, line))
+  })
+}
+
+fn remove(caller: SignedIn<Text>, request: Request, id: Str, line_id: Str) -> Response {
+  database.write(request, caller, (state, tx) => {
+    access.writer_for(state, tx, id).permit_removal(state, line_id)
+    state.lines.remove((id, line_id))
+    http.empty(204)
   })
 }
 
@@ -195,17 +229,13 @@ pub fn return_unsupported(
   book: Scorebook,
   correction: Entry,
 ) -> List<LineId> {
-  aired = broadcast.aired_revisions(crew.fixture, book, correction.at)
+  desk = Desk(crew, book, correction.at)
   var returned = List<LineId>()
   for (_, line_id) in state.lines.all_with_key(it => it.milestones, crew.match_id()).keys() {
     var line = crew.line(state, line_id)
     if line.delivery < correction.delivery { continue }
 
-    line.review(
-      book,
-      correction,
-      aired.get(line.language) else panic("a language is never removed"),
-    )
+    line.review(book, correction, desk.aired_for(line))
     if line.returned is not none {
       save(edit state, crew, line_id, line)
       returned.push(line_id)

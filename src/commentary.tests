@@ -145,3 +145,54 @@ test "whatever fails, a milestone that races its correction is refused or return
     expect feed(game, "en").size == if is_corrected { 0 } else { written }
   })
 }
+
+test "a returned line is rewritten, and the audience sees the change with the correction" {
+  with_crew((game, sam, ann) => {
+    score_fifty(sam, game)
+    line = "{game}/lines/{celebrate(ann, game, 9, "Fifty!", fifty).text_at("id")}"
+    wait(60s)
+    _ = correct(sam, game, 9, faced("kohli", 1))
+    expect ann.put(line, `{"text":"Fifty!","milestone":` + fifty + `}`).status() == 409
+    expect returned_to(ann, game) == 1
+
+    expect ann.put(line, `{"text":"One short, so he has {runs:kohli}"}`).text_at("status") == "held"
+    expect returned_to(ann, game) == 0
+    wait(29s)
+    expect feed(game, "en") == ["1.3 Fifty!"]
+    wait(1s)
+    expect feed(game, "en") == ["1.3 One short, so he has 49"]
+  })
+}
+
+test "a rewrite replaces a line at once, unless it refers to something new" {
+  with_crew((game, sam, ann) => {
+    _ = scenes.record(sam, game, faced("kohli", 0))
+    line = "{game}/lines/{comment(ann, game, "en", 1, "Beatn").text_at("id")}"
+    wait(60s)
+    _ = scenes.record(sam, game, bowled("kohli"))
+    _ = ann.put(line, `{"text":"Beaten"}`)
+    _ = ann.put(line, `{"text":"Beaten, and out at {ball@2}"}`)
+    expect feed(game, "en") == ["0.1 Beaten"]
+    wait(30s)
+    expect feed(game, "en") == ["0.1 Beaten, and out at 0.2"]
+  })
+}
+
+test "only its writer rewrites a line, and they or the scorer may remove it" {
+  with_crew((game, sam, ann) => {
+    cy = scenes.sign_up("cy")
+    _ = scenes.hire(sam, game, "cy")
+    _ = scenes.record(sam, game, faced("kohli", 4))
+    for remover in [ann, sam] {
+      line = "{game}/lines/{comment(ann, game, "en", 1, "Four!").text_at("id")}"
+      wait(30s)
+      for other in [cy, sam] { expect other.put(line, `{"text":"Six!"}`).status() == 403 }
+      expect cy.delete(line).status() == 403
+      expect feed(game, "en") == ["0.1 Four!"]
+
+      expect remover.delete(line).status() == 204
+      expect remover.delete(line).status() == 404
+      expect feed(game, "en").is_empty()
+    }
+  })
+}

@@ -7,17 +7,33 @@ import ./wording { Wording }
 // The correction that sent a line back to its writer.
 pub data Return is Json { at: Moment, corrected_delivery: DeliveryId }
 
+// `previous` is what the audience goes on reading while a rewrite is held.
 pub data Line {
   writer: Text,
   language: Language,
   delivery: DeliveryId,
   wording: Wording,
+  previous: Wording? = none,
   returned: Return? = none,
 }
 
 // Returns what the line says to an audience whose broadcast has reached `revision`, if anything.
 pub fn Line.shown_at(self, revision: Int) -> Wording? {
-  if @wording.is_shown_at(revision) { @wording } else { none }
+  if @wording.is_shown_at(revision) { return @wording }
+  if @previous is some(previous) and previous.is_shown_at(revision) { previous } else { none }
+}
+
+// `aired` is the revision that its audience has reached.
+pub fn Line.rewrite(edit self, take wording: Wording, aired: Int) {
+  // Until the new wording airs, the audience can't tell that anything has happened.
+  claim if aired < (old wording).airs_from {
+    @shown_at(aired)?.parts == (old self).shown_at(aired)?.parts
+  }
+
+  @previous = if aired < wording.airs_from { @shown_at(aired) } else { none }
+  if edit @previous is some(previous) { previous.end_at(wording.airs_from) }
+  @wording = wording
+  @returned = none
 }
 
 // Returns the line to its writer if the book, which ends with a correction, no longer supports its

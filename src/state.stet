@@ -86,15 +86,26 @@ pub State is saved_state.Stored {
     tx.guard_rule("only its crew changes a match's lines", by_crew)
 
     stays_put = lines.all_changes(before.lines, (_, old_row, new_row) => {
-      some(was) = old_row else return true
-      some(now) = new_row else return true
-      some(old_line) = was.read(private_rows.read_as(was.owner)) else return false
-      some(new_line) = now.read(private_rows.read_as(was.owner)) else return false
+      (some(was), some(now)) = (old_row, new_row) else return true
+      old_line = was.read(private_rows.read_as(was.owner)) else return false
+      new_line = now.read(private_rows.read_as(was.owner)) else return false
       new_line.delivery == old_line.delivery
         and new_line.language == old_line.language
         and new_line.writer == old_line.writer
     })
 
     tx.guard_rule("a line keeps its delivery, its language and its writer", stays_put)
+
+    // The scorer's corrections return other people's lines, which leaves their words alone.
+    own_words = lines.all_changes(before.lines, ((id, _), old_row, new_row) => {
+      reader = private_rows.read_as(id)
+      (was, now) = (old_row?.read(reader), new_row?.read(reader))
+      is_own = (was?.writer else now?.writer) == tx.user_id
+      is_own
+        or (before.is_scorer(id, tx.user_id)
+          and (now is none or now?.wording.source == was?.wording.source))
+    })
+
+    tx.guard_rule("only its writer words a line, though the scorer may remove it", own_words)
   }
 }

@@ -68,3 +68,14 @@ test "a line keeps its delivery, its language and its writer" {
   expect not may_save("ann", "a", Line { ..anns_line(), language: "hi" })
   expect not may_save("ann", "a", Line { ..anns_line(), writer: "cy" })
 }
+
+test "only its writer words a line, though the scorer may remove it" {
+  for other in ["cy", "sam"] {
+    expect not may_save(other, "a", anns_line("What a shot!"))
+    expect not may_save(other, "b", anns_line())
+  }
+
+  expect not is_allowed("cy", state => state.lines.remove(("m", "a")))
+  expect is_allowed("ann", state => state.lines.remove(("m", "a")))
+  expect is_allowed("sam", state => state.lines.remove(("m", "a")))
+}
