@@ -2,6 +2,7 @@
 // after every step. The model is written from SPEC.md and NOTES.md, and calls none of the server's
 // code. It keeps a copy of the whole innings for each moment, and knows nothing of revisions.
 import json
+import random
 import server/scenarios { TestClient, anonymous, kill, start, wait }
 import ./scenes { feed, with_crew }
 
@@ -31,7 +32,24 @@ type Step =
   | pause(Pause)
   | crash
 
-type Steps = List<Step> where it.size <= 24
+// Short lists seldom have a correction that lands while a line is held, so every match is long.
+const steps_per_match = 60
+
+fn any_step(edit rng: random.Rng) -> Step {
+  played = Played {
+    kind: Kind.all[rng.below(4)],
+    batter: Batter.all[rng.below(2)],
+    runs: rng.below(5),
+  }
+
+  match rng.below(20) {
+    0..=2 => :record(played)
+    3..=7 => :correct(rng.below(4), played)
+    8..=13 => :write(Language.all[rng.below(2)], rng.below(4), rng.below(4), rng.below(2) == 0)
+    14..=18 => :pause(1 + rng.below(9))
+    else => :crash
+  }
+}
 
 // The innings just after the scorer recorded or corrected delivery `touched`.
 data Snapshot { at: Int, touched: Int, innings: List<Played> }
@@ -184,12 +202,13 @@ const opening: List<Step> = List.filled(6, Step.record(Played {
 
 const closing: List<Step> = List.filled(6, Step.pause(3))
 
-test "each audience has what a plain model gives it" (steps: Steps) {
+test "each audience has what a plain model gives it" (seed: u64) {
   set_time_limit(5m)
   with_crew((game, sam, ann) => {
     var model = Model {}
     for step in opening { model.take_step(step, game, sam, ann) }
-    for step in steps + closing {
+    var rng = random.new(seed)
+    for step in List.filled_by(steps_per_match, _ => any_step(edit rng)) + closing {
       model.take_step(step, game, sam, ann)
       model.compare(game, ann)
     }

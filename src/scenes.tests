@@ -48,7 +48,7 @@ pub fn comment(writer: TestClient, game: Str, language: Str, delivery: Int, text
 
 // What that audience reads, from the top of their feed down.
 pub fn feed(game: Str, language: Str) -> List<Text> {
-  page = anonymous().get("{game}/feeds/{language}/lines")
+  page = anonymous().get("{game}/feeds/{language}/lines?limit=100")
   List.filled_by(page.int_at("lines.size"), at => {
     "{page.text_at("lines.{at}.label")} {page.text_at("lines.{at}.text")}"
   })
