@@ -9,8 +9,7 @@ pub fn aired_revision(entries: [Entry], delay: DelaySeconds, now: Moment) -> Siz
   claim every entry in entries[..result] { is_due(entry, delay, now) }
   claim result == entries.size or not is_due(entries[result], delay, now)
 
-  shown_until = now - Duration.from_seconds(delay)
-  entries.find_where(entry => entry.at > shown_until) else entries.size
+  entries.find_where(entry => now - entry.at < Duration.from_seconds(delay)) else entries.size
 }
 
 pub spec fn is_due(entry: Entry, delay: Int, now: Moment) -> Bool {

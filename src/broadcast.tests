@@ -22,3 +22,8 @@ test "an entry that was made after the clock went back doesn't jump ahead" {
   expect aired_revision(entries, 30, second(129)) == 0
   expect aired_revision(entries, 30, second(130)) == 2
 }
+
+test "a delay isn't cut short at the earliest time that there is" {
+  dawn = Moment.epoch() - forever
+  expect aired_revision([Entry { at: dawn, delivery: 1, ball: faced("kohli", 1) }], 1, dawn) == 0
+}
