@@ -83,6 +83,20 @@ pub fn Crew.permit_removal(self, state: State, line_id: Str) {
   if @is_scorer { _ = @line(state, line_id) } else { _ = @line_to_rewrite(state, line_id) }
 }
 
+// Every line is as it was, except that this match's may have been returned.
+pub spec fn Crew.changed_no_words(self, before: State, after: State) -> Bool {
+  every key: (Text, Text) {
+    identical(before.lines.row(key), after.lines.row(key))
+      or (key.0 == @reader.owner
+        and before.lines.row(key)?.read(@reader) is some(was)
+        and after.lines.row(key)?.read(@reader) is some(now)
+        and now.delivery == was.delivery
+        and now.language == was.language
+        and now.writer == was.writer
+        and now.wording.source == was.wording.source)
+  }
+}
+
 fn entries_of(state: State, reader: Reader) -> List<Entry> {
   state.entries.all().under(reader.owner).map(row => {
     row.value().read(reader) else panic("an entry belongs to the match in its key")

@@ -110,7 +110,8 @@ fn create(caller: SignedIn<Text>, request: Request, id: Str, new: NewLine) -> Re
     }
 
     line_id = tx.new_id()
-    save(edit state, crew, line_id, line)
+    state.lines.insert((id, line_id), Private(id, line))
+    check_milestone_quota(state, id)
     Created(Desk(crew, book, tx.now).view(line_id, line)).respond()
   })
 }
@@ -130,7 +131,8 @@ fn rewrite(
     book = crew.scorebook(state)
     desk = Desk(crew, book, tx.now)
     line.rewrite(draft(crew, book, line.delivery, new.text, new.milestone), desk.aired_for(line))
-    save(edit state, crew, line_id, line)
+    state.lines.put((id, line_id), Private(id, line))
+    check_milestone_quota(state, id)
     http.json_of(200, desk.view(line_id, line))
   })
 }
@@ -143,9 +145,8 @@ fn remove(caller: SignedIn<Text>, request: Request, id: Str, line_id: Str) -> Re
   })
 }
 
-fn save(edit state: State, crew: Crew, line_id: Str, take line: Line) {
-  state.lines.put((crew.match_id(), line_id), Private(crew.match_id(), line))
-  if state.lines.count_by(it => it.milestones, crew.match_id()) > max_milestones {
+fn check_milestone_quota(state: State, match_id: Str) {
+  if state.lines.count_by(it => it.milestones, match_id) > max_milestones {
     fail error.conflict("the match already has {max_milestones} milestone lines", code: "quota")
   }
 }
@@ -229,15 +230,19 @@ pub fn return_unsupported(
   book: Scorebook,
   correction: Entry,
 ) -> List<LineId> {
+  claim crew.changed_no_words(old state, state)
+
   desk = Desk(crew, book, correction.at)
   var returned = List<LineId>()
   for (_, line_id) in state.lines.all_with_key(it => it.milestones, crew.match_id()).keys() {
+    invariant crew.changed_no_words(old state, state)
+
     var line = crew.line(state, line_id)
     if line.delivery < correction.delivery { continue }
 
     line.review(book, correction, desk.aired_for(line))
     if line.returned is not none {
-      save(edit state, crew, line_id, line)
+      state.lines.put((crew.match_id(), line_id), Private(crew.match_id(), line))
       returned.push(line_id)
     }
   }

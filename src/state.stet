@@ -73,17 +73,22 @@ pub State is saved_state.Stored {
 
     is_own_match = matches.all_old_rows(before.matches, game => game.scorer == tx.user_id)
       and matches.all_new_values(before.matches, game => game.scorer, id => id == tx.user_id)
-    tx.guard_rule("only its scorer changes a match", is_own_match)
+    kept_is_own_match = tx.keeps_rule("only its scorer changes a match", is_own_match)
+    proved require kept_is_own_match
 
     by_scorer =
       entries.all_changes(before.entries, ((id, _), _, _) => before.is_scorer(id, tx.user_id))
-    tx.guard_rule("only its scorer writes in a scorebook", by_scorer)
+    kept_by_scorer = tx.keeps_rule("only its scorer writes in a scorebook", by_scorer)
+    proved require kept_by_scorer
 
     // Audiences are still watching the past, so it has to stay as it was.
-    tx.guard_rule("an entry is never changed", entries.all_old_rows(before.entries, _ => false))
+    only_grows = entries.all_old_rows(before.entries, _ => false)
+    kept_only_grows = tx.keeps_rule("an entry is never changed", only_grows)
+    proved require kept_only_grows
 
     by_crew = lines.all_changes(before.lines, ((id, _), _, _) => before.is_in_crew(id, tx.user_id))
-    tx.guard_rule("only its crew changes a match's lines", by_crew)
+    kept_by_crew = tx.keeps_rule("only its crew changes a match's lines", by_crew)
+    proved require kept_by_crew
 
     stays_put = lines.all_changes(before.lines, (_, old_row, new_row) => {
       (some(was), some(now)) = (old_row, new_row) else return true
@@ -94,7 +99,9 @@ pub State is saved_state.Stored {
         and new_line.writer == old_line.writer
     })
 
-    tx.guard_rule("a line keeps its delivery, its language and its writer", stays_put)
+    kept_stays_put =
+      tx.keeps_rule("a line keeps its delivery, its language and its writer", stays_put)
+    proved require kept_stays_put
 
     // The scorer's corrections return other people's lines, which leaves their words alone.
     own_words = lines.all_changes(before.lines, ((id, _), old_row, new_row) => {
@@ -106,6 +113,8 @@ pub State is saved_state.Stored {
           and (now is none or now?.wording.source == was?.wording.source))
     })
 
-    tx.guard_rule("only its writer words a line, though the scorer may remove it", own_words)
+    kept_own_words =
+      tx.keeps_rule("only its writer words a line, though the scorer may remove it", own_words)
+    proved require kept_own_words
   }
 }
