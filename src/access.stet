@@ -126,7 +126,10 @@ pub data AiredLine { delivery: DeliveryId, wording: Wording }
 
 // Returns none if the line isn't on air.
 pub fn Audience.open(self, stored: Private<Line>) -> AiredLine? {
-  claim if result is some(aired) { aired.wording.airs_from <= @book.entries.size }
+  claim if result is some(aired) {
+    aired.wording.airs_from <= @book.entries.size
+      and not (aired.wording.airs_until is some(end) and end <= @book.entries.size)
+  }
 
   line = stored.read(@reader) else panic("a line belongs to the match in its key")
   AiredLine { delivery: line.delivery, wording: try line.shown_at(@book.revision()) }

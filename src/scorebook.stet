@@ -13,12 +13,26 @@ const max_wickets = 10
 
 // `balls` has each delivery as it now stands, in the order that they were bowled.
 pub type Scorebook { pub readonly entries: List<Entry> = [], pub readonly balls: List<Ball> = [] }
+  claim @balls == replayed(@entries)
+
+// Each delivery has its latest entry's ball, and nothing else decides it.
+spec fn replayed(entries: [Entry]) -> [Ball] {
+  last = entries.last() else return []
+  before = replayed(entries[..entries.size - 1])
+  if last.delivery > before.size { return before + [last.ball] }
+  before[..last.delivery - 1] + [last.ball] + before[last.delivery..]
+}
 
 pub fn Scorebook.new(take entries: List<Entry>) -> Scorebook {
   claim result.entries == old entries
 
   var balls = List<Ball>()
-  for entry in entries { apply(edit balls, entry) }
+  for at, entry in entries {
+    invariant balls == replayed(entries[..at])
+
+    apply(edit balls, entry)
+  }
+
   Scorebook { entries, balls }
 }
 

@@ -36,6 +36,10 @@ pub Scorecard is Json
 
 // Returns a card for each innings that has begun.
 pub fn scorecards(balls: [Ball]) -> List<Scorecard> {
+  claim every card in result {
+    card.total == runs_scored(balls.filter(ball => ball.innings == card.innings))
+  }
+
   var cards = List<Scorecard>()
   for innings in 1..=4 {
     played = balls.filter(ball => ball.innings == innings)
@@ -45,11 +49,27 @@ pub fn scorecards(balls: [Ball]) -> List<Scorecard> {
   cards
 }
 
+spec fn runs_scored(balls: [Ball]) -> Int {
+  balls.sum(
+    ball => ball.runs
+      + ball.penalty
+      + if ball.kind is :wide | :no_ball | :no_ball_bye | :no_ball_leg_bye { 1 } else { 0 }
+  )
+}
+
 fn scorecard(innings: InningsNumber, balls: [Ball]) -> Scorecard {
-  claim result.total == balls.sum(ball => ball.team_runs())
+  claim result.innings == innings and result.total == runs_scored(balls)
 
   var batters = Map<PlayerId, Batting>(), extras = Extras {}, total = 0
   for ball in balls {
+    invariant batters.values().sum(batting => batting.runs)
+        + extras.wides
+        + extras.no_balls
+        + extras.byes
+        + extras.leg_byes
+        + extras.penalty
+      == total
+
     total += ball.team_runs()
     extras.add(ball)
     credit_batters(edit batters, ball)

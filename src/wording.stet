@@ -1,7 +1,8 @@
 // What a line says, and which revisions of the scorebook it may be shown with.
 import server/store
 import ./ball { Ball }
-import ./fixture { Fixture }
+import ./broadcast
+import ./fixture { DelaySeconds, Fixture }
 import ./milestone { Milestone }
 import ./scorebook { DeliveryId, Scorebook }
 import ./template { Part }
@@ -89,4 +90,31 @@ pub fn Wording.is_shown_at(self, revision: Int) -> Bool {
 // Takes it off the air from that revision on, unless it already ends sooner.
 pub fn Wording.end_at(edit self, revision: Int) {
   @airs_until = min(revision, @airs_until else revision)
+}
+
+// The harm that holding a line is there to prevent, from a viewer's side. Whatever is entered after
+// a line is written, and whatever the delay is by then, they can't read it while they've yet to see
+// something that had already happened to a ball that it mentions.
+pub proof fn never_spoils(
+  fixture: Fixture,
+  book: Scorebook,
+  delivery: DeliveryId,
+  source: Source,
+  milestone: Milestone?,
+  later: Scorebook,
+  delay: DelaySeconds,
+  now: Moment,
+) {
+  require book.entries.size <= later.entries.size
+    and later.entries[..book.entries.size] == book.entries
+  claim if (some(draft(fixture, book, delivery, source, milestone)) catch _ { none })
+        is some(written)
+      and written.is_shown_at(broadcast.aired_revision(later.entries, delay, now)) {
+    every entry in book.entries {
+      if entry.delivery == delivery
+          or any part in written.parts { part is :fact(_, cited) and cited == entry.delivery } {
+        broadcast.is_due(entry, delay, now)
+      }
+    }
+  }
 }
