@@ -13,7 +13,8 @@ const max_matches_per_scorer = 10_000
 const max_commentators = 100
 
 pub fn add_routes(edit router: http.Router<Text>) {
-  router.write("POST /matches", create)
+  // Two full squads, with names in every language, are larger than any other request.
+  router.with(http.Options { max_body: 2 << 20 }, group => group.write("POST /matches", create))
   router.read("GET /matches", list)
   router.read("GET /matches/:id", show)
   router.write("PUT /matches/:id/feeds/:language", set_delay)

@@ -18,9 +18,15 @@ const max_entries = 10_000
 
 pub fn add_routes(edit router: http.Router<Text>) {
   router.write("POST /matches/:id/deliveries", record)
-  router.write("PUT /matches/:id/deliveries/:delivery", correct)
   router.read("GET /matches/:id/deliveries", list)
   router.read("GET /matches/:id/score", show_score)
+
+  // With every quota full, checking the milestones takes about half a second, which is too close to
+  // the usual limit.
+  router.with(
+    http.Options { cpu: 5s },
+    group => group.write("PUT /matches/:id/deliveries/:delivery", correct),
+  )
 }
 
 data DeliveryView is Json { id: DeliveryId, label: Text, ball: format.Flat<Ball> }

@@ -1,18 +1,35 @@
-// A short check of the built server, on real sockets and files.
+// Plays a match the length of a Test on the built server, with real sockets, files and time.
+// slow/largest.py fills every quota.
 import exec
 import json { Json }
 import settings
+import tasks
 import unix
 import web
 
-data Login is Json { name: Text, password: Text }
 data Joined is Json { token: Text }
 data Created is Json { id: Text }
+data Delivery is Json { id: Int, label: Text }
+data Correction is Json { returned_lines: List<Text> }
+data Line is Json { label: Text, text: Text }
+data Feed is Json { lines: List<Line> }
 
+const deliveries = 2_700
+
+// Tamil is so far behind that it never gets to the first ball.
 const fixture = `
-  {"title":"The final","delay_seconds":{"en":0},"teams":[
+  {"title":"The final","delay_seconds":{"en":1,"ta":3600},"teams":[
   {"name":"India","players":[{"id":"kohli","name":"Virat Kohli"}]},
   {"name":"Australia","players":[{"id":"starc","name":"Mitchell Starc"}]}]}
+  `
+
+const single = `{"innings":1,"batter":"kohli","bowler":"starc","runs":1}`
+const wide = `{"innings":1,"batter":"kohli","bowler":"starc","runs":1,"kind":"wide"}`
+const report = `{"language":"en","delivery":2700,"text":"{batter} has {runs:kohli} of {total}"}`
+
+const celebration = `
+  {"language":"en","delivery":2700,"text":"A record!",
+  "milestone":{"kind":"batter_runs","player":"kohli","runs":2700}}
   `
 
 // Starts the server, and waits until it says that it's ready.
@@ -26,11 +43,37 @@ fn start() -> exec.Child {
 
 fn main() {
   url = settings.url("URL") else panic("URL isn't set")
-  var api = web.Client { site: web.site(url) }, server = start()
-  login = Login { name: "ann", password: "a long password" }
-  token = api.post_json<Joined>("/join", json.encode(login)).token
-  api.auth = web.bearer_from_secret(copy token, url)
-  _ = api.post_json<Created>("/matches", fixture)
+  viewer = web.Client { site: web.site(url) }
+  var scorer = web.Client { site: web.site(url) }, server = start()
+  token = scorer.post_json<Joined>("/join", `{"name":"sam","password":"a long password"}`).token
+  scorer.auth = web.bearer_from_secret(copy token, url)
+
+  id = scorer.post_json<Created>("/matches", fixture).id
+  for _ in 0..deliveries {
+    _ = scorer.post_json<Delivery>("/matches/{id}/deliveries", single)
+  }
+
+  for line in [report, report.replace(`"en"`, `"ta"`)] {
+    _ = scorer.post_json<Created>("/matches/{id}/lines", line)
+  }
+
+  celebrated = scorer.post_json<Created>("/matches/{id}/lines", celebration)
+  reply =
+    scorer.request("/matches/{id}/deliveries/1", web.Request { method: "PUT", body: :json(wide) })
+  correction = json.decode<Correction>(reply.body)
+  if correction.returned_lines != [celebrated.id] { panic("the milestone wasn't returned") }
+
+  _ = exec.stop(server, :kill, 0s)
+  server = start()
+  _ = tasks.sleep(1100ms)
+  repaired = Line { label: "449.5", text: "Virat Kohli has 2699 of 2701" }
+  if viewer.get_json<Feed>("/matches/{id}/feeds/en/lines").lines != [repaired] {
+    panic("the English feed is wrong")
+  }
+
+  if not viewer.get_json<Feed>("/matches/{id}/feeds/ta/lines").lines.is_empty() {
+    panic("the Tamil feed is early")
+  }
 
   // On Windows, :term is a kill.
   stopped = exec.stop(server, :term, 10s)

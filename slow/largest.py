@@ -1,0 +1,98 @@
+#!/usr/bin/env python3
+"""Fills one match to every quota, and times each route on it. This takes a few minutes.
+
+Usage: slow/largest.py PROGRAM [PORT]
+"""
+import http.client
+import json
+import os
+import subprocess
+import sys
+import tempfile
+import time
+
+ENTRIES, LINES, MILESTONES, LANGUAGES, SQUAD = 10_000, 100_000, 5_000, 32, 30
+program, port = os.path.abspath(sys.argv[1]), int(sys.argv[2]) if len(sys.argv) > 2 else 8391
+
+
+class Server:
+    def __init__(self, folder):
+        self.process = subprocess.Popen(
+            [program], cwd=folder, env={**os.environ, "PORT": str(port)},
+            stdout=subprocess.PIPE, stderr=subprocess.DEVNULL)
+        assert self.process.stdout.readline(), "the server didn't start"
+        self.connection = http.client.HTTPConnection("127.0.0.1", port)
+        self.headers = {"content-type": "application/json"}
+
+    def call(self, method, path, body=None, status=200):
+        self.connection.request(method, path, body and json.dumps(body), self.headers)
+        response = self.connection.getresponse()
+        reply = response.read()
+        assert response.status == status, (method, path, response.status, reply[:200])
+        return json.loads(reply) if reply else None
+
+    def timed(self, name, *request, **expected):
+        began = time.monotonic()
+        reply = self.call(*request, **expected)
+        print(f"{(time.monotonic() - began) * 1000:7.1f} ms  {name}", flush=True)
+        return reply
+
+
+def player(team, number):
+    return f"{team}-{number}".rjust(32, "x")
+
+
+def fill(server):
+    token = server.call("POST", "/join", {"name": "sam", "password": "a long password"})["token"]
+    server.headers["authorization"] = f"Bearer {token}"
+    languages = [f"l{n}" for n in range(LANGUAGES)]
+    names = {language: "n" * 200 for language in languages}
+    teams = [
+        {"name": team, "players": [{"id": player(team, n), "name": "n" * 200, "names": names} for n in range(SQUAD)]}
+        for team in "ab"]
+    fixture = {"title": "t" * 200, "teams": teams, "delay_seconds": dict.fromkeys(languages, 0)}
+    game = "/matches/" + server.timed("set up", "POST", "/matches", fixture, status=201)["id"]
+
+    batter, last = player("a", SQUAD - 1), ENTRIES - 1
+    ball = {"innings": 1, "batter": batter, "bowler": player("b", SQUAD - 1), "runs": 1}
+    server.call("POST", f"{game}/deliveries", ball, 201)
+    for n in range(LINES - MILESTONES - 100):
+        line = {"language": languages[n % LANGUAGES], "delivery": 1, "text": "{batter} takes a single"}
+        server.call("POST", f"{game}/lines", line, 201)
+    for _ in range(last - 2):
+        server.call("POST", f"{game}/deliveries", ball, 201)
+    server.timed("record", "POST", f"{game}/deliveries", ball, status=201)
+
+    milestone = {"kind": "batter_runs", "player": batter, "runs": last}
+    line = {"language": "l1", "delivery": last, "text": "There it is!", "milestone": milestone}
+    for _ in range(MILESTONES):
+        server.call("POST", f"{game}/lines", line, 201)
+    server.call("POST", f"{game}/lines", line, 409)
+
+    line = {"language": "l0", "delivery": last, "text": (f"{{runs:{batter}}}" * 20).ljust(4000, ".")}
+    for _ in range(99):
+        server.call("POST", f"{game}/lines", line, 201)
+    line_id = server.timed("write a line", "POST", f"{game}/lines", line, status=201)["id"]
+    server.call("POST", f"{game}/lines", line, 409)
+    server.timed("rewrite it", "PUT", f"{game}/lines/{line_id}", {"text": line["text"]})
+
+    corrected = server.timed("correct the first ball", "PUT", f"{game}/deliveries/1", {**ball, "kind": "wide"})
+    assert (len(corrected["renumbered"]), len(corrected["returned_lines"])) == (last - 1, MILESTONES)
+    server.call("POST", f"{game}/deliveries", ball, 409)
+    for path in ["", "/score", "/deliveries", "/lines?limit=100", "/returned-lines?limit=100",
+                 "/feeds/l0/score", "/feeds/l0/lines?limit=100", "/feeds/l1/lines?limit=100"]:
+        server.timed(f"GET {path or 'the match'}", "GET", game + path)
+    return game
+
+
+with tempfile.TemporaryDirectory() as data:
+    server = Server(data)
+    try:
+        game = fill(server)
+        print(next(row for row in open(f"/proc/{server.process.pid}/status") if "VmHWM" in row), end="")
+        server.process.kill()
+        server.process.wait()
+        server = Server(data)
+        assert server.call("GET", f"{game}/feeds/l0/score")["innings"][0]["total"] == ENTRIES
+    finally:
+        server.process.kill()
