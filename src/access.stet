@@ -21,11 +21,15 @@ pub check Crew {
 }
 
 pub fn crew_for(state: State, caller: SignedIn<Text>, match_id: Str) -> Crew {
+  claim if succeeds { state.is_in_crew(result.reader.owner, caller.id) }
+
   admit(state, caller.id, match_id)
 }
 
 // Use this inside a change, so that a proof of the rules knows who it's for.
 pub fn writer_for(state: State, tx: Tx, match_id: Str) -> Crew {
+  claim if succeeds { state.is_in_crew(result.reader.owner, tx.user_id) }
+
   admit(state, tx.user_id, match_id)
 }
 
