@@ -10,6 +10,9 @@
   over that the umpire miscounted stands, and that can't be recorded here.
 - **When did a ball happen?** Taken as when the scorer recorded it. A slow scorer makes commentary
   late, and never early.
+- **What does a line refer to?** Taken as its own delivery, those that it cites, the play before
+  them, and the players that it names by reference. The service doesn't read the prose. So "Out!" on
+  the wrong delivery can air early, and a "Fifty!" with no `milestone` is never returned.
 
 ## Rules that must always hold
 
@@ -22,3 +25,30 @@
    are right.
 6. A milestone that the score no longer supports comes back to its writer, and doesn't stay on air.
 7. Only the scorer changes the score, only I reword my lines, and only the crew sees live play.
+
+## Other rules
+
+- A delivery that isn't legal has the label of the legal ball that replaces it.
+- A delivery can't be removed or put between two others. One that was recorded by mistake is
+  corrected to `dead`, and one that was missed is recorded late.
+- A delivery is refused (422) if its players are on the wrong sides, its wicket can't fall that way,
+  that player is already out, or it's an eleventh wicket. Strike, bowling changes and the end of an
+  innings aren't checked.
+- A correction that changes nothing isn't entered.
+- A line has to name a recorded delivery, so there's no commentary before the first ball. One that's
+  ahead of the scorer gets 409, and can be sent again.
+- A line about play that has already aired goes out at once.
+- A line that names a player waits for that player's first delivery. If they haven't had one, it
+  waits for all the play that was recorded when it was written.
+- A milestone comes back if a correction moves it to another delivery, as well as if it's gone.
+- A returned line that was on air stays there until the correction reaches its audience. One that
+  was still held never airs. It stays returned until it's rewritten, even if the correction is undone.
+- While a rewrite is held, the audience keeps the old wording. Removing a line takes it down at once.
+- A new delay applies at once, so a longer one takes the score and the lines back with it.
+- Anyone may join, and any of the crew may write in any of the match's languages. A commentator
+  isn't asked before they're added, and their lines stay when they're removed.
+- A match's title and teams can't change. Matches, languages and accounts can't be deleted.
+- A scorer may have 10,000 matches. A match may have 30 players a side, 32 languages, 100
+  commentators, 10,000 deliveries and corrections together, and 100,000 lines, of which 5,000 may
+  rest on milestones. A line may have 4,000 bytes and 20 references. A delivery may have 20 runs and
+  20 in penalties, and a delay may be a week.

@@ -1,3 +1,123 @@
 # Commentary That Waits for Play
 
 An HTTP service that releases cricket commentary in step with each language's delayed broadcast.
+
+A scorer records deliveries, and commentators write lines that refer to players, totals and balls.
+Each audience gets the score, and each line, only once its own broadcast has shown the play. When
+the scorer corrects a delivery, the balls are renumbered, the lines are repaired, and any milestone
+that no longer stands goes back to its writer. [NOTES.md](NOTES.md) has the finer rules.
+
+## Running it
+
+    stet build
+    tmp/main
+
+It listens on `HOST` and `PORT` (127.0.0.1 and 8080), and keeps its data in the folder `DATA` (data).
+
+In this example Sam both scores and commentates, and English is two seconds behind the ground.
+
+```sh
+url=http://127.0.0.1:8080
+field() { python3 -c "import json, sys; print(json.load(sys.stdin)['$1'])"; }
+token=$(curl -s $url/join --json '{"name": "sam", "password": "a long password"}' | field token)
+sam() { curl -s -H "Authorization: Bearer $token" "$@"; echo; }
+
+match=$url/matches/$(sam $url/matches --json '{
+  "title": "The final",
+  "delay_seconds": {"en": 2, "hi": 120},
+  "teams": [
+    {"name": "India", "players": [{"id": "kohli", "name": "Kohli", "names": {"hi": "कोहली"}}]},
+    {"name": "Australia", "players": [{"id": "starc", "name": "Starc"}]}]}' | field id)
+
+ball='"innings": 1, "batter": "kohli", "bowler": "starc"'
+sam $match/deliveries --json "{$ball, \"runs\": 4}"
+sam $match/deliveries --json "{$ball, \"runs\": 6}"
+sam $match/lines --json '{"language": "en", "delivery": 2, "text": "Six for {batter}! {total}/{wickets}"}'
+sam $match/lines --json '{"language": "en", "delivery": 2, "text": "Double figures for him",
+  "milestone": {"kind": "batter_runs", "player": "kohli", "runs": 10}}'
+
+curl -s $match/feeds/en/lines            # nothing yet
+sleep 2; curl -s $match/feeds/en/lines   # both lines, at 0.2
+
+sam -X PUT $match/deliveries/1 --json "{$ball, \"runs\": 4, \"kind\": \"wide\"}"
+sam $match/returned-lines                # "Double figures for him"
+sleep 2; curl -s $match/feeds/en/lines   # "Six for Kohli! 11/0", now at 0.1
+```
+
+## Routes
+
+The *crew* of a match is its scorer, who set it up, and the commentators that they've added.
+
+| Route | Who | What |
+|-|-|-|
+| `POST /join`, `/login` | anyone | Takes `name` and `password`, and returns a bearer `token` |
+| `POST /logout` | member | Ends that token |
+| `POST /matches` | member | Sets up a match, as above |
+| `GET /matches` | member | The matches that they work on |
+| `GET /matches/:id` | anyone | Its teams, languages and delays |
+| `GET /matches/:id/feeds/:language/score` | anyone | The scorecards, as that broadcast has them |
+| `GET /matches/:id/feeds/:language/lines` | anyone | The lines on air, latest delivery first |
+| `PUT /matches/:id/feeds/:language` | scorer | Adds a language or changes its `delay_seconds` |
+| `POST /matches/:id/commentators` | scorer | Adds the member with that `name` |
+| `DELETE /matches/:id/commentators/:member` | scorer | Removes one, by their id |
+| `POST /matches/:id/deliveries` | scorer | Records the next delivery, and returns its `id` and `label` |
+| `PUT /matches/:id/deliveries/:delivery` | scorer | Replaces one, and lists what's `renumbered` and the `returned_lines` |
+| `GET /matches/:id/score`, `/deliveries`, `/commentators` | crew | These, as they stand now |
+| `POST /matches/:id/lines` | crew | Writes a line: `language`, `delivery`, `text` and perhaps a `milestone` |
+| `GET /matches/:id/lines`, `/lines/:line_id` | crew | Lines, each `held`, `on_air` or `returned`, with a live `preview` |
+| `GET /matches/:id/returned-lines` | crew | Their own lines that have come back |
+| `PUT /matches/:id/lines/:line_id` | its writer | Replaces its `text` and `milestone` |
+| `DELETE /matches/:id/lines/:line_id` | its writer, or the scorer | Removes it |
+
+Lists of matches and lines take `?limit=` (up to 100), and `?from=` with the last page's `next`. Send
+an `Idempotency-Key` header with a write, and a retry won't score the same ball twice. A refusal has
+an `error` code and a `message`.
+
+**A delivery** has an `innings` (1 to 4), a `batter` and a `bowler`. The rest is optional:
+
+- `kind`: `fair` (the default), `bye`, `leg_bye`, `wide`, `no_ball`, `no_ball_bye`,
+  `no_ball_leg_bye` or `dead`.
+- `runs`, not counting the one for a wide or a no-ball, and `penalty` runs to the batting side.
+- `wicket`: a `player` and `how`, which is `bowled`, `caught`, `lbw`, `stumped`, `hit_wicket`,
+  `run_out`, `obstructing`, `hit_twice`, `timed_out` or `retired_out`.
+
+Its `id` counts the match's deliveries from 1, and never changes. Its `label`, such as 12.3, can.
+
+**References** in a line are filled in as of its own delivery. Add `@` and a delivery's id to use
+another, as in `{ball@12}` or `{runs:kohli@12}`. Write `{{` and `}}` for braces.
+
+| Reference | Gives |
+|-|-|
+| `{ball}` | The label |
+| `{batter}`, `{bowler}` | Their name, in the line's language |
+| `{player:kohli}` | That player's name. It takes no `@` |
+| `{total}`, `{wickets}` | The innings' runs and wickets |
+| `{runs:kohli}`, `{wickets:starc}` | A batter's runs or a bowler's wickets in the innings |
+
+**A milestone** has to be reached on the line's own delivery. It's one of these:
+
+    {"kind": "batter_runs", "player": "kohli", "runs": 50}
+    {"kind": "team_runs", "runs": 100}
+    {"kind": "bowler_wickets", "player": "starc", "wickets": 5}
+    {"kind": "wicket", "player": "kohli"}
+
+## What's proved, and what's only tested
+
+The numbers are those of the rules in NOTES.md. The proofs take the server library's word for
+storage and sign-in, and trust the machine's clock.
+
+| Rule | Proved | Only tested |
+|-|-|-|
+| 1 | The scorebook that an audience is given has only entries that are at least its delay old, and its deliveries are rebuilt from those alone. No route can open the stored play except as the crew or as an audience | That the routes stamp entries with the real time, and read the feed that was asked for |
+| 2 | A line isn't shown until its own delivery and each that it cites have aired, with every correction of them that came before it was written | Finding the references in the text, waiting for a named player, passing the right scorebook to those functions, and that no line is held too long |
+| 3 | On every scorecard the batters' runs and the extras add up to the total, which is all that the innings' deliveries scored | Which batter, or which kind of extra, gets each run |
+| 4 | No route changes a stored line's delivery, language or writer, or edits or removes an entry. A correction moves no other delivery | |
+| 5 | Every label is the count of legal balls before it in its innings, in sixes | Writing labels, names and scores into a line |
+| 6 | A line isn't accepted with a milestone that fails its check. One that fails when it's checked again is marked returned, and that wording is never shown with the corrected score | The check itself, that a correction checks every line that it could affect, and the old wording that stays up during a rewrite |
+| 7 | Only the scorer changes a match or its scorebook. Only the crew changes lines, and only its writer changes a line's text. Live play is opened only for the crew | The status codes, and that a route asks about the match in its path |
+
+The tests also play generated matches against a plain model, check that no route lets a viewer tell
+that a wicket, a correction or a line is on its way, and race writes through crashes and disk faults.
+
+`slow/largest.py tmp/main` fills one match to every quota. There, the slowest read took about 60 ms,
+the slowest correction about 0.4 s, and the server about 60 MB.
