@@ -27,11 +27,7 @@ pub fn Scorebook.new(take entries: List<Entry>) -> Scorebook {
   claim result.entries == old entries
 
   var balls = List<Ball>()
-  for at, entry in entries {
-    invariant balls == replayed(entries[..at])
-
-    apply(edit balls, entry)
-  }
+  for entry in entries { apply(edit balls, entry) }
 
   Scorebook { entries, balls }
 }
