@@ -13,16 +13,20 @@ type Batter = kohli | gill
 type Runs = Int where 0 <= it <= 4
 data Played { kind: Kind, batter: Batter, runs: Runs }
 
+// Times are in milliseconds.
 table Language | delay: Int {
-  en           | 30
-  hi           | 120
+  en           | 30_000
+  hi           | 120_000
 }
 
 // Counts back from the latest delivery.
 type Back = Int where 0 <= it <= 3
 
-// A wait is a multiple of 7 seconds, which no delay is. So the few milliseconds that requests take
-// never decide whether something has aired.
+// Each step starts exactly on a tick, and no delay is within a second of a whole number of ticks.
+// So the time that requests and restarts take never decides whether something has aired.
+const tick = 3_500
+
+// A number of ticks.
 type Pause = Int where 1 <= it <= 9
 
 type Step =
@@ -64,7 +68,12 @@ data Comment {
   never_airs: Bool = false,
 }
 
-type Model { now: Int = 0, history: List<Snapshot> = [], comments: List<Comment> = [] }
+type Model {
+  began: Moment,
+  now: Int = 0,
+  history: List<Snapshot> = [],
+  comments: List<Comment> = [],
+}
 
 fn total(innings: [Played]) -> Int {
   innings.sum(it => it.runs + if it.kind is :wide | :no_ball { 1 } else { 0 })
@@ -131,6 +140,9 @@ fn Played.json(self) -> Text {
 }
 
 fn Model.take_step(edit self, step: Step, game: Str, sam: TestClient, ann: TestClient) {
+  @now += tick * if step is :pause(ticks) { ticks } else { 1 }
+  wait(@began + Duration.from_ms(@now) - Clock.now())
+
   innings = @innings_at(@now)
   match step {
     :record(played) => {
@@ -164,10 +176,7 @@ fn Model.take_step(edit self, step: Step, game: Str, sam: TestClient, ann: TestC
         })
       }
     }
-    :pause(sevens) => {
-      wait(7s * sevens)
-      @now += 7 * sevens
-    }
+    :pause(_) => {}
     :crash => {
       kill()
       start([])
@@ -200,17 +209,24 @@ const opening: List<Step> = List.filled(6, Step.record(Played {
   runs: 1,
 })) + [Step.write(:en, 0, 1, true), Step.write(:hi, 0, 1, true)]
 
-const closing: List<Step> = List.filled(6, Step.pause(3))
+const closing: List<Step> = List.filled(6, Step.pause(6))
 
-test "each audience has what a plain model gives it" (seed: u64) {
-  set_time_limit(5m)
+fn play_match(seed: u64) {
   with_crew((game, sam, ann) => {
-    var model = Model {}
+    var model = Model { began: Clock.now() }, rng = random.new(seed)
     for step in opening { model.take_step(step, game, sam, ann) }
-    var rng = random.new(seed)
     for step in List.filled_by(steps_per_match, _ => any_step(edit rng)) + closing {
       model.take_step(step, game, sam, ann)
       model.compare(game, ann)
     }
   })
+}
+
+test "each audience has what a plain model gives it" (seed: u64) {
+  set_time_limit(5m)
+  play_match(seed)
+}
+
+test "a match with many restarts stays in step with the plain model" {
+  play_match(15848081796441954380)
 }
