@@ -43,7 +43,10 @@
 - A milestone comes back if a correction moves it to another delivery, as well as if it's gone.
 - A returned line that was on air stays there until the correction reaches its audience. One that
   was still held never airs. It stays returned until it's rewritten, even if the correction is undone.
-- While a rewrite is held, the audience keeps the old wording. Removing a line takes it down at once.
+- While a rewrite is held, the audience keeps the old wording, however often it's rewritten again.
+  If the rewrite is returned, or the old wording's own milestone is taken away, they keep it until
+  that correction reaches them. Only the latest wording's milestone sends a line back.
+- Removing a line takes it down at once.
 - A new delay applies at once, so a longer one takes the score and the lines back with it.
 - Anyone may join, and any of the crew may write in any of the match's languages. A commentator
   isn't asked before they're added, and their lines stay when they're removed.
@@ -52,3 +55,5 @@
   commentators, 10,000 deliveries and corrections together, and 100,000 lines, of which 5,000 may
   rest on milestones. A line may have 4,000 bytes and 20 references. A delivery may have 20 runs and
   20 in penalties, and a delay may be a week.
+- If a rewrite was held, the old wording's milestone still counts toward the 5,000, until the line
+  is next rewritten or that milestone is taken away.

@@ -240,11 +240,11 @@ pub fn return_unsupported(
     var line = crew.line(state, line_id)
     if line.delivery < correction.delivery { continue }
 
-    line.review(book, correction, desk.aired_for(line))
-    if line.returned is not none {
-      state.lines.put((crew.match_id(), line_id), Private(crew.match_id(), line))
-      returned.push(line_id)
-    }
+    verdict = line.review(book, correction, desk.aired_for(line))
+    if verdict is :stands { continue }
+
+    state.lines.put((crew.match_id(), line_id), Private(crew.match_id(), line))
+    if verdict is :returned { returned.push(line_id) }
   }
 
   returned

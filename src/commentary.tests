@@ -178,6 +178,73 @@ test "a rewrite replaces a line at once, unless it refers to something new" {
   })
 }
 
+const kohli_out = `{"kind":"wicket","player":"kohli"}`
+
+fn hold_rewrite(writer: TestClient, line: Str, text: Str, milestone: Str = "null") {
+  body = `{"text":` + json.quote(text) + `,"milestone":` + milestone + `}`
+  expect writer.put(line, body).text_at("status") == "held"
+}
+
+test "a line that comes back while its rewrite is held keeps its old wording until that airs" {
+  with_crew((game, sam, ann) => {
+    _ = scenes.record(sam, game, faced("kohli", 0))
+    line = "{game}/lines/{comment(ann, game, "en", 1, "Big appeal").text_at("id")}"
+    wait(60s)
+    _ = correct(sam, game, 1, bowled("kohli"))
+    hold_rewrite(ann, line, "Given!", kohli_out)
+    wait(20s)
+    expect correct(sam, game, 1, faced("kohli", 0)).int_at("returned_lines.size") == 1
+
+    for pause in [9s, 1s, 19s] {
+      wait(pause)
+      expect feed(game, "en") == ["0.1 Big appeal"]
+    }
+
+    wait(1s)
+    expect feed(game, "en").is_empty() and returned_to(ann, game) == 1
+  })
+}
+
+test "the old wording stays up until the last of two held rewrites airs" {
+  with_crew((game, sam, ann) => {
+    _ = scenes.record(sam, game, faced("kohli", 0))
+    line = "{game}/lines/{comment(ann, game, "en", 1, "Beaten").text_at("id")}"
+    wait(60s)
+    _ = scenes.record(sam, game, faced("kohli", 0))
+    hold_rewrite(ann, line, `Beaten, and again at {ball@2}`)
+    wait(20s)
+    _ = scenes.record(sam, game, bowled("kohli"))
+    hold_rewrite(ann, line, `Beaten, and out at {ball@3}`)
+
+    wait(29s)
+    expect feed(game, "en") == ["0.1 Beaten"]
+    wait(1s)
+    expect feed(game, "en") == ["0.1 Beaten, and out at 0.3"]
+  })
+}
+
+test "an old wording comes down with its own milestone, though the rewrite isn't returned" {
+  with_crew((game, sam, ann) => {
+    _ = scenes.record(sam, game, bowled("kohli"))
+    line = "{game}/lines/{celebrate(ann, game, 1, "Bowled him!", kohli_out).text_at("id")}"
+    wait(60s)
+    _ = scenes.record(sam, game, faced("gill", 0))
+    hold_rewrite(ann, line, `It was checked after {ball@2}`)
+    wait(10s)
+    expect correct(sam, game, 1, faced("kohli", 0, :no_ball)).int_at("returned_lines.size") == 0
+    wait(10s)
+    _ = scenes.record(sam, game, faced("kohli", 4))
+    hold_rewrite(ann, line, `Reprieved, and away at {ball@3}`)
+
+    wait(19s)
+    expect feed(game, "en") == ["0.1 Bowled him!"]
+    wait(1s)
+    expect feed(game, "en").is_empty()
+    wait(10s)
+    expect feed(game, "en") == ["0.1 Reprieved, and away at 0.2"]
+  })
+}
+
 test "only its writer rewrites a line, and they or the scorer may remove it" {
   with_crew((game, sam, ann) => {
     cy = scenes.sign_up("cy")

@@ -7,7 +7,9 @@ import ./wording { Wording }
 // The correction that sent a line back to its writer.
 pub data Return is Json { at: Moment, corrected_delivery: DeliveryId }
 
-// `previous` is what the audience goes on reading while a rewrite is held.
+// `previous` is what the audience goes on reading while a rewrite is held. It gives way when
+// `wording` airs, and has no end of its own until a correction gives it one, because that rewrite
+// may yet be replaced or returned.
 pub data Line {
   writer: Text,
   language: Language,
@@ -30,43 +32,64 @@ pub fn Line.rewrite(edit self, take wording: Wording, aired: Int) {
     @shown_at(aired)?.parts == (old self).shown_at(aired)?.parts
   }
 
+  // What they're reading stays up for all of that time, unless a correction has already ended it.
+  claim every revision in aired..(old wording).airs_from {
+    if (old self).shown_at(aired) is some(seen) and seen.is_shown_at(revision) {
+      @shown_at(revision)?.parts == seen.parts
+    }
+  }
+
   @previous = if aired < wording.airs_from { @shown_at(aired) } else { none }
-  if edit @previous is some(previous) { previous.end_at(wording.airs_from) }
   @wording = wording
   @returned = none
 }
 
+pub type Verdict = stands | previous_withdrawn | returned
+
 // Returns the line to its writer if the book, which ends with a correction, no longer supports its
-// milestone. `aired` is the revision that its audience has reached.
-pub fn Line.review(edit self, book: Scorebook, correction: Entry, aired: Int) {
-  require @delivery <= book.balls.size and @returned is none
+// milestone. If it's only the previous wording's milestone that's gone, that alone comes down.
+// `aired` is the revision that its audience has reached.
+pub fn Line.review(edit self, book: Scorebook, correction: Entry, aired: Int) -> Verdict {
+  require @delivery <= book.balls.size
 
-  spec is_supported = (old self).is_supported_by(book)
-  claim if is_supported { identical(self, old self) } else { @returned is not none }
+  spec is_lost = (old @wording).is_refuted_by(book.balls, old @delivery)
+  claim (result is :returned) == is_lost
+  claim if is_lost { @returned is not none } else { @returned == old @returned }
+  claim if result is :stands { identical(self, old self) }
 
-  // No audience that has seen the correction reads a milestone that it took away.
+  // No audience that has seen the correction reads a line that it sent back.
   claim every revision: Int {
-    if revision >= book.entries.size and not is_supported { not @wording.is_shown_at(revision) }
+    if revision >= book.entries.size and is_lost { @shown_at(revision) is none }
   }
 
-  // A line that vanished early would tell them that the correction is coming.
+  // A line that vanished early would tell them that the correction is coming. So until then they
+  // keep the wording that they have, even if a rewrite would have replaced it.
   claim if aired < book.entries.size {
-    @wording.is_shown_at(aired) == (old @wording).is_shown_at(aired)
+    @shown_at(aired)?.parts == (old self).shown_at(aired)?.parts
   }
 
-  milestone = @wording.milestone else return
-  if milestone.is_reached(book.balls, @delivery) { return }
+  claim every revision in aired..book.entries.size {
+    if is_lost and (old self).shown_at(aired) is some(seen) and seen.is_shown_at(revision) {
+      @shown_at(revision)?.parts == seen.parts
+    }
+  }
 
-  // If it's still held, it never airs.
-  @wording.end_at(if @wording.is_shown_at(aired) { book.revision() } else { @wording.airs_from })
-  @returned = Return { at: correction.at, corrected_delivery: correction.delivery }
+  if @wording.is_refuted_by(book.balls, @delivery) {
+    @wording.withdraw(book.revision(), aired)
+    if edit @previous is some(previous) { previous.withdraw(book.revision(), aired) }
+    @returned = Return { at: correction.at, corrected_delivery: correction.delivery }
+    return :returned
+  }
+
+  if edit @previous is some(previous) and previous.is_refuted_by(book.balls, @delivery) {
+    previous.withdraw(book.revision(), aired)
+    return :previous_withdrawn
+  }
+
+  :stands
 }
 
-spec fn Line.is_supported_by(self, book: Scorebook) -> Bool {
-  if @wording.milestone is some(claimed) { claimed.is_reached(book.balls, @delivery) } else { true }
-}
-
-// Whether a later correction could send it back.
+// Whether a later correction could take either of its wordings down.
 pub fn Line.rests_on_milestone(self) -> Bool {
-  @wording.milestone is not none and @returned is none
+  @wording.rests_on_milestone() or (@previous is some(previous) and previous.rests_on_milestone())
 }

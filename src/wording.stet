@@ -87,9 +87,21 @@ pub fn Wording.is_shown_at(self, revision: Int) -> Bool {
   @airs_from <= revision and not (@airs_until is some(end) and end <= revision)
 }
 
-// Takes it off the air from that revision on, unless it already ends sooner.
-pub fn Wording.end_at(edit self, revision: Int) {
-  @airs_until = min(revision, @airs_until else revision)
+// Whether a later correction could take it down.
+pub fn Wording.rests_on_milestone(self) -> Bool { @milestone is not none and @airs_until is none }
+
+// Whether it has yet to be withdrawn, and has a milestone that this play doesn't support.
+pub fn Wording.is_refuted_by(self, balls: [Ball], delivery: DeliveryId) -> Bool {
+  require delivery <= balls.size
+
+  @airs_until is none and @milestone is some(claimed) and not claimed.is_reached(balls, delivery)
+}
+
+// Takes it off the air from that revision on, unless it already ends sooner. If its audience, who
+// have reached `aired`, are still waiting for it, then it never airs.
+pub fn Wording.withdraw(edit self, revision: Int, aired: Int) {
+  end = if @airs_from <= aired { revision } else { min(revision, @airs_from) }
+  @airs_until = min(end, @airs_until else end)
 }
 
 // The harm that holding a line is there to prevent, from a viewer's side. Whatever is entered after
