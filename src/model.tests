@@ -1,17 +1,13 @@
 // Plays generated matches on the server and on a plain model, and compares what each audience has
 // after every step. The model is written from SPEC.md and NOTES.md, and calls none of the server's
-// code. It keeps a copy of the whole innings for each moment, and knows nothing of revisions.
-import json
-import random
+// code. It keeps a copy of all the play for each moment, and knows nothing of revisions.
+import json { Json }
+import random { Rng }
 import server/scenarios { TestClient, anonymous, kill, start, wait }
+import ./plain_cricket { Feat, Played, Player, any_ball, feats_on, label, one_of }
 import ./scenes { feed, with_crew }
 
 with scenarios
-
-type Kind = fair | leg_bye | wide | no_ball
-type Batter = kohli | gill
-type Runs = Int where 0 <= it <= 4
-data Played { kind: Kind, batter: Batter, runs: Runs }
 
 // Times are in milliseconds.
 table Language | delay: Int {
@@ -19,214 +15,287 @@ table Language | delay: Int {
   hi           | 120_000
 }
 
-// Counts back from the latest delivery.
-type Back = Int where 0 <= it <= 3
-
 // Each step starts exactly on a tick, and no delay is within a second of a whole number of ticks.
 // So the time that requests and restarts take never decides whether something has aired.
 const tick = 3_500
 
-// A number of ticks.
-type Pause = Int where 1 <= it <= 9
+// All the play, just after the scorer recorded or corrected delivery `touched`.
+data Snapshot { at: Int, touched: Int, play: List<Played> }
 
-type Step =
-  | record(Played)
-  | correct(Back, Played)
-  | write(Language, about: Back, citing: Back, is_milestone: Bool)
-  | pause(Pause)
-  | crash
+// What a commentator sends. Its text quotes the score, another delivery and perhaps a player.
+data Draft { citing: Int, naming: Player? = none, feat: Feat? = none }
 
-// Short lists seldom have a correction that lands while a line is held, so every match is long.
-const steps_per_match = 60
-
-fn any_step(edit rng: random.Rng) -> Step {
-  played = Played {
-    kind: Kind.all[rng.below(4)],
-    batter: Batter.all[rng.below(2)],
-    runs: rng.below(5),
+fn Draft.text(self) -> Text {
+  named = if @naming is some(player) {
+    ` {player:P} {runs:P} {wickets:P}`.replace("P", player.name)
+  } else {
+    ""
   }
 
-  match rng.below(20) {
-    0..=2 => :record(played)
-    3..=7 => :correct(rng.below(4), played)
-    8..=13 => :write(Language.all[rng.below(2)], rng.below(4), rng.below(4), rng.below(2) == 0)
-    14..=18 => :pause(1 + rng.below(9))
-    else => :crash
-  }
+  `{batter} {bowler} {total}/{wickets} {ball@N} {total@N}`.replace("N", "{@citing}") + named
 }
 
-// The innings just after the scorer recorded or corrected delivery `touched`.
-data Snapshot { at: Int, touched: Int, innings: List<Played> }
+fn Draft.filled_in(self, play: [Played], about: Int, language: Language) -> Text {
+  (ball, innings) = (play[about - 1], plain_cricket.innings_to(play, about))
+  var words = [
+    label(play, about),
+    language.name_of(ball.batter),
+    language.name_of(ball.bowler),
+    "{plain_cricket.total(innings)}/{plain_cricket.wickets(innings)}",
+    label(play, @citing),
+    "{plain_cricket.total(plain_cricket.innings_to(play, @citing))}",
+  ].join(" ")
 
-data Comment {
-  language: Language,
-  about: Int,
-  citing: Int,
-  team_mark: Int?,
+  if @naming is some(player) {
+    (runs, wickets) =
+      (plain_cricket.runs_of(innings, player), plain_cricket.wickets_of(innings, player))
+    words.add(" {language.name_of(player)} {runs} {wickets}")
+  }
+
+  words
+}
+
+fn Language.name_of(self, player: Player) -> Text {
+  if self is :hi { player.hindi } else { player.english }
+}
+
+fn Draft.is_true_of(self, play: [Played], about: Int) -> Bool {
+  not (@feat is some(feat) and not feats_on(play, about).has(feat))
+}
+
+// A draft that was accepted. Its times are those of the ground.
+data Version {
+  draft: Draft,
   last_event_at: Int,
-  returned_at: Int? = none,
+  withdrawn_at: Int? = none,
   never_airs: Bool = false,
 }
 
+fn Version.is_up(self, seen: Int) -> Bool {
+  not @never_airs and @last_event_at <= seen and not (@withdrawn_at is some(at) and at <= seen)
+}
+
+fn Version.withdraw(edit self, now: Int, seen: Int) {
+  if @last_event_at > seen { @never_airs = true }
+  @withdrawn_at = @withdrawn_at else now
+}
+
+data Comment { id: Text, language: Language, about: Int, latest: Version }
+
+fn Comment.is_returned(self) -> Bool { @latest.withdrawn_at is not none }
+
 type Model {
+  game: Text,
+  sam: TestClient,
+  ann: TestClient,
   began: Moment,
   now: Int = 0,
+  innings: Int = 1,
   history: List<Snapshot> = [],
   comments: List<Comment> = [],
 }
 
-fn total(innings: [Played]) -> Int {
-  innings.sum(it => it.runs + if it.kind is :wide | :no_ball { 1 } else { 0 })
+fn Model.play_at(self, time: Int) -> List<Played> {
+  @history.last_where(snapshot => snapshot.at <= time)?.play else []
 }
 
-fn kohli_runs(innings: [Played]) -> Int {
-  innings.filter(it => it.batter is :kohli and it.kind is :fair | :no_ball).sum(it => it.runs)
-}
+fn Model.play(self) -> List<Played> { @play_at(@now) }
 
-fn label(innings: [Played], delivery: Int) -> Text {
-  var over = 0, ball = 1
-  for played in innings[..delivery - 1] {
-    if played.kind is :fair | :leg_bye { ball += 1 }
-    if ball == 7 {
-      over += 1
-      ball = 1
-    }
-  }
+// The time at the ground that this broadcast is showing.
+fn Model.seen(self, language: Language) -> Int { @now - language.delay }
 
-  "{over}.{ball}"
-}
-
-fn reaches(innings: [Played], delivery: Int, mark: Int) -> Bool {
-  total(innings[..delivery - 1]) < mark and total(innings[..delivery]) >= mark
-}
-
-fn Model.innings_at(self, time: Int) -> List<Played> {
-  @history.last_where(snapshot => snapshot.at <= time)?.innings else []
-}
-
-fn Model.is_on_air(self, comment: Comment) -> Bool {
-  seen = @now - comment.language.delay
-  if comment.never_airs or comment.last_event_at > seen { return false }
-  not (comment.returned_at is some(at) and at <= seen)
+fn Model.on_air(self, comment: Comment) -> Version? {
+  if comment.latest.is_up(@seen(comment.language)) { comment.latest } else { none }
 }
 
 fn Model.feed(self, language: Language) -> List<Text> {
-  innings = @innings_at(@now - language.delay)
-  aired = @comments.filter(it => it.language == language and @is_on_air(it))
-  aired.sorted_by(it => it.about).reversed().map(it => {
-    so_far = innings[..it.about]
-    "{label(innings, it.about)} {total(so_far)} {kohli_runs(so_far)} {label(innings, it.citing)}"
-  })
-}
+  play = @play_at(@seen(language))
+  own = @comments.filter(it => it.language == language).sorted_by(it => it.about).reversed()
+  var lines = List<Text>()
+  for comment in own {
+    version = @on_air(comment) else continue
 
-fn Model.score(edit self, delivery: Int, played: Played) {
-  var innings = @innings_at(@now)
-  if innings.get(delivery - 1) == played { return }
-  if delivery > innings.size { innings.push(played) } else { innings[delivery - 1] = played }
-  @history.push(Snapshot { at: @now, touched: delivery, innings })
-
-  for at in 0..@comments.size {
-    comment = @comments[at]
-    mark = comment.team_mark else continue
-    if comment.returned_at is none and not reaches(innings, comment.about, mark) {
-      @comments[at] = Comment { ..comment, returned_at: @now, never_airs: not @is_on_air(comment) }
-    }
+    // Whatever the model makes of NOTES.md, nobody reads a milestone that their score doesn't have.
+    expect version.draft.is_true_of(play, comment.about)
+    lines.push(version.draft.filled_in(play, comment.about, language))
   }
+
+  lines
 }
 
-fn Played.json(self) -> Text {
-  ball = json.object().put("innings", 1).put("batter", @batter.name).put("bowler", "starc")
-  ball.put("kind", @kind.name).put("runs", @runs).finish()
+fn Model.status_of(self, comment: Comment) -> Text {
+  if comment.is_returned() { return "returned" }
+  if comment.latest.is_up(@seen(comment.language)) { "on_air" } else { "held" }
 }
 
-fn Model.take_step(edit self, step: Step, game: Str, sam: TestClient, ann: TestClient) {
-  @now += tick * if step is :pause(ticks) { ticks } else { 1 }
-  wait(@began + Duration.from_ms(@now) - Clock.now())
+data Listed is Json { id: Text, delivery: Int, status: Text }
+data Listing is Json { lines: List<Listed> }
 
-  innings = @innings_at(@now)
-  match step {
-    :record(played) => {
-      expect sam.post("{game}/deliveries", played.json()).status() == 201
-      @score(innings.size + 1, played)
-    }
-    :correct(back, played) => {
-      expect sam.put("{game}/deliveries/{innings.size - back}", played.json()).status() == 200
-      @score(innings.size - back, played)
-    }
-    :write(language, about_back, citing_back, is_milestone) => {
-      (about, citing) = (innings.size - about_back, innings.size - citing_back)
-      team_mark: Int? = if is_milestone { total(innings[..about]) } else { none }
-      var body = json.object().put("language", language.name).put("delivery", about)
-      body = body.put("text", `{total} {runs:kohli} {ball@` + "{citing}" + `}`)
-      if team_mark is some(runs) {
-        body = body.object("milestone", json.object().put("kind", "team_runs").put("runs", runs))
-      }
-
-      is_supported = not (team_mark is some(mark) and not reaches(innings, about, mark))
-      expect ann.post("{game}/lines", body.finish()).status()
-        == if is_supported { 201 } else { 409 }
-      if is_supported {
-        events = @history.filter(it => it.touched <= max(about, citing))
-        @comments.push(Comment {
-          language,
-          about,
-          citing,
-          team_mark,
-          last_event_at: events[events.size - 1].at,
-        })
-      }
-    }
-    :pause(_) => {}
-    :crash => {
-      kill()
-      start([])
-    }
-  }
-}
-
-fn Model.compare(self, game: Str, ann: TestClient) {
+fn Model.compare(self) {
   for language in Language.all {
-    expect feed(game, language.name) == @feed(language)
-
-    seen = @innings_at(@now - language.delay)
-    score = anonymous().get("{game}/feeds/{language.name}/score")
-    expect score.int_at("innings.size") == min(seen.size, 1)
-    if not seen.is_empty() {
-      expect score.int_at("innings.0.total") == total(seen)
-      expect score.int_at("innings.0.batters.kohli.runs") == kohli_runs(seen)
-    }
+    expect feed(@game, language.name) == @feed(language)
+    expect anonymous().get("{@game}/feeds/{language.name}/score").body
+      == plain_cricket.score_json(@play_at(@seen(language)))
   }
 
-  returned = @comments.count(it => it.returned_at is not none)
-  expect ann.get("{game}/returned-lines").int_at("lines.size") == returned
+  expect @ann.get("{@game}/score").body == plain_cricket.score_json(@play())
+  listed = @comments.map(it => Listed { id: it.id, delivery: it.about, status: @status_of(it) })
+  expect @list("lines") == listed.reversed()
+  expect @list("returned-lines") == listed.filter(it => it.status == "returned")
 }
+
+fn Model.list(self, route: Str) -> List<Listed> {
+  json.decode<Listing>(@ann.get("{@game}/{route}?limit=100").body).lines
+}
+
+// The steps follow. Each is taken on the server and then in the model.
+
+fn Model.pause(edit self, ticks: Int) {
+  @now += tick * ticks
+  wait(@began + Duration.from_ms(@now) - Clock.now())
+}
+
+// Records the next delivery, or corrects an earlier one.
+fn Model.score(edit self, delivery: Int, played: Played) {
+  var play = @play()
+  is_new = delivery > play.size
+  reply = if is_new {
+    @sam.post("{@game}/deliveries", json.encode(played))
+  } else {
+    @sam.put("{@game}/deliveries/{delivery}", json.encode(played))
+  }
+
+  if is_new { play.push(played) } else { play[delivery - 1] = played }
+  if plain_cricket.has_player_out_twice(play) {
+    expect reply.status() == 422
+    return
+  }
+
+  expect reply.status() == if is_new { 201 } else { 200 }
+  if play != @play() {
+    @history.push(Snapshot { at: @now, touched: delivery, play })
+  }
+
+  returned = @review_lines()
+  if not is_new {
+    expect reply.json_at("returned_lines") == json.encode(returned)
+  }
+}
+
+// Checks every line, whichever delivery it's on, and returns the ids of those that go back.
+fn Model.review_lines(edit self) -> List<Text> {
+  play = @play()
+  var returned = List<Text>()
+  for at in 0..@comments.size {
+    var comment = @comments[at]
+    if not comment.is_returned() and not comment.latest.draft.is_true_of(play, comment.about) {
+      comment.latest.withdraw(@now, @seen(comment.language))
+      returned.push(comment.id)
+    }
+
+    @comments[at] = comment
+  }
+
+  returned
+}
+
+fn Model.accept(self, draft: Draft, about: Int) -> Version {
+  play = @play()
+  var reach = max(about, draft.citing)
+  if draft.naming is some(player) {
+    reach = max(reach, play.find_where(it => it.involves(player)).map(at => at + 1) else play.size)
+  }
+
+  events = @history.filter(it => it.touched <= reach)
+  Version { draft, last_event_at: events[events.size - 1].at }
+}
+
+data NewLine is Json { language: Language, delivery: Int, text: Text, milestone: Feat? }
+
+fn Model.write(edit self, language: Language, about: Int, draft: Draft) {
+  body = NewLine { language, delivery: about, text: draft.text(), milestone: draft.feat }
+  reply = @ann.post("{@game}/lines", json.encode(body))
+  is_true = draft.is_true_of(@play(), about)
+  expect reply.status() == if is_true { 201 } else { 409 }
+  if is_true {
+    latest = @accept(draft, about)
+    @comments.push(Comment { id: reply.text_at("id"), language, about, latest })
+  }
+}
+
+// Steps keep to the last few deliveries, so that they often meet on the same one.
+fn Model.any_delivery(self, edit rng: Rng) -> Int { @play().size - rng.below(4) }
+
+// Its milestone is usually one of that delivery's, and otherwise another's, which may be refused.
+fn Model.any_draft(self, edit rng: Rng, about: Int) -> Draft {
+  var draft = Draft { citing: @any_delivery(edit rng) }
+  if rng.below(3) == 0 { draft.naming = one_of(edit rng, Player.all) }
+  feats = feats_on(@play(), if rng.below(6) == 0 { @any_delivery(edit rng) } else { about })
+  if rng.below(3) > 0 and not feats.is_empty() { draft.feat = one_of(edit rng, feats) }
+  draft
+}
+
+fn Model.take_any_step(edit self, edit rng: Rng) {
+  @pause(1)
+  (play, delivery) = (@play(), @any_delivery(edit rng))
+  match rng.below(20) {
+    0..=2 => {
+      if rng.below(5) == 0 { @innings = min(@innings + 1, 4) }
+      @score(play.size + 1, any_ball(edit rng, @innings))
+    }
+    3..=7 => {
+      // Now and then the scorer had the wrong innings.
+      innings = if rng.below(6) == 0 { @innings } else { play[delivery - 1].innings }
+      @score(delivery, any_ball(edit rng, innings))
+    }
+    8..=13 => @write(one_of(edit rng, Language.all), delivery, @any_draft(edit rng, delivery))
+    14..=18 => @pause(rng.below(9))
+    else => restart()
+  }
+}
+
+fn restart() {
+  kill()
+  start([])
+}
+
+// Short matches seldom have a correction that lands while a line is held, so every one is long.
+const steps_per_match = 60
 
 // It opens near the end of an over with a milestone in each language, and steps can't reach back to
 // its first ball. It closes by letting both broadcasts catch up.
-const opening: List<Step> = List.filled(6, Step.record(Played {
-  kind: :fair,
-  batter: :kohli,
-  runs: 1,
-})) + [Step.write(:en, 0, 1, true), Step.write(:hi, 0, 1, true)]
-
-const closing: List<Step> = List.filled(6, Step.pause(6))
-
-fn play_match(seed: u64) {
+fn play_match(seed: u64, between_steps: fn()) {
   with_crew((game, sam, ann) => {
-    var model = Model { began: Clock.now() }, rng = random.new(seed)
-    for step in opening { model.take_step(step, game, sam, ann) }
-    for step in List.filled_by(steps_per_match, _ => any_step(edit rng)) + closing {
-      model.take_step(step, game, sam, ann)
-      model.compare(game, ann)
+    var model = Model { game, sam, ann, began: Clock.now() }, rng = random.new(seed)
+    for delivery in 1..=6 {
+      model.pause(1)
+      model.score(delivery, Played { innings: 1, batter: :kohli, bowler: :starc, runs: 1 })
+    }
+
+    for language in Language.all {
+      model.pause(1)
+      model.write(language, 6, Draft { citing: 5, feat: Feat { kind: :team_runs, runs: 6 } })
+    }
+
+    for _ in 0..steps_per_match {
+      model.take_any_step(edit rng)
+      model.compare()
+      between_steps()
+    }
+
+    for _ in 0..6 {
+      model.pause(6)
+      model.compare()
     }
   })
 }
 
 test "each audience has what a plain model gives it" (seed: u64) {
   set_time_limit(5m)
-  play_match(seed)
+  play_match(seed, () => {})
 }
 
 test "a match with many restarts stays in step with the plain model" {
-  play_match(15848081796441954380)
+  set_time_limit(5m)
+  play_match(15848081796441954380, restart)
 }
