@@ -9,21 +9,20 @@ import ./scenes { feed, with_crew }
 
 with scenarios
 
-// Times are in milliseconds.
-table Language | delay: Int {
-  en           | 30_000
-  hi           | 120_000
-}
+type Language = en | hi
 
 // Each step starts exactly on a tick, and no delay is within a second of a whole number of ticks.
 // So the time that requests and restarts take never decides whether something has aired.
+// Times are in milliseconds.
 const tick = 3_500
+const possible_delays = [0, 12_000, 30_000, 65_000, 120_000]
 
 // All the play, just after the scorer recorded or corrected delivery `touched`.
 data Snapshot { at: Int, touched: Int, play: List<Played> }
 
-// What a commentator sends. Its text quotes the score, another delivery and perhaps a player.
-data Draft { citing: Int, naming: Player? = none, feat: Feat? = none }
+// What a commentator sends. Its text quotes the score, another delivery and perhaps a player. It
+// ends with the time, so that no two are alike.
+data Draft { sent_at: Int, citing: Int, naming: Player? = none, feat: Feat? = none }
 
 fn Draft.text(self) -> Text {
   named = if @naming is some(player) {
@@ -32,7 +31,9 @@ fn Draft.text(self) -> Text {
     ""
   }
 
-  `{batter} {bowler} {total}/{wickets} {ball@N} {total@N}`.replace("N", "{@citing}") + named
+  `{batter} {bowler} {total}/{wickets} {ball@N} {total@N}`.replace("N", "{@citing}")
+    + named
+    + " {@sent_at}"
 }
 
 fn Draft.filled_in(self, play: [Played], about: Int, language: Language) -> Text {
@@ -52,7 +53,7 @@ fn Draft.filled_in(self, play: [Played], about: Int, language: Language) -> Text
     words.add(" {language.name_of(player)} {runs} {wickets}")
   }
 
-  words
+  "{words} {@sent_at}"
 }
 
 fn Language.name_of(self, player: Player) -> Text {
@@ -75,12 +76,17 @@ fn Version.is_up(self, seen: Int) -> Bool {
   not @never_airs and @last_event_at <= seen and not (@withdrawn_at is some(at) and at <= seen)
 }
 
+fn Version.has_just_lost_feat(self, play: [Played], about: Int) -> Bool {
+  @withdrawn_at is none and not @draft.is_true_of(play, about)
+}
+
 fn Version.withdraw(edit self, now: Int, seen: Int) {
   if @last_event_at > seen { @never_airs = true }
   @withdrawn_at = @withdrawn_at else now
 }
 
-data Comment { id: Text, language: Language, about: Int, latest: Version }
+// `kept` is what was on air when a rewrite had to be held.
+data Comment { id: Text, language: Language, about: Int, latest: Version, kept: Version? = none }
 
 fn Comment.is_returned(self) -> Bool { @latest.withdrawn_at is not none }
 
@@ -91,6 +97,7 @@ type Model {
   began: Moment,
   now: Int = 0,
   innings: Int = 1,
+  delays: [Int; 2] = [30_000, 120_000],
   history: List<Snapshot> = [],
   comments: List<Comment> = [],
 }
@@ -102,10 +109,12 @@ fn Model.play_at(self, time: Int) -> List<Played> {
 fn Model.play(self) -> List<Played> { @play_at(@now) }
 
 // The time at the ground that this broadcast is showing.
-fn Model.seen(self, language: Language) -> Int { @now - language.delay }
+fn Model.seen(self, language: Language) -> Int { @now - @delays[Int(language)] }
 
 fn Model.on_air(self, comment: Comment) -> Version? {
-  if comment.latest.is_up(@seen(comment.language)) { comment.latest } else { none }
+  seen = @seen(comment.language)
+  if comment.latest.is_up(seen) { return comment.latest }
+  if comment.kept is some(kept) and kept.is_up(seen) { kept } else { none }
 }
 
 fn Model.feed(self, language: Language) -> List<Text> {
@@ -188,9 +197,15 @@ fn Model.review_lines(edit self) -> List<Text> {
   var returned = List<Text>()
   for at in 0..@comments.size {
     var comment = @comments[at]
-    if not comment.is_returned() and not comment.latest.draft.is_true_of(play, comment.about) {
-      comment.latest.withdraw(@now, @seen(comment.language))
+    (about, seen) = (comment.about, @seen(comment.language))
+    is_returned = comment.latest.has_just_lost_feat(play, about)
+    if is_returned {
+      comment.latest.withdraw(@now, seen)
       returned.push(comment.id)
+    }
+
+    if edit comment.kept is some(kept) and (is_returned or kept.has_just_lost_feat(play, about)) {
+      kept.withdraw(@now, seen)
     }
 
     @comments[at] = comment
@@ -223,12 +238,49 @@ fn Model.write(edit self, language: Language, about: Int, draft: Draft) {
   }
 }
 
+data Rewrite is Json { text: Text, milestone: Feat? }
+
+fn Model.rewrite(edit self, at: Int, draft: Draft) {
+  comment = @comments[at]
+  body = Rewrite { text: draft.text(), milestone: draft.feat }
+  reply = @ann.put("{@game}/lines/{comment.id}", json.encode(body))
+  is_true = draft.is_true_of(@play(), comment.about)
+  expect reply.status() == if is_true { 200 } else { 409 }
+  if is_true {
+    latest = @accept(draft, comment.about)
+    kept = if latest.is_up(@seen(comment.language)) { none } else { @on_air(comment) }
+    @comments[at] = Comment { ..comment, latest, kept }
+  }
+}
+
+fn Model.remove(edit self, at: Int, remover: TestClient) {
+  expect remover.delete("{@game}/lines/{@comments.remove(at).id}").status() == 204
+}
+
+fn Model.set_delay(edit self, language: Language, delay: Int) {
+  body = json.object().put("delay_seconds", delay / 1000).finish()
+  expect @sam.put("{@game}/feeds/{language.name}", body).status() == 200
+  @delays[Int(language)] = delay
+}
+
 // Steps keep to the last few deliveries, so that they often meet on the same one.
-fn Model.any_delivery(self, edit rng: Rng) -> Int { @play().size - rng.below(4) }
+fn Model.any_delivery(self, edit rng: Rng) -> Int { @play().size - rng.below(3) }
+
+// Prefers a line that's on air and that a correction can still reach, since a rewrite of one of
+// those has the most to get wrong.
+fn Model.any_comment(self, edit rng: Rng) -> Int? {
+  if @comments.is_empty() { return none }
+  everywhere = List.filled_by(@comments.size, at => at)
+  exposed = everywhere.filter(at => {
+    @on_air(@comments[at]) is not none and @comments[at].about > @play().size - 3
+  })
+
+  one_of(edit rng, if exposed.is_empty() or rng.below(4) == 0 { everywhere } else { exposed })
+}
 
 // Its milestone is usually one of that delivery's, and otherwise another's, which may be refused.
 fn Model.any_draft(self, edit rng: Rng, about: Int) -> Draft {
-  var draft = Draft { citing: @any_delivery(edit rng) }
+  var draft = Draft { sent_at: @now, citing: @any_delivery(edit rng) }
   if rng.below(3) == 0 { draft.naming = one_of(edit rng, Player.all) }
   feats = feats_on(@play(), if rng.below(6) == 0 { @any_delivery(edit rng) } else { about })
   if rng.below(3) > 0 and not feats.is_empty() { draft.feat = one_of(edit rng, feats) }
@@ -238,18 +290,24 @@ fn Model.any_draft(self, edit rng: Rng, about: Int) -> Draft {
 fn Model.take_any_step(edit self, edit rng: Rng) {
   @pause(1)
   (play, delivery) = (@play(), @any_delivery(edit rng))
-  match rng.below(20) {
-    0..=2 => {
+  language = one_of(edit rng, Language.all)
+  match rng.below(40) {
+    0..=3 => {
       if rng.below(5) == 0 { @innings = min(@innings + 1, 4) }
       @score(play.size + 1, any_ball(edit rng, @innings))
     }
-    3..=7 => {
+    4..=12 => {
       // Now and then the scorer had the wrong innings.
       innings = if rng.below(6) == 0 { @innings } else { play[delivery - 1].innings }
       @score(delivery, any_ball(edit rng, innings))
     }
-    8..=13 => @write(one_of(edit rng, Language.all), delivery, @any_draft(edit rng, delivery))
-    14..=18 => @pause(rng.below(9))
+    13..=18 => @write(language, delivery, @any_draft(edit rng, delivery))
+    19..=29 => if @any_comment(edit rng) is some(at) {
+      @rewrite(at, @any_draft(edit rng, @comments[at].about))
+    }
+    30 => if @any_comment(edit rng) is some(at) { @remove(at, one_of(edit rng, [@ann, @sam])) }
+    31..=33 => @set_delay(language, one_of(edit rng, possible_delays))
+    34..=38 => @pause(rng.below(12))
     else => restart()
   }
 }
@@ -260,7 +318,7 @@ fn restart() {
 }
 
 // Short matches seldom have a correction that lands while a line is held, so every one is long.
-const steps_per_match = 60
+const steps_per_match = 100
 
 // It opens near the end of an over with a milestone in each language, and steps can't reach back to
 // its first ball. It closes by letting both broadcasts catch up.
@@ -274,7 +332,11 @@ fn play_match(seed: u64, between_steps: fn()) {
 
     for language in Language.all {
       model.pause(1)
-      model.write(language, 6, Draft { citing: 5, feat: Feat { kind: :team_runs, runs: 6 } })
+      model.write(language, 6, Draft {
+        sent_at: model.now,
+        citing: 5,
+        feat: Feat { kind: :team_runs, runs: 6 },
+      })
     }
 
     for _ in 0..steps_per_match {
