@@ -1,7 +1,7 @@
 import tasks
 import server/scenarios { TestClient, wait }
 import ./samples { bowled, faced }
-import ./scenes { celebrate, comment, correct, feed, with_crew }
+import ./scenes { celebrate, comment, correct, feed, hold_rewrite, with_crew }
 
 with scenarios
 
@@ -179,11 +179,6 @@ test "a rewrite replaces a line at once, unless it refers to something new" {
 }
 
 const kohli_out = `{"kind":"wicket","player":"kohli"}`
-
-fn hold_rewrite(writer: TestClient, line: Str, text: Str, milestone: Str = "null") {
-  body = `{"text":` + json.quote(text) + `,"milestone":` + milestone + `}`
-  expect writer.put(line, body).text_at("status") == "held"
-}
 
 test "a line that comes back while its rewrite is held keeps its old wording until that airs" {
   with_crew((game, sam, ann) => {

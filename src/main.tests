@@ -3,8 +3,10 @@ import server/access_test { Customer }
 import server/request_search
 import server/scenarios { Reply, TestClient, anonymous, wait }
 import server/two_worlds
-import ./samples { bowled, faced }
-import ./scenes { celebrate, comment, correct, hire, new_match, record, sign_up, with_server }
+import ./samples { bowled, dismissal, faced }
+import ./scenes {
+  celebrate, comment, correct, hire, hold_rewrite, new_match, record, sign_up, with_server,
+}
 
 with scenarios
 
@@ -57,37 +59,78 @@ test "no sequence of requests breaks a rule" (seed: request_search.Seed) {
 }
 
 // Each of these runs in two worlds, and fails if any route tells an outsider which one they're in.
-fn hides_from_viewers(secret: fn(TestClient, Str) -> Reply) {
+// `secret` is given the scorer, the match's path and that of a line that's on air, which rests on
+// the second ball's single. A review gave a wicket on that ball, and has just aired when the
+// outsiders look.
+fn hides_from_viewers(secret: fn(TestClient, Str, Str) -> Reply) {
   // An outsider would log in with Sam's password from the scene, and be sent a random token.
   two_worlds.run(with_server, except: ["POST /login"], worlds => {
     (sam, bo) = (sign_up("sam"), sign_up("bo"))
     game = new_match(sam)
     for language in ["en", "hi"] {
-      _ = sam.put("{game}/feeds/{language}", `{"delay_seconds":3600}`)
+      _ = sam.put("{game}/feeds/{language}", `{"delay_seconds":600}`)
     }
 
-    _ = record(sam, game, faced("kohli", 0))
+    for runs in [0, 1] { _ = record(sam, game, faced("kohli", runs)) }
     _ = comment(sam, game, "hi", 1, `{total}/{wickets}`)
-    wait(1h)
-    _ = worlds.secretly(owner: sam, outsiders: [bo, anonymous()], () => secret(sam, game))
-    worlds.also_get(["{game}/feeds/hi/score", "{game}/feeds/hi/lines?limit=1"])
+    line = celebrate(sam, game, 2, "They're away", `{"kind":"team_runs","runs":1}`).text_at("id")
+    wait(10m)
+    _ = correct(sam, game, 2, dismissal("gill", :run_out, runs: 1))
+    wait(8m)
+    _ = worlds.secretly(owner: sam, outsiders: [bo, anonymous()], () => {
+      secret(sam, game, "{game}/lines/{line}")
+    })
+
+    wait(2m)
+    for language in ["en", "hi"] {
+      worlds.also_get(["{game}/feeds/{language}/score", "{game}/feeds/{language}/lines?limit=1"])
+    }
   })
 }
 
 test "viewers can't tell that a wicket has fallen" {
   set_time_limit(5m)
-  hides_from_viewers((scorer, game) => record(scorer, game, bowled("kohli")))
+  hides_from_viewers((scorer, game, _) => record(scorer, game, bowled("kohli")))
 }
 
 test "viewers can't tell that a ball has been corrected" {
   set_time_limit(5m)
-  hides_from_viewers((scorer, game) => correct(scorer, game, 1, bowled("kohli")))
+  hides_from_viewers((scorer, game, _) => correct(scorer, game, 1, bowled("kohli")))
 }
 
 test "viewers can't tell that a line is waiting for them" {
   set_time_limit(5m)
-  hides_from_viewers((scorer, game) => {
+  hides_from_viewers((scorer, game, _) => {
     _ = correct(scorer, game, 1, bowled("kohli"))
     comment(scorer, game, "hi", 1, "Out on review!")
+  })
+}
+
+test "viewers can't tell that a rewrite is waiting for them" {
+  set_time_limit(5m)
+  hides_from_viewers((scorer, game, line) => {
+    hold_rewrite(scorer, line, "A mix-up")
+    _ = record(scorer, game, bowled("kohli"))
+    hold_rewrite(scorer, line, `A mix-up, and another goes at {ball@3}`)
+    scorer.get(line)
+  })
+}
+
+test "viewers can't tell that a milestone has been returned" {
+  set_time_limit(5m)
+  hides_from_viewers((scorer, game, _) => {
+    corrected = correct(scorer, game, 1, faced("kohli", 4))
+    expect corrected.int_at("returned_lines.size") == 1
+    corrected
+  })
+}
+
+test "viewers can't tell that a rewrite was returned while it was held" {
+  set_time_limit(5m)
+  hides_from_viewers((scorer, game, line) => {
+    hold_rewrite(scorer, line, "Run out!", `{"kind":"wicket","player":"gill"}`)
+    corrected = correct(scorer, game, 2, faced("kohli", 1))
+    expect corrected.int_at("returned_lines.size") == 1
+    corrected
   })
 }

@@ -1,6 +1,6 @@
 // Values that several test files start from.
 import json
-import ./ball { Ball, Kind, Runs, Wicket }
+import ./ball { Ball, Dismissal, Kind, Runs, Wicket }
 import ./fixture { Fixture, PlayerId }
 import ./scorebook { Entry, Scorebook }
 
@@ -30,6 +30,11 @@ pub fn faced(batter: PlayerId, runs: Runs, kind: Kind = :fair) -> Ball {
 
 pub fn bowled(batter: PlayerId) -> Ball {
   Ball { ..faced(batter, 0), wicket: Wicket { player: batter, how: :bowled } }
+}
+
+// A ball to Kohli on which `player` is out.
+pub fn dismissal(player: PlayerId, how: Dismissal, runs: Runs = 0) -> Ball {
+  Ball { ..faced("kohli", runs), wicket: Wicket { player, how } }
 }
 
 pub fn second(n: Int) -> Moment { Moment.epoch() + Duration.from_seconds(n) }

@@ -67,3 +67,9 @@ pub fn celebrate(writer: TestClient, game: Str, delivery: Int, text: Str, milest
       + `}`,
   )
 }
+
+// Rewrites the line at that path, with something that its audience has yet to see.
+pub fn hold_rewrite(writer: TestClient, line: Str, text: Str, milestone: Str = "null") {
+  body = `{"text":` + json.quote(text) + `,"milestone":` + milestone + `}`
+  expect writer.put(line, body).text_at("status") == "held"
+}
