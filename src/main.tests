@@ -1,8 +1,11 @@
 // Tests of the whole server, which find each route by themselves.
+import json
 import server/access_test { Customer }
 import server/request_search
 import server/scenarios { Reply, TestClient, anonymous, wait }
 import server/two_worlds
+import ./ball { Ball, Dismissal }
+import ./fixture { Player, PlayerId }
 import ./samples { bowled, dismissal, faced }
 import ./scenes {
   celebrate, comment, correct, hire, hold_rewrite, new_match, record, sign_up, with_server,
@@ -10,10 +13,22 @@ import ./scenes {
 
 with scenarios
 
+// A score has no text but its players' ids. So India get a batter for each way of being out, with
+// the customer's name in their id, by which the test can tell whose score it's been sent.
+fn fixture_for(name: Str) -> Text {
+  var fixture = samples.final()
+  fixture.title = "The final of {name}"
+  for at, how in Dismissal.all {
+    fixture.teams[0].players.push(Player { id: "{name}-{at}", name: how.name })
+  }
+
+  json.encode(fixture)
+}
+
 // A customer is the crew of one match.
 fn set_up_customer(name: Str) -> Customer {
   (scorer, commentator, spare) = (sign_up(name), sign_up("{name}-voice"), sign_up("{name}-spare"))
-  game = new_match(scorer, "The final of {name}")
+  game = "/matches/{scorer.post("/matches", fixture_for(name)).text_at("id")}"
   _ = hire(scorer, game, "{name}-voice")
   spare_id = hire(scorer, game, "{name}-spare")
   for ball in [faced("kohli", 4), bowled("gill"), faced("kohli", 0, :dead)] {
@@ -26,6 +41,24 @@ fn set_up_customer(name: Str) -> Customer {
   for writer in [scorer, commentator] {
     _ = celebrate(writer, game, 1, "Five up, says {name}", `{"kind":"team_runs","runs":5}`)
     _ = celebrate(writer, game, 2, "Out, says {name}", `{"kind":"wicket","player":"gill"}`)
+  }
+
+  for at, how in Dismissal.all {
+    batter: PlayerId = "{name}-{at}"
+    _ = record(scorer, game, Ball { ..dismissal(batter, how), innings: 3, batter })
+  }
+
+  milestones = [
+    (1, `{"kind":"batter_runs","player":"kohli","runs":4}`),
+    (1, `{"kind":"team_runs","runs":4}`),
+    (4, `{"kind":"bowler_wickets","player":"starc","wickets":1}`),
+    (4, `{"kind":"wicket","player":"` + name + `-0"}`),
+  ]
+
+  for (delivery, milestone) in milestones {
+    line = celebrate(scorer, game, delivery, "At last, says {name}", milestone).text_at("id")
+    body = `{"text":"There it is, says ` + name + `","milestone":` + milestone + `}`
+    expect scorer.put("{game}/lines/{line}", body).status() == 200
   }
 
   _ = correct(scorer, game, 2, faced("gill", 0, :dead))
