@@ -74,3 +74,37 @@ test "a member's matches come in pages, newest first" {
     expect sam.get("/matches?from={page.text_at("next")}").text_at("matches.0.title") == "First"
   })
 }
+
+test "a match has at most 100 commentators, and one who leaves makes room" {
+  set_time_limit(120s)
+  with_server(() => {
+    sam = sign_up("sam")
+    game = new_match(sam)
+    for n in 1..=101 { _ = sign_up("voice-{n}") }
+    ids = List.filled_by(100, n => hire(sam, game, "voice-{n + 1}"))
+
+    refused = sam.post("{game}/commentators", `{"name":"voice-101"}`)
+    expect (refused.status(), refused.text_at("error")) == (409, "quota")
+    expect sam.get("{game}/commentators").int_at("commentators.size") == 100
+
+    // Adding someone who's already there takes no room, and each match has its own hundred.
+    expect hire(sam, game, "voice-1") == ids[0]
+    expect sam.post("{new_match(sam)}/commentators", `{"name":"voice-101"}`).status() == 200
+
+    expect sam.delete("{game}/commentators/{ids[0]}").status() == 204
+    expect sam.post("{game}/commentators", `{"name":"voice-101"}`).status() == 200
+  })
+}
+
+test "a scorer has at most 10,000 matches, besides those that they commentate on" {
+  set_time_limit(5m)
+  with_server(() => {
+    (sam, ann) = (sign_up("sam"), sign_up("ann"))
+    _ = hire(ann, new_match(ann), "sam")
+    for _ in 0..10_000 { _ = new_match(sam) }
+
+    refused = sam.post("/matches", samples.final_json())
+    expect (refused.status(), refused.text_at("error")) == (409, "quota")
+    expect ann.post("/matches", samples.final_json()).status() == 201
+  })
+}
