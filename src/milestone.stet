@@ -2,6 +2,7 @@
 import json { Json }
 import ./ball { Ball }
 import ./fixture { PlayerId }
+import ./laws
 import ./scorebook { DeliveryId }
 import ./tally { Tally }
 
@@ -22,8 +23,22 @@ pub Milestone is Json { tag = :member("kind") }
 
 // It has to happen on this very delivery. "That's his fifty!" is as wrong a ball late as it is a
 // ball early.
+pub spec fn Milestone.happens_on(self, balls: [Ball], delivery: Int) -> Bool {
+  ball = balls.get(delivery - 1) else return false
+  before = laws.innings_of(balls[..delivery - 1], ball.innings)
+  after = laws.innings_of(balls[..delivery], ball.innings)
+  match self {
+    :batter_runs(it) => laws.runs_of(before, it.player) < it.runs <= laws.runs_of(after, it.player)
+    :team_runs(it) => laws.total(before) < it.runs <= laws.total(after)
+    :bowler_wickets(it) =>
+      laws.wickets_of(before, it.player) < it.wickets <= laws.wickets_of(after, it.player)
+    :wicket(it) => ball.wicket is some(wicket) and wicket.player == it.player
+  }
+}
+
 pub fn Milestone.is_reached(self, balls: [Ball], delivery: DeliveryId) -> Bool {
   require delivery <= balls.size
+  claim result == @happens_on(balls, delivery)
 
   match self {
     :batter_runs(it) => passes(:runs_of(it.player), it.runs, balls, delivery)

@@ -2,6 +2,7 @@
 import json { Json }
 import ./ball { Ball, Dismissal, InningsNumber }
 import ./fixture { PlayerId }
+import ./laws
 import ./overs
 
 pub data Extras {
@@ -37,7 +38,7 @@ pub Scorecard is Json
 // Returns a card for each innings that has begun.
 pub fn scorecards(balls: [Ball]) -> List<Scorecard> {
   claim every card in result {
-    card.total == runs_scored(balls.filter(ball => ball.innings == card.innings))
+    card.total == laws.total(laws.innings_of(balls, card.innings))
   }
 
   var cards = List<Scorecard>()
@@ -49,16 +50,8 @@ pub fn scorecards(balls: [Ball]) -> List<Scorecard> {
   cards
 }
 
-spec fn runs_scored(balls: [Ball]) -> Int {
-  balls.sum(
-    ball => ball.runs
-      + ball.penalty
-      + if ball.kind is :wide | :no_ball | :no_ball_bye | :no_ball_leg_bye { 1 } else { 0 }
-  )
-}
-
 fn scorecard(innings: InningsNumber, balls: [Ball]) -> Scorecard {
-  claim result.innings == innings and result.total == runs_scored(balls)
+  claim result.innings == innings and result.total == laws.total(balls)
 
   var batters = Map<PlayerId, Batting>(), extras = Extras {}, total = 0
   for ball in balls {

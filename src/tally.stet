@@ -1,9 +1,19 @@
 // The running counts that commentary can quote.
 import ./ball { Ball }
 import ./fixture { PlayerId }
+import ./laws
 import ./scorebook { DeliveryId }
 
 pub type Tally = total | wickets | runs_of(PlayerId) | wickets_of(PlayerId)
+
+pub spec fn Tally.by_the_laws(self, played: [Ball]) -> Int {
+  match self {
+    :total => laws.total(played)
+    :wickets => laws.wickets(played)
+    :runs_of(batter) => laws.runs_of(played, batter)
+    :wickets_of(bowler) => laws.wickets_of(played, bowler)
+  }
+}
 
 // How much one ball adds to the count.
 pub fn Tally.gain(self, ball: Ball) -> Int {
@@ -24,6 +34,7 @@ pub fn Tally.gain(self, ball: Ball) -> Int {
 // The count in that delivery's innings, just after it.
 pub fn Tally.after(self, balls: [Ball], delivery: DeliveryId) -> Int {
   require delivery <= balls.size
+  claim result == @by_the_laws(laws.innings_of(balls[..delivery], balls[delivery - 1].innings))
 
   innings = balls[delivery - 1].innings
   balls[..delivery].sum(ball => if ball.innings == innings { @gain(ball) } else { 0 })

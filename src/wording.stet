@@ -43,7 +43,7 @@ pub fn draft(
     }
   }
 
-  claim if succeeds and milestone is some(claimed) { claimed.is_reached(book.balls, delivery) }
+  claim if succeeds and milestone is some(claimed) { claimed.happens_on(book.balls, delivery) }
 
   parts = template.parse(source, delivery) catch e { fail Refusal.malformed(e.reason) }
   if parts.any(part => part.named_player() is some(id) and fixture.team_of(id) is none) {
@@ -93,6 +93,10 @@ pub fn Wording.rests_on_milestone(self) -> Bool { @milestone is not none and @ai
 // Whether it has yet to be withdrawn, and has a milestone that this play doesn't support.
 pub fn Wording.is_refuted_by(self, balls: [Ball], delivery: DeliveryId) -> Bool {
   require delivery <= balls.size
+  claim result
+    == (@airs_until is none
+      and @milestone is some(claimed)
+      and not claimed.happens_on(balls, delivery))
 
   @airs_until is none and @milestone is some(claimed) and not claimed.is_reached(balls, delivery)
 }
