@@ -35,10 +35,24 @@ pub type Scorecard {
 
 pub Scorecard is Json
 
+// A batter who isn't on the card has no runs.
+pub spec fn Scorecard.runs_of(self, batter: Str) -> Int { runs_in(@batters, batter) }
+
+spec fn runs_in(batters: Map<PlayerId, Batting>, batter: Str) -> Int {
+  batters.get(batter)?.runs else 0
+}
+
+pub spec fn Scorecard.is_true_to(self, played: [Ball]) -> Bool {
+  @total == laws.total(played)
+    and @wickets == laws.wickets(played)
+    and every batter: PlayerId { @runs_of(batter) == laws.runs_of(played, batter) }
+}
+
 // Returns a card for each innings that has begun.
 pub fn scorecards(balls: [Ball]) -> List<Scorecard> {
-  claim every card in result {
-    card.total == laws.total(laws.innings_of(balls, card.innings))
+  claim every card in result { card.is_true_to(laws.innings_of(balls, card.innings)) }
+  claim every ball in balls {
+    any card in result { card.innings == ball.innings }
   }
 
   var cards = List<Scorecard>()
@@ -51,10 +65,14 @@ pub fn scorecards(balls: [Ball]) -> List<Scorecard> {
 }
 
 fn scorecard(innings: InningsNumber, balls: [Ball]) -> Scorecard {
-  claim result.innings == innings and result.total == laws.total(balls)
+  claim result.innings == innings and result.is_true_to(balls)
 
   var batters = Map<PlayerId, Batting>(), extras = Extras {}, total = 0
-  for ball in balls {
+  for at, ball in balls {
+    invariant every batter: PlayerId {
+      runs_in(batters, batter) == laws.runs_of(balls[..at], batter)
+    }
+
     invariant batters.values().sum(batting => batting.runs)
         + extras.wides
         + extras.no_balls

@@ -3,6 +3,7 @@ import ./ball { Ball }
 import ./fixture { PlayerId }
 import ./laws
 import ./scorebook { DeliveryId }
+import ./scorecard { scorecards }
 
 pub type Tally = total | wickets | runs_of(PlayerId) | wickets_of(PlayerId)
 
@@ -38,6 +39,22 @@ pub fn Tally.after(self, balls: [Ball], delivery: DeliveryId) -> Int {
 
   innings = balls[delivery - 1].innings
   balls[..delivery].sum(ball => if ball.innings == innings { @gain(ball) } else { 0 })
+}
+
+// A line never quotes one score while the scorecard for the same ball gives another. The two are
+// counted separately, since a line needs only one number. A card has no bowlers' figures.
+pub proof fn agrees_with_scorecard(balls: [Ball], delivery: DeliveryId, batter: PlayerId) {
+  require delivery <= balls.size
+
+  spec innings = balls[delivery - 1].innings
+  claim any card in scorecards(balls[..delivery]) { card.innings == innings }
+  claim every card in scorecards(balls[..delivery]) {
+    if card.innings == innings {
+      card.total == Tally.total.after(balls, delivery)
+        and card.wickets == Tally.wickets.after(balls, delivery)
+        and card.runs_of(batter) == Tally.runs_of(batter).after(balls, delivery)
+    }
+  }
 }
 
 pub fn Tally.player(self) -> PlayerId? {

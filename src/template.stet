@@ -2,6 +2,7 @@
 // "{batter} goes to {runs:kohli}, with the same shot as at {ball@12}".
 import ./ball { Ball }
 import ./fixture { Fixture, Language, PlayerId }
+import ./laws
 import ./overs { Label }
 import ./scorebook { DeliveryId }
 import ./tally { Tally }
@@ -77,6 +78,7 @@ pub fn Part.named_player(self) -> PlayerId? {
 
 // The play that references are filled in from.
 pub type Play { fixture: read Fixture, balls: [Ball], labels: List<Label> }
+  claim @labels == overs.labels(@balls)
 
 pub fn Play.new(fixture: Fixture, balls: [Ball]) -> Play {
   Play { fixture, balls, labels: overs.labels(balls) }
@@ -85,14 +87,23 @@ pub fn Play.new(fixture: Fixture, balls: [Ball]) -> Play {
 pub fn Play.label(self, delivery: DeliveryId) -> Text { @labels[delivery - 1].text() }
 
 pub fn Play.render(self, parts: [Part], language: Language) -> Text {
-  parts
-    .map(part => match part {
-      :words(words) => words
-      :player(id) => @fixture.name_of(id, language)
-      :fact(:label, delivery) => @label(delivery)
-      :fact(:batter, delivery) => @fixture.name_of(@balls[delivery - 1].batter, language)
-      :fact(:bowler, delivery) => @fixture.name_of(@balls[delivery - 1].bowler, language)
-      :fact(:count(tally), delivery) => "{tally.after(@balls, delivery)}"
-    })
-    .join("")
+  parts.map(part => @fill_in(part, language)).join("")
+}
+
+fn Play.fill_in(self, part: Part, language: Language) -> Text {
+  claim if part is :fact(:count(tally), delivery) {
+    played = laws.innings_of(@balls[..delivery], @balls[delivery - 1].innings)
+    result == signed_decimal(tally.by_the_laws(played))
+  }
+
+  claim if part is :fact(:label, delivery) { result == overs.labels(@balls)[delivery - 1].text() }
+
+  match part {
+    :words(words) => words
+    :player(id) => @fixture.name_of(id, language)
+    :fact(:label, delivery) => @label(delivery)
+    :fact(:batter, delivery) => @fixture.name_of(@balls[delivery - 1].batter, language)
+    :fact(:bowler, delivery) => @fixture.name_of(@balls[delivery - 1].bowler, language)
+    :fact(:count(tally), delivery) => "{tally.after(@balls, delivery)}"
+  }
 }
