@@ -1,6 +1,7 @@
 // One line of commentary.
 import json { Json }
 import ./fixture { Language }
+import ./milestone
 import ./scorebook { DeliveryId, Entry, Scorebook }
 import ./wording { Wording }
 
@@ -25,6 +26,11 @@ pub fn Line.shown_at(self, revision: Int) -> Wording? {
   if @previous is some(previous) and previous.is_shown_at(revision) { previous } else { none }
 }
 
+pub spec fn Line.is_borne_out(self, entries: [Entry]) -> Bool {
+  @wording.is_borne_out(entries, @delivery)
+    and if @previous is some(previous) { previous.is_borne_out(entries, @delivery) } else { true }
+}
+
 // `aired` is the revision that its audience has reached.
 pub fn Line.rewrite(edit self, take wording: Wording, aired: Int) {
   // Until the new wording airs, the audience can't tell that anything has happened.
@@ -36,6 +42,12 @@ pub fn Line.rewrite(edit self, take wording: Wording, aired: Int) {
   claim every revision in aired..(old wording).airs_from {
     if (old self).shown_at(aired) is some(seen) and seen.is_shown_at(revision) {
       @shown_at(revision)?.parts == seen.parts
+    }
+  }
+
+  claim every entries: List<Entry> {
+    if (old self).is_borne_out(entries) and (old wording).is_borne_out(entries, @delivery) {
+      @is_borne_out(entries)
     }
   }
 
@@ -60,6 +72,12 @@ pub fn Line.review(edit self, book: Scorebook, correction: Entry, aired: Int) ->
   // No audience that has seen the correction reads a line that it sent back.
   claim every revision: Int {
     if revision >= book.entries.size and is_lost { @shown_at(revision) is none }
+  }
+
+  // Nor, at any revision, a milestone that their score doesn't have.
+  claim if book.entries.size > 0
+      and (old self).is_borne_out(book.entries[..book.entries.size - 1]) {
+    @is_borne_out(book.entries)
   }
 
   // A line that vanished early would tell them that the correction is coming. So until then they
@@ -92,4 +110,21 @@ pub fn Line.review(edit self, book: Scorebook, correction: Entry, aired: Int) ->
 // Whether a later correction could take either of its wordings down.
 pub fn Line.rests_on_milestone(self) -> Bool {
   @wording.rests_on_milestone() or (@previous is some(previous) and previous.rests_on_milestone())
+}
+
+// A correction passes over a line that's on an earlier delivery, or that rests on no milestone.
+// Such a line needs no review.
+pub proof fn needs_no_review(line: Line, entries: [Entry], entry: Entry) {
+  require line.delivery < entry.delivery or not line.rests_on_milestone()
+  claim if line.is_borne_out(entries) { line.is_borne_out(entries + [entry]) }
+
+  if line.delivery < entry.delivery {
+    if line.wording.milestone is some(claimed) {
+      milestone.ignores_later_play(claimed, line.delivery, entries + [entry], entries.size)
+    }
+
+    if line.previous?.milestone is some(claimed) {
+      milestone.ignores_later_play(claimed, line.delivery, entries + [entry], entries.size)
+    }
+  }
 }

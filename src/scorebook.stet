@@ -15,12 +15,29 @@ const max_wickets = 10
 pub type Scorebook { pub readonly entries: List<Entry> = [], pub readonly balls: List<Ball> = [] }
   claim @balls == replayed(@entries)
 
-// Each delivery has its latest entry's ball, and nothing else decides it.
-spec fn replayed(entries: [Entry]) -> [Ball] {
+// Each delivery has its latest entry's ball, and nothing else decides it. No book has an entry that
+// skips a delivery, so what that would do doesn't matter.
+pub spec fn replayed(entries: [Entry]) -> [Ball] {
   last = entries.last() else return []
   before = replayed(entries[..entries.size - 1])
+  if last.delivery > before.size + 1 { return before }
   if last.delivery > before.size { return before + [last.ball] }
   before[..last.delivery - 1] + [last.ball] + before[last.delivery..]
+}
+
+// Entries for later deliveries don't touch the play up to this one.
+pub proof fn is_settled_since(entries: [Entry], revision: Int, delivery: Int) {
+  require 0 <= revision <= entries.size and delivery >= 1
+  require every entry in entries[revision..] { entry.delivery > delivery }
+
+  spec then = replayed(entries[..revision])
+  spec now = replayed(entries)
+  claim (delivery <= then.size) == (delivery <= now.size)
+  claim if delivery <= now.size { then[..delivery] == now[..delivery] }
+
+  if revision < entries.size {
+    is_settled_since(entries[..entries.size - 1], revision, delivery)
+  }
 }
 
 pub fn Scorebook.new(take entries: List<Entry>) -> Scorebook {
@@ -33,6 +50,8 @@ pub fn Scorebook.new(take entries: List<Entry>) -> Scorebook {
 }
 
 pub fn Scorebook.enter(edit self, take entry: Entry) {
+  claim @entries == old @entries + [old entry]
+
   apply(edit @balls, entry)
   @entries.push(entry)
 }

@@ -3,8 +3,8 @@ import server/store
 import ./ball { Ball }
 import ./broadcast
 import ./fixture { DelaySeconds, Fixture }
-import ./milestone { Milestone }
-import ./scorebook { DeliveryId, Scorebook }
+import ./milestone { Milestone, ignores_later_play }
+import ./scorebook { DeliveryId, Entry, Scorebook, replayed }
 import ./template { Part }
 
 pub type Source = Text
@@ -44,6 +44,7 @@ pub fn draft(
   }
 
   claim if succeeds and milestone is some(claimed) { claimed.happens_on(book.balls, delivery) }
+  claim if succeeds { result.is_borne_out(book.entries, delivery) }
 
   parts = template.parse(source, delivery) catch e { fail Refusal.malformed(e.reason) }
   if parts.any(part => part.named_player() is some(id) and fixture.team_of(id) is none) {
@@ -56,7 +57,18 @@ pub fn draft(
     fail Refusal.unsupported_milestone
   }
 
-  Wording { source, parts, milestone, airs_from: book.revision_settling(reach) }
+  airs_from = book.revision_settling(reach)
+  prove every revision in airs_from..=book.entries.size {
+    if milestone is some(claimed) {
+      claimed.happens_on(replayed(book.entries[..revision]), delivery)
+    }
+  } by {
+    if milestone is some(claimed) {
+      ignores_later_play(claimed, delivery, book.entries, revision)
+    }
+  }
+
+  Wording { source, parts, milestone, airs_from }
 }
 
 fn last_delivery_needed(balls: [Ball], delivery: DeliveryId, parts: [Part]) -> DeliveryId {
@@ -85,6 +97,18 @@ fn entrance_of(player: Str, balls: [Ball]) -> Int {
 
 pub fn Wording.is_shown_at(self, revision: Int) -> Bool {
   @airs_from <= revision and not (@airs_until is some(end) and end <= revision)
+}
+
+// However far through these entries an audience has got, if they're shown this wording then the
+// score that they have bears out its milestone. It neither starts nor ends after the last of them.
+pub spec fn Wording.is_borne_out(self, entries: [Entry], delivery: Int) -> Bool {
+  @airs_from <= entries.size
+    and (@airs_until else 0) <= entries.size
+    and every revision in 0..=entries.size {
+      if @is_shown_at(revision) and @milestone is some(claimed) {
+        claimed.happens_on(replayed(entries[..revision]), delivery)
+      }
+    }
 }
 
 // Whether a later correction could take it down.
