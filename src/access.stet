@@ -8,7 +8,7 @@ import ./broadcast
 import ./fixture { Fixture }
 import ./line { Line }
 import ./scorebook { DeliveryId, Entry, Scorebook }
-import ./state { Commentator, State }
+import ./state { Commentator, State, has_one_scorebook }
 import ./wording { Wording }
 
 // Someone who works on a match, and so sees its play live.
@@ -63,7 +63,11 @@ fn admit(state: State, member: Str, match_id: Str) -> Crew {
 
 pub fn Crew.match_id(self) -> Str { @reader.owner }
 
-pub fn Crew.scorebook(self, state: State) -> Scorebook { Scorebook(entries_of(state, @reader)) }
+pub fn Crew.scorebook(self, state: State) -> Scorebook {
+  claim state.has_scorebook(@reader.owner, result.entries)
+
+  Scorebook(entries_of(state, @reader))
+}
 
 pub fn Crew.open(self, stored: Private<Line>) -> Line {
   stored.read(@reader) else panic("a line belongs to the match in its key")
@@ -102,9 +106,25 @@ pub spec fn Crew.changed_no_words(self, before: State, after: State) -> Bool {
 }
 
 fn entries_of(state: State, reader: Reader) -> List<Entry> {
-  state.entries.all().under(reader.owner).map(row => {
-    row.value().read(reader) else panic("an entry belongs to the match in its key")
-  })
+  claim state.has_scorebook(reader.owner, result)
+
+  var entries = List<Entry>()
+  for row in state.entries.all().under(reader.owner) {
+    invariant every at, entry in entries {
+      identical(state.entries.row((reader.owner, at + 1))?.read(reader), some(entry))
+    }
+
+    invariant every revision: Int {
+      1 <= revision <= entries.size
+        or state.entries.row((reader.owner, revision)) is none
+        or _rest.rows_left().get((reader.owner, revision)) is not none
+    }
+
+    if row.key().1 != entries.size + 1 { panic("a scorebook's revisions count up from 1") }
+    entries.push(row.value().read(reader) else panic("an entry belongs to the match in its key"))
+  }
+
+  entries
 }
 
 // Those who watch one language's broadcast. Their `book` ends where that broadcast has got to, so a
@@ -118,10 +138,29 @@ pub fn audience_for(state: State, match_id: Str, language: Str, now: Moment) -> 
       and every entry in result.book.entries { broadcast.is_due(entry, delay, now) }
   }
 
+  // It's the start of that match's own scorebook, and stops only at an entry that isn't due.
+  claim succeeds == (state.matches.row(match_id)?.fixture.delay_seconds.has(language) == true)
+  claim if succeeds { result.reader.owner == match_id }
+  claim every entries: List<Entry> {
+    if succeeds
+        and state.has_scorebook(match_id, entries)
+        and state.matches.row(match_id)?.fixture.delay_seconds.get(language) is some(delay) {
+      aired = result.book.entries.size
+      result.book.entries.is_prefix_of(entries)
+        and (aired == entries.size or not broadcast.is_due(entries[aired], delay, now))
+    }
+  }
+
   fixture = error.found(state.matches.get(match_id)).fixture
   delay = error.found(fixture.delay_seconds.get(language))
   reader = private_rows.read_as(match_id)
   var entries = entries_of(state, reader)
+  prove every other: List<Entry> {
+    if state.has_scorebook(match_id, other) { identical(other, entries) }
+  } by {
+    has_one_scorebook(state, match_id, other, entries)
+  }
+
   entries.truncate(broadcast.aired_revision(entries, delay, now))
   Audience { fixture, book: Scorebook(entries), reader }
 }
@@ -135,6 +174,30 @@ pub fn Audience.open(self, stored: Private<Line>) -> AiredLine? {
       and not (aired.wording.airs_until is some(end) and end <= @book.entries.size)
   }
 
+  // Nor is a line kept from them once it's due.
+  claim if stored.read(@reader) is some(line) and line.wording.is_shown_at(@book.entries.size) {
+    result is some(aired) and identical(aired.wording, line.wording)
+  }
+
   line = stored.read(@reader) else panic("a line belongs to the match in its key")
   AiredLine { delivery: line.delivery, wording: try line.shown_at(@book.revision()) }
+}
+
+// The harm that returning a line is there to prevent, from a viewer's side. In any state that the
+// routes can reach, they're never given a milestone that isn't in the play that they've seen.
+pub proof fn never_celebrates_falsely(
+  state: State,
+  entries: List<Entry>,
+  match_id: Text,
+  language: Text,
+  line_id: Text,
+  now: Moment,
+) {
+  require state.has_true_milestones() and state.has_scorebook(match_id, entries)
+  claim if audience_for(state, match_id, language, now) returns audience
+      and state.lines.row((match_id, line_id)) is some(stored)
+      and audience.open(stored) is some(aired)
+      and aired.wording.milestone is some(claimed) {
+    claimed.happens_on(audience.book.balls, aired.delivery)
+  }
 }

@@ -7,11 +7,11 @@ import server/verbs { Verbs }
 import ./access { Crew }
 import ./broadcast
 import ./fixture { Language }
-import ./line { Line, Return }
+import ./line { Line, Return, needs_no_review }
 import ./milestone { Milestone }
 import ./paging { Paging }
 import ./scorebook { DeliveryId, Entry, Scorebook }
-import ./state { database, LineId, MemberId, State }
+import ./state { changes_one_match, database, LineId, MatchId, MemberId, State }
 import ./template { Play }
 import ./wording { Source, Wording }
 
@@ -110,8 +110,8 @@ fn create(caller: SignedIn<Text>, request: Request, id: Str, new: NewLine) -> Re
     }
 
     line_id = tx.new_id()
-    state.lines.insert((id, line_id), Private(id, line))
-    check_milestone_quota(state, id)
+    if state.lines.has((id, line_id)) { panic("a new id isn't in use") }
+    save(edit state, id, book, line_id, line)
     Created(Desk(crew, book, tx.now).view(line_id, line)).respond()
   })
 }
@@ -131,8 +131,7 @@ fn rewrite(
     book = crew.scorebook(state)
     desk = Desk(crew, book, tx.now)
     line.rewrite(draft(crew, book, line.delivery, new.text, new.milestone), desk.aired_for(line))
-    state.lines.put((id, line_id), Private(id, line))
-    check_milestone_quota(state, id)
+    save(edit state, id, book, line_id, line)
     http.json_of(200, desk.view(line_id, line))
   })
 }
@@ -145,7 +144,14 @@ fn remove(caller: SignedIn<Text>, request: Request, id: Str, line_id: Str) -> Re
   })
 }
 
-fn check_milestone_quota(state: State, match_id: Str) {
+// `book` is the scorebook that the line was checked against.
+fn save(edit state: State, match_id: Str, book: Scorebook, line_id: Str, line: Line) {
+  proved require state.has_scorebook(match_id, book.entries)
+  proved require if state.has_true_milestones() { line.is_borne_out(book.entries) }
+  claim if (old state).has_true_milestones() { state.has_true_milestones() }
+
+  state.lines.put((match_id, line_id), Private(match_id, line))
+  proof changes_one_match(old state, state, match_id, book.entries, book.entries)
   if state.lines.count_by(it => it.milestones, match_id) > max_milestones {
     fail error.conflict("the match already has {max_milestones} milestone lines", code: "quota")
   }
@@ -158,6 +164,8 @@ fn draft(
   text: Source,
   milestone: Milestone?,
 ) -> Wording {
+  claim if succeeds { result.is_borne_out(book.entries, delivery) }
+
   wording.draft(crew.fixture, book, delivery, text, milestone) catch refusal {
     fail match refusal {
       :malformed(reason) => error.new(422, "{reason}", code: "malformed_reference")
@@ -230,17 +238,56 @@ pub fn return_unsupported(
   book: Scorebook,
   correction: Entry,
 ) -> List<LineId> {
+  proved require book.entries.last() == correction
   claim crew.changed_no_words(old state, state)
+  claim identical(state.entries, old state.entries)
+  claim every key: (MatchId, LineId) {
+    if key.0 != crew.match_id() { identical(state.lines.row(key), (old state).lines.row(key)) }
+  }
+
+  spec earlier = book.entries[..book.entries.size - 1]
+  claim if succeeds and (old state).is_borne_out(crew.match_id(), earlier) {
+    state.is_borne_out(crew.match_id(), book.entries)
+  }
 
   desk = Desk(crew, book, correction.at)
   var returned = List<LineId>()
-  for (_, line_id) in state.lines.all_with_key(it => it.milestones, crew.match_id()).keys() {
-    invariant crew.changed_no_words(old state, state)
+  keys = state.lines.all_with_key(it => it.milestones, crew.match_id()).keys()
+  prove identical(book.entries[..], earlier + [correction])
+  prove every line_id: LineId {
+    if state.line_at((crew.match_id(), line_id)) is some(line)
+        and line.is_borne_out(earlier)
+        and (line.delivery < correction.delivery or not keys.has((crew.match_id(), line_id))) {
+      line.is_borne_out(book.entries)
+    }
+  } by {
+    if state.line_at((crew.match_id(), line_id)) is some(line) {
+      needs_no_review(line, earlier, correction)
+    }
+  }
 
+  for done, key in keys {
+    invariant crew.changed_no_words(old state, state)
+    invariant every other: (MatchId, LineId) {
+      keys[..done].has(other) or identical(state.lines.row(other), (old state).lines.row(other))
+    }
+
+    invariant every other in keys[..done] {
+      if (old state).is_borne_out(crew.match_id(), earlier) and state.line_at(other) is some(line) {
+        line.is_borne_out(book.entries)
+      }
+    }
+
+    line_id = key.1
     var line = crew.line(state, line_id)
+    prove key.0 == crew.match_id()
+    prove not keys[..done].has(key)
+    prove identical((old state).line_at((crew.match_id(), line_id)), some(line))
+    prove if (old state).is_borne_out(crew.match_id(), earlier) { line.is_borne_out(earlier) }
     if line.delivery < correction.delivery { continue }
 
     verdict = line.review(book, correction, desk.aired_for(line))
+    prove if (old state).is_borne_out(crew.match_id(), earlier) { line.is_borne_out(book.entries) }
     if verdict is :stands { continue }
 
     state.lines.put((crew.match_id(), line_id), Private(crew.match_id(), line))

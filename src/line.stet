@@ -2,7 +2,7 @@
 import json { Json }
 import ./fixture { Language }
 import ./milestone
-import ./scorebook { DeliveryId, Entry, Scorebook }
+import ./scorebook { DeliveryId, Entry, Scorebook, replayed }
 import ./wording { Wording }
 
 // The correction that sent a line back to its writer.
@@ -27,6 +27,7 @@ pub fn Line.shown_at(self, revision: Int) -> Wording? {
 }
 
 pub spec fn Line.is_borne_out(self, entries: [Entry]) -> Bool {
+  opaque
   @wording.is_borne_out(entries, @delivery)
     and if @previous is some(previous) { previous.is_borne_out(entries, @delivery) } else { true }
 }
@@ -112,11 +113,15 @@ pub fn Line.rests_on_milestone(self) -> Bool {
   @wording.rests_on_milestone() or (@previous is some(previous) and previous.rests_on_milestone())
 }
 
-// A correction passes over a line that's on an earlier delivery, or that rests on no milestone.
-// Such a line needs no review.
+// No line is reviewed when a delivery is recorded. A correction passes over those that are on an
+// earlier delivery, and those that rest on no milestone.
 pub proof fn needs_no_review(line: Line, entries: [Entry], entry: Entry) {
-  require line.delivery < entry.delivery or not line.rests_on_milestone()
-  claim if line.is_borne_out(entries) { line.is_borne_out(entries + [entry]) }
+  claim if line.is_borne_out(entries)
+      and (entry.delivery > replayed(entries).size
+        or line.delivery < entry.delivery
+        or not line.rests_on_milestone()) {
+    line.is_borne_out(entries + [entry])
+  }
 
   if line.delivery < entry.delivery {
     if line.wording.milestone is some(claimed) {

@@ -8,10 +8,11 @@ import server/verbs { Verbs }
 import ./access { Crew }
 import ./ball { Ball }
 import ./commentary
+import ./line { needs_no_review }
 import ./overs
 import ./scorebook { DeliveryId, Entry, Scorebook }
 import ./scorecard { Scorecard, scorecards }
-import ./state { database, LineId, State }
+import ./state { changes_one_match, database, LineId, State }
 
 // A five-day Test has about 2,700 deliveries.
 const max_entries = 10_000
@@ -43,7 +44,7 @@ fn record(caller: SignedIn<Text>, request: Request, id: Str, ball: Ball) -> Resp
     crew = access.scorer_for(state, tx, id)
     var book = crew.scorebook(state)
     delivery = book.balls.size + 1
-    enter(edit state, crew, edit book, Entry { at: tx.now, delivery, ball })
+    _ = enter(edit state, crew, edit book, Entry { at: tx.now, delivery, ball })
     Created(deliveries_in(book)[delivery - 1]).respond()
   })
 }
@@ -71,9 +72,7 @@ fn correct(
     // An entry that changed nothing would still hold up the lines that are written after it.
     var returned_lines = List<LineId>()
     if error.found(book.balls.get(delivery - 1)) != ball {
-      correction = Entry { at: tx.now, delivery, ball }
-      enter(edit state, crew, edit book, correction)
-      returned_lines = commentary.return_unsupported(edit state, crew, book, correction)
+      returned_lines = enter(edit state, crew, edit book, Entry { at: tx.now, delivery, ball })
     }
 
     deliveries = deliveries_in(book)
@@ -90,7 +89,11 @@ fn correct(
   })
 }
 
-fn enter(edit state: State, crew: Crew, edit book: Scorebook, entry: Entry) {
+// Returns the ids of the lines that the entry sends back.
+fn enter(edit state: State, crew: Crew, edit book: Scorebook, entry: Entry) -> List<LineId> {
+  proved require state.has_scorebook(crew.match_id(), book.entries)
+  claim if succeeds and (old state).has_true_milestones() { state.has_true_milestones() }
+
   if book.objection(crew.fixture, entry) is some(reason) {
     fail error.new(422, "{reason}", code: "impossible_delivery")
   }
@@ -99,8 +102,31 @@ fn enter(edit state: State, crew: Crew, edit book: Scorebook, entry: Entry) {
     fail error.conflict("the scorebook already has {max_entries} entries", code: "quota")
   }
 
+  is_correction = entry.delivery <= book.balls.size
   book.enter(entry)
   state.entries.insert((crew.match_id(), book.revision()), Private(crew.match_id(), entry))
+  prove state.has_scorebook(crew.match_id(), book.entries)
+  prove identical(book.entries[..book.entries.size - 1], (old book).entries[..])
+
+  var returned = List<LineId>()
+  if is_correction {
+    returned = commentary.return_unsupported(edit state, crew, book, entry)
+  }
+
+  prove every line_id: LineId {
+    if not is_correction
+        and state.line_at((crew.match_id(), line_id)) is some(line)
+        and line.is_borne_out((old book).entries) {
+      line.is_borne_out(book.entries)
+    }
+  } by {
+    if state.line_at((crew.match_id(), line_id)) is some(line) {
+      needs_no_review(line, (old book).entries, entry)
+    }
+  }
+
+  proof changes_one_match(old state, state, crew.match_id(), (old book).entries, book.entries)
+  returned
 }
 
 data DeliveriesView is Json { deliveries: List<DeliveryView> }

@@ -1,4 +1,6 @@
 // The stored data, and the rules that every change to it has to pass.
+part proofs/state
+
 import json { Json }
 import server/private_rows { Private }
 import server/saved_state { Tx }
@@ -64,6 +66,34 @@ pub fn State.is_in_crew(self, match_id: Str, member: Str) -> Bool {
   @matches.get(match_id) is some(game) and game.has_in_crew(member)
 }
 
+// Whether these are all of that match's entries, in order.
+pub spec fn State.has_scorebook(self, match_id: Str, entries: [Entry]) -> Bool {
+  (every at, entry in entries {
+    identical(@entries.row((match_id, at + 1))?.read(private_rows.read_as(match_id)), some(entry))
+  })
+    and every revision: Int {
+      1 <= revision <= entries.size or @entries.row((match_id, revision)) is none
+    }
+}
+
+pub spec fn State.line_at(self, key: (MatchId, LineId)) -> Line? {
+  @lines.row(key)?.read(private_rows.read_as(key.0))
+}
+
+pub spec fn State.is_borne_out(self, match_id: Str, entries: [Entry]) -> Bool {
+  every line_id: LineId {
+    if @line_at((match_id, line_id)) is some(line) { line.is_borne_out(entries) }
+  }
+}
+
+// No stored line can be shown, at any revision of its scorebook, with a milestone that the score
+// doesn't have there.
+pub spec fn State.has_true_milestones(self) -> Bool {
+  every match_id: MatchId, entries: List<Entry> {
+    if @has_scorebook(match_id, entries) { @is_borne_out(match_id, entries) }
+  }
+}
+
 pub State is saved_state.Stored {
   keeps_members = true
 
@@ -116,5 +146,11 @@ pub State is saved_state.Stored {
     kept_own_words =
       tx.keeps_rule("only its writer words a line, though the scorer may remove it", own_words)
     proved require kept_own_words
+
+    // This is only proved, since testing it would replay the scorebook for each line. The `if`
+    // leaves out the tests that break a rule on purpose.
+    if not tx.skips_proof {
+      proved require if before.has_true_milestones() { after.has_true_milestones() }
+    }
   }
 }
