@@ -43,6 +43,18 @@ pub fn draft(
     }
   }
 
+  // It waits for each player that it names, too, and for nothing else.
+  claim if succeeds {
+    every at, entry in book.entries {
+      if needs(delivery, result.parts, book.balls, entry.delivery) { at < result.airs_from }
+    }
+  }
+
+  claim if succeeds and result.airs_from > 0 {
+    result.airs_from <= book.entries.size
+      and needs(delivery, result.parts, book.balls, book.entries[result.airs_from - 1].delivery)
+  }
+
   claim if succeeds and milestone is some(claimed) { claimed.happens_on(book.balls, delivery) }
   claim if succeeds { result.is_borne_out(book.entries, delivery) }
 
@@ -71,14 +83,43 @@ pub fn draft(
   Wording { source, parts, milestone, airs_from }
 }
 
+// Whether a line about `own` would give something away to a viewer who hadn't seen delivery
+// `other`.
+spec fn needs(own: Int, parts: [Part], balls: [Ball], other: Int) -> Bool {
+  other <= own or any part in parts { gives_away(part, balls, other) }
+}
+
+spec fn gives_away(part: Part, balls: [Ball], other: Int) -> Bool {
+  match part {
+    :words(_) => false
+    :player(id) => is_unseen_before(id, balls, other)
+    :fact(:count(:runs_of(id) | :wickets_of(id)), cited) =>
+      other <= cited or is_unseen_before(id, balls, other)
+    :fact(_, cited) => other <= cited
+  }
+}
+
+spec fn is_unseen_before(player: Str, balls: [Ball], delivery: Int) -> Bool {
+  delivery <= balls.size and every at, ball in balls {
+    at + 1 >= delivery
+      or (ball.batter != player and ball.bowler != player and ball.wicket?.player != player)
+  }
+}
+
 fn last_delivery_needed(balls: [Ball], delivery: DeliveryId, parts: [Part]) -> DeliveryId {
   claim result >= delivery
   claim every part in parts {
     if part is :fact(_, cited) { cited <= result }
   }
 
+  claim every other: Int { (other <= result) == needs(delivery, parts, balls, other) }
+
   var reach = delivery
-  for part in parts {
+  for done, part in parts {
+    invariant every other: Int {
+      (other <= reach) == needs(delivery, parts[..done], balls, other)
+    }
+
     if part is :fact(_, cited) { reach = max(reach, cited) }
     if part.named_player() is some(id) { reach = max(reach, entrance_of(id, balls)) }
   }
@@ -89,6 +130,8 @@ fn last_delivery_needed(balls: [Ball], delivery: DeliveryId, parts: [Part]) -> D
 // Naming the next batter gives a wicket away. So a name waits for that player's first delivery, or
 // if they haven't had one yet, for all the play so far.
 fn entrance_of(player: Str, balls: [Ball]) -> Int {
+  claim every other: Int { (other <= result) == is_unseen_before(player, balls, other) }
+
   first = balls.find_where(
     ball => ball.batter == player or ball.bowler == player or ball.dismisses(player)
   )
