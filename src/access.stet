@@ -101,7 +101,7 @@ pub spec fn Crew.changed_no_words(self, before: State, after: State) -> Bool {
         and now.delivery == was.delivery
         and now.language == was.language
         and now.writer == was.writer
-        and now.wording.source == was.wording.source)
+        and now.has_words_of(was))
   }
 }
 

@@ -26,6 +26,14 @@ pub fn Line.shown_at(self, revision: Int) -> Wording? {
   if @previous is some(previous) and previous.is_shown_at(revision) { previous } else { none }
 }
 
+// Whether the two say the same, in both wordings, though they may air at different times.
+pub fn Line.has_words_of(self, other: Line) -> Bool {
+  @wording.has_words_of(other.wording) and match (@previous, other.previous) {
+    (some(mine), some(theirs)) => mine.has_words_of(theirs)
+    (mine, theirs) => mine is none and theirs is none
+  }
+}
+
 pub spec fn Line.is_borne_out(self, entries: [Entry]) -> Bool {
   opaque
   @wording.is_borne_out(entries, @delivery)
@@ -68,6 +76,7 @@ pub fn Line.review(edit self, book: Scorebook, correction: Entry, aired: Int) ->
   spec is_lost = (old @wording).is_refuted_by(book.balls, old @delivery)
   claim (result is :returned) == is_lost
   claim if is_lost { @returned is not none } else { @returned == old @returned }
+  claim @has_words_of(old self)
   claim if result is :stands { identical(self, old self) }
 
   // No audience that has seen the correction reads a line that it sent back.

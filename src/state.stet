@@ -106,6 +106,17 @@ pub State is saved_state.Stored {
     kept_is_own_match = tx.keeps_rule("only its scorer changes a match", is_own_match)
     proved require kept_is_own_match
 
+    // Stored deliveries and lines name its players and languages.
+    is_settled = matches.all_changes(before.matches, (_, old_game, new_game) => {
+      was = old_game else return true
+      now = new_game else return false
+      now.fixture.teams == was.fixture.teams
+        and was.fixture.delay_seconds.all((language, _) => now.fixture.delay_seconds.has(language))
+    })
+
+    kept_is_settled = tx.keeps_rule("a match keeps its teams and its languages", is_settled)
+    proved require kept_is_settled
+
     by_scorer =
       entries.all_changes(before.entries, ((id, _), _, _) => before.is_scorer(id, tx.user_id))
     kept_by_scorer = tx.keeps_rule("only its scorer writes in a scorebook", by_scorer)
@@ -115,6 +126,14 @@ pub State is saved_state.Stored {
     only_grows = entries.all_old_rows(before.entries, _ => false)
     kept_only_grows = tx.keeps_rule("an entry is never changed", only_grows)
     proved require kept_only_grows
+
+    // An entry that was stamped any earlier would air too soon.
+    is_stamped = entries.all_changes(before.entries, ((id, _), _, new_row) => {
+      new_row?.read(private_rows.read_as(id))?.at == tx.now
+    })
+
+    kept_is_stamped = tx.keeps_rule("an entry has the time at which it was made", is_stamped)
+    proved require kept_is_stamped
 
     by_crew = lines.all_changes(before.lines, ((id, _), _, _) => before.is_in_crew(id, tx.user_id))
     kept_by_crew = tx.keeps_rule("only its crew changes a match's lines", by_crew)
@@ -140,7 +159,10 @@ pub State is saved_state.Stored {
       is_own = (was?.writer else now?.writer) == tx.user_id
       is_own
         or (before.is_scorer(id, tx.user_id)
-          and (now is none or now?.wording.source == was?.wording.source))
+          and (now is none
+            or (was is some(old_line)
+              and now is some(new_line)
+              and new_line.has_words_of(old_line))))
     })
 
     kept_own_words =

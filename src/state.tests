@@ -51,6 +51,28 @@ test "only its scorer writes in a scorebook" {
   expect not is_allowed("bo", state => state.entries.insert(("m", 2), entry_of(4)))
 }
 
+test "a match keeps its teams and its languages" {
+  var renamed = match_of("sam"), widened = match_of("sam"), narrowed = match_of("sam")
+  renamed.fixture.teams[0].players[0].id = "root"
+  widened.fixture.delay_seconds["ta"] = 5
+  _ = narrowed.fixture.delay_seconds.swap_remove("hi")
+
+  expect is_allowed("sam", state => state.matches.put("m", widened))
+  expect not is_allowed("sam", state => state.matches.put("m", renamed))
+  expect not is_allowed("sam", state => state.matches.put("m", narrowed))
+  expect not is_allowed("sam", state => state.matches.remove("m"))
+}
+
+test "an entry has the time at which it was made" {
+  entry = Entry {
+    at: Moment.epoch() + each(-1ms, 1ms),
+    delivery: 2,
+    ball: samples.faced("kohli", 4),
+  }
+
+  expect not is_allowed("sam", state => state.entries.insert(("m", 2), Private("m", entry)))
+}
+
 test "an entry is never changed" {
   expect not is_allowed("sam", state => state.entries.put(("m", 1), entry_of(4)))
   expect not is_allowed("sam", state => state.entries.remove(("m", 1)))
@@ -73,7 +95,12 @@ test "only its writer words a line, though the scorer may remove it" {
   for other in ["cy", "sam"] {
     expect not may_save(other, "a", anns_line("What a shot!"))
     expect not may_save(other, "b", anns_line())
+    expect not may_save(other, "a", Line { ..anns_line(), previous: anns_line("Edged").wording })
   }
+
+  var withdrawn = anns_line()
+  withdrawn.wording.withdraw(2, 1)
+  expect may_save("sam", "a", withdrawn) and not may_save("cy", "a", withdrawn)
 
   expect not is_allowed("cy", state => state.lines.remove(("m", "a")))
   expect is_allowed("ann", state => state.lines.remove(("m", "a")))

@@ -142,6 +142,10 @@ pub fn Wording.is_shown_at(self, revision: Int) -> Bool {
   @airs_from <= revision and not (@airs_until is some(end) and end <= revision)
 }
 
+pub fn Wording.has_words_of(self, other: Wording) -> Bool {
+  @source == other.source and @parts == other.parts and @milestone == other.milestone
+}
+
 // However far through these entries an audience has got, if they're shown this wording then the
 // score that they have bears out its milestone. It neither starts nor ends after the last of them.
 pub spec fn Wording.is_borne_out(self, entries: [Entry], delivery: Int) -> Bool {
