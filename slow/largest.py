@@ -12,6 +12,7 @@ import tempfile
 import time
 
 ENTRIES, LINES, MILESTONES, LANGUAGES, SQUAD = 10_000, 100_000, 5_000, 32, 30
+HOLD_SECONDS = 60  # Long enough to rewrite every milestone line.
 program, port = os.path.abspath(sys.argv[1]), int(sys.argv[2]) if len(sys.argv) > 2 else 8391
 
 
@@ -53,7 +54,7 @@ def fill(server):
     fixture = {"title": "t" * 200, "teams": teams, "delay_seconds": dict.fromkeys(languages, 0)}
     game = "/matches/" + server.timed("set up", "POST", "/matches", fixture, status=201)["id"]
 
-    batter, last = player("a", SQUAD - 1), ENTRIES - 1
+    batter, last = player("a", SQUAD - 1), ENTRIES - 2
     ball = {"innings": 1, "batter": batter, "bowler": player("b", SQUAD - 1), "runs": 1}
     server.call("POST", f"{game}/deliveries", ball, 201)
     for n in range(LINES - MILESTONES - 100):
@@ -61,13 +62,19 @@ def fill(server):
         server.call("POST", f"{game}/lines", line, 201)
     for _ in range(last - 2):
         server.call("POST", f"{game}/deliveries", ball, 201)
-    server.timed("record", "POST", f"{game}/deliveries", ball, status=201)
 
-    milestone = {"kind": "batter_runs", "player": batter, "runs": last}
-    line = {"language": "l1", "delivery": last, "text": "There it is!", "milestone": milestone}
-    for _ in range(MILESTONES):
-        server.call("POST", f"{game}/lines", line, 201)
+    # Each milestone line is rewritten while the last ball is held, so it has two wordings to check.
+    milestone = {"kind": "batter_runs", "player": batter, "runs": last - 1}
+    line = {"language": "l1", "delivery": last - 1, "text": "There it is!", "milestone": milestone}
+    celebrations = [server.call("POST", f"{game}/lines", line, 201)["id"] for _ in range(MILESTONES)]
     server.call("POST", f"{game}/lines", line, 409)
+    time.sleep(HOLD_SECONDS)
+    server.call("PUT", f"{game}/feeds/l1", {"delay_seconds": HOLD_SECONDS})
+    server.timed("record", "POST", f"{game}/deliveries", ball, status=201)
+    rewrite = {"text": f"Just before {{ball@{last}}}", "milestone": milestone}
+    for line_id in celebrations:
+        assert server.call("PUT", f"{game}/lines/{line_id}", rewrite)["status"] == "held"
+    server.call("PUT", f"{game}/feeds/l1", {"delay_seconds": 0})
 
     line = {"language": "l0", "delivery": last, "text": (f"{{runs:{batter}}}" * 20).ljust(4000, ".")}
     for _ in range(99):
@@ -76,7 +83,9 @@ def fill(server):
     server.call("POST", f"{game}/lines", line, 409)
     server.timed("rewrite it", "PUT", f"{game}/lines/{line_id}", {"text": line["text"]})
 
-    corrected = server.timed("correct the first ball", "PUT", f"{game}/deliveries/1", {**ball, "kind": "wide"})
+    corrected = server.timed("correct the first ball, and return no line", "PUT", f"{game}/deliveries/1", {**ball, "bowler": player("b", 0)})
+    assert not corrected["returned_lines"]
+    corrected = server.timed("correct it, and return every milestone", "PUT", f"{game}/deliveries/1", {**ball, "kind": "wide"})
     assert (len(corrected["renumbered"]), len(corrected["returned_lines"])) == (last - 1, MILESTONES)
     server.call("POST", f"{game}/deliveries", ball, 409)
     for path in ["", "/score", "/deliveries", "/lines?limit=100", "/returned-lines?limit=100",
@@ -93,6 +102,6 @@ with tempfile.TemporaryDirectory() as data:
         server.process.kill()
         server.process.wait()
         server = Server(data)
-        assert server.call("GET", f"{game}/feeds/l0/score")["innings"][0]["total"] == ENTRIES
+        assert server.call("GET", f"{game}/feeds/l0/score")["innings"][0]["total"] == ENTRIES - 1
     finally:
         server.process.kill()
