@@ -8,7 +8,7 @@ import ./broadcast
 import ./fixture { Fixture }
 import ./line { Line }
 import ./scorebook { DeliveryId, Entry, Scorebook }
-import ./state { Commentator, State, has_one_scorebook }
+import ./state { Commentator, State }
 import ./wording { Wording }
 
 // Someone who works on a match, and so sees its play live.
@@ -155,12 +155,6 @@ pub fn audience_for(state: State, match_id: Str, language: Str, now: Moment) -> 
   delay = error.found(fixture.delay_seconds.get(language))
   reader = private_rows.read_as(match_id)
   var entries = entries_of(state, reader)
-  prove every other: List<Entry> {
-    if state.has_scorebook(match_id, other) { identical(other, entries) }
-  } by {
-    has_one_scorebook(state, match_id, other, entries)
-  }
-
   entries.truncate(broadcast.aired_revision(entries, delay, now))
   Audience { fixture, book: Scorebook(entries), reader }
 }

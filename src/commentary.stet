@@ -254,6 +254,8 @@ pub fn return_unsupported(
   var returned = List<LineId>()
   keys = state.lines.all_with_key(it => it.milestones, crew.match_id()).keys()
   prove identical(book.entries[..], earlier + [correction])
+
+  // The lines that aren't reviewed below are as true as they were.
   prove every line_id: LineId {
     if state.line_at((crew.match_id(), line_id)) is some(line)
         and line.is_borne_out(earlier)

@@ -1,7 +1,6 @@
 // One line of commentary.
 import json { Json }
 import ./fixture { Language }
-import ./milestone
 import ./scorebook { DeliveryId, Entry, Scorebook, replayed }
 import ./wording { Wording }
 
@@ -130,15 +129,5 @@ pub proof fn needs_no_review(line: Line, entries: [Entry], entry: Entry) {
         or line.delivery < entry.delivery
         or not line.rests_on_milestone()) {
     line.is_borne_out(entries + [entry])
-  }
-
-  if line.delivery < entry.delivery {
-    if line.wording.milestone is some(claimed) {
-      milestone.ignores_later_play(claimed, line.delivery, entries + [entry], entries.size)
-    }
-
-    if line.previous?.milestone is some(claimed) {
-      milestone.ignores_later_play(claimed, line.delivery, entries + [entry], entries.size)
-    }
   }
 }

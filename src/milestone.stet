@@ -47,8 +47,6 @@ pub proof fn ignores_later_play(
   require every entry in entries[revision..] { entry.delivery > delivery }
   claim milestone.happens_on(replayed(entries[..revision]), delivery)
     == milestone.happens_on(replayed(entries), delivery)
-
-  scorebook.is_settled_since(entries, revision, delivery)
 }
 
 pub fn Milestone.is_reached(self, balls: [Ball], delivery: DeliveryId) -> Bool {

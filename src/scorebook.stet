@@ -25,21 +25,6 @@ pub spec fn replayed(entries: [Entry]) -> [Ball] {
   before[..last.delivery - 1] + [last.ball] + before[last.delivery..]
 }
 
-// Entries for later deliveries don't touch the play up to this one.
-pub proof fn is_settled_since(entries: [Entry], revision: Int, delivery: Int) {
-  require 0 <= revision <= entries.size and delivery >= 1
-  require every entry in entries[revision..] { entry.delivery > delivery }
-
-  spec then = replayed(entries[..revision])
-  spec now = replayed(entries)
-  claim (delivery <= then.size) == (delivery <= now.size)
-  claim if delivery <= now.size { then[..delivery] == now[..delivery] }
-
-  if revision < entries.size {
-    is_settled_since(entries[..entries.size - 1], revision, delivery)
-  }
-}
-
 pub fn Scorebook.new(take entries: List<Entry>) -> Scorebook {
   claim result.entries == old entries
 

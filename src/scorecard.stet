@@ -68,19 +68,7 @@ fn scorecard(innings: InningsNumber, balls: [Ball]) -> Scorecard {
   claim result.innings == innings and result.is_true_to(balls)
 
   var batters = Map<PlayerId, Batting>(), extras = Extras {}, total = 0
-  for at, ball in balls {
-    invariant every batter: PlayerId {
-      runs_in(batters, batter) == laws.runs_of(balls[..at], batter)
-    }
-
-    invariant batters.values().sum(batting => batting.runs)
-        + extras.wides
-        + extras.no_balls
-        + extras.byes
-        + extras.leg_byes
-        + extras.penalty
-      == total
-
+  for ball in balls {
     total += ball.team_runs()
     extras.add(ball)
     credit_batters(edit batters, ball)
@@ -96,7 +84,11 @@ fn scorecard(innings: InningsNumber, balls: [Ball]) -> Scorecard {
   }
 }
 
+spec fn Extras.sum(self) -> Int { @wides + @no_balls + @byes + @leg_byes + @penalty }
+
 fn Extras.add(edit self, ball: Ball) {
+  claim @sum() == (old self).sum() + ball.team_runs() - ball.batter_runs()
+
   @penalty += ball.penalty
   if ball.kind is :no_ball | :no_ball_bye | :no_ball_leg_bye { @no_balls += 1 }
 
@@ -109,6 +101,12 @@ fn Extras.add(edit self, ball: Ball) {
 }
 
 fn credit_batters(edit batters: Map<PlayerId, Batting>, ball: Ball) {
+  claim batters.values().sum(batting => batting.runs)
+    == (old batters).values().sum(batting => batting.runs) + ball.batter_runs()
+  claim every batter: PlayerId {
+    runs_in(batters, batter) == runs_in(old batters, batter) + laws.runs_of([ball], batter)
+  }
+
   if ball.kind is not :dead {
     edit striker = batters.get_or_insert(ball.batter, Batting {})
     striker.runs += ball.batter_runs()

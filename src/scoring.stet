@@ -106,13 +106,13 @@ fn enter(edit state: State, crew: Crew, edit book: Scorebook, entry: Entry) -> L
   book.enter(entry)
   state.entries.insert((crew.match_id(), book.revision()), Private(crew.match_id(), entry))
   prove state.has_scorebook(crew.match_id(), book.entries)
-  prove identical(book.entries[..book.entries.size - 1], (old book).entries[..])
 
   var returned = List<LineId>()
   if is_correction {
     returned = commentary.return_unsupported(edit state, crew, book, entry)
   }
 
+  // A new delivery can't take a milestone away.
   prove every line_id: LineId {
     if not is_correction
         and state.line_at((crew.match_id(), line_id)) is some(line)

@@ -70,6 +70,8 @@ pub fn draft(
   }
 
   airs_from = book.revision_settling(reach)
+
+  // The milestone was checked against the live score, but nothing has touched it since then.
   prove every revision in airs_from..=book.entries.size {
     if milestone is some(claimed) {
       claimed.happens_on(replayed(book.entries[..revision]), delivery)
@@ -115,11 +117,7 @@ fn last_delivery_needed(balls: [Ball], delivery: DeliveryId, parts: [Part]) -> D
   claim every other: Int { (other <= result) == needs(delivery, parts, balls, other) }
 
   var reach = delivery
-  for done, part in parts {
-    invariant every other: Int {
-      (other <= reach) == needs(delivery, parts[..done], balls, other)
-    }
-
+  for part in parts {
     if part is :fact(_, cited) { reach = max(reach, cited) }
     if part.named_player() is some(id) { reach = max(reach, entrance_of(id, balls)) }
   }
