@@ -13,6 +13,9 @@
 - **What does a line refer to?** Taken as its own delivery, those that it cites, the play before
   them, and the players that it names by reference. The service doesn't read the prose. So "Out!" on
   the wrong delivery can air early, and a "Fifty!" with no `milestone` is never returned.
+- **Should a held line air if it's returned before its audience gets there?** Taken as no, even for
+  the stretch in which their score supports it. So a viewer who sees a wicket go without comment may
+  guess that it'll be overturned.
 
 ## Rules that must always hold
 
@@ -47,7 +50,8 @@
   If the rewrite is returned, or the old wording's own milestone is taken away, they keep it until
   that correction reaches them. Only the latest wording's milestone sends a line back.
 - Removing a line takes it down at once.
-- A new delay applies at once, so a longer one takes the score and the lines back with it.
+- A new delay applies at once, so a longer one takes the score and the lines back with it. It brings
+  an old wording back only if that was kept up for a held rewrite.
 - Anyone may join, and any of the crew may write in any of the match's languages. A commentator
   isn't asked before they're added, and their lines stay when they're removed.
 - A match's title and teams can't change. Matches, languages and accounts can't be deleted.
@@ -55,5 +59,5 @@
   commentators, 10,000 deliveries and corrections together, and 100,000 lines, of which 5,000 may
   rest on milestones. A line may have 4,000 bytes and 20 references. A delivery may have 20 runs and
   20 in penalties, and a delay may be a week.
-- If a rewrite was held, the old wording's milestone still counts toward the 5,000, until the line
-  is next rewritten or that milestone is taken away.
+- An old wording that was kept up for a held rewrite still counts toward the 5,000, even once the
+  rewrite has aired. That ends when a correction takes it down, or a later rewrite displaces it.

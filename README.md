@@ -104,20 +104,31 @@ another, as in `{ball@12}` or `{runs:kohli@12}`. Write `{{` and `}}` for braces.
 ## What's proved, and what's only tested
 
 The numbers are those of the rules in NOTES.md. The proofs take the server library's word for
-storage and sign-in, and trust the machine's clock.
+storage and sign-in, trust the machine's clock, and say nothing of a request that panics. They
+measure a score against [src/laws.stet](src/laws.stet), which shares no arithmetic with the code.
 
 | Rule | Proved | Only tested |
 |-|-|-|
-| 1 | The scorebook that an audience is given has only entries that are at least its delay old, and its deliveries are rebuilt from those alone. No route can open the stored play except as the crew or as an audience | That the routes stamp entries with the real time, and read the feed that was asked for |
-| 2 | A line isn't shown until its own delivery and each that it cites have aired, with every correction of them that came before it was written | Finding the references in the text, waiting for a named player, passing the right scorebook to those functions, and that no line is held too long |
-| 3 | On every scorecard the batters' runs and the extras add up to the total, which is all that the innings' deliveries scored | Which batter, or which kind of extra, gets each run |
-| 4 | No route changes a stored line's delivery, language or writer, or edits or removes an entry. A correction moves no other delivery | |
-| 5 | Every label is the count of legal balls before it in its innings, in sixes | Writing labels, names and scores into a line |
-| 6 | A line isn't accepted with a milestone that fails its check. One that fails when it's checked again is marked returned, and that wording is never shown with the corrected score | The check itself, that a correction checks every line that it could affect, and the old wording that stays up during a rewrite |
-| 7 | Only the scorer changes a match or its scorebook. Only the crew changes lines, and only its writer changes a line's text. Live play is opened only for the crew | The status codes, and that a route asks about the match in its path |
+| 1 | An entry has the time at which it was made. An audience is given its match's scorebook up to the first entry that's younger than its delay, and its deliveries are rebuilt from that alone. No route can open the stored play except as the crew or as an audience | That a feed's routes pass the real time and the language that was asked for, and that nothing else in a reply gives the play away |
+| 2 | A wording waits for its own delivery, each that it cites, each named player's first, and the play and corrections that led up to those when it was written. It waits for nothing else, and is then given to its audience until it's withdrawn or rewritten. While a rewrite is held, they keep the wording that they have | Finding the references in the text, that a valid line is accepted, that a feed lists every line that's on air, and that the routes pass the right scorebook and the right audience's place in it |
+| 3 | On every scorecard the batters' runs and the extras add up to the total. The total, the wickets and each batter's runs are what the innings' deliveries scored | Which kind of extra gets each run, and the card's overs, balls faced and ways out |
+| 4 | No route changes a stored line's delivery, language or writer, edits or removes an entry, or changes a match's teams. A correction moves no other delivery | |
+| 5 | Every label is the count of legal balls before it in its innings, in sixes. A reference to a label or a count is filled in with the right one. A line's total, wickets and batter's runs equal those on the scorecard as of that ball | Names, how a label is printed, joining a line's pieces, and that the routes fill a line in from its reader's play |
+| 6 | Whatever the routes have done, and whatever the delay, no audience is given a wording whose milestone isn't reached on that delivery in the play that they've seen. A review returns a line just when its latest wording has lost its milestone. The wording that's on air then stays until that correction airs, and the line is never shown after it until it's rewritten | That a true milestone is accepted, that a returned line is listed for its writer, and that one that was still held never airs |
+| 7 | Only the scorer changes a match or its scorebook. Only the crew changes lines, and only its writer changes a line's words or milestone. Live play is opened only for the crew | The status codes, and that a route asks about the match in its path |
 
-The tests also play generated matches against a plain model, check that no route lets a viewer tell
-that a wicket, a correction or a line is on its way, and race writes through crashes and disk faults.
+The rules about stored data, in 1, 4 and 7, are also checked on every write. The first sentence of 6
+isn't. It's proved of a new server and of each change, so it doesn't cover lines that were saved
+before that proof was written. The quotas are only tested, and so is which deliveries are refused.
 
-`slow/largest.py tmp/main` fills one match to every quota. There, the slowest read took about 60 ms,
-the slowest correction about 0.4 s, and the server about 60 MB.
+The tests also do these:
+
+- Play generated matches against a plain model, with every kind of ball and milestone, several
+  innings, corrections, rewrites, removals, changes of delay and restarts.
+- Check that no route lets a viewer tell that a wicket, a correction, a line, a rewrite or a
+  returned milestone is on its way. They don't compare how long a reply takes.
+- Try every route as another match's crew, and race writes through crashes and disk faults.
+
+`slow/largest.py tmp/main` fills one match to its quotas on entries, lines and milestones, and is the
+only test of those. There, the slowest read took about 0.1 s, the slowest correction about 0.6 s, and
+the server about 65 MB.
