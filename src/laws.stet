@@ -7,6 +7,12 @@ pub spec fn innings_of(balls: [Ball], innings: Int) -> [Ball] {
   balls.filter(ball => ball.innings == innings)
 }
 
+// A dead ball with no penalty or wicket may never have been bowled, so nobody is seen in it.
+pub spec fn takes_part(player: Str, ball: Ball) -> Bool {
+  (ball.batter == player or ball.bowler == player or ball.wicket?.player == player)
+    and (ball.kind is not :dead or ball.penalty > 0 or ball.wicket is not none)
+}
+
 // The rest are given the deliveries of one innings.
 
 pub spec fn total(played: [Ball]) -> Int {

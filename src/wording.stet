@@ -3,6 +3,7 @@ import server/store
 import ./ball { Ball }
 import ./broadcast
 import ./fixture { DelaySeconds, Fixture }
+import ./laws
 import ./milestone { Milestone, ignores_later_play }
 import ./scorebook { DeliveryId, Entry, Scorebook, replayed }
 import ./template { Part }
@@ -53,6 +54,19 @@ pub fn draft(
   claim if succeeds and result.airs_from > 0 {
     result.airs_from <= book.entries.size
       and needs(delivery, result.parts, book.balls, book.entries[result.airs_from - 1].delivery)
+  }
+
+  // The harm in a name is that it tells of a wicket. So when a line airs, its readers have seen
+  // each player that it names take part in its innings, or else they've seen all that its writer
+  // had.
+  claim if succeeds and result.airs_from < book.entries.size {
+    every part in result.parts {
+      if part is :player(id) {
+        any ball in replayed(book.entries[..result.airs_from]) {
+          ball.innings == book.balls[delivery - 1].innings and laws.takes_part(id, ball)
+        }
+      }
+    }
   }
 
   claim if succeeds and milestone is some(claimed) { claimed.happens_on(book.balls, delivery) }
