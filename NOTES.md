@@ -41,8 +41,9 @@
 - A line has to name a recorded delivery, so there's no commentary before the first ball. One that's
   ahead of the scorer gets 409, and can be sent again.
 - A line about play that has already aired goes out at once.
-- A line that names a player waits for that player's first delivery. If they haven't had one, it
-  waits for all the play that was recorded when it was written.
+- A line that names a player waits for that player's first delivery in its innings, or with an `@`,
+  in that delivery's innings. A dead ball with no penalty or wicket doesn't count. If they haven't
+  had one, it waits for all the play that was recorded when it was written.
 - A milestone comes back if a correction moves it to another delivery, as well as if it's gone.
 - A returned line that was on air stays there until the correction reaches its audience. One that
   was still held never airs. It stays returned until it's rewritten, even if the correction is undone.

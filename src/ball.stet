@@ -63,6 +63,10 @@ pub fn Ball.dismisses(self, player: Str) -> Bool {
   @wicket is some(wicket) and wicket.player == player
 }
 
+pub fn Ball.involves(self, player: Str) -> Bool {
+  not @counts_for_nothing() and (@batter == player or @bowler == player or @dismisses(player))
+}
+
 // Returns why no delivery could go this way, or none if one could.
 pub fn Ball.impossibility(self) -> Literal? {
   wicket = try @wicket

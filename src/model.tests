@@ -218,7 +218,8 @@ fn Model.accept(self, draft: Draft, about: Int) -> Version {
   play = @play()
   var reach = max(about, draft.citing)
   if draft.naming is some(player) {
-    reach = max(reach, play.find_where(it => it.involves(player)).map(at => at + 1) else play.size)
+    first = play.find_where(it => it.innings == play[about - 1].innings and it.involves(player))
+    reach = max(reach, first.map(at => at + 1) else play.size)
   }
 
   events = @history.filter(it => it.touched <= reach)

@@ -54,7 +54,8 @@ pub fn any_ball(edit rng: random.Rng, innings: Int) -> Played {
 }
 
 pub fn Played.involves(self, player: Player) -> Bool {
-  @batter == player or @bowler == player or @wicket?.player == player
+  is_struck_out = @kind is :dead and @penalty == 0 and @wicket is none
+  not is_struck_out and (@batter == player or @bowler == player or @wicket?.player == player)
 }
 
 pub fn has_player_out_twice(play: [Played]) -> Bool {

@@ -25,6 +25,16 @@ pub spec fn replayed(entries: [Entry]) -> [Ball] {
   before[..last.delivery - 1] + [last.ball] + before[last.delivery..]
 }
 
+// A delivery that no later entry touches is already, at that revision, as it is now.
+pub proof fn stays_settled(entries: [Entry], revision: Int, delivery: Int) {
+  require 0 <= revision <= entries.size
+  require every entry in entries[revision..] { entry.delivery > delivery }
+  claim replayed(entries[..revision]).size <= replayed(entries).size
+  claim every at, ball in replayed(entries) {
+    if at < delivery { replayed(entries[..revision]).get(at) == ball }
+  }
+}
+
 pub fn Scorebook.new(take entries: List<Entry>) -> Scorebook {
   claim result.entries == old entries
 

@@ -5,7 +5,7 @@ import ./broadcast
 import ./fixture { DelaySeconds, Fixture }
 import ./laws
 import ./milestone { Milestone, ignores_later_play }
-import ./scorebook { DeliveryId, Entry, Scorebook, replayed }
+import ./scorebook { DeliveryId, Entry, Scorebook, replayed, stays_settled }
 import ./template { Part }
 
 pub type Source = Text
@@ -56,10 +56,9 @@ pub fn draft(
       and needs(delivery, result.parts, book.balls, book.entries[result.airs_from - 1].delivery)
   }
 
-  // The harm in a name is that it tells of a wicket. So when a line airs, its readers have seen
-  // each player that it names take part in its innings, or else they've seen all that its writer
-  // had.
-  claim if succeeds and result.airs_from < book.entries.size {
+  // The harm in a name is that it tells of a wicket. So if a line airs before its readers have all
+  // the play that its writer had, they've seen each player that it names take part in its innings.
+  claim if succeeds and replayed(book.entries[..result.airs_from]) != book.balls {
     every part in result.parts {
       if part is :player(id) {
         any ball in replayed(book.entries[..result.airs_from]) {
@@ -84,6 +83,12 @@ pub fn draft(
   }
 
   airs_from = book.revision_settling(reach)
+  proof stays_settled(book.entries, airs_from, reach)
+  prove replayed(book.entries[..airs_from]) == book.balls or reach < book.balls.size
+  prove not needs(delivery, parts, book.balls, reach + 1)
+  prove every part in parts {
+    if part is :player(id) { not is_unseen_before(id, delivery, book.balls, reach + 1) }
+  }
 
   // The milestone was checked against the live score, but nothing has touched it since then.
   prove every revision in airs_from..=book.entries.size {
@@ -102,23 +107,25 @@ pub fn draft(
 // Whether a line about `own` would give something away to a viewer who hadn't seen delivery
 // `other`.
 spec fn needs(own: Int, parts: [Part], balls: [Ball], other: Int) -> Bool {
-  other <= own or any part in parts { gives_away(part, balls, other) }
+  other <= own or any part in parts { gives_away(part, own, balls, other) }
 }
 
-spec fn gives_away(part: Part, balls: [Ball], other: Int) -> Bool {
+spec fn gives_away(part: Part, own: Int, balls: [Ball], other: Int) -> Bool {
   match part {
     :words(_) => false
-    :player(id) => is_unseen_before(id, balls, other)
+    :player(id) => is_unseen_before(id, own, balls, other)
     :fact(:count(:runs_of(id) | :wickets_of(id)), cited) =>
-      other <= cited or is_unseen_before(id, balls, other)
+      other <= cited or is_unseen_before(id, cited, balls, other)
     :fact(_, cited) => other <= cited
   }
 }
 
-spec fn is_unseen_before(player: Str, balls: [Ball], delivery: Int) -> Bool {
+// Only the innings of delivery `about` counts.
+spec fn is_unseen_before(player: Str, about: Int, balls: [Ball], delivery: Int) -> Bool {
   delivery <= balls.size and every at, ball in balls {
     at + 1 >= delivery
-      or (ball.batter != player and ball.bowler != player and ball.wicket?.player != player)
+      or ball.innings != balls.get(about - 1)?.innings
+      or not laws.takes_part(player, ball)
   }
 }
 
@@ -132,21 +139,23 @@ fn last_delivery_needed(balls: [Ball], delivery: DeliveryId, parts: [Part]) -> D
 
   var reach = delivery
   for part in parts {
-    if part is :fact(_, cited) { reach = max(reach, cited) }
-    if part.named_player() is some(id) { reach = max(reach, entrance_of(id, balls)) }
+    about = if part is :fact(_, cited) { cited } else { delivery }
+    reach = max(reach, about)
+    if part.named_player() is some(id) { reach = max(reach, entrance_of(id, about, balls)) }
   }
 
   reach
 }
 
-// Naming the next batter gives a wicket away. So a name waits for that player's first delivery, or
-// if they haven't had one yet, for all the play so far.
-fn entrance_of(player: Str, balls: [Ball]) -> Int {
-  claim every other: Int { (other <= result) == is_unseen_before(player, balls, other) }
+// Naming the next batter gives a wicket away. So a name waits for that player's first delivery in
+// the innings of delivery `about`, or if they haven't had one yet, for all the play so far.
+fn entrance_of(player: Str, about: DeliveryId, balls: [Ball]) -> Int {
+  claim every other: Int {
+    (other <= result) == is_unseen_before(player, about, balls, other)
+  }
 
-  first = balls.find_where(
-    ball => ball.batter == player or ball.bowler == player or ball.dismisses(player)
-  )
+  innings = balls.get(about - 1)?.innings
+  first = balls.find_where(ball => ball.innings == innings and ball.involves(player))
   first.map(at => at + 1) else balls.size
 }
 

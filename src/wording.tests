@@ -22,6 +22,16 @@ test "a line waits for a player that it names to come into the match" {
   expect airs_from(four_balls(), 1, `{player:pant} is padded up`) == 4
 }
 
+test "a player's runs wait for their first delivery in the innings that's quoted" {
+  first = [faced("gill", 4)]
+  third = four_balls().balls.map(ball => Ball { ..ball, innings: 3 })
+  book = book_of(first + third)
+  expect airs_from(book, 2, `He has {runs:gill}`) == 4
+  expect airs_from(book, 2, `He had {runs:gill@1}`) == 2
+  expect airs_from(book, 1, `He'll have {runs:gill@2}`) == 4
+  expect airs_from(book, 1, `{runs:gill@6}`) fails :unrecorded_delivery
+}
+
 test "a line waits for a correction of its own ball or an earlier one" {
   var book = four_balls()
   book.enter(Entry { at: second(9), delivery: 3, ball: bowled("gill") })
