@@ -37,6 +37,10 @@ test "doubled braces are plain text" {
   expect rendered(`{{total}} is {{{total}}}`, 1) == `{total} is {4}`
 }
 
+test "a text that's full of braces is stored as compactly as any other" {
+  expect parse(`{{}}`.repeat(1_000), 1) == [:words(`{}`.repeat(1_000))]
+}
+
 test "a mistyped reference is refused" {
   text = each(
     `{total`,
