@@ -16,6 +16,10 @@ pub data Malformed { reason: Literal }
 
 // A reference with no @ is about `own_delivery`. {{ and }} stand for braces.
 pub fn parse(text: Str, own_delivery: DeliveryId) -> List<Part> {
+  // Parts are stored, so no text may grow on the way.
+  claim if succeeds { result.size <= 2 * max_references + 1 }
+  claim if succeeds { result.sum(part => part.word_bytes()) <= text.size }
+
   var parts = List<Part>(), rest = text, references = 0
   while rest.find_in(braces) is some(at) {
     parts.push(:words(rest[..at]))
@@ -40,6 +44,10 @@ pub fn parse(text: Str, own_delivery: DeliveryId) -> List<Part> {
 
   parts.push(:words(rest))
   parts
+}
+
+spec fn Part.word_bytes(self) -> Int {
+  if self is :words(words) { words.size } else { 0 }
 }
 
 const braces = ascii_set(`{}`)
