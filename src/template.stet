@@ -20,12 +20,15 @@ pub fn parse(text: Str, own_delivery: DeliveryId) -> List<Part> {
   claim if succeeds { result.size <= 2 * max_references + 1 }
   claim if succeeds { result.sum(part => part.word_bytes()) <= text.size }
 
-  var parts = List<Part>(), rest = text, references = 0
+  var parts = List<Part>(), words = "", rest = text, references = 0
   while rest.find_in(braces) is some(at) {
-    parts.push(:words(rest[..at]))
+    invariant parts.size == 2 * references and references <= max_references
+    invariant parts.sum(part => part.word_bytes()) + words.size + rest.size <= text.size
+
+    words.add(rest[..at])
     rest = rest[at..]
     if rest.starts_with(`{{`) or rest.starts_with(`}}`) {
-      parts.push(:words(rest[..1]))
+      words.add(rest[..1])
       rest = rest[2..]
       continue
     }
@@ -34,6 +37,7 @@ pub fn parse(text: Str, own_delivery: DeliveryId) -> List<Part> {
       else fail Malformed { reason: "a closing brace has no opening one" }
     (inside, after) = opened.cut('}')
     rest = after else fail Malformed { reason: "a reference has no closing brace" }
+    parts.push(:words(replace(edit words, "")))
     parts.push(parse_reference(inside, own_delivery)
       else fail Malformed { reason: "a reference isn't of a known form" })
     references += 1
@@ -42,7 +46,7 @@ pub fn parse(text: Str, own_delivery: DeliveryId) -> List<Part> {
     }
   }
 
-  parts.push(:words(rest))
+  parts.push(:words(words + rest))
   parts
 }
 
