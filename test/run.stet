@@ -1,5 +1,5 @@
-// Plays a match the length of a Test on the built server, with real sockets, files and time.
-// slow/largest.py fills every quota.
+// Plays a match the length of a Test on the built server, with real sockets, files and time, and
+// makes the correction that has the most to save. slow/largest.py fills every quota.
 import exec
 import json { Json }
 import settings
@@ -9,12 +9,14 @@ import web
 
 data Joined is Json { token: Text }
 data Created is Json { id: Text }
+data Rewritten is Json { status: Text }
 data Delivery is Json { id: Int, label: Text }
 data Correction is Json { returned_lines: List<Text> }
 data Line is Json { label: Text, text: Text }
 data Feed is Json { lines: List<Line> }
 
 const deliveries = 2_700
+const max_milestones = 5_000
 
 // Tamil is so far behind that it never gets to the first ball.
 const fixture = `
@@ -41,6 +43,42 @@ fn start() -> exec.Child {
   server
 }
 
+fn put<T: Json + Owned>(client: web.Client, path: Url, body: Str) -> T {
+  json.decode<T>(client.request(path, web.Request { method: "PUT", body: :json(body) }).body)
+}
+
+// A rewrite with all the text and references that a line may have. It rests on the first ball.
+fn longest_wording(citing: Int) -> json.Writer {
+  text = `{runs:kohli@N}`.replace("N", "{citing}").repeat(20).pad_end(4_000, '.')
+  milestone = json.object().put("kind", "batter_runs").put("player", "kohli").put("runs", 1)
+  json.object().put("text", text).object("milestone", milestone)
+}
+
+// Whatever the commentators have written, the scorer can still correct a ball.
+fn return_largest_lines(scorer: web.Client) {
+  id = scorer.post_json<Created>("/matches", fixture).id
+  var latest = scorer.post_json<Delivery>("/matches/{id}/deliveries", single).id
+  line = longest_wording(1).put("language", "en").put("delivery", 1).finish()
+  lines =
+    List.filled_by(max_milestones, _ => scorer.post_json<Created>("/matches/{id}/lines", line))
+  _ = tasks.sleep(1100ms)
+
+  // A line keeps its old wording only if the rewrite is held, which takes a ball that's yet to air.
+  for written in lines {
+    loop {
+      rewrite = longest_wording(latest).finish()
+      if put<Rewritten>(scorer, "/matches/{id}/lines/{written.id}", rewrite).status == "held" {
+        break
+      }
+
+      latest = scorer.post_json<Delivery>("/matches/{id}/deliveries", single).id
+    }
+  }
+
+  correction = put<Correction>(scorer, "/matches/{id}/deliveries/1", wide)
+  if correction.returned_lines.size != max_milestones { panic("a milestone wasn't returned") }
+}
+
 fn main() {
   url = settings.url("URL") else panic("URL isn't set")
   viewer = web.Client { site: web.site(url) }
@@ -58,10 +96,10 @@ fn main() {
   }
 
   celebrated = scorer.post_json<Created>("/matches/{id}/lines", celebration)
-  reply =
-    scorer.request("/matches/{id}/deliveries/1", web.Request { method: "PUT", body: :json(wide) })
-  correction = json.decode<Correction>(reply.body)
+  correction = put<Correction>(scorer, "/matches/{id}/deliveries/1", wide)
   if correction.returned_lines != [celebrated.id] { panic("the milestone wasn't returned") }
+
+  return_largest_lines(scorer)
 
   _ = exec.stop(server, :kill, 0s)
   server = start()
