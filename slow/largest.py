@@ -43,6 +43,12 @@ def player(team, number):
     return f"{team}-{number}".rjust(32, "x")
 
 
+def longest_text(batter, delivery):
+    """It has all the bytes and references that a line may, and some escaped braces."""
+    references = f"{{runs:{batter}@{delivery}}}." * 20
+    return (references + "{{" * 100).ljust(4000, ".")
+
+
 def fill(server):
     token = server.call("POST", "/join", {"name": "sam", "password": "a long password"})["token"]
     server.headers["authorization"] = f"Bearer {token}"
@@ -63,20 +69,21 @@ def fill(server):
     for _ in range(last - 2):
         server.call("POST", f"{game}/deliveries", ball, 201)
 
-    # Each milestone line is rewritten while the last ball is held, so it has two wordings to check.
+    # Each milestone line is rewritten while the last ball is held, so it has two wordings to check
+    # and to save.
     milestone = {"kind": "batter_runs", "player": batter, "runs": last - 1}
-    line = {"language": "l1", "delivery": last - 1, "text": "There it is!", "milestone": milestone}
+    line = {"language": "l1", "delivery": last - 1, "text": longest_text(batter, last - 1), "milestone": milestone}
     celebrations = [server.call("POST", f"{game}/lines", line, 201)["id"] for _ in range(MILESTONES)]
     server.call("POST", f"{game}/lines", line, 409)
     time.sleep(HOLD_SECONDS)
     server.call("PUT", f"{game}/feeds/l1", {"delay_seconds": HOLD_SECONDS})
     server.timed("record", "POST", f"{game}/deliveries", ball, status=201)
-    rewrite = {"text": f"Just before {{ball@{last}}}", "milestone": milestone}
+    rewrite = {"text": longest_text(batter, last), "milestone": milestone}
     for line_id in celebrations:
         assert server.call("PUT", f"{game}/lines/{line_id}", rewrite)["status"] == "held"
     server.call("PUT", f"{game}/feeds/l1", {"delay_seconds": 0})
 
-    line = {"language": "l0", "delivery": last, "text": (f"{{runs:{batter}}}" * 20).ljust(4000, ".")}
+    line = {"language": "l0", "delivery": last, "text": longest_text(batter, last)}
     for _ in range(99):
         server.call("POST", f"{game}/lines", line, 201)
     line_id = server.timed("write a line", "POST", f"{game}/lines", line, status=201)["id"]
