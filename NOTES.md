@@ -60,5 +60,6 @@
   commentators, 10,000 deliveries and corrections together, and 100,000 lines, of which 5,000 may
   rest on milestones. A line may have 4,000 bytes and 20 references. A delivery may have 20 runs and
   20 in penalties, and a delay may be a week.
+- No lines within those quotas can get a correction refused.
 - An old wording that was kept up for a held rewrite still counts toward the 5,000, even once the
   rewrite has aired. That ends when a correction takes it down, or a later rewrite displaces it.

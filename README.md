@@ -128,7 +128,8 @@ The tests also do these:
 - Check that no route lets a viewer tell that a wicket, a correction, a line, a rewrite or a
   returned milestone is on its way. They don't compare how long a reply takes.
 - Try every route as another match's crew, and race writes through crashes and disk faults.
+- Make a correction that returns 5,000 lines, each with two wordings of the longest kind.
 
 `slow/largest.py tmp/main` fills one match to its quotas on entries, lines and milestones, and is the
-only test of those. There, the slowest read took about 0.1 s, the slowest correction about 0.6 s, and
-the server about 65 MB.
+only test of those. There, the slowest read took about 0.05 s, the slowest correction about
+0.5 s, and the server about 350 MB at its peak.

@@ -18,6 +18,9 @@ import ./wording { Source, Wording }
 const max_lines = 100_000
 const max_milestones = 5_000  // A correction may have to check them all.
 
+// It may have to save them all too, each with two wordings, and mustn't be refused for that.
+pub const max_review_bytes = max_milestones * 2 * wording.max_saved_bytes
+
 pub fn add_routes(edit router: http.Router<Text>) {
   router.write("POST /matches/:id/lines", create)
   router.read("GET /matches/:id/lines", list)

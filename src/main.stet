@@ -50,9 +50,11 @@ pub fn main() {
     logged_params: ["id"],  // The log shows each write's :id, so it mustn't be a secret.
   }
 
+  store_options = saved_state.Options { max_change_bytes: commentary.max_review_bytes }
+
   // Check the settings first, since opening the data may upgrade it, and that can't be undone.
   http_config.validate(host)
-  with saved_state.Store = database.open() {
+  with saved_state.Store = database.open(store_options) {
     // Up to four cores serve requests.
     cores.each(config.core_count(port), _ => {
       http.serve(

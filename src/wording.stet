@@ -8,8 +8,14 @@ import ./milestone { Milestone, ignores_later_play }
 import ./scorebook { DeliveryId, Entry, Scorebook, replayed, stays_settled }
 import ./template { Part }
 
+const max_source_bytes = 4_000
+
+// The most that a saved wording takes. It has its text twice, as written and as parsed, and the
+// third share is ample for its references and its other fields.
+pub const max_saved_bytes = 3 * max_source_bytes
+
 pub type Source = Text
-  where not it.is_blank() and it.size <= 4_000, "must be 1 to 4000 bytes of text"
+  where not it.is_blank() and it.size <= max_source_bytes, "must be 1 to 4000 bytes of text"
 
 // An audience gets it once their broadcast has reached revision `airs_from`, and until it reaches
 // `airs_until`. Those are revisions and not times, so that they stay right if its delay changes.
