@@ -161,16 +161,27 @@ pub fn audience_for(state: State, match_id: Str, language: Str, now: Moment) -> 
 
 pub data AiredLine { delivery: DeliveryId, wording: Wording }
 
+// This mustn't call `Wording.is_shown_at`, or one slip there would change the code and its claims.
+spec fn Audience.is_due(self, wording: Wording) -> Bool {
+  wording.airs_from <= @book.entries.size
+    and not (wording.airs_until is some(end) and end <= @book.entries.size)
+}
+
 // Returns none if the line isn't on air.
 pub fn Audience.open(self, stored: Private<Line>) -> AiredLine? {
   claim if result is some(aired) {
-    aired.wording.airs_from <= @book.entries.size
-      and not (aired.wording.airs_until is some(end) and end <= @book.entries.size)
+    @is_due(aired.wording) and aired.delivery == stored.read(@reader)?.delivery
   }
 
-  // Nor is a line kept from them once it's due.
-  claim if stored.read(@reader) is some(line) and line.wording.is_shown_at(@book.entries.size) {
-    result is some(aired) and identical(aired.wording, line.wording)
+  // Nor is a line kept from them once it's due. Until then they have its old wording, or nothing.
+  claim if stored.read(@reader) is some(line) {
+    if @is_due(line.wording) {
+      result is some(aired) and identical(aired.wording, line.wording)
+    } else if line.previous is some(kept) and @is_due(kept) {
+      result is some(aired) and identical(aired.wording, kept)
+    } else {
+      result is none
+    }
   }
 
   line = stored.read(@reader) else panic("a line belongs to the match in its key")

@@ -41,6 +41,8 @@ pub spec fn Line.is_borne_out(self, entries: [Entry]) -> Bool {
 
 // `aired` is the revision that its audience has reached.
 pub fn Line.rewrite(edit self, take wording: Wording, aired: Int) {
+  claim identical(@wording, old wording) and @returned is none
+
   // Until the new wording airs, the audience can't tell that anything has happened.
   claim if aired < (old wording).airs_from {
     @shown_at(aired)?.parts == (old self).shown_at(aired)?.parts
@@ -76,6 +78,7 @@ pub fn Line.review(edit self, book: Scorebook, correction: Entry, aired: Int) ->
   claim (result is :returned) == is_lost
   claim if is_lost { @returned is not none } else { @returned == old @returned }
   claim @has_words_of(old self)
+  claim is_lost or identical(@wording, old @wording)
   claim if result is :stands { identical(self, old self) }
 
   // No audience that has seen the correction reads a line that it sent back.
