@@ -240,6 +240,30 @@ test "an old wording comes down with its own milestone, though the rewrite isn't
   })
 }
 
+test "an old wording counts toward the 5,000 milestones until it's displaced or taken down" {
+  set_time_limit(5m)
+  with_crew((game, sam, ann) => {
+    first_run = `{"kind":"team_runs","runs":1}`
+    for ball in [faced("kohli", 1), bowled("kohli")] { _ = scenes.record(sam, game, ball) }
+    for _ in 0..4_998 { _ = celebrate(ann, game, 1, "Away", first_run) }
+    lines =
+      [1, 2].map(_ => "{game}/lines/{celebrate(ann, game, 2, "Out!", kohli_out).text_at("id")}")
+    wait(60s)
+    _ = scenes.record(sam, game, faced("gill", 0))
+    for line in lines { hold_rewrite(ann, line, `It was checked after {ball@3}`) }
+    wait(60s)
+    expect celebrate(ann, game, 1, "Away", first_run).text_at("error") == "quota"
+
+    expect ann.put(lines[0], `{"text":"It was checked"}`).text_at("status") == "on_air"
+    expect celebrate(ann, game, 1, "Away", first_run).status() == 201
+    expect celebrate(ann, game, 1, "Away", first_run).text_at("error") == "quota"
+
+    expect correct(sam, game, 2, faced("kohli", 0)).int_at("returned_lines.size") == 0
+    expect celebrate(ann, game, 1, "Away", first_run).status() == 201
+    expect celebrate(ann, game, 1, "Away", first_run).text_at("error") == "quota"
+  })
+}
+
 test "only its writer rewrites a line, and they or the scorer may remove it" {
   with_crew((game, sam, ann) => {
     cy = scenes.sign_up("cy")
