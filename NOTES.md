@@ -2,6 +2,16 @@
 
 ## Open questions about the spec
 
+- **Who may set up a match?** Taken as anyone who joins. The quotas let one account store far more
+  than a server has memory, and a match can't be deleted. So a stranger can fill the server, and then
+  every scorer gets 507 until it's given more. A quota in bytes wouldn't stop someone who joins many
+  times. The alternative is to let only invited members join, or set up matches.
+- **Should removing a returned line wait for the correction?** Taken as no, so that a leak can always
+  be pulled. But if its writer tidies "Out!" away, viewers who still have the wicket in their score
+  may guess that it'll be overturned. The alternative is that only the scorer's removal is immediate.
+- **Should a commentator have to accept?** Taken as no, and they can't leave by themselves. So a
+  stranger can fill a member's list of matches. By adding and removing them, a stranger can also turn
+  that member's retries, in any match, into 409 `already_done`, though nothing is done twice.
 - **Is a correction itself a spoiler?** Taken as yes: a review can turn a dot ball into a wicket
   minutes later. So a correction reaches each audience after that audience's delay, as a delivery
   does, and until then they keep the old labels, score and lines.
@@ -35,8 +45,11 @@
 - A delivery can't be removed or put between two others. One that was recorded by mistake is
   corrected to `dead`, and one that was missed is recorded late.
 - A delivery is refused (422) if its players are on the wrong sides, its wicket can't fall that way,
-  that player is already out, or it's an eleventh wicket. Strike, bowling changes and the end of an
-  innings aren't checked.
+  it dismisses a player who's already out, or it's an eleventh wicket. Strike, bowling changes and
+  the end of an innings aren't checked, so a batter who's out can still be given runs. An innings'
+  first delivery decides who bats in it.
+- An innings has a scorecard once any delivery names it, even a dead one. So a ball that was put in
+  the wrong innings needs its `innings` corrected too.
 - A correction that changes nothing isn't entered.
 - A line has to name a recorded delivery, so there's no commentary before the first ball. One that's
   ahead of the scorer gets 409, and can be sent again.

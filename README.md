@@ -110,9 +110,9 @@ measure a score against [src/laws.stet](src/laws.stet), which shares no arithmet
 | Rule | Proved | Only tested |
 |-|-|-|
 | 1 | An entry has the time at which it was made. An audience is given its match's scorebook up to the first entry that's younger than its delay, and its deliveries are rebuilt from that alone. No route can open the stored play except as the crew or as an audience | That a feed's routes pass the real time and the language that was asked for, and that nothing else in a reply gives the play away |
-| 2 | A wording waits for its own delivery, each that it cites, each named player's first, and the play and corrections that led up to those when it was written. It waits for nothing else, and is then given to its audience until it's withdrawn or rewritten. While a rewrite is held, they keep the wording that they have | Finding the references in the text, that a valid line is accepted, that a feed lists every line that's on air, and that the routes pass the right scorebook and the right audience's place in it |
+| 2 | A wording waits for its own delivery, each that it cites, each named player's first in the innings, and the play and corrections that led up to those when it was written. It waits for nothing else, and is then given to its audience until it's withdrawn or rewritten. While a rewrite is held, they keep the wording that they have. If it airs before they have all the play that its writer had, they've seen each player that it names with `{player:…}` take part in its innings | Finding the references in the text, that a valid line is accepted, that a feed lists every line that's on air, and that the routes pass the right scorebook and the right audience's place in it |
 | 3 | On every scorecard the batters' runs and the extras add up to the total. The total, the wickets and each batter's runs are what the innings' deliveries scored | Which kind of extra gets each run, and the card's overs, balls faced and ways out |
-| 4 | No route changes a stored line's delivery, language or writer, edits or removes an entry, or changes a match's teams. A correction moves no other delivery | |
+| 4 | No route changes a stored line's delivery, language or writer, edits or removes an entry, or changes a match's teams. A correction moves no other delivery. An audience is given a line with the delivery that's stored | That a new line or a correction goes on the delivery that was asked for, and that a reply shows it |
 | 5 | Every label is the count of legal balls before it in its innings, in sixes. A reference to a label or a count is filled in with the right one. A line's total, wickets and batter's runs equal those on the scorecard as of that ball | Names, how a label is printed, joining a line's pieces, and that the routes fill a line in from its reader's play |
 | 6 | Whatever the routes have done, and whatever the delay, no audience is given a wording whose milestone isn't reached on that delivery in the play that they've seen. A review returns a line just when its latest wording has lost its milestone. The wording that's on air then stays until that correction airs, and the line is never shown after it until it's rewritten | That a true milestone is accepted, that a returned line is listed for its writer, and that one that was still held never airs |
 | 7 | Only the scorer changes a match or its scorebook. Only the crew changes lines, and only its writer changes a line's words or milestone. Live play is opened only for the crew | The status codes, and that a route asks about the match in its path |
@@ -120,6 +120,8 @@ measure a score against [src/laws.stet](src/laws.stet), which shares no arithmet
 The rules about stored data, in 1, 4 and 7, are also checked on every write. The first sentence of 6
 isn't. It's proved of a new server and of each change, so it doesn't cover lines that were saved
 before that proof was written. The quotas are only tested, and so is which deliveries are refused.
+It's proved that parsing a line makes at most 41 pieces and no more words than were sent. That the
+largest correction then fits the server's limits is only tested.
 
 The tests also do these:
 
@@ -131,5 +133,5 @@ The tests also do these:
 - Make a correction that returns 5,000 lines, each with two wordings of the longest kind.
 
 `slow/largest.py tmp/main` fills one match to its quotas on entries, lines and milestones, and is the
-only test of those. There, the slowest read took about 0.05 s, the slowest correction about
+only test of the first two. There, the slowest read took about 0.05 s, the slowest correction about
 0.5 s, and the server about 350 MB at its peak.
