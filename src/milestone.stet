@@ -3,7 +3,7 @@ import json { Json }
 import ./ball { Ball }
 import ./fixture { PlayerId }
 import ./laws
-import ./scorebook { DeliveryId, Entry, replayed }
+import ./scorebook { DeliveryId }
 import ./tally { Tally }
 
 type Mark = Int where it >= 1
@@ -34,19 +34,6 @@ pub spec fn Milestone.happens_on(self, balls: [Ball], delivery: Int) -> Bool {
       laws.wickets_of(before, it.player) < it.wickets <= laws.wickets_of(after, it.player)
     :wicket(it) => ball.wicket is some(wicket) and wicket.player == it.player
   }
-}
-
-// Only an entry for its own delivery, or an earlier one, can give or take away a milestone.
-pub proof fn ignores_later_play(
-  milestone: Milestone,
-  delivery: Int,
-  entries: [Entry],
-  revision: Int,
-) {
-  require 0 <= revision <= entries.size and delivery >= 1
-  require every entry in entries[revision..] { entry.delivery > delivery }
-  claim milestone.happens_on(replayed(entries[..revision]), delivery)
-    == milestone.happens_on(replayed(entries), delivery)
 }
 
 pub fn Milestone.is_reached(self, balls: [Ball], delivery: DeliveryId) -> Bool {

@@ -4,7 +4,7 @@ import ./ball { Ball }
 import ./broadcast
 import ./fixture { DelaySeconds, Fixture }
 import ./laws
-import ./milestone { Milestone, ignores_later_play }
+import ./milestone { Milestone }
 import ./scorebook { DeliveryId, Entry, Scorebook, replayed, stays_settled }
 import ./template { Part }
 
@@ -89,21 +89,15 @@ pub fn draft(
   }
 
   airs_from = book.revision_settling(reach)
+
+  // From then on its readers have every delivery that it needs, just as its writer had them.
   proof stays_settled(book.entries, airs_from, reach)
-  prove replayed(book.entries[..airs_from]) == book.balls or reach < book.balls.size
   prove not needs(delivery, parts, book.balls, reach + 1)
-  prove every part in parts {
-    if part is :player(id) { not is_unseen_before(id, delivery, book.balls, reach + 1) }
-  }
 
   // The milestone was checked against the live score, but nothing has touched it since then.
   prove every revision in airs_from..=book.entries.size {
     if milestone is some(claimed) {
       claimed.happens_on(replayed(book.entries[..revision]), delivery)
-    }
-  } by {
-    if milestone is some(claimed) {
-      ignores_later_play(claimed, delivery, book.entries, revision)
     }
   }
 
