@@ -9,23 +9,6 @@
 - **Should removing a returned line wait for the correction?** Taken as no, so that a leak can always
   be pulled. But if its writer tidies "Out!" away, viewers who still have the wicket in their score
   may guess that it'll be overturned. The alternative is that only the scorer's removal is immediate.
-- **Should a commentator have to accept?** Taken as no, and they can't leave by themselves. So a
-  stranger can fill a member's list of matches. By adding and removing them, a stranger can also turn
-  that member's retries, in any match, into 409 `already_done`, though nothing is done twice.
-- **Is a correction itself a spoiler?** Taken as yes: a review can turn a dot ball into a wicket
-  minutes later. So a correction reaches each audience after that audience's delay, as a delivery
-  does, and until then they keep the old labels, score and lines.
-- **Does renumbering stop at the end of the over?** Taken as no. An over is always six legal balls,
-  so every later ball of the innings moves too, even into another over. Under the Laws of Cricket an
-  over that the umpire miscounted stands, and that can't be recorded here.
-- **When did a ball happen?** Taken as when the scorer recorded it. A slow scorer makes commentary
-  late, and never early.
-- **What does a line refer to?** Taken as its own delivery, those that it cites, the play before
-  them, and the players that it names by reference. The service doesn't read the prose. So "Out!" on
-  the wrong delivery can air early, and a "Fifty!" with no `milestone` is never returned.
-- **Should a held line air if it's returned before its audience gets there?** Taken as no, even for
-  the stretch in which their score supports it. So a viewer who sees a wicket go without comment may
-  guess that it'll be overturned.
 
 ## Rules that must always hold
 
@@ -41,6 +24,12 @@
 
 ## Other rules
 
+- A ball happened when the scorer recorded it, so a slow scorer makes commentary late, and never
+  early.
+- A correction reaches each audience after that audience's delay, as a delivery does. Until then they
+  keep the old labels, score and lines.
+- An over is always six legal balls, so a correction renumbers to the end of the innings, and can
+  move a ball into another over. An over that the umpire miscounted can't be recorded as it stood.
 - A delivery that isn't legal has the label of the legal ball that replaces it.
 - A delivery can't be removed or put between two others. One that was recorded by mistake is
   corrected to `dead`, and one that was missed is recorded late.
@@ -53,21 +42,27 @@
 - A correction that changes nothing isn't entered.
 - A line has to name a recorded delivery, so there's no commentary before the first ball. One that's
   ahead of the scorer gets 409, and can be sent again.
+- A line refers to its own delivery, those that it cites, the play before them, and the players that
+  it names by reference. Its prose isn't read. So "Out!" on the wrong delivery can air early, and a
+  "Fifty!" with no `milestone` is never returned.
 - A line about play that has already aired goes out at once.
 - A line that names a player waits for that player's first delivery in its innings, or with an `@`,
   in that delivery's innings. A dead ball with no penalty or wicket doesn't count. If they haven't
   had one, it waits for all the play that was recorded when it was written.
 - A milestone comes back if a correction moves it to another delivery, as well as if it's gone.
 - A returned line that was on air stays there until the correction reaches its audience. One that
-  was still held never airs. It stays returned until it's rewritten, even if the correction is undone.
+  was still held never airs, even for the stretch in which their score supports it. It stays
+  returned until it's rewritten, even if the correction is undone.
 - While a rewrite is held, the audience keeps the old wording, however often it's rewritten again.
   If the rewrite is returned, or the old wording's own milestone is taken away, they keep it until
   that correction reaches them. Only the latest wording's milestone sends a line back.
 - Removing a line takes it down at once.
 - A new delay applies at once, so a longer one takes the score and the lines back with it. It brings
   an old wording back only if that was kept up for a held rewrite.
-- Anyone may join, and any of the crew may write in any of the match's languages. A commentator
-  isn't asked before they're added, and their lines stay when they're removed.
+- Anyone may join, and any of the crew may write in any of the match's languages.
+- A commentator isn't asked before they're added, and can't leave by themselves. When they're
+  removed their lines stay, and a retry of a write that they'd already made, in any match, gets 409
+  `already_done`.
 - A match's title and teams can't change. Matches, languages and accounts can't be deleted.
 - A scorer may have 10,000 matches. A match may have 30 players a side, 32 languages, 100
   commentators, 10,000 deliveries and corrections together, and 100,000 lines, of which 5,000 may
