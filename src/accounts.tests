@@ -1,4 +1,6 @@
-import server/scenarios { Reply, TestClient, anonymous, as_user }
+import server/scenarios {
+  Reply, TestClient, anonymous, as_user, fill_in_path, served_routes, stored_rows,
+}
 import ./main
 import ./scenes { feed, new_match }
 
@@ -33,5 +35,38 @@ test "with a join code set, only someone who sends it can join" {
     game = new_match(as_user("eve").with_login(present(bearing(code), "/join", "eve")))
     expect feed(game, "en").is_empty()
     expect anonymous().get("{game}/feeds/en/score").status() == 200
+  })
+}
+
+type Place = Int where 0 <= it < 24  // in `code`
+type Visible = u8 where '!' <= it <= '~'
+
+// The ways to get the code nearly right.
+type Guess = no_header | cut_at(Place) | added(Place, Visible) | changed(Place, Visible) | capitals
+
+fn Guess.client(self) -> TestClient {
+  match self {
+    :no_header => anonymous()
+    :cut_at(at) => bearing(code[..at])
+    :added(at, extra) => bearing("{code[..=at]}{Char(extra)}{code[at + 1..]}")
+    :changed(at, other) => {
+      bearing("{code[..at]}{if other == code[at] { '_' } else { Char(other) }}{code[at + 1..]}")
+    }
+    :capitals => bearing(code.upper_ascii())
+  }
+}
+
+test "without the code, nobody stores anything by any route" (guess: Guess) {
+  with_join_code(() => {
+    game = new_match(as_user("sam").with_login(present(bearing(code), "/join", "sam")))
+    before = stored_rows()
+    for (method, pattern) in served_routes() {
+      for path in fill_in_path(pattern, [game.trim_prefix("/matches/")]) {
+        _ = guess.client().call(method, path, `{"name":"eve","password":"eve password"}`)
+      }
+    }
+
+    expect stored_rows() == before
+    expect is_not_invited(present(guess.client(), "/join", "sam"))
   })
 }
