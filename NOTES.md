@@ -2,10 +2,6 @@
 
 ## Open questions about the spec
 
-- **Who may set up a match?** Taken as anyone who joins. The quotas let one account store far more
-  than a server has memory, and a match can't be deleted. So a stranger can fill the server, and then
-  every scorer gets 507 until it's given more. A quota in bytes wouldn't stop someone who joins many
-  times. The alternative is to let only invited members join, or set up matches.
 - **Should removing a returned line wait for the correction?** Taken as no, so that a leak can always
   be pulled. But if its writer tidies "Out!" away, viewers who still have the wicket in their score
   may guess that it'll be overturned. The alternative is that only the scorer's removal is immediate.
@@ -21,6 +17,7 @@
    are right.
 6. A milestone that the score no longer supports comes back to its writer, and doesn't stay on air.
 7. Only the scorer changes the score, only I reword my lines, and only the crew sees live play.
+8. When I've set a join code, nobody gets an account without it.
 
 ## Other rules
 
@@ -59,7 +56,9 @@
 - Removing a line takes it down at once.
 - A new delay applies at once, so a longer one takes the score and the lines back with it. It brings
   an old wording back only if that was kept up for a held rewrite.
-- Anyone may join, and any of the crew may write in any of the match's languages.
+- A join without the code is refused before its name or password is looked at. So is one that sends
+  `Join-Code` twice. With no code set, that header is ignored.
+- Any of the crew may write in any of the match's languages.
 - A commentator isn't asked before they're added, and can't leave by themselves. When they're
   removed their lines stay, and a retry of a write that they'd already made, in any match, gets 409
   `already_done`.

@@ -14,6 +14,13 @@ that no longer stands goes back to its writer. [NOTES.md](NOTES.md) has the fine
 
 It listens on `HOST` and `PORT` (127.0.0.1 and 8080), and keeps its data in the folder `DATA` (data).
 
+**Set `JOIN_CODE` before the server is public,** or anyone may join. Make it 16 to 200 ASCII letters,
+digits or hyphens, and hard to guess, as from `openssl rand -hex 16`. With any other value, even an
+empty one, the server doesn't start. Joining then takes a `Join-Code` header with that value, and is
+403 `not_invited` without it. Viewers need no account, and changing the code doesn't affect those who
+have one. Give it only to people you trust: an invited member can still fill the server, and matches
+can't be deleted.
+
 In this example Sam both scores and commentates, and English is two seconds behind the ground.
 
 ```sh
@@ -50,7 +57,8 @@ The *crew* of a match is its scorer, who set it up, and the commentators that th
 
 | Route | Who | What |
 |-|-|-|
-| `POST /join`, `/login` | anyone | Takes `name` and `password`, and returns a bearer `token` |
+| `POST /join` | anyone with the join code, if there is one | Takes `name` and `password`, and returns a bearer `token` |
+| `POST /login` | anyone | The same, for a member |
 | `POST /logout` | member | Ends that token |
 | `POST /matches` | member | Sets up a match, as above |
 | `GET /matches` | member | The matches that they work on |
@@ -116,6 +124,7 @@ measure a score against [src/laws.stet](src/laws.stet), which shares no arithmet
 | 5 | Every label is the count of legal balls before it in its innings, in sixes. A reference to a label or a count is filled in with the right one. A line's total, wickets and batter's runs equal those on the scorecard as of that ball | Names, how a label is printed, joining a line's pieces, and that the routes fill a line in from its reader's play |
 | 6 | Whatever the routes have done, and whatever the delay, no audience is given a wording whose milestone isn't reached on that delivery in the play that they've seen. A review returns a line just when its latest wording has lost its milestone. The wording that's on air then stays until that correction airs, and the line is never shown after it until it's rewritten | That a true milestone is accepted, that a returned line is listed for its writer, and that one that was still held never airs |
 | 7 | Only the scorer changes a match or its scorebook. Only the crew changes lines, and only its writer changes a line's words or milestone. Live play is opened only for the crew | The status codes, and that a route asks about the match in its path |
+| 8 | No route signs anyone up by name and password unless the join code has let that request in. A code lets in exactly its own value | Reading `JOIN_CODE` and the header, that a refusal stores nothing, and that the code stays out of replies, the log and the data |
 
 The rules about stored data, in 1, 4 and 7, are also checked on every write. The first sentence of 6
 isn't. It's proved of a new server and of each change, so it doesn't cover lines that were saved

@@ -6,5 +6,7 @@ limits src/main.stet
   may read $BACKUP_SENT
   // `including` lets an operator link a subfolder to another disk, which they name in MORE_DATA.
   may edit ($DATA or data) including $MORE_DATA
+  // The join code's text stays out of every reply, log and row.
+  only src/join_code may use settings.Secret.expose
   // A change that skipped the proofs could break a rule that nothing checks as the server runs.
   nobody may use saved_state.Tx.skip_proof

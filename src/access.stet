@@ -1,15 +1,27 @@
 // Who may see and do what. Handlers look inside a match's rows only through these functions, and
 // don't test the caller themselves.
 import error
-import server/http { SignedIn }
+import settings
+import server/http { Request, SignedIn }
 import server/private_rows { Private, Reader }
 import server/saved_state { Tx }
 import ./broadcast
 import ./fixture { Fixture }
+import ./join_code { JoinCode }
 import ./line { Line }
 import ./scorebook { DeliveryId, Entry, Scorebook }
 import ./state { Commentator, State }
 import ./wording { Wording }
+
+pub fn permit_joining(request: Request) {
+  claim if succeeds { JoinCode.admits returned true }
+
+  // A header that's sent twice can't be read, and so isn't the code.
+  sent = request.header_bytes("join-code") catch error.Error { status: 400, .. } { none }
+  if not settings.Given<JoinCode>.get().admits(sent) {
+    fail error.forbidden("joining takes the code that you were invited with", code: "not_invited")
+  }
+}
 
 // Someone who works on a match, and so sees its play live.
 pub check Crew {

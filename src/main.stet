@@ -14,6 +14,7 @@ import ./access
 import ./accounts
 import ./commentary
 import ./feeds
+import ./join_code
 import ./matches
 import ./scoring
 import ./state { database }
@@ -25,6 +26,12 @@ claim never uses private_rows.read_as except [
   access.audience_for,
   state.State.rules,
 ]
+
+// Nor can any route give an account to a request that the join code hasn't let in.
+claim before members.sign_up_by_name(request, _) { access.permit_joining(request) returned _ }
+claim never uses members.sign_up_and_log_in except [members.sign_up_by_name]
+claim never uses members.sign_up except [members.sign_up_by_name]
+claim never uses members.add_account except [members.sign_up_by_name]
 
 fn add_routes(edit router: http.Router<Text>) {
   accounts.add_routes(edit router)
@@ -39,11 +46,13 @@ fn sign_in(request: http.SignInRequest) -> auth.SignIn<Text> {
   members.identify_caller(request, database.members())
 }
 
-// HOSTS lists the names that the server answers to, and DATA is the folder for its data.
+// HOSTS lists the names that the server answers to, and DATA is the folder for its data. If
+// JOIN_CODE is set, only those who know it may join.
 pub fn main() {
   system.private_file_modes()  // so that this machine's other users can't read what it saves
   host = settings.host("HOST") else "127.0.0.1"
   port = settings.port("PORT") else 8080
+  code = join_code.from_settings()
 
   http_config = http.Config {
     max_body: 65_536,
@@ -54,7 +63,7 @@ pub fn main() {
 
   // Check the settings first, since opening the data may upgrade it, and that can't be undone.
   http_config.validate(host)
-  with saved_state.Store = database.open(store_options) {
+  with saved_state.Store = database.open(store_options), settings.Given = settings.give(code) {
     // Up to four cores serve requests.
     cores.each(config.core_count(port), _ => {
       http.serve(
