@@ -167,3 +167,12 @@ test "viewers can't tell that a rewrite was returned while it was held" {
     corrected
   })
 }
+
+test "viewers can't tell that a returned line's writer has tried to remove it" {
+  set_time_limit(5m)
+  hides_from_viewers((scorer, game, line) => {
+    corrected = correct(scorer, game, 1, faced("kohli", 4))
+    _ = scorer.delete(line)
+    corrected
+  })
+}

@@ -254,8 +254,23 @@ fn Model.rewrite(edit self, at: Int, draft: Draft) {
   }
 }
 
-fn Model.remove(edit self, at: Int, remover: TestClient) {
-  expect remover.delete("{@game}/lines/{@comments.remove(at).id}").status() == 204
+fn Model.remove(edit self, at: Int, remover: TestClient, query: Str) {
+  comment = @comments[at]
+  status = remover.delete("{@game}/lines/{comment.id}{query}").status()
+  if query != "?at_once=true" and @on_air(comment) is some(version) {
+    // Whatever the model makes of NOTES.md, a milestone doesn't vanish ahead of the play that ends
+    // it.
+    unseen = @history.filter(snapshot => snapshot.at > @seen(comment.language))
+    expect status != 204 or unseen.all(it => version.draft.is_true_of(it.play, comment.about))
+
+    if version.withdrawn_at is not none {
+      expect status == 409
+      return
+    }
+  }
+
+  expect status == 204
+  _ = @comments.remove(at)
 }
 
 fn Model.set_delay(edit self, language: Language, delay: Int) {
@@ -279,6 +294,16 @@ fn Model.any_comment(self, edit rng: Rng) -> Int? {
   one_of(edit rng, if exposed.is_empty() or rng.below(4) == 0 { everywhere } else { exposed })
 }
 
+// Writers mostly remove the lines that corrections have touched.
+fn Model.any_to_remove(self, edit rng: Rng) -> Int? {
+  touched = List.filled_by(@comments.size, at => at).filter(at => {
+    @comments[at].is_returned() or @comments[at].kept?.withdrawn_at is not none
+  })
+
+  if rng.below(4) == 0 { return @any_comment(edit rng) }
+  if touched.is_empty() { none } else { one_of(edit rng, touched) }
+}
+
 // Its milestone is usually one of that delivery's, and otherwise another's, which may be refused.
 fn Model.any_draft(self, edit rng: Rng, about: Int) -> Draft {
   var draft = Draft { sent_at: @now, citing: @any_delivery(edit rng) }
@@ -292,7 +317,7 @@ fn Model.take_any_step(edit self, edit rng: Rng) {
   @pause(1)
   (play, delivery) = (@play(), @any_delivery(edit rng))
   language = one_of(edit rng, Language.all)
-  match rng.below(40) {
+  match rng.below(43) {
     0..=3 => {
       if rng.below(5) == 0 { @innings = min(@innings + 1, 4) }
       @score(play.size + 1, any_ball(edit rng, @innings))
@@ -306,9 +331,12 @@ fn Model.take_any_step(edit self, edit rng: Rng) {
     19..=29 => if @any_comment(edit rng) is some(at) {
       @rewrite(at, @any_draft(edit rng, @comments[at].about))
     }
-    30 => if @any_comment(edit rng) is some(at) { @remove(at, one_of(edit rng, [@ann, @sam])) }
-    31..=33 => @set_delay(language, one_of(edit rng, possible_delays))
-    34..=38 => @pause(rng.below(12))
+    30..=33 => if @any_to_remove(edit rng) is some(at) {
+      query = one_of(edit rng, ["", "", "?at_once=false", "?at_once=true"])
+      @remove(at, one_of(edit rng, [@ann, @sam]), query)
+    }
+    34..=36 => @set_delay(language, one_of(edit rng, possible_delays))
+    37..=41 => @pause(rng.below(12))
     else => restart()
   }
 }
