@@ -2,9 +2,10 @@
 
 ## Open questions about the spec
 
-- **Should removing a returned line wait for the correction?** Taken as no, so that a leak can always
-  be pulled. But if its writer tidies "Out!" away, viewers who still have the wicket in their score
-  may guess that it'll be overturned. The alternative is that only the scorer's removal is immediate.
+- **Does a removal wait if a held rewrite will air before the correction?** Say "Out!" is on air, its
+  rewrite is held, and only then is the wicket overturned. Taken as yes, for as long as "Out!" is
+  shown, since its vanishing would still tell of the verdict. Once the rewrite has aired, the line can
+  be removed, though the correction is still on its way.
 
 ## Rules that must always hold
 
@@ -18,6 +19,8 @@
 6. A milestone that the score no longer supports comes back to its writer, and doesn't stay on air.
 7. Only the scorer changes the score, only I reword my lines, and only the crew sees live play.
 8. When I've set a join code, nobody gets an account without it.
+9. Removing a line never takes it from viewers ahead of a correction that would, unless the remover
+   asked for that.
 
 ## Other rules
 
@@ -53,7 +56,8 @@
 - While a rewrite is held, the audience keeps the old wording, however often it's rewritten again.
   If the rewrite is returned, or the old wording's own milestone is taken away, they keep it until
   that correction reaches them. Only the latest wording's milestone sends a line back.
-- Removing a line takes it down at once.
+- `at_once` is exactly `true` or `false`, and is sent once. Someone who may not remove the line gets
+  their 401, 403 or 404 whatever it is.
 - A new delay applies at once, so a longer one takes the score and the lines back with it. It brings
   an old wording back only if that was kept up for a held rewrite.
 - A join without the code is refused before its name or password is looked at. So is one that sends

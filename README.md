@@ -75,11 +75,15 @@ The *crew* of a match is its scorer, who set it up, and the commentators that th
 | `GET /matches/:id/lines`, `/lines/:line_id` | crew | Lines, each `held`, `on_air` or `returned`, with a live `preview` |
 | `GET /matches/:id/returned-lines` | crew | Their own lines that have come back |
 | `PUT /matches/:id/lines/:line_id` | its writer | Replaces its `text` and `milestone` |
-| `DELETE /matches/:id/lines/:line_id` | its writer, or the scorer | Removes it |
+| `DELETE /matches/:id/lines/:line_id` | its writer, or the scorer | Removes it, unless that would give a correction away |
 
 Lists of matches and lines take `?limit=` (up to 100), and `?from=` with the last page's `next`. Send
 an `Idempotency-Key` header with a write, and a retry won't score the same ball twice. A refusal has
 an `error` code and a `message`.
+
+**Removing a line** is immediate, except while its audience is still shown a wording that a correction
+on its way to them will take down. That's 409 `still_on_air`, even if the line has been rewritten
+since. To pull a leak, add `?at_once=true`, which removes any line at once.
 
 **A delivery** has an `innings` (1 to 4), a `batter` and a `bowler`. The rest is optional:
 
@@ -125,6 +129,7 @@ measure a score against [src/laws.stet](src/laws.stet), which shares no arithmet
 | 6 | Whatever the routes have done, and whatever the delay, no audience is given a wording whose milestone isn't reached on that delivery in the play that they've seen. A review returns a line just when its latest wording has lost its milestone. The wording that's on air then stays until that correction airs, and the line is never shown after it until it's rewritten | That a true milestone is accepted, that a returned line is listed for its writer, and that one that was still held never airs |
 | 7 | Only the scorer changes a match or its scorebook. Only the crew changes lines, and only its writer changes a line's words or milestone. Live play is opened only for the crew | The status codes, and that a route asks about the match in its path |
 | 8 | No route signs anyone up by name and password unless the join code has let that request in. A code lets in exactly its own value | Reading `JOIN_CODE` and the header, that a refusal stores nothing, and that the code stays out of replies, the log and the data |
+| 9 | A line counts as still on air just when its audience is reading a wording that a correction has ended. Any other line that they're reading would have stayed on their feed through all the play that's on its way, with its milestone still true | That the route refuses such a line, asks about the right audience, and obeys `at_once` |
 
 The rules about stored data, in 1, 4 and 7, are also checked on every write. The first sentence of 6
 isn't. It's proved of a new server and of each change, so it doesn't cover lines that were saved
@@ -137,7 +142,8 @@ The tests also do these:
 - Play generated matches against a plain model, with every kind of ball and milestone, several
   innings, corrections, rewrites, removals, changes of delay and restarts.
 - Check that no route lets a viewer tell that a wicket, a correction, a line, a rewrite or a
-  returned milestone is on its way. They don't compare how long a reply takes.
+  returned milestone is on its way, even if its writer tries to remove it. They don't compare how
+  long a reply takes.
 - Try every route as another match's crew, and race writes through crashes and disk faults.
 - Make a correction that returns 5,000 lines, each with two wordings of the longest kind.
 

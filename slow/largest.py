@@ -98,6 +98,13 @@ def fill(server):
     for path in ["", "/score", "/deliveries", "/lines?limit=100", "/returned-lines?limit=100",
                  "/feeds/l0/score", "/feeds/l0/lines?limit=100", "/feeds/l1/lines?limit=100"]:
         server.timed(f"GET {path or 'the match'}", "GET", game + path)
+
+    # That audience goes back to before the corrections, so the returned lines are on air again.
+    server.call("PUT", f"{game}/feeds/l1", {"delay_seconds": HOLD_SECONDS})
+    returned = f"{game}/lines/{celebrations[0]}"
+    server.timed("refuse to remove a returned line", "DELETE", returned, status=409)
+    server.timed("remove it at once", "DELETE", f"{returned}?at_once=true", status=204)
+    server.timed("remove another line", "DELETE", f"{game}/lines/{line_id}", status=204)
     return game
 
 

@@ -99,8 +99,8 @@ pub fn Crew.line_to_rewrite(self, state: State, line_id: Str) -> Line {
 }
 
 // The scorer may take any line down, such as one whose writer has left.
-pub fn Crew.permit_removal(self, state: State, line_id: Str) {
-  if @is_scorer { _ = @line(state, line_id) } else { _ = @line_to_rewrite(state, line_id) }
+pub fn Crew.line_to_remove(self, state: State, line_id: Str) -> Line {
+  if @is_scorer { @line(state, line_id) } else { @line_to_rewrite(state, line_id) }
 }
 
 // Every line is as it was, except that this match's may have been returned.

@@ -139,9 +139,31 @@ fn rewrite(
   })
 }
 
-fn remove(caller: SignedIn<Text>, request: Request, id: Str, line_id: Str) -> Response {
+// A Bool would take other spellings too.
+type TrueOrFalse = Text where it == "true" or it == "false", "must be true or false"
+
+data Removal is http.Query { at_once: TrueOrFalse = "false" }
+
+// `removal` is read late, so that someone who may not remove the line is told that first.
+fn remove(
+  caller: SignedIn<Text>,
+  request: Request,
+  id: Str,
+  line_id: Str,
+  removal: http.Later<Removal>,
+) -> Response {
   database.write(request, caller, (state, tx) => {
-    access.writer_for(state, tx, id).permit_removal(state, line_id)
+    line = access.writer_for(state, tx, id).line_to_remove(state, line_id)
+    if removal.read().at_once == "false" {
+      audience = access.audience_for(state, id, line.language, tx.now)
+      if line.is_coming_down(audience.book.revision()) {
+        fail error.conflict(
+          "its audience has yet to see the correction, so wait or send at_once=true",
+          code: "still_on_air",
+        )
+      }
+    }
+
     state.lines.remove((id, line_id))
     http.empty(204)
   })

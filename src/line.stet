@@ -25,6 +25,30 @@ pub fn Line.shown_at(self, revision: Int) -> Wording? {
   if @previous is some(previous) and previous.is_shown_at(revision) { previous } else { none }
 }
 
+// Whether an audience that has reached `aired` is reading a wording that a correction on its way to
+// them has ended. If the line vanished now, they could guess what that correction says.
+pub fn Line.is_coming_down(self, aired: Int) -> Bool {
+  claim result == (@shown_at(aired) is some(seen) and seen.airs_until is some(end) and aired < end)
+
+  // Otherwise, nothing that's on its way to them would have taken the line off their feed.
+  claim every revision: Int {
+    if not result and @shown_at(aired) is not none and revision >= aired {
+      @shown_at(revision) is not none
+    }
+  }
+
+  // Nor does any of it overturn the milestone that they're reading about.
+  claim every entries: List<Entry> {
+    if not result and @is_borne_out(entries) and @shown_at(aired)?.milestone is some(claimed) {
+      every revision in 0..=entries.size {
+        revision < aired or claimed.happens_on(replayed(entries[..revision]), @delivery)
+      }
+    }
+  }
+
+  @shown_at(aired)?.airs_until is not none
+}
+
 // Whether the two say the same, in both wordings, though they may air at different times.
 pub fn Line.has_words_of(self, other: Line) -> Bool {
   @wording.has_words_of(other.wording) and match (@previous, other.previous) {
