@@ -173,3 +173,41 @@ test "a feed comes in pages, in the order of play, and a held line doesn't make 
     expect rest.text_at("lines.0.text") == "First" and not rest.body.contains("next")
   })
 }
+
+// Each card in the score at that path, such as "4/0 (0.1)".
+fn cards(reader: TestClient, path: Str) -> List<Text> {
+  score = reader.get(path)
+  List.filled_by(score.int_at("innings.size"), at => {
+    (total, wickets) = (score.int_at("innings.{at}.total"), score.int_at("innings.{at}.wickets"))
+    "{total}/{wickets} ({score.text_at("innings.{at}.overs")})"
+  })
+}
+
+const struck_out = Ball { innings: 2, batter: "starc", bowler: "kohli", kind: :dead }
+
+test "an innings loses its card when its only ball is struck out, for each audience in turn" {
+  with_crew((game, sam, _) => {
+    _ = sam.put("{game}/feeds/en", `{"delay_seconds":3}`)
+    for ball in [faced("kohli", 4), Ball { ..struck_out, kind: :fair, runs: 1 }] {
+      _ = record(sam, game, ball)
+    }
+
+    wait(3s)
+    _ = correct(sam, game, 2, struck_out)
+    expect cards(sam, "{game}/score") == ["4/0 (0.1)"]
+    expect cards(anonymous(), "{game}/feeds/en/score") == ["4/0 (0.1)", "1/0 (0.1)"]
+    wait(3s)
+    expect cards(anonymous(), "{game}/feeds/en/score") == ["4/0 (0.1)"]
+    expect sam.get("{game}/deliveries").int_at("deliveries.size") == 2
+  })
+}
+
+test "a dead ball with a penalty begins an innings" {
+  with_crew((game, sam, _) => {
+    for ball in [faced("kohli", 4), Ball { ..struck_out, penalty: 5 }] {
+      _ = record(sam, game, ball)
+    }
+
+    expect cards(sam, "{game}/score") == ["4/0 (0.1)", "5/0 (0.0)"]
+  })
+}
