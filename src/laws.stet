@@ -7,10 +7,17 @@ pub spec fn innings_of(balls: [Ball], innings: Int) -> [Ball] {
   balls.filter(ball => ball.innings == innings)
 }
 
-// A dead ball with no penalty or wicket may never have been bowled, so nobody is seen in it.
+// A dead ball with no penalty or wicket may never have been bowled.
+pub spec fn counts(ball: Ball) -> Bool {
+  ball.kind is not :dead or ball.penalty > 0 or ball.wicket is not none
+}
+
+pub spec fn has_begun(balls: [Ball], innings: Int) -> Bool {
+  any ball in balls { ball.innings == innings and counts(ball) }
+}
+
 pub spec fn takes_part(player: Str, ball: Ball) -> Bool {
-  (ball.batter == player or ball.bowler == player or ball.wicket?.player == player)
-    and (ball.kind is not :dead or ball.penalty > 0 or ball.wicket is not none)
+  (ball.batter == player or ball.bowler == player or ball.wicket?.player == player) and counts(ball)
 }
 
 // The rest are given the deliveries of one innings.

@@ -53,9 +53,10 @@ pub fn any_ball(edit rng: random.Rng, innings: Int) -> Played {
   }
 }
 
+fn Played.is_struck_out(self) -> Bool { @kind is :dead and @penalty == 0 and @wicket is none }
+
 pub fn Played.involves(self, player: Player) -> Bool {
-  is_struck_out = @kind is :dead and @penalty == 0 and @wicket is none
-  not is_struck_out and (@batter == player or @bowler == player or @wicket?.player == player)
+  not @is_struck_out() and (@batter == player or @bowler == player or @wicket?.player == player)
 }
 
 pub fn has_player_out_twice(play: [Played]) -> Bool {
@@ -114,7 +115,8 @@ pub fn label(play: [Played], delivery: Int) -> Text {
 
 // The body of a reply that gives the score.
 pub fn score_json(play: [Played]) -> Text {
-  begun = [1, 2, 3, 4].filter(number => play.any(it => it.innings == number))
+  begun =
+    [1, 2, 3, 4].filter(number => play.any(it => it.innings == number and not it.is_struck_out()))
   cards = begun.map(number => card_json(number, play.filter(it => it.innings == number)))
   `{"innings":[` + cards.join(",") + `]}`
 }

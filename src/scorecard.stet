@@ -51,8 +51,21 @@ pub spec fn Scorecard.is_true_to(self, played: [Ball]) -> Bool {
 // Returns a card for each innings that has begun.
 pub fn scorecards(balls: [Ball]) -> List<Scorecard> {
   claim every card in result { card.is_true_to(laws.innings_of(balls, card.innings)) }
+  claim every card in result { laws.has_begun(balls, card.innings) }
   claim every ball in balls {
-    any card in result { card.innings == ball.innings }
+    if laws.counts(ball) {
+      any card in result { card.innings == ball.innings }
+    }
+  }
+
+  // No innings has two.
+  claim every at in 1..result.size { result[at - 1].innings < result[at].innings }
+
+  // Whatever counts, no run or wicket is left off the score.
+  claim every innings in 1..=4 {
+    played = laws.innings_of(balls, innings)
+    (any card in result { card.innings == innings })
+      or (laws.total(played) == 0 and laws.wickets(played) == 0)
   }
 
   var cards = List<Scorecard>()

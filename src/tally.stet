@@ -47,7 +47,13 @@ pub proof fn agrees_with_scorecard(balls: [Ball], delivery: DeliveryId, batter: 
   require delivery <= balls.size
 
   spec innings = balls[delivery - 1].innings
-  claim any card in scorecards(balls[..delivery]) { card.innings == innings }
+
+  // If the innings has no card yet, then there's nothing to quote.
+  claim (any card in scorecards(balls[..delivery]) { card.innings == innings })
+    or (Tally.total.after(balls, delivery) == 0
+      and Tally.wickets.after(balls, delivery) == 0
+      and Tally.runs_of(batter).after(balls, delivery) == 0)
+
   claim every card in scorecards(balls[..delivery]) {
     if card.innings == innings {
       card.total == Tally.total.after(balls, delivery)
