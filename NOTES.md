@@ -21,6 +21,7 @@
 8. When I've set a join code, nobody gets an account without it.
 9. Removing a line never takes it from viewers ahead of a correction that would, unless the remover
    asked for that.
+10. An innings in which nothing has counted has no card, and every other innings has one.
 
 ## Other rules
 
@@ -36,9 +37,7 @@
 - A delivery is refused (422) if its players are on the wrong sides, its wicket can't fall that way,
   it dismisses a player who's already out, or it's an eleventh wicket. Strike, bowling changes and
   the end of an innings aren't checked, so a batter who's out can still be given runs. An innings'
-  first delivery decides who bats in it.
-- An innings has a scorecard once any delivery names it, even a dead one. So a ball that was put in
-  the wrong innings needs its `innings` corrected too.
+  first delivery that counts decides who bats in it.
 - A correction that changes nothing isn't entered.
 - A line has to name a recorded delivery, so there's no commentary before the first ball. One that's
   ahead of the scorer gets 409, and can be sent again.

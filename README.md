@@ -94,6 +94,8 @@ since. To pull a leak, add `?at_once=true`, which removes any line at once.
   `run_out`, `obstructing`, `hit_twice`, `timed_out` or `retired_out`.
 
 Its `id` counts the match's deliveries from 1, and never changes. Its `label`, such as 12.3, can.
+Every delivery *counts* but a dead ball with no penalty and no wicket, and an innings has a scorecard
+only while it has a delivery that counts.
 
 **References** in a line are filled in as of its own delivery. Add `@` and a delivery's id to use
 another, as in `{ball@12}` or `{runs:kohli@12}`. Write `{{` and `}}` for braces.
@@ -125,11 +127,12 @@ measure a score against [src/laws.stet](src/laws.stet), which shares no arithmet
 | 2 | A wording waits for its own delivery, each that it cites, each named player's first in the innings, and the play and corrections that led up to those when it was written. It waits for nothing else, and is then given to its audience until it's withdrawn or rewritten. While a rewrite is held, they keep the wording that they have. If it airs before they have all the play that its writer had, they've seen each player that it names with `{player:…}` take part in its innings | Finding the references in the text, that a valid line is accepted, that a feed lists every line that's on air, and that the routes pass the right scorebook and the right audience's place in it |
 | 3 | On every scorecard the batters' runs and the extras add up to the total. The total, the wickets and each batter's runs are what the innings' deliveries scored | Which kind of extra gets each run, and the card's overs, balls faced and ways out |
 | 4 | No route changes a stored line's delivery, language or writer, edits or removes an entry, or changes a match's teams. A correction moves no other delivery. An audience is given a line with the delivery that's stored | That a new line or a correction goes on the delivery that was asked for, and that a reply shows it |
-| 5 | Every label is the count of legal balls before it in its innings, in sixes. A reference to a label or a count is filled in with the right one. A line's total, wickets and batter's runs equal those on the scorecard as of that ball | Names, how a label is printed, joining a line's pieces, and that the routes fill a line in from its reader's play |
+| 5 | Every label is the count of legal balls before it in its innings, in sixes. A reference to a label or a count is filled in with the right one. A line's total, wickets and batter's runs equal those on the scorecard as of that ball, or are 0 if there's no card yet | Names, how a label is printed, joining a line's pieces, and that the routes fill a line in from its reader's play |
 | 6 | Whatever the routes have done, and whatever the delay, no audience is given a wording whose milestone isn't reached on that delivery in the play that they've seen. A review returns a line just when its latest wording has lost its milestone. The wording that's on air then stays until that correction airs, and the line is never shown after it until it's rewritten | That a true milestone is accepted, that a returned line is listed for its writer, and that one that was still held never airs |
 | 7 | Only the scorer changes a match or its scorebook. Only the crew changes lines, and only its writer changes a line's words or milestone. Live play is opened only for the crew | The status codes, and that a route asks about the match in its path |
 | 8 | No route signs anyone up by name and password unless the join code has let that request in. A code lets in exactly its own value | Reading `JOIN_CODE` and the header, that a refusal stores nothing, and that the code stays out of replies, the log and the data |
 | 9 | A line counts as still on air just when its audience is reading a wording that a correction has ended. Any other line that they're reading would have stayed on their feed through all the play that's on its way, with its milestone still true | That the route refuses such a line, asks about the right audience, and obeys `at_once` |
+| 10 | The score of any deliveries has one card for each innings with a delivery that counts, and no others. An innings with no card has no runs or wickets | That the routes give the score of their reader's play |
 
 The rules about stored data, in 1, 4 and 7, are also checked on every write. The first sentence of 6
 isn't. It's proved of a new server and of each change, so it doesn't cover lines that were saved

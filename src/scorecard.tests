@@ -32,3 +32,17 @@ test "each innings has its own card" {
   expect scorecards(balls).map(card => (card.innings, card.total)) == [(1, 4), (2, 1)]
   expect scorecards([]).is_empty()
 }
+
+test "a wicket off a dead ball or a dot ball begins an innings, and a struck-out ball doesn't" {
+  dead = faced("kohli", 0, :dead)
+  run_out = Ball { ..dead, innings: 2, wicket: Wicket { player: "gill", how: :run_out } }
+  balls = [
+    dead,
+    run_out,
+    Ball { ..faced("kohli", 0), innings: 3 },
+    Ball { ..dead, innings: 3 },
+    dead,
+  ]
+  expect scorecards(balls).map(card => (card.innings, card.wickets)) == [(2, 1), (3, 0)]
+  expect scorecards([dead]).is_empty()
+}
