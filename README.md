@@ -136,9 +136,10 @@ measure a score against [src/laws.stet](src/laws.stet), which shares no arithmet
 
 The rules about stored data, in 1, 4 and 7, are also checked on every write. The first sentence of 6
 isn't. It's proved of a new server and of each change, so it doesn't cover lines that were saved
-before that proof was written. The quotas are only tested, and so is which deliveries are refused.
-It's proved that parsing a line makes at most 41 pieces and no more words than were sent. That the
-largest correction then fits the server's limits is only tested.
+before that proof was written, and nor does what 9 says of a milestone. The quotas are only tested,
+and so is which deliveries are refused. It's proved that parsing a line makes at most 41 pieces and
+no more words than were sent. That the largest correction then fits the server's limits is only
+tested.
 
 The tests also do these:
 
