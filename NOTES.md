@@ -2,10 +2,7 @@
 
 ## Open questions about the spec
 
-- **Does a removal wait if a held rewrite will air before the correction?** Say "Out!" is on air, its
-  rewrite is held, and only then is the wicket overturned. Taken as yes, for as long as "Out!" is
-  shown, since its vanishing would still tell of the verdict. Once the rewrite has aired, the line can
-  be removed, though the correction is still on its way.
+None.
 
 ## Rules that must always hold
 
@@ -22,6 +19,11 @@
 9. Removing a line never takes it from viewers ahead of a correction that would, unless the remover
    asked for that.
 10. An innings in which nothing has counted has no card, and every other innings has one.
+11. Once a missed ball has aired, the labels, the counts in lines and the score are what they'd have
+    been if I had recorded it in its turn.
+12. Putting a ball in never moves a comment or a reference to another delivery, and never changes
+    the order of the others.
+13. Viewers can't tell that a ball has been put in until it reaches their broadcast.
 
 ## Other rules
 
@@ -32,8 +34,14 @@
 - An over is always six legal balls, so a correction renumbers to the end of the innings, and can
   move a ball into another over. An over that the umpire miscounted can't be recorded as it stood.
 - A delivery that isn't legal has the label of the legal ball that replaces it.
-- A delivery can't be removed or put between two others. One that was recorded by mistake is
-  corrected to `dead`, and one that was missed is recorded late.
+- A delivery can't be removed or moved. One that was recorded by mistake is corrected to `dead`, and
+  one that was missed is put in before another.
+- Earlier, later, first and latest deliveries go by the order of play, and not by their ids.
+- Putting a missed ball in counts as a correction wherever these notes speak of one. So a held line
+  whose milestone it moves never airs. Every other line that's already written airs when it would
+  have.
+- A missed ball is checked against its whole innings, later balls included, and needn't be in the
+  innings of the delivery that it goes before.
 - A delivery is refused (422) if its players are on the wrong sides, its wicket can't fall that way,
   it dismisses a player who's already out, or it's an eleventh wicket. Strike, bowling changes and
   the end of an innings aren't checked, so a batter who's out can still be given runs. An innings'
@@ -55,6 +63,11 @@
 - While a rewrite is held, the audience keeps the old wording, however often it's rewritten again.
   If the rewrite is returned, or the old wording's own milestone is taken away, they keep it until
   that correction reaches them. Only the latest wording's milestone sends a line back.
+- A removal waits for as long as a wording that a correction has ended is shown, even if a held
+  rewrite will air first. Once that rewrite has aired, the line can be removed.
+- A viewer who's part way through a feed's pages when a missed ball airs gets no line twice, and
+  misses none that was on air throughout. If their last page ended on a missed ball, and a longer
+  delay then takes that ball back, they start again from the top.
 - `at_once` is exactly `true` or `false`, and is sent once. Someone who may not remove the line gets
   their 401, 403 or 404 whatever it is.
 - A new delay applies at once, so a longer one takes the score and the lines back with it. It brings
