@@ -2,7 +2,7 @@
 import json
 import ./ball { Ball, Dismissal, Kind, Runs, Wicket }
 import ./fixture { Fixture, PlayerId }
-import ./scorebook { Entry, Scorebook }
+import ./scorebook { DeliveryId, Entry, Scorebook }
 
 // English is 30 seconds behind the ground, and Hindi is two minutes behind.
 pub fn final_json(title: Str = "The final") -> Text {
@@ -46,5 +46,11 @@ pub fn book_of(balls: [Ball]) -> Scorebook {
     book.enter(Entry { at: second(at + 1), delivery: at + 1, ball })
   }
 
+  book
+}
+
+// The book, with a missed ball put in before that delivery.
+pub fn with_missed(take book: Scorebook, before: DeliveryId, ball: Ball) -> Scorebook {
+  book.enter(Entry { at: second(book.revision() + 1), delivery: book.order.size + 1, ball, before })
   book
 }

@@ -4,25 +4,57 @@
 import ./ball { Ball }
 import ./fixture { Fixture }
 
-// Counts a match's deliveries from 1, legal or not. Unlike a label, it never changes.
+// Counts a match's deliveries from 1, legal or not, as they were entered. Unlike a label, it never
+// changes. It doesn't give the order of play, since a missed ball takes the next one too.
 pub type DeliveryId = Int where it >= 1
 
-pub data Entry { at: Moment, delivery: DeliveryId, ball: Ball }
+// Counts a match's deliveries from 1 in the order of play. A missed ball moves the later ones
+// along, so a place holds for one revision, and is never stored.
+pub type Place = Int where it >= 1
+
+// A new delivery goes last, unless it was missed, and has the one that it goes just `before`.
+pub data Entry { at: Moment, delivery: DeliveryId, ball: Ball, before: DeliveryId? = none }
 
 const max_wickets = 10
 
-// `balls` has each delivery as it now stands, in the order that they were bowled.
-pub type Scorebook { pub readonly entries: List<Entry> = [], pub readonly balls: List<Ball> = [] }
+// `balls` has each delivery as it now stands, in the order of play, and `order` has their ids.
+pub type Scorebook {
+  pub readonly entries: List<Entry>,
+  pub readonly order: List<DeliveryId>,
+  pub readonly balls: List<Ball>,
+  places: List<Place>,  // by id
+}
+  claim @order == order_in(@entries)
   claim @balls == replayed(@entries)
+  claim @places.size == @order.size
+    and every at, place in @places { place == place_in(@entries, at + 1) }
 
-// Each delivery has its latest entry's ball, and nothing else decides it. No book has an entry that
-// skips a delivery, so what that would do doesn't matter.
-pub spec fn replayed(entries: [Entry]) -> [Ball] {
+// The deliveries' ids, in the order of play. No book has an entry that skips an id, or that goes
+// before one that isn't there, so what those would do doesn't matter.
+pub spec fn order_in(entries: [Entry]) -> [Int] {
   last = entries.last() else return []
-  before = replayed(entries[..entries.size - 1])
+  order = order_in(entries[..entries.size - 1])
+  if last.delivery != order.size + 1 { return order }
+  gap = order.find_where(id => id == last.before) else order.size
+  order[..gap] + [last.delivery] + order[gap..]
+}
+
+// This is 0 for a delivery that hasn't been entered.
+pub spec fn place_in(entries: [Entry], delivery: Int) -> Int {
+  if order_in(entries).find(delivery) is some(at) { at + 1 } else { 0 }
+}
+
+// Each delivery has its latest entry's ball, and nothing else decides it.
+spec fn balls_by_id(entries: [Entry]) -> [Ball] {
+  last = entries.last() else return []
+  before = balls_by_id(entries[..entries.size - 1])
   if last.delivery > before.size + 1 { return before }
   if last.delivery > before.size { return before + [last.ball] }
   before[..last.delivery - 1] + [last.ball] + before[last.delivery..]
+}
+
+pub spec fn replayed(entries: [Entry]) -> [Ball] {
+  order_in(entries).map(id => balls_by_id(entries)[id - 1])
 }
 
 // A delivery that no later entry touches is already, at that revision, as it is now.
@@ -38,17 +70,21 @@ pub proof fn stays_settled(entries: [Entry], revision: Int, delivery: Int) {
 pub fn Scorebook.new(take entries: List<Entry>) -> Scorebook {
   claim result.entries == old entries
 
-  var balls = List<Ball>()
-  for entry in entries { apply(edit balls, entry) }
+  var by_id = List<Ball>()
+  for entry in entries { apply(edit by_id, entry) }
 
-  Scorebook { entries, balls }
+  order = order_of_play(entries)
+  var places = List.filled(order.size, Place(1))
+  for at, id in order { places[id - 1] = at + 1 }
+
+  balls = order.map(id => by_id[id - 1])
+  Scorebook { entries, order, balls, places }
 }
 
 pub fn Scorebook.enter(edit self, take entry: Entry) {
   claim @entries == old @entries + [old entry]
 
-  apply(edit @balls, entry)
-  @entries.push(entry)
+  self = Scorebook(@entries + [entry])
 }
 
 fn apply(edit balls: List<Ball>, entry: Entry) {
@@ -64,6 +100,44 @@ fn apply(edit balls: List<Ball>, entry: Entry) {
   } else {
     balls[entry.delivery - 1] = entry.ball
   }
+}
+
+// Every request replays the book, so this links the deliveries up, and doesn't shift a list along
+// for each missed ball.
+fn order_of_play(entries: [Entry]) -> List<DeliveryId> {
+  claim result == order_in(entries)
+
+  // For each id, the delivery just before it. 0 stands for both ends of the match.
+  var previous: List<Int> = [0]
+  for entry in entries {
+    if entry.delivery != previous.size { continue }
+    next = entry.before else 0
+    previous.push(previous[next])
+    previous[next] = entry.delivery
+  }
+
+  var order = List.filled(previous.size - 1, DeliveryId(1)), id = 0
+  for at in reverse 0..order.size {
+    id = previous[id]
+    order[at] = id
+  }
+
+  order
+}
+
+pub fn Scorebook.has(self, delivery: DeliveryId) -> Bool { delivery <= @order.size }
+
+pub fn Scorebook.place_of(self, delivery: DeliveryId) -> Place {
+  require @has(delivery)
+  claim result == place_in(@entries, delivery) and result <= @balls.size
+
+  @places[delivery - 1]
+}
+
+pub fn Scorebook.ball(self, delivery: DeliveryId) -> read Ball {
+  require @has(delivery)
+
+  @balls[@place_of(delivery) - 1]
 }
 
 pub fn Scorebook.revision(self) -> Int { @entries.size }
@@ -97,7 +171,7 @@ pub fn Scorebook.objection(self, fixture: Fixture, entry: Entry) -> Literal? {
 
   var wickets = 0
   for at, other in @balls {
-    is_replaced = at + 1 == entry.delivery
+    is_replaced = @order[at] == entry.delivery
     if is_replaced or other.innings != ball.innings or other.counts_for_nothing() { continue }
     if fixture.team_of(other.batter) != batting { return "the other team bats in that innings" }
     if ball.wicket is some(wicket) and other.dismisses(wicket.player) {

@@ -1,6 +1,6 @@
 import ./ball { Wicket }
 import ./fixture { Player }
-import ./samples { book_of, bowled, faced, second }
+import ./samples { book_of, bowled, faced, second, with_missed }
 
 test "a correction replaces its delivery, and an earlier revision doesn't have it" {
   var book = book_of([faced("kohli", 4), faced("kohli", 1)])
@@ -9,6 +9,18 @@ test "a correction replaces its delivery, and an earlier revision doesn't have i
   expect book.balls == [faced("kohli", 4, :bye), faced("kohli", 1)]
   expect Scorebook(book.entries).balls == book.balls
   expect Scorebook(book.entries[..2]).balls == [faced("kohli", 4), faced("kohli", 1)]
+}
+
+test "a missed ball goes just before the delivery named, and is then like any other" {
+  var book = with_missed(book_of([faced("kohli", 1), faced("kohli", 2)]), 2, faced("kohli", 3))
+  book = with_missed(with_missed(book, 2, faced("kohli", 4)), 3, faced("kohli", 5))
+  book.enter(Entry { at: second(9), delivery: 6, ball: faced("kohli", 6) })
+  book.enter(Entry { at: second(9), delivery: 3, ball: faced("kohli", 0) })
+
+  expect book.order == [1, 5, 3, 4, 2, 6]
+  expect book.balls.map(ball => ball.runs) == [1, 5, 0, 4, 2, 6]
+  expect book.order.map(id => book.place_of(id)) == [1, 2, 3, 4, 5, 6]
+  expect Scorebook(book.entries[..3]).order == [1, 3, 2]
 }
 
 fn takes(book: Scorebook, delivery: DeliveryId, ball: Ball) -> Bool {
@@ -46,6 +58,12 @@ test "a player is out once in an innings" {
   expect takes(book, 1, bowled("kohli"))
   expect takes(book, 2, bowled("gill"))
   expect takes(book, 2, Ball { ..bowled("kohli"), innings: 3 })
+}
+
+test "a correction isn't checked against the ball that it replaces, wherever that has moved" {
+  book = with_missed(book_of([bowled("kohli")]), 1, faced("kohli", 1))
+  expect takes(book, 1, bowled("kohli"))
+  expect not takes(book, 2, bowled("kohli"))
 }
 
 test "an innings has at most ten wickets" {
