@@ -9,7 +9,7 @@ import ./broadcast
 import ./fixture { Fixture }
 import ./join_code { JoinCode }
 import ./line { Line }
-import ./scorebook { DeliveryId, Entry, Scorebook }
+import ./scorebook { DeliveryId, Entry, Scorebook, place_in }
 import ./state { Commentator, State }
 import ./wording { Wording }
 
@@ -215,6 +215,6 @@ pub proof fn never_celebrates_falsely(
       and state.lines.row((match_id, line_id)) is some(stored)
       and audience.open(stored) is some(aired)
       and aired.wording.milestone is some(claimed) {
-    claimed.happens_on(audience.book.balls, aired.delivery)
+    claimed.happens_on(audience.book.balls, place_in(audience.book.entries, aired.delivery))
   }
 }

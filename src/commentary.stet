@@ -10,7 +10,7 @@ import ./fixture { Language }
 import ./line { Line, Return, needs_no_review }
 import ./milestone { Milestone }
 import ./paging { Paging }
-import ./scorebook { DeliveryId, Entry, Scorebook }
+import ./scorebook { DeliveryId, Entry, Scorebook, place_in }
 import ./state { changes_one_match, database, LineId, MatchId, MemberId, State }
 import ./template { Play }
 import ./wording { Source, Wording }
@@ -52,10 +52,7 @@ data LinesView is Json { lines: List<LineView>, next: Text? }
 type Desk { play: Play, aired: Map<Language, Int> }
 
 fn Desk.new(crew: Crew, book: Scorebook, now: Moment) -> Desk {
-  Desk {
-    play: Play(crew.fixture, book.balls),
-    aired: broadcast.aired_revisions(crew.fixture, book, now),
-  }
+  Desk { play: Play(crew.fixture, book), aired: broadcast.aired_revisions(crew.fixture, book, now) }
 }
 
 // The revision that the line's audience has reached.
@@ -284,7 +281,8 @@ pub fn return_unsupported(
   prove every line_id: LineId {
     if state.line_at((crew.match_id(), line_id)) is some(line)
         and line.is_borne_out(earlier)
-        and (line.delivery < correction.delivery or not keys.has((crew.match_id(), line_id))) {
+        and (place_in(book.entries, line.delivery) < place_in(book.entries, correction.delivery)
+          or not keys.has((crew.match_id(), line_id))) {
       line.is_borne_out(book.entries)
     }
   } by {
@@ -311,7 +309,7 @@ pub fn return_unsupported(
     prove not keys[..done].has(key)
     prove identical((old state).line_at((crew.match_id(), line_id)), some(line))
     prove if (old state).is_borne_out(crew.match_id(), earlier) { line.is_borne_out(earlier) }
-    if line.delivery < correction.delivery { continue }
+    if book.place_of(line.delivery) < book.place_of(correction.delivery) { continue }
 
     verdict = line.review(book, correction, desk.aired_for(line))
     prove if (old state).is_borne_out(crew.match_id(), earlier) { line.is_borne_out(book.entries) }

@@ -48,7 +48,7 @@ fn list_lines(
   database.read(request, state => {
     audience = access.audience_for(state, id, language, now)
     balls = audience.book.balls
-    play = Play(audience.fixture, balls)
+    play = Play(audience.fixture, audience.book)
     feed =
       state.lines.all_by(it => it.feed).under((id, language)).through((id, language, balls.size))
     page = feed.reversed().page(paging.from, paging.limit, ((_, line_id), stored) => {
@@ -56,7 +56,7 @@ fn list_lines(
       LineView {
         id: line_id,
         delivery: line.delivery,
-        innings: balls[line.delivery - 1].innings,
+        innings: audience.book.ball(line.delivery).innings,
         label: play.label(line.delivery),
         text: play.render(line.wording.parts, language),
       }

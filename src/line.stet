@@ -1,7 +1,7 @@
 // One line of commentary.
 import json { Json }
 import ./fixture { Language }
-import ./scorebook { DeliveryId, Entry, Scorebook, replayed }
+import ./scorebook { DeliveryId, Entry, Scorebook, order_in, place_in }
 import ./wording { Wording }
 
 // The correction that sent a line back to its writer.
@@ -41,7 +41,7 @@ pub fn Line.is_coming_down(self, aired: Int) -> Bool {
   claim every entries: List<Entry> {
     if not result and @is_borne_out(entries) and @shown_at(aired)?.milestone is some(claimed) {
       every revision in 0..=entries.size {
-        revision < aired or claimed.happens_on(replayed(entries[..revision]), @delivery)
+        revision < aired or claimed.holds_in(entries[..revision], @delivery)
       }
     }
   }
@@ -96,9 +96,9 @@ pub type Verdict = stands | previous_withdrawn | returned
 // milestone. If it's only the previous wording's milestone that's gone, that alone comes down.
 // `aired` is the revision that its audience has reached.
 pub fn Line.review(edit self, book: Scorebook, correction: Entry, aired: Int) -> Verdict {
-  require @delivery <= book.balls.size
+  require book.has(@delivery)
 
-  spec is_lost = (old @wording).is_refuted_by(book.balls, old @delivery)
+  spec is_lost = (old @wording).is_refuted_by(book, old @delivery)
   claim (result is :returned) == is_lost
   claim if is_lost { @returned is not none } else { @returned == old @returned }
   claim @has_words_of(old self)
@@ -128,14 +128,14 @@ pub fn Line.review(edit self, book: Scorebook, correction: Entry, aired: Int) ->
     }
   }
 
-  if @wording.is_refuted_by(book.balls, @delivery) {
+  if @wording.is_refuted_by(book, @delivery) {
     @wording.withdraw(book.revision(), aired)
     if edit @previous is some(previous) { previous.withdraw(book.revision(), aired) }
     @returned = Return { at: correction.at, corrected_delivery: correction.delivery }
     return :returned
   }
 
-  if edit @previous is some(previous) and previous.is_refuted_by(book.balls, @delivery) {
+  if edit @previous is some(previous) and previous.is_refuted_by(book, @delivery) {
     previous.withdraw(book.revision(), aired)
     return :previous_withdrawn
   }
@@ -148,12 +148,12 @@ pub fn Line.rests_on_milestone(self) -> Bool {
   @wording.rests_on_milestone() or (@previous is some(previous) and previous.rests_on_milestone())
 }
 
-// No line is reviewed when a delivery is recorded. A correction passes over those that are on an
-// earlier delivery, and those that rest on no milestone.
+// No line is reviewed when a delivery is recorded. A correction or a missed ball passes over those
+// that are on an earlier delivery, and those that rest on no milestone.
 pub proof fn needs_no_review(line: Line, entries: [Entry], entry: Entry) {
   claim if line.is_borne_out(entries)
-      and (entry.delivery > replayed(entries).size
-        or line.delivery < entry.delivery
+      and ((entry.delivery > order_in(entries).size and entry.before is none)
+        or place_in(entries + [entry], line.delivery) < place_in(entries + [entry], entry.delivery)
         or not line.rests_on_milestone()) {
     line.is_borne_out(entries + [entry])
   }

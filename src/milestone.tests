@@ -1,9 +1,9 @@
 import ./ball { Wicket }
 import ./samples { bowled, faced }
 
-// The deliveries on which the milestone is reached.
+// The places on which the milestone is reached.
 fn reached_on(milestone: Milestone, balls: [Ball]) -> List<Int> {
-  List.filled_by(balls.size, at => at + 1).filter(delivery => milestone.is_reached(balls, delivery))
+  List.filled_by(balls.size, at => at + 1).filter(place => milestone.is_reached(balls, place))
 }
 
 fn kohli_reaches(runs: Mark) -> Milestone { :batter_runs(BatterRuns { player: "kohli", runs }) }

@@ -57,14 +57,12 @@ pub spec fn replayed(entries: [Entry]) -> [Ball] {
   order_in(entries).map(id => balls_by_id(entries)[id - 1])
 }
 
-// A delivery that no later entry touches is already, at that revision, as it is now.
-pub proof fn stays_settled(entries: [Entry], revision: Int, delivery: Int) {
-  require 0 <= revision <= entries.size
-  require every entry in entries[revision..] { entry.delivery > delivery }
-  claim replayed(entries[..revision]).size <= replayed(entries).size
-  claim every at, ball in replayed(entries) {
-    if at < delivery { replayed(entries[..revision]).get(at) == ball }
-  }
+// Play that no later entry touches is already, at that revision, as it is now.
+pub proof fn stays_settled(entries: [Entry], revision: Int, reach: Int) {
+  require 0 <= revision <= entries.size and 0 <= reach <= order_in(entries).size
+  require every entry in entries[revision..] { place_in(entries, entry.delivery) > reach }
+  claim order_in(entries)[..reach].is_prefix_of(order_in(entries[..revision]))
+  claim replayed(entries)[..reach].is_prefix_of(replayed(entries[..revision]))
 }
 
 pub fn Scorebook.new(take entries: List<Entry>) -> Scorebook {
@@ -142,16 +140,16 @@ pub fn Scorebook.ball(self, delivery: DeliveryId) -> read Ball {
 
 pub fn Scorebook.revision(self) -> Int { @entries.size }
 
-// Returns the revision since which no delivery up to this one has been recorded or corrected.
-pub fn Scorebook.revision_settling(self, delivery: DeliveryId) -> Size {
+// Returns the revision since which no delivery up to that place has been entered or corrected.
+pub fn Scorebook.revision_settling(self, reach: Place) -> Size {
   claim result <= @entries.size
   claim every at, entry in @entries {
-    if entry.delivery <= delivery { at < result }
+    if place_in(@entries, entry.delivery) <= reach { at < result }
   }
 
-  claim result == 0 or @entries[result - 1].delivery <= delivery
+  claim result == 0 or place_in(@entries, @entries[result - 1].delivery) <= reach
 
-  @entries.find_last_where(entry => entry.delivery <= delivery).map(at => at + 1) else 0
+  @entries.find_last_where(entry => @place_of(entry.delivery) <= reach).map(at => at + 1) else 0
 }
 
 // Returns why the entry can't go in this book, or none if it can. This stops slips of the pen, and

@@ -9,7 +9,7 @@ import ./access { Crew }
 import ./ball { Ball }
 import ./commentary
 import ./line { needs_no_review }
-import ./overs
+import ./overs { Label }
 import ./scorebook { DeliveryId, Entry, Scorebook }
 import ./scorecard { Scorecard, scorecards }
 import ./state { changes_one_match, database, LineId, State }
@@ -32,10 +32,11 @@ pub fn add_routes(edit router: http.Router<Text>) {
 
 data DeliveryView is Json { id: DeliveryId, label: Text, ball: format.Flat<Ball> }
 
+// They're in the order of play.
 fn deliveries_in(book: Scorebook) -> List<DeliveryView> {
   labels = overs.labels(book.balls)
   List.filled_by(labels.size, at => {
-    DeliveryView { id: at + 1, label: labels[at].text(), ball: format.Flat(book.balls[at]) }
+    DeliveryView { id: book.order[at], label: labels[at].text(), ball: format.Flat(book.balls[at]) }
   })
 }
 
@@ -45,7 +46,7 @@ fn record(caller: SignedIn<Text>, request: Request, id: Str, ball: Ball) -> Resp
     var book = crew.scorebook(state)
     delivery = book.balls.size + 1
     _ = enter(edit state, crew, edit book, Entry { at: tx.now, delivery, ball })
-    Created(deliveries_in(book)[delivery - 1]).respond()
+    Created(deliveries_in(book)[book.place_of(delivery) - 1]).respond()
   })
 }
 
@@ -55,6 +56,11 @@ data CorrectionView is Json {
   delivery: DeliveryView,
   renumbered: List<Renumbering>,
   returned_lines: List<LineId>,
+}
+
+fn labels_by_id(book: Scorebook) -> List<Label> {
+  labels = overs.labels(book.balls)
+  List.filled_by(labels.size, at => labels[book.place_of(at + 1) - 1])
 }
 
 fn correct(
@@ -67,11 +73,12 @@ fn correct(
   database.write(request, caller, (state, tx) => {
     crew = access.scorer_for(state, tx, id)
     var book = crew.scorebook(state)
-    old_labels = overs.labels(book.balls)
+    if not book.has(delivery) { fail error.not_found() }
+    old_labels = labels_by_id(book)
 
     // An entry that changed nothing would still hold up the lines that are written after it.
     var returned_lines = List<LineId>()
-    if error.found(book.balls.get(delivery - 1)) != ball {
+    if book.ball(delivery) != ball {
       returned_lines = enter(edit state, crew, edit book, Entry { at: tx.now, delivery, ball })
     }
 
@@ -82,7 +89,7 @@ fn correct(
     })
 
     http.json_of(200, CorrectionView {
-      delivery: deliveries[delivery - 1],
+      delivery: deliveries[book.place_of(delivery) - 1],
       renumbered,
       returned_lines,
     })

@@ -2,7 +2,7 @@
 import ./ball { Ball }
 import ./fixture { PlayerId }
 import ./laws
-import ./scorebook { DeliveryId }
+import ./scorebook { Place }
 import ./scorecard { scorecards }
 
 pub type Tally = total | wickets | runs_of(PlayerId) | wickets_of(PlayerId)
@@ -32,33 +32,33 @@ pub fn Tally.gain(self, ball: Ball) -> Int {
   }
 }
 
-// The count in that delivery's innings, just after it.
-pub fn Tally.after(self, balls: [Ball], delivery: DeliveryId) -> Int {
-  require delivery <= balls.size
-  claim result == @by_the_laws(laws.innings_of(balls[..delivery], balls[delivery - 1].innings))
+// The count just after the delivery at that place, in its innings.
+pub fn Tally.after(self, balls: [Ball], place: Place) -> Int {
+  require place <= balls.size
+  claim result == @by_the_laws(laws.innings_of(balls[..place], balls[place - 1].innings))
 
-  innings = balls[delivery - 1].innings
-  balls[..delivery].sum(ball => if ball.innings == innings { @gain(ball) } else { 0 })
+  innings = balls[place - 1].innings
+  balls[..place].sum(ball => if ball.innings == innings { @gain(ball) } else { 0 })
 }
 
 // A line never quotes one score while the scorecard for the same ball gives another. The two are
 // counted separately, since a line needs only one number. A card has no bowlers' figures.
-pub proof fn agrees_with_scorecard(balls: [Ball], delivery: DeliveryId, batter: PlayerId) {
-  require delivery <= balls.size
+pub proof fn agrees_with_scorecard(balls: [Ball], place: Place, batter: PlayerId) {
+  require place <= balls.size
 
-  spec innings = balls[delivery - 1].innings
+  spec innings = balls[place - 1].innings
 
   // If the innings has no card yet, then there's nothing to quote.
-  claim (any card in scorecards(balls[..delivery]) { card.innings == innings })
-    or (Tally.total.after(balls, delivery) == 0
-      and Tally.wickets.after(balls, delivery) == 0
-      and Tally.runs_of(batter).after(balls, delivery) == 0)
+  claim (any card in scorecards(balls[..place]) { card.innings == innings })
+    or (Tally.total.after(balls, place) == 0
+      and Tally.wickets.after(balls, place) == 0
+      and Tally.runs_of(batter).after(balls, place) == 0)
 
-  claim every card in scorecards(balls[..delivery]) {
+  claim every card in scorecards(balls[..place]) {
     if card.innings == innings {
-      card.total == Tally.total.after(balls, delivery)
-        and card.wickets == Tally.wickets.after(balls, delivery)
-        and card.runs_of(batter) == Tally.runs_of(batter).after(balls, delivery)
+      card.total == Tally.total.after(balls, place)
+        and card.wickets == Tally.wickets.after(balls, place)
+        and card.runs_of(batter) == Tally.runs_of(batter).after(balls, place)
     }
   }
 }

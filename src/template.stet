@@ -1,10 +1,9 @@
 // A commentator's text, whose references are filled in each time that it's read, as in
 // "{batter} goes to {runs:kohli}, with the same shot as at {ball@12}".
-import ./ball { Ball }
 import ./fixture { Fixture, Language, PlayerId }
 import ./laws
 import ./overs { Label }
-import ./scorebook { DeliveryId }
+import ./scorebook { DeliveryId, Scorebook, place_in }
 import ./tally { Tally }
 
 const max_references = 20
@@ -89,14 +88,16 @@ pub fn Part.named_player(self) -> PlayerId? {
 }
 
 // The play that references are filled in from.
-pub type Play { fixture: read Fixture, balls: [Ball], labels: List<Label> }
-  claim @labels == overs.labels(@balls)
+pub type Play { fixture: read Fixture, book: read Scorebook, labels: List<Label> }
+  claim @labels == overs.labels(@book.balls)
 
-pub fn Play.new(fixture: Fixture, balls: [Ball]) -> Play {
-  Play { fixture, balls, labels: overs.labels(balls) }
+pub fn Play.new(fixture: Fixture, book: Scorebook) -> Play {
+  Play { fixture, book, labels: overs.labels(book.balls) }
 }
 
-pub fn Play.label(self, delivery: DeliveryId) -> Text { @labels[delivery - 1].text() }
+pub fn Play.label(self, delivery: DeliveryId) -> Text {
+  @labels[@book.place_of(delivery) - 1].text()
+}
 
 pub fn Play.render(self, parts: [Part], language: Language) -> Text {
   parts.map(part => @fill_in(part, language)).join("")
@@ -104,18 +105,21 @@ pub fn Play.render(self, parts: [Part], language: Language) -> Text {
 
 fn Play.fill_in(self, part: Part, language: Language) -> Text {
   claim if part is :fact(:count(tally), delivery) {
-    played = laws.innings_of(@balls[..delivery], @balls[delivery - 1].innings)
+    place = place_in(@book.entries, delivery)
+    played = laws.innings_of(@book.balls[..place], @book.balls[place - 1].innings)
     result == signed_decimal(tally.by_the_laws(played))
   }
 
-  claim if part is :fact(:label, delivery) { result == overs.labels(@balls)[delivery - 1].text() }
+  claim if part is :fact(:label, delivery) {
+    result == overs.labels(@book.balls)[place_in(@book.entries, delivery) - 1].text()
+  }
 
   match part {
     :words(words) => words
     :player(id) => @fixture.name_of(id, language)
     :fact(:label, delivery) => @label(delivery)
-    :fact(:batter, delivery) => @fixture.name_of(@balls[delivery - 1].batter, language)
-    :fact(:bowler, delivery) => @fixture.name_of(@balls[delivery - 1].bowler, language)
-    :fact(:count(tally), delivery) => "{tally.after(@balls, delivery)}"
+    :fact(:batter, delivery) => @fixture.name_of(@book.ball(delivery).batter, language)
+    :fact(:bowler, delivery) => @fixture.name_of(@book.ball(delivery).bowler, language)
+    :fact(:count(tally), delivery) => "{tally.after(@book.balls, @book.place_of(delivery))}"
   }
 }

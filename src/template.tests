@@ -1,5 +1,5 @@
-import ./ball { Wicket }
-import ./samples { bowled, faced }
+import ./ball { Ball, Wicket }
+import ./samples { book_of, bowled, faced, with_missed }
 
 fn innings_break() -> List<Ball> {
   [
@@ -12,8 +12,8 @@ fn innings_break() -> List<Ball> {
 }
 
 fn rendered(text: Str, delivery: DeliveryId, language: Language = "en") -> Text {
-  (fixture, balls) = (samples.final(), innings_break())
-  Play(fixture, balls).render(parse(text, delivery), language)
+  (fixture, book) = (samples.final(), book_of(innings_break()))
+  Play(fixture, book).render(parse(text, delivery), language)
 }
 
 test "references are filled in as of the line's own delivery" {
@@ -27,6 +27,13 @@ test "references are filled in as of the line's own delivery" {
 test "a reference can be to another delivery, even in another innings" {
   expect rendered(`{total}/{wickets} in reply to {total@4}/{wickets@4}`, 5) == "2/0 in reply to 7/2"
   expect rendered(`{batter@1} had {runs:kohli@1} at {ball@1}`, 3) == "Virat Kohli had 4 at 0.1"
+}
+
+test "a reference keeps its delivery when a missed ball goes in before it" {
+  (fixture, book) = (samples.final(), with_missed(book_of(innings_break()), 1, faced("pant", 6)))
+  parts = parse(`{batter} had {total} at {ball}, and {batter@6} {total@6} at {ball@6}`, 1)
+  expect Play(fixture, book).render(parts, "en")
+    == "Virat Kohli had 10 at 0.2, and Rishabh Pant 6 at 0.1"
 }
 
 test "a player has their name in the line's language, if there is one" {

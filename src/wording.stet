@@ -1,11 +1,10 @@
 // What a line says, and which revisions of the scorebook it may be shown with.
 import server/store
-import ./ball { Ball }
 import ./broadcast
 import ./fixture { DelaySeconds, Fixture }
 import ./laws
 import ./milestone { Milestone }
-import ./scorebook { DeliveryId, Entry, Scorebook, replayed, stays_settled }
+import ./scorebook { DeliveryId, Entry, Place, Scorebook, place_in, replayed, stays_settled }
 import ./template { Part }
 
 const max_source_bytes = 4_000
@@ -43,8 +42,10 @@ pub fn draft(
   // could have known of. Earlier deliveries count too, since they make up the label and the score.
   claim if succeeds {
     every at, entry in book.entries {
-      if entry.delivery <= delivery
-          or any part in result.parts { part is :fact(_, cited) and entry.delivery <= cited } {
+      place = place_in(book.entries, entry.delivery)
+      if place <= place_in(book.entries, delivery) or any part in result.parts {
+        part is :fact(_, cited) and place <= place_in(book.entries, cited)
+      } {
         at < result.airs_from
       }
     }
@@ -53,13 +54,20 @@ pub fn draft(
   // It waits for each player that it names, too, and for nothing else.
   claim if succeeds {
     every at, entry in book.entries {
-      if needs(delivery, result.parts, book.balls, entry.delivery) { at < result.airs_from }
+      if needs(delivery, result.parts, book, place_in(book.entries, entry.delivery)) {
+        at < result.airs_from
+      }
     }
   }
 
   claim if succeeds and result.airs_from > 0 {
     result.airs_from <= book.entries.size
-      and needs(delivery, result.parts, book.balls, book.entries[result.airs_from - 1].delivery)
+      and needs(
+        delivery,
+        result.parts,
+        book,
+        place_in(book.entries, book.entries[result.airs_from - 1].delivery),
+      )
   }
 
   // The harm in a name is that it tells of a wicket. So if a line airs before its readers have all
@@ -68,13 +76,14 @@ pub fn draft(
     every part in result.parts {
       if part is :player(id) {
         any ball in replayed(book.entries[..result.airs_from]) {
-          ball.innings == book.balls[delivery - 1].innings and laws.takes_part(id, ball)
+          ball.innings == book.balls[place_in(book.entries, delivery) - 1].innings
+            and laws.takes_part(id, ball)
         }
       }
     }
   }
 
-  claim if succeeds and milestone is some(claimed) { claimed.happens_on(book.balls, delivery) }
+  claim if succeeds and milestone is some(claimed) { claimed.holds_in(book.entries, delivery) }
   claim if succeeds { result.is_borne_out(book.entries, delivery) }
 
   parts = template.parse(source, delivery) catch e { fail Refusal.malformed(e.reason) }
@@ -82,66 +91,67 @@ pub fn draft(
     fail Refusal.unknown_player
   }
 
-  reach = last_delivery_needed(book.balls, delivery, parts)
-  if reach > book.balls.size { fail Refusal.unrecorded_delivery }
-  if milestone is some(claimed) and not claimed.is_reached(book.balls, delivery) {
+  if not book.has(delivery) or parts.any(part => part is :fact(_, cited) and not book.has(cited)) {
+    fail Refusal.unrecorded_delivery
+  }
+
+  if milestone is some(claimed) and not claimed.is_reached(book.balls, book.place_of(delivery)) {
     fail Refusal.unsupported_milestone
   }
 
+  reach = last_place_needed(book, delivery, parts)
   airs_from = book.revision_settling(reach)
 
   // From then on its readers have every delivery that it needs, just as its writer had them.
   proof stays_settled(book.entries, airs_from, reach)
-  prove not needs(delivery, parts, book.balls, reach + 1)
+  prove not needs(delivery, parts, book, reach + 1)
 
   // The milestone was checked against the live score, but nothing has touched it since then.
   prove every revision in airs_from..=book.entries.size {
-    if milestone is some(claimed) {
-      claimed.happens_on(replayed(book.entries[..revision]), delivery)
-    }
+    if milestone is some(claimed) { claimed.holds_in(book.entries[..revision], delivery) }
   }
 
   Wording { source, parts, milestone, airs_from }
 }
 
-// Whether a line about `own` would give something away to a viewer who hadn't seen delivery
-// `other`.
-spec fn needs(own: Int, parts: [Part], balls: [Ball], other: Int) -> Bool {
-  other <= own or any part in parts { gives_away(part, own, balls, other) }
+// Whether a line about `own` would give something away to a viewer who hadn't seen the delivery at
+// that place.
+spec fn needs(own: Int, parts: [Part], book: Scorebook, place: Int) -> Bool {
+  place <= place_in(book.entries, own) or any part in parts { gives_away(part, own, book, place) }
 }
 
-spec fn gives_away(part: Part, own: Int, balls: [Ball], other: Int) -> Bool {
+spec fn gives_away(part: Part, own: Int, book: Scorebook, place: Int) -> Bool {
   match part {
     :words(_) => false
-    :player(id) => is_unseen_before(id, own, balls, other)
+    :player(id) => is_unseen_before(id, own, book, place)
     :fact(:count(:runs_of(id) | :wickets_of(id)), cited) =>
-      other <= cited or is_unseen_before(id, cited, balls, other)
-    :fact(_, cited) => other <= cited
+      place <= place_in(book.entries, cited) or is_unseen_before(id, cited, book, place)
+    :fact(_, cited) => place <= place_in(book.entries, cited)
   }
 }
 
 // Only the innings of delivery `about` counts.
-spec fn is_unseen_before(player: Str, about: Int, balls: [Ball], delivery: Int) -> Bool {
-  delivery <= balls.size and every at, ball in balls {
-    at + 1 >= delivery
-      or ball.innings != balls.get(about - 1)?.innings
+spec fn is_unseen_before(player: Str, about: Int, book: Scorebook, place: Int) -> Bool {
+  place <= book.balls.size and every at, ball in book.balls {
+    at + 1 >= place
+      or ball.innings != book.balls.get(place_in(book.entries, about) - 1)?.innings
       or not laws.takes_part(player, ball)
   }
 }
 
-fn last_delivery_needed(balls: [Ball], delivery: DeliveryId, parts: [Part]) -> DeliveryId {
-  claim result >= delivery
+fn last_place_needed(book: Scorebook, delivery: DeliveryId, parts: [Part]) -> Place {
+  claim place_in(book.entries, delivery) <= result <= book.balls.size
   claim every part in parts {
-    if part is :fact(_, cited) { cited <= result }
+    if part is :fact(_, cited) { place_in(book.entries, cited) <= result }
   }
 
-  claim every other: Int { (other <= result) == needs(delivery, parts, balls, other) }
+  claim every place: Int { (place <= result) == needs(delivery, parts, book, place) }
 
-  var reach = delivery
+  var reach = book.place_of(delivery)
   for part in parts {
     about = if part is :fact(_, cited) { cited } else { delivery }
-    reach = max(reach, about)
-    if part.named_player() is some(id) { reach = max(reach, entrance_of(id, about, balls)) }
+    reach = max(reach, book.place_of(about))
+    if part.named_player() is some(id) { reach = max(reach, entrance_of(id, about, book)) }
   }
 
   reach
@@ -149,14 +159,14 @@ fn last_delivery_needed(balls: [Ball], delivery: DeliveryId, parts: [Part]) -> D
 
 // Naming the next batter gives a wicket away. So a name waits for that player's first delivery in
 // the innings of delivery `about`, or if they haven't had one yet, for all the play so far.
-fn entrance_of(player: Str, about: DeliveryId, balls: [Ball]) -> Int {
-  claim every other: Int {
-    (other <= result) == is_unseen_before(player, about, balls, other)
+fn entrance_of(player: Str, about: DeliveryId, book: Scorebook) -> Place {
+  claim every place: Int {
+    (place <= result) == is_unseen_before(player, about, book, place)
   }
 
-  innings = balls.get(about - 1)?.innings
-  first = balls.find_where(ball => ball.innings == innings and ball.involves(player))
-  first.map(at => at + 1) else balls.size
+  innings = book.ball(about).innings
+  first = book.balls.find_where(ball => ball.innings == innings and ball.involves(player))
+  first.map(at => at + 1) else book.balls.size
 }
 
 pub fn Wording.is_shown_at(self, revision: Int) -> Bool {
@@ -174,7 +184,7 @@ pub spec fn Wording.is_borne_out(self, entries: [Entry], delivery: Int) -> Bool 
     and (@airs_until else 0) <= entries.size
     and every revision in 0..=entries.size {
       if @is_shown_at(revision) and @milestone is some(claimed) {
-        claimed.happens_on(replayed(entries[..revision]), delivery)
+        claimed.holds_in(entries[..revision], delivery)
       }
     }
 }
@@ -183,14 +193,16 @@ pub spec fn Wording.is_borne_out(self, entries: [Entry], delivery: Int) -> Bool 
 pub fn Wording.rests_on_milestone(self) -> Bool { @milestone is not none and @airs_until is none }
 
 // Whether it has yet to be withdrawn, and has a milestone that this play doesn't support.
-pub fn Wording.is_refuted_by(self, balls: [Ball], delivery: DeliveryId) -> Bool {
-  require delivery <= balls.size
+pub fn Wording.is_refuted_by(self, book: Scorebook, delivery: DeliveryId) -> Bool {
+  require book.has(delivery)
   claim result
     == (@airs_until is none
       and @milestone is some(claimed)
-      and not claimed.happens_on(balls, delivery))
+      and not claimed.holds_in(book.entries, delivery))
 
-  @airs_until is none and @milestone is some(claimed) and not claimed.is_reached(balls, delivery)
+  @airs_until is none
+    and @milestone is some(claimed)
+    and not claimed.is_reached(book.balls, book.place_of(delivery))
 }
 
 // Takes it off the air from that revision on, unless it already ends sooner. If its audience, who

@@ -1,4 +1,5 @@
-import ./samples { book_of, bowled, faced, second }
+import ./ball { Ball }
+import ./samples { book_of, bowled, faced, second, with_missed }
 import ./scorebook { Entry }
 
 fn four_balls() -> Scorebook {
@@ -36,6 +37,23 @@ test "a line waits for a correction of its own ball or an earlier one" {
   var book = four_balls()
   book.enter(Entry { at: second(9), delivery: 3, ball: bowled("gill") })
   expect [2, 3, 4].map(delivery => airs_from(book, delivery, "Out!")) == [2, 5, 5]
+}
+
+test "a line waits for a missed ball if it needs that ball or a later one" {
+  book = with_missed(four_balls(), 3, faced("pant", 0))
+  expect book.order.map(delivery => airs_from(book, delivery, "Shot!")) == [1, 2, 5, 5, 5]
+  expect book.order.map(cited => airs_from(book, 1, "\{ball@{cited}}")) == [1, 2, 5, 5, 5]
+  expect ["kohli", "pant", "gill"].map(id => airs_from(book, 1, "\{player:{id}}")) == [1, 5, 5]
+}
+
+test "earlier and later go by the order of play, and not by id" {
+  var book = with_missed(four_balls(), 2, faced("gill", 0))
+  book.enter(Entry { at: second(9), delivery: 2, ball: faced("kohli", 0) })
+  expect book.order.map(delivery => airs_from(book, delivery, "Shot!")) == [1, 5, 6, 6, 6]
+  expect airs_from(book, 1, `{player:gill} is in`) == 5
+
+  book.enter(Entry { at: second(9), delivery: 5, ball: faced("gill", 1) })
+  expect book.order.map(delivery => airs_from(book, delivery, "Shot!")) == [1, 7, 7, 7, 7]
 }
 
 test "a line can't refer to what isn't in the book" {
