@@ -1,7 +1,9 @@
 import server/scenarios { TestClient, anonymous, kill, start, wait }
 import ./ball { Ball, InningsNumber }
 import ./samples { bowled, faced }
-import ./scenes { comment, correct, feed, new_match, record, sign_up, with_crew, with_server }
+import ./scenes {
+  cards, comment, correct, feed, new_match, record, sign_up, with_crew, with_server,
+}
 
 with scenarios
 
@@ -171,15 +173,6 @@ test "a feed comes in pages, in the order of play, and a held line doesn't make 
     expect page.text_at("lines.0.text") == "Second"
     rest = anonymous().get("{game}/feeds/en/lines?limit=1&from={page.text_at("next")}")
     expect rest.text_at("lines.0.text") == "First" and not rest.body.contains("next")
-  })
-}
-
-// Each card in the score at that path, such as "4/0 (0.1)".
-fn cards(reader: TestClient, path: Str) -> List<Text> {
-  score = reader.get(path)
-  List.filled_by(score.int_at("innings.size"), at => {
-    (total, wickets) = (score.int_at("innings.{at}.total"), score.int_at("innings.{at}.wickets"))
-    "{total}/{wickets} ({score.text_at("innings.{at}.overs")})"
   })
 }
 

@@ -8,7 +8,8 @@ import ./ball { Ball, Dismissal }
 import ./fixture { Player, PlayerId }
 import ./samples { bowled, dismissal, faced }
 import ./scenes {
-  celebrate, comment, correct, hire, hold_rewrite, new_match, record, sign_up, with_server,
+  celebrate, comment, correct, hire, hold_rewrite, new_match, put_before, record, sign_up,
+  with_server,
 }
 
 with scenarios
@@ -63,6 +64,12 @@ fn set_up_customer(name: Str) -> Customer {
 
   _ = correct(scorer, game, 2, faced("gill", 0, :dead))
   _ = correct(scorer, game, 3, bowled("pant"))
+  _ = put_before(scorer, game, 2, faced("kohli", 0, :dead))
+  for at, how in Dismissal.all {
+    batter: PlayerId = "{name}-{at}"
+    _ = put_before(scorer, game, 3, Ball { ..dismissal(batter, how), innings: 4, batter })
+  }
+
   Customer {
     people: [scorer, commentator],
     leavers: [(spare, scorer.new_request("DELETE", "{game}/commentators/{spare_id}", ""))],
@@ -129,6 +136,17 @@ test "viewers can't tell that a wicket has fallen" {
 test "viewers can't tell that a ball has been corrected" {
   set_time_limit(5m)
   hides_from_viewers((scorer, game, _) => correct(scorer, game, 1, bowled("kohli")))
+}
+
+test "viewers can't tell that a ball has been put in" {
+  set_time_limit(5m)
+  hides_from_viewers((scorer, game, line) => {
+    missed = put_before(scorer, game, 1, faced("kohli", 4))
+    expect missed.int_at("returned_lines.size") == 1
+    _ = comment(scorer, game, "hi", missed.int_at("delivery.id"), "Four!")
+    _ = scorer.delete(line)
+    missed
+  })
 }
 
 test "viewers can't tell that a line is waiting for them" {

@@ -26,6 +26,10 @@ pub fn correct(scorer: TestClient, game: Str, delivery: Int, ball: Ball) -> Repl
   scorer.put("{game}/deliveries/{delivery}", json.encode(ball))
 }
 
+pub fn put_before(scorer: TestClient, game: Str, delivery: Int, ball: Ball) -> Reply {
+  scorer.post("{game}/deliveries/{delivery}/before", json.encode(ball))
+}
+
 // Returns the commentator's id.
 pub fn hire(scorer: TestClient, game: Str, name: Str) -> Text {
   scorer.post("{game}/commentators", json.object().put("name", name).finish()).text_at("id")
@@ -51,6 +55,15 @@ pub fn feed(game: Str, language: Str) -> List<Text> {
   page = anonymous().get("{game}/feeds/{language}/lines?limit=100")
   List.filled_by(page.int_at("lines.size"), at => {
     "{page.text_at("lines.{at}.label")} {page.text_at("lines.{at}.text")}"
+  })
+}
+
+// Each card in the score at that path, such as "4/0 (0.1)".
+pub fn cards(reader: TestClient, path: Str) -> List<Text> {
+  score = reader.get(path)
+  List.filled_by(score.int_at("innings.size"), at => {
+    (total, wickets) = (score.int_at("innings.{at}.total"), score.int_at("innings.{at}.wickets"))
+    "{total}/{wickets} ({score.text_at("innings.{at}.overs")})"
   })
 }
 

@@ -24,10 +24,10 @@ pub fn add_routes(edit router: http.Router<Text>) {
 
   // With every quota full, checking the milestones takes about half a second, which is too close to
   // the usual limit.
-  router.with(
-    http.Options { cpu: 5s },
-    group => group.write("PUT /matches/:id/deliveries/:delivery", correct),
-  )
+  router.with(http.Options { cpu: 5s }, group => {
+    group.write("PUT /matches/:id/deliveries/:delivery", correct)
+    group.write("POST /matches/:id/deliveries/:delivery/before", put_before)
+  })
 }
 
 data DeliveryView is Json { id: DeliveryId, label: Text, ball: format.Flat<Ball> }
@@ -58,6 +58,22 @@ data CorrectionView is Json {
   returned_lines: List<LineId>,
 }
 
+// `old_labels` are by id, and from before the change, so a missed ball has none.
+fn CorrectionView.new(
+  book: Scorebook,
+  delivery: DeliveryId,
+  old_labels: [Label],
+  take returned_lines: List<LineId>,
+) -> CorrectionView {
+  deliveries = deliveries_in(book)
+  renumbered = deliveries.filter_map(view => {
+    was = (try old_labels.get(view.id - 1)).text()
+    if was == view.label { none } else { Renumbering { id: view.id, was, now: view.label } }
+  })
+
+  CorrectionView { delivery: deliveries[book.place_of(delivery) - 1], renumbered, returned_lines }
+}
+
 fn labels_by_id(book: Scorebook) -> List<Label> {
   labels = overs.labels(book.balls)
   List.filled_by(labels.size, at => labels[book.place_of(at + 1) - 1])
@@ -82,17 +98,27 @@ fn correct(
       returned_lines = enter(edit state, crew, edit book, Entry { at: tx.now, delivery, ball })
     }
 
-    deliveries = deliveries_in(book)
-    renumbered = deliveries.filter_map(view => {
-      was = old_labels[view.id - 1].text()
-      if was == view.label { none } else { Renumbering { id: view.id, was, now: view.label } }
-    })
+    http.json_of(200, CorrectionView(book, delivery, old_labels, returned_lines))
+  })
+}
 
-    http.json_of(200, CorrectionView {
-      delivery: deliveries[book.place_of(delivery) - 1],
-      renumbered,
-      returned_lines,
-    })
+// Puts a missed ball in just before `delivery`.
+fn put_before(
+  caller: SignedIn<Text>,
+  request: Request,
+  id: Str,
+  delivery: DeliveryId,
+  ball: Ball,
+) -> Response {
+  database.write(request, caller, (state, tx) => {
+    crew = access.scorer_for(state, tx, id)
+    var book = crew.scorebook(state)
+    if not book.has(delivery) { fail error.not_found() }
+    old_labels = labels_by_id(book)
+
+    missed = Entry { at: tx.now, delivery: book.balls.size + 1, ball, before: delivery }
+    returned_lines = enter(edit state, crew, edit book, missed)
+    Created(CorrectionView(book, missed.delivery, old_labels, returned_lines)).respond()
   })
 }
 
@@ -109,7 +135,7 @@ fn enter(edit state: State, crew: Crew, edit book: Scorebook, entry: Entry) -> L
     fail error.conflict("the scorebook already has {max_entries} entries", code: "quota")
   }
 
-  is_correction = entry.delivery <= book.balls.size
+  is_correction = book.has(entry.delivery) or entry.before is not none
   book.enter(entry)
   state.entries.insert((crew.match_id(), book.revision()), Private(crew.match_id(), entry))
   prove state.has_scorebook(crew.match_id(), book.entries)
@@ -119,7 +145,7 @@ fn enter(edit state: State, crew: Crew, edit book: Scorebook, entry: Entry) -> L
     returned = commentary.return_unsupported(edit state, crew, book, entry)
   }
 
-  // A new delivery can't take a milestone away.
+  // A delivery that goes last can't take a milestone away.
   prove every line_id: LineId {
     if not is_correction
         and state.line_at((crew.match_id(), line_id)) is some(line)
