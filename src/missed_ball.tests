@@ -75,6 +75,63 @@ test "a missed ball renumbers the later ones, for the crew at once and for viewe
   })
 }
 
+test "a line waits for a missed ball unless it needs only earlier play" {
+  after(the_over(), (game, sam, ann) => {
+    _ = put_before(sam, game, 3, faced("kohli", 4))
+    for (delivery, text) in [
+      (7, `Four! {total}`),
+      (3, `No run, {total}`),
+      (2, "Quiet start"),
+      (1, `More at {ball@7}`),
+    ] {
+      _ = comment(ann, game, "en", delivery, text)
+    }
+
+    expect feed(game, "en") == ["0.2 Quiet start"]
+    wait(3s)
+    expect feed(game, "en")
+      == ["0.4 No run, 5", "0.3 Four! 5", "0.2 Quiet start", "0.1 More at 0.3"]
+
+    _ = correct(sam, game, 4, faced("kohli", 4))
+    _ = comment(ann, game, "en", 7, "Through the covers")
+    expect feed(game, "en")[1] == "0.3 Through the covers"
+  })
+}
+
+test "a missed wicket stays off the air until its broadcast shows it" {
+  after([faced("kohli", 1), faced("gill", 4), faced("gill", 1)], (game, sam, ann) => {
+    _ = comment(ann, game, "en", 2, `{batter} for four, {total}/{wickets}`)
+    expect put_before(sam, game, 2, bowled("kohli")).int_at("delivery.id") == 4
+    _ = celebrate(ann, game, 4, "Bowled him!", `{"kind":"wicket","player":"kohli"}`)
+    expect english_cards(game) == ["6/0 (0.3)"] and feed(game, "en") == ["0.2 Gill for four, 5/0"]
+
+    wait(3s)
+    expect english_cards(game) == ["6/1 (0.4)"]
+    expect feed(game, "en") == ["0.3 Gill for four, 5/1", "0.2 Bowled him!"]
+    expect put_before(sam, game, 1, dismissal("kohli", :lbw)).status() == 422
+    expect put_before(sam, game, 99, faced("kohli", 0)).status() == 404
+    expect put_before(ann, game, 1, faced("kohli", 0)).status() == 403
+    expect record(sam, game, faced("gill", 0)).int_at("id") == 5
+  })
+}
+
+test "an innings' last ball goes in before the next innings' first" {
+  after([faced("kohli", 4), Ball { ..faced("kohli", 1), innings: 2 }], (game, sam, ann) => {
+    _ = comment(ann, game, "en", 2, "The chase is on")
+    for _ in 0..2 {
+      six = put_before(sam.with_header("idempotency-key", "six"), game, 2, faced("kohli", 6))
+      expect (six.status(), six.int_at("delivery.id"), six.text_at("delivery.label"))
+        == (201, 3, "0.2")
+      expect six.json_at("renumbered") == "[]"
+    }
+
+    _ = comment(ann, game, "en", 3, "Six to finish")
+    wait(3s)
+    expect english_cards(game) == ["10/0 (0.2)", "1/0 (0.1)"]
+    expect feed(game, "en") == ["0.1 The chase is on", "0.2 Six to finish"]
+  })
+}
+
 test "a milestone that a missed ball moves comes back, and stays on air until that ball does" {
   after(the_over(), (game, sam, ann) => {
     ten = `{"kind":"team_runs","runs":10}`
@@ -124,6 +181,94 @@ test "any number of missed balls can go in one gap" {
     expect all.map(it => it.id) == List.filled_by(301, at => 301 - at)
     expect (all[0].label, all[300].label) == ("0.1", "50.1")
     expect cards(ann, "{game}/score") == ["301/0 (50.1)"]
+  })
+}
+
+fn page(game: Str, limit: Int, from: Str = "") -> scenarios.Reply {
+  anonymous().get("{game}/feeds/en/lines?limit={limit}&from={from}")
+}
+
+// The rest of the English feed, read a line at a time.
+fn read_on(game: Str, from: Str) -> List<Text> {
+  reply = page(game, 1, from)
+  texts = List.filled_by(reply.int_at("lines.size"), at => reply.text_at("lines.{at}.text"))
+  if reply.body.contains(`"next"`) { texts + read_on(game, reply.text_at("next")) } else { texts }
+}
+
+test "a viewer's page doesn't change until a missed ball airs, and they can then carry on" {
+  after(the_over(), (game, sam, ann) => {
+    for at, text in ["A", "B", "C"] { _ = comment(ann, game, "en", at + 2, text) }
+    first = page(game, 2)
+    expect (first.text_at("lines.0.text"), first.text_at("lines.1.text")) == ("C", "B")
+
+    _ = put_before(sam, game, 1, faced("kohli", 0))
+    expect page(game, 2).body == first.body
+    wait(3s)
+    expect read_on(game, first.text_at("next")) == ["A"]
+    expect page(game, 2, first.text_at("next")).text_at("lines.0.label") == "0.3"
+  })
+}
+
+test "a viewer carries on wherever a missed ball goes, even if their last line has been removed" {
+  (had_missed_ball, sent, gap, is_removed) =
+    (each(false, true), each(1..=3), each(1..=3), each(false, true))
+  after(the_over()[..3], (game, sam, ann) => {
+    if had_missed_ball { _ = put_before(sam, game, 1, faced("kohli", 0)) }
+    for (delivery, text) in [(1, "A"), (2, "B"), (2, "C"), (3, "D")] {
+      _ = comment(ann, game, "en", delivery, text)
+    }
+
+    wait(3s)
+    first = page(game, sent)
+    missed = put_before(sam, game, gap, faced("kohli", 0)).int_at("delivery.id")
+    _ = comment(ann, game, "en", missed, "Missed")
+    wait(3s)
+
+    whole = read_on(game, "")
+    var expected: List<Text> = ["D", "C", "B", "A"]
+    expected.insert([4, 3, 1][gap - 1], "Missed")
+    expect whole == expected
+
+    last = "lines.{sent - 1}"
+    var resumes = (whole.find(first.text_at("{last}.text")) else panic("it's on air")) + 1
+    if is_removed { _ = ann.delete("{game}/lines/{first.text_at("{last}.id")}") }
+
+    // The store's cursor is found again by the line above it, so a new line in between is sent too.
+    if is_removed and not had_missed_ball and whole.get(resumes - 2) == "Missed" { resumes -= 2 }
+    expect read_on(game, first.text_at("next"))
+      == whole[resumes..].filter(text => text != first.text_at("{last}.text"))
+  })
+}
+
+test "a made-up cursor doesn't find a missed ball that's on its way" {
+  after(the_over(), (game, sam, ann) => {
+    if each(false, true) { _ = put_before(sam, game, 6, faced("kohli", 0)) }
+    for delivery in [1, 5] { _ = comment(ann, game, "en", delivery, "On {delivery}") }
+    wait(3s)
+
+    cursors = ["7.z", "8.z", "9.", "3.", "3.%00", "3." + "z".repeat(20_000), "0.z", ".", "junk"]
+    before = cursors.map(cursor => read_on(game, cursor))
+    missed = put_before(sam, game, 3, faced("kohli", 0)).int_at("delivery.id")
+    _ = comment(ann, game, "en", missed, "Missed")
+    expect cursors.map(cursor => read_on(game, cursor)) == before
+
+    wait(3s)
+    expect read_on(game, "junk") == ["On 5", "Missed", "On 1"]
+  })
+}
+
+test "a viewer starts again if a longer delay takes back the missed ball that they'd got to" {
+  after(the_over(), (game, sam, ann) => {
+    for delivery in [1, 2, 5] { _ = comment(ann, game, "en", delivery, "On {delivery}") }
+    wait(60s)
+    _ = put_before(sam, game, 3, faced("kohli", 0))
+    _ = comment(ann, game, "en", 7, "Missed")
+    wait(3s)
+    (on_missed, on_two) = (page(game, 2).text_at("next"), page(game, 3).text_at("next"))
+
+    _ = sam.put("{game}/feeds/en", `{"delay_seconds":30}`)
+    expect read_on(game, on_missed) == ["On 5", "On 2", "On 1"]
+    expect read_on(game, on_two) == ["On 1"]
   })
 }
 
