@@ -3,7 +3,7 @@
 // code. It keeps a copy of all the play for each moment, and knows nothing of revisions.
 import json { Json }
 import random { Rng }
-import server/scenarios { TestClient, anonymous, kill, start, wait }
+import server/scenarios { Reply, TestClient, anonymous, kill, start, wait }
 import ./plain_cricket { Feat, Played, Player, any_ball, feats_on, label, one_of }
 import ./scenes { feed, with_crew }
 
@@ -17,8 +17,18 @@ type Language = en | hi
 const tick = 3_500
 const possible_delays = [0, 12_000, 30_000, 65_000, 120_000]
 
-// All the play, just after the scorer recorded or corrected delivery `touched`.
-data Snapshot { at: Int, touched: Int, play: List<Played> }
+// The deliveries in the order that they were bowled. The plain scorer is given only `balls` and a
+// delivery's turn, so it scores a missed ball as if it had been recorded in that turn.
+data Play { ids: List<Int> = [], balls: List<Played> = [] }
+
+fn Play.turn(self, id: Int) -> Int { (@ids.find(id) else panic("it isn't in this play")) + 1 }
+fn Play.ball(self, id: Int) -> Played { @balls[@turn(id) - 1] }
+fn Play.label(self, id: Int) -> Text { label(@balls, @turn(id)) }
+fn Play.innings_to(self, id: Int) -> List<Played> { plain_cricket.innings_to(@balls, @turn(id)) }
+fn Play.feats_on(self, id: Int) -> List<Feat> { feats_on(@balls, @turn(id)) }
+
+// All the play, just after the scorer recorded, put in or corrected delivery `touched`.
+data Snapshot { at: Int, touched: Int, play: Play }
 
 // What a commentator sends. Its text quotes the score, another delivery and perhaps a player. It
 // ends with the time, so that no two are alike.
@@ -36,15 +46,15 @@ fn Draft.text(self) -> Text {
     + " {@sent_at}"
 }
 
-fn Draft.filled_in(self, play: [Played], about: Int, language: Language) -> Text {
-  (ball, innings) = (play[about - 1], plain_cricket.innings_to(play, about))
+fn Draft.filled_in(self, play: Play, about: Int, language: Language) -> Text {
+  (ball, innings) = (play.ball(about), play.innings_to(about))
   var words = [
-    label(play, about),
+    play.label(about),
     language.name_of(ball.batter),
     language.name_of(ball.bowler),
     "{plain_cricket.total(innings)}/{plain_cricket.wickets(innings)}",
-    label(play, @citing),
-    "{plain_cricket.total(plain_cricket.innings_to(play, @citing))}",
+    play.label(@citing),
+    "{plain_cricket.total(play.innings_to(@citing))}",
   ].join(" ")
 
   if @naming is some(player) {
@@ -60,8 +70,8 @@ fn Language.name_of(self, player: Player) -> Text {
   if self is :hi { player.hindi } else { player.english }
 }
 
-fn Draft.is_true_of(self, play: [Played], about: Int) -> Bool {
-  not (@feat is some(feat) and not feats_on(play, about).has(feat))
+fn Draft.is_true_of(self, play: Play, about: Int) -> Bool {
+  not (@feat is some(feat) and not play.feats_on(about).has(feat))
 }
 
 // A draft that was accepted. Its times are those of the ground.
@@ -76,7 +86,7 @@ fn Version.is_up(self, seen: Int) -> Bool {
   not @never_airs and @last_event_at <= seen and not (@withdrawn_at is some(at) and at <= seen)
 }
 
-fn Version.has_just_lost_feat(self, play: [Played], about: Int) -> Bool {
+fn Version.has_just_lost_feat(self, play: Play, about: Int) -> Bool {
   @withdrawn_at is none and not @draft.is_true_of(play, about)
 }
 
@@ -90,6 +100,10 @@ data Comment { id: Text, language: Language, about: Int, latest: Version, kept: 
 
 fn Comment.is_returned(self) -> Bool { @latest.withdrawn_at is not none }
 
+// A viewer who reads one more line of the English feed at each step. `owed` has the lines that have
+// been on air since their first page.
+data Viewer { next: Text = "", sent: List<Text> = [], owed: List<Text> = [] }
+
 type Model {
   game: Text,
   sam: TestClient,
@@ -100,13 +114,14 @@ type Model {
   delays: [Int; 2] = [30_000, 120_000],
   history: List<Snapshot> = [],
   comments: List<Comment> = [],
+  viewer: Viewer = Viewer {},
 }
 
-fn Model.play_at(self, time: Int) -> List<Played> {
-  @history.last_where(snapshot => snapshot.at <= time)?.play else []
+fn Model.play_at(self, time: Int) -> Play {
+  @history.last_where(snapshot => snapshot.at <= time)?.play else Play {}
 }
 
-fn Model.play(self) -> List<Played> { @play_at(@now) }
+fn Model.play(self) -> Play { @play_at(@now) }
 
 // The time at the ground that this broadcast is showing.
 fn Model.seen(self, language: Language) -> Int { @now - @delays[Int(language)] }
@@ -119,7 +134,10 @@ fn Model.on_air(self, comment: Comment) -> Version? {
 
 fn Model.feed(self, language: Language) -> List<Text> {
   play = @play_at(@seen(language))
-  own = @comments.filter(it => it.language == language).sorted_by(it => it.about).reversed()
+  own = @comments
+    .filter(it => it.language == language)
+    .sorted_by(it => @play().turn(it.about))
+    .reversed()
   var lines = List<Text>()
   for comment in own {
     version = @on_air(comment) else continue
@@ -140,14 +158,20 @@ fn Model.status_of(self, comment: Comment) -> Text {
 data Listed is Json { id: Text, delivery: Int, status: Text }
 data Listing is Json { lines: List<Listed> }
 
+data Labeled is Json { id: Int, label: Text }
+data Deliveries is Json { deliveries: List<Labeled> }
+
 fn Model.compare(self) {
   for language in Language.all {
     expect feed(@game, language.name) == @feed(language)
     expect anonymous().get("{@game}/feeds/{language.name}/score").body
-      == plain_cricket.score_json(@play_at(@seen(language)))
+      == plain_cricket.score_json(@play_at(@seen(language)).balls)
   }
 
-  expect @ann.get("{@game}/score").body == plain_cricket.score_json(@play())
+  expect @ann.get("{@game}/score").body == plain_cricket.score_json(@play().balls)
+  expect json.decode<Deliveries>(@ann.get("{@game}/deliveries").body).deliveries
+    == @play().ids.map(id => Labeled { id, label: @play().label(id) })
+
   listed = @comments.map(it => Listed { id: it.id, delivery: it.about, status: @status_of(it) })
   expect @list("lines") == listed.reversed()
   expect @list("returned-lines") == listed.filter(it => it.status == "returned")
@@ -157,6 +181,25 @@ fn Model.list(self, route: Str) -> List<Listed> {
   json.decode<Listing>(@ann.get("{@game}/{route}?limit=100").body).lines
 }
 
+data Sent is Json { id: Text }
+data Page is Json { lines: List<Sent>, next: Text? }
+
+fn Model.turn_page(edit self) {
+  on_air = @comments.filter(it => it.language is :en and @on_air(it) is not none).map(it => it.id)
+  if @viewer.next == "" { @viewer = Viewer { owed: on_air } }
+  @viewer.owed.retain(id => on_air.has(id))
+
+  reply = anonymous().get("{@game}/feeds/en/lines?limit=1&from={@viewer.next}")
+  page = json.decode<Page>(reply.body)
+  for line in page.lines {
+    expect on_air.has(line.id) and not @viewer.sent.has(line.id)
+    @viewer.sent.push(line.id)
+  }
+
+  @viewer.next = page.next else ""
+  if page.next is none { expect @viewer.owed.all(id => @viewer.sent.has(id)) }
+}
+
 // The steps follow. Each is taken on the server and then in the model.
 
 fn Model.pause(edit self, ticks: Int) {
@@ -164,31 +207,48 @@ fn Model.pause(edit self, ticks: Int) {
   wait(@began + Duration.from_ms(@now) - Clock.now())
 }
 
-// Records the next delivery, or corrects an earlier one.
-fn Model.score(edit self, delivery: Int, played: Played) {
+fn Model.record(edit self, played: Played) {
   var play = @play()
-  is_new = delivery > play.size
-  reply = if is_new {
-    @sam.post("{@game}/deliveries", json.encode(played))
-  } else {
-    @sam.put("{@game}/deliveries/{delivery}", json.encode(played))
-  }
+  id = play.ids.size + 1
+  play.ids.push(id)
+  play.balls.push(played)
+  reply = @sam.post("{@game}/deliveries", json.encode(played))
+  if @enter(id, play, reply, 201) { expect @review_lines().is_empty() }
+}
 
-  if is_new { play.push(played) } else { play[delivery - 1] = played }
-  if plain_cricket.has_player_out_twice(play) {
-    expect reply.status() == 422
-    return
-  }
+fn Model.correct(edit self, id: Int, played: Played) {
+  var play = @play()
+  play.balls[play.turn(id) - 1] = played
+  @amend(id, play, @sam.put("{@game}/deliveries/{id}", json.encode(played)), 200)
+}
 
-  expect reply.status() == if is_new { 201 } else { 200 }
-  if play != @play() {
-    @history.push(Snapshot { at: @now, touched: delivery, play })
-  }
+fn Model.put_before(edit self, next: Int, played: Played) {
+  var play = @play()
+  (id, at) = (play.ids.size + 1, play.turn(next) - 1)
+  play.ids.insert(at, id)
+  play.balls.insert(at, played)
+  @amend(id, play, @sam.post("{@game}/deliveries/{next}/before", json.encode(played)), 201)
+}
 
-  returned = @review_lines()
-  if not is_new {
-    expect reply.json_at("returned_lines") == json.encode(returned)
-  }
+// `play` is what the scorer's request would make of the match. Returns whether it's accepted.
+fn Model.enter(edit self, touched: Int, play: Play, reply: Reply, status: Int) -> Bool {
+  is_possible = not plain_cricket.has_player_out_twice(play.balls)
+  expect reply.status() == if is_possible { status } else { 422 }
+  if is_possible and play != @play() { @history.push(Snapshot { at: @now, touched, play }) }
+  is_possible
+}
+
+data Renumbering is Json { id: Int, was: Text, now: Text }
+
+fn Model.amend(edit self, touched: Int, play: Play, reply: Reply, status: Int) {
+  was = @play()
+  if not @enter(touched, play, reply, status) { return }
+
+  expect (reply.int_at("delivery.id"), reply.text_at("delivery.label"))
+    == (touched, play.label(touched))
+  labels = was.ids.map(id => Renumbering { id, was: was.label(id), now: play.label(id) })
+  expect reply.json_at("renumbered") == json.encode(labels.filter(it => it.was != it.now))
+  expect reply.json_at("returned_lines") == json.encode(@review_lines())
 }
 
 // Checks every line, whichever delivery it's on, and returns the ids of those that go back.
@@ -216,13 +276,14 @@ fn Model.review_lines(edit self) -> List<Text> {
 
 fn Model.accept(self, draft: Draft, about: Int) -> Version {
   play = @play()
-  var reach = max(about, draft.citing)
+  var reach = max(play.turn(about), play.turn(draft.citing))
   if draft.naming is some(player) {
-    first = play.find_where(it => it.innings == play[about - 1].innings and it.involves(player))
-    reach = max(reach, first.map(at => at + 1) else play.size)
+    first =
+      play.balls.find_where(it => it.innings == play.ball(about).innings and it.involves(player))
+    reach = max(reach, first.map(at => at + 1) else play.balls.size)
   }
 
-  events = @history.filter(it => it.touched <= reach)
+  events = @history.filter(it => play.turn(it.touched) <= reach)
   Version { draft, last_event_at: events[events.size - 1].at }
 }
 
@@ -276,11 +337,16 @@ fn Model.remove(edit self, at: Int, remover: TestClient, query: Str) {
 fn Model.set_delay(edit self, language: Language, delay: Int) {
   body = json.object().put("delay_seconds", delay / 1000).finish()
   expect @sam.put("{@game}/feeds/{language.name}", body).status() == 200
+
+  // A longer delay may take back the ball that the viewer had got to.
+  if language is :en and delay > @delays[Int(language)] { @viewer = Viewer {} }
   @delays[Int(language)] = delay
 }
 
 // Steps keep to the last few deliveries, so that they often meet on the same one.
-fn Model.any_delivery(self, edit rng: Rng) -> Int { @play().size - rng.below(3) }
+fn Model.last_few(self) -> List<Int> { copy @play().ids.last_items(3) }
+
+fn Model.any_delivery(self, edit rng: Rng) -> Int { one_of(edit rng, @last_few()) }
 
 // Prefers a line that's on air and that a correction can still reach, since a rewrite of one of
 // those has the most to get wrong.
@@ -288,7 +354,7 @@ fn Model.any_comment(self, edit rng: Rng) -> Int? {
   if @comments.is_empty() { return none }
   everywhere = List.filled_by(@comments.size, at => at)
   exposed = everywhere.filter(at => {
-    @on_air(@comments[at]) is not none and @comments[at].about > @play().size - 3
+    @on_air(@comments[at]) is not none and @last_few().has(@comments[at].about)
   })
 
   one_of(edit rng, if exposed.is_empty() or rng.below(4) == 0 { everywhere } else { exposed })
@@ -308,7 +374,7 @@ fn Model.any_to_remove(self, edit rng: Rng) -> Int? {
 fn Model.any_draft(self, edit rng: Rng, about: Int) -> Draft {
   var draft = Draft { sent_at: @now, citing: @any_delivery(edit rng) }
   if rng.below(3) == 0 { draft.naming = one_of(edit rng, Player.all) }
-  feats = feats_on(@play(), if rng.below(6) == 0 { @any_delivery(edit rng) } else { about })
+  feats = @play().feats_on(if rng.below(6) == 0 { @any_delivery(edit rng) } else { about })
   if rng.below(3) > 0 and not feats.is_empty() { draft.feat = one_of(edit rng, feats) }
   draft
 }
@@ -317,15 +383,15 @@ fn Model.take_any_step(edit self, edit rng: Rng) {
   @pause(1)
   (play, delivery) = (@play(), @any_delivery(edit rng))
   language = one_of(edit rng, Language.all)
-  match rng.below(43) {
+  match rng.below(47) {
     0..=3 => {
       if rng.below(5) == 0 { @innings = min(@innings + 1, 4) }
-      @score(play.size + 1, any_ball(edit rng, @innings))
+      @record(any_ball(edit rng, @innings))
     }
     4..=12 => {
       // Now and then the scorer had the wrong innings.
-      innings = if rng.below(6) == 0 { @innings } else { play[delivery - 1].innings }
-      @score(delivery, any_ball(edit rng, innings))
+      innings = if rng.below(6) == 0 { @innings } else { play.ball(delivery).innings }
+      @correct(delivery, any_ball(edit rng, innings))
     }
     13..=18 => @write(language, delivery, @any_draft(edit rng, delivery))
     19..=29 => if @any_comment(edit rng) is some(at) {
@@ -337,6 +403,11 @@ fn Model.take_any_step(edit self, edit rng: Rng) {
     }
     34..=36 => @set_delay(language, one_of(edit rng, possible_delays))
     37..=41 => @pause(rng.below(12))
+    42..=45 => {
+      // The ball may have been the last of the innings before.
+      innings = play.balls[play.turn(delivery) - 1 - rng.below(2)].innings
+      @put_before(delivery, any_ball(edit rng, innings))
+    }
     else => restart()
   }
 }
@@ -354,9 +425,9 @@ const steps_per_match = 100
 fn play_match(seed: u64, between_steps: fn()) {
   with_crew((game, sam, ann) => {
     var model = Model { game, sam, ann, began: Clock.now() }, rng = random.new(seed)
-    for delivery in 1..=6 {
+    for _ in 0..6 {
       model.pause(1)
-      model.score(delivery, Played { innings: 1, batter: :kohli, bowler: :starc, runs: 1 })
+      model.record(Played { innings: 1, batter: :kohli, bowler: :starc, runs: 1 })
     }
 
     for language in Language.all {
@@ -371,6 +442,7 @@ fn play_match(seed: u64, between_steps: fn()) {
     for _ in 0..steps_per_match {
       model.take_any_step(edit rng)
       model.compare()
+      model.turn_page()
       between_steps()
     }
 
