@@ -1,5 +1,6 @@
 #!/usr/bin/env python3
-"""Fills one match to every quota, and times each route on it. This takes a few minutes.
+"""Fills one match to every quota, and times each route on it. It does that once with every
+ball recorded in its turn, and once with nearly all of them missed. This takes a few minutes.
 
 Usage: slow/largest.py PROGRAM [PORT]
 """
@@ -49,7 +50,7 @@ def longest_text(batter, delivery):
     return (references + "{{" * 100).ljust(4000, ".")
 
 
-def fill(server):
+def fill(server, has_missed_balls):
     token = server.call("POST", "/join", {"name": "sam", "password": "a long password"})["token"]
     server.headers["authorization"] = f"Bearer {token}"
     languages = [f"l{n}" for n in range(LANGUAGES)]
@@ -66,8 +67,9 @@ def fill(server):
     for n in range(LINES - MILESTONES - 100):
         line = {"language": languages[n % LANGUAGES], "delivery": 1, "text": "{batter} takes a single"}
         server.call("POST", f"{game}/lines", line, 201)
-    for _ in range(last - 2):
-        server.call("POST", f"{game}/deliveries", ball, 201)
+    for _ in range(last - 3):
+        server.call("POST", f"{game}/deliveries" + ("/1/before" if has_missed_balls else ""), ball, 201)
+    server.call("POST", f"{game}/deliveries", ball, 201)
 
     # Each milestone line is rewritten while the last ball is held, so it has two wordings to check
     # and to save.
@@ -90,13 +92,22 @@ def fill(server):
     server.call("POST", f"{game}/lines", line, 409)
     server.timed("rewrite it", "PUT", f"{game}/lines/{line_id}", {"text": line["text"]})
 
-    corrected = server.timed("correct the first ball, and return no line", "PUT", f"{game}/deliveries/1", {**ball, "bowler": player("b", 0)})
-    assert not corrected["returned_lines"]
-    corrected = server.timed("correct it, and return every milestone", "PUT", f"{game}/deliveries/1", {**ball, "kind": "wide"})
-    assert (len(corrected["renumbered"]), len(corrected["returned_lines"])) == (last - 1, MILESTONES)
-    server.call("POST", f"{game}/deliveries", ball, 409)
+    if has_missed_balls:
+        first = f"{game}/deliveries/2/before"
+        corrected = server.timed("put a ball in first, and return no line", "POST", first, {**ball, "runs": 0}, status=201)
+        assert not corrected["returned_lines"]
+        corrected = server.timed("put in another, and return every milestone", "POST", first, ball, status=201)
+        assert (len(corrected["renumbered"]), len(corrected["returned_lines"])) == (last, MILESTONES)
+    else:
+        corrected = server.timed("correct the first ball, and return no line", "PUT", f"{game}/deliveries/1", {**ball, "bowler": player("b", 0)})
+        assert not corrected["returned_lines"]
+        corrected = server.timed("correct it, and return every milestone", "PUT", f"{game}/deliveries/1", {**ball, "kind": "wide"})
+        assert (len(corrected["renumbered"]), len(corrected["returned_lines"])) == (last - 1, MILESTONES)
+    for path in ["/deliveries", "/deliveries/1/before"]:
+        assert server.call("POST", game + path, ball, 409)["error"] == "quota"
     for path in ["", "/score", "/deliveries", "/lines?limit=100", "/returned-lines?limit=100",
-                 "/feeds/l0/score", "/feeds/l0/lines?limit=100", "/feeds/l1/lines?limit=100"]:
+                 "/feeds/l0/score", "/feeds/l0/lines?limit=100", "/feeds/l1/lines?limit=100",
+                 "/feeds/l2/lines?limit=100", "/feeds/l1/lines?from=junk"]:
         server.timed(f"GET {path or 'the match'}", "GET", game + path)
 
     # That audience goes back to before the corrections, so the returned lines are on air again.
@@ -108,14 +119,17 @@ def fill(server):
     return game
 
 
-with tempfile.TemporaryDirectory() as data:
-    server = Server(data)
-    try:
-        game = fill(server)
-        print(next(row for row in open(f"/proc/{server.process.pid}/status") if "VmHWM" in row), end="")
-        server.process.kill()
-        server.process.wait()
+for has_missed_balls in [False, True]:
+    print("With missed balls" if has_missed_balls else "Recorded in turn")
+    with tempfile.TemporaryDirectory() as data:
         server = Server(data)
-        assert server.call("GET", f"{game}/feeds/l0/score")["innings"][0]["total"] == ENTRIES - 1
-    finally:
-        server.process.kill()
+        try:
+            game = fill(server, has_missed_balls)
+            print(next(row for row in open(f"/proc/{server.process.pid}/status") if "VmHWM" in row), end="")
+            server.process.kill()
+            server.process.wait()
+            server = Server(data)
+            assert server.call("GET", f"{game}/feeds/l0/score")["innings"][0]["total"] == ENTRIES - 1
+        finally:
+            server.process.kill()
+            server.process.wait()

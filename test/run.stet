@@ -1,5 +1,6 @@
 // Plays a match the length of a Test on the built server, with real sockets, files and time, and
-// makes the correction that has the most to save. slow/largest.py fills every quota.
+// makes the correction and the missed ball that have the most to save. slow/largest.py fills every
+// quota.
 import exec
 import json { Json }
 import settings
@@ -54,8 +55,10 @@ fn longest_wording(citing: Int) -> json.Writer {
   json.object().put("text", text).object("milestone", milestone)
 }
 
-// Whatever the commentators have written, the scorer can still correct a ball.
-fn return_largest_lines(scorer: web.Client) {
+type Amendment = correction | missed_ball
+
+// Whatever the commentators have written, the scorer can still correct a ball or put one in.
+fn return_largest_lines(scorer: web.Client, amendment: Amendment) {
   id = scorer.post_json<Created>("/matches", fixture).id
   var latest = scorer.post_json<Delivery>("/matches/{id}/deliveries", single).id
   line = longest_wording(1).put("language", "en").put("delivery", 1).finish()
@@ -75,7 +78,11 @@ fn return_largest_lines(scorer: web.Client) {
     }
   }
 
-  correction = put<Correction>(scorer, "/matches/{id}/deliveries/1", wide)
+  correction = match amendment {
+    :correction => put<Correction>(scorer, "/matches/{id}/deliveries/1", wide)
+    :missed_ball => scorer.post_json<Correction>("/matches/{id}/deliveries/1/before", single)
+  }
+
   if correction.returned_lines.size != max_milestones { panic("a milestone wasn't returned") }
 }
 
@@ -99,7 +106,7 @@ fn main() {
   correction = put<Correction>(scorer, "/matches/{id}/deliveries/1", wide)
   if correction.returned_lines != [celebrated.id] { panic("the milestone wasn't returned") }
 
-  return_largest_lines(scorer)
+  for amendment in Amendment.all { return_largest_lines(scorer, amendment) }
 
   _ = exec.stop(server, :kill, 0s)
   server = start()
