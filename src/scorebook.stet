@@ -68,36 +68,54 @@ pub proof fn stays_settled(entries: [Entry], revision: Int, reach: Int) {
 pub fn Scorebook.new(take entries: List<Entry>) -> Scorebook {
   claim result.entries == old entries
 
-  var by_id = List<Ball>()
-  for entry in entries { apply(edit by_id, entry) }
-
-  order = order_of_play(entries)
+  (order, latest) = (order_of_play(entries), latest_entries(entries))
   var places = List.filled(order.size, Place(1))
   for at, id in order { places[id - 1] = at + 1 }
 
-  balls = order.map(id => by_id[id - 1])
+  balls = order.map(id => entries[latest[id - 1]].ball)
   Scorebook { entries, order, balls, places }
 }
 
 pub fn Scorebook.enter(edit self, take entry: Entry) {
   claim @entries == old @entries + [old entry]
 
-  self = Scorebook(@entries + [entry])
+  // A correction changes its own ball, and moves nothing.
+  spec id = (old entry).delivery
+  spec ball = (old entry).ball
+  claim if id <= old @order.size {
+    @order == old @order
+      and @balls == (old @balls).with_item_at(place_in(old @entries, id) - 1, ball)
+  }
+
+  // A new delivery goes just before the one that it names, or else last. All the others keep their
+  // ids, their balls and their order.
+  spec gap = if (old entry).before is some(next) {
+    place_in(old @entries, next) - 1
+  } else {
+    old @order.size
+  }
+
+  claim if id > old @order.size {
+    @order == (old @order)[..gap] + [id] + (old @order)[gap..]
+      and @balls == (old @balls)[..gap] + [ball] + (old @balls)[gap..]
+  }
+
+  @entries.push(entry)
+  self = Scorebook(replace(edit @entries, []))
 }
 
-fn apply(edit balls: List<Ball>, entry: Entry) {
-  require entry.delivery <= balls.size + 1
-  claim balls.size == max((old balls).size, entry.delivery)
-    and balls[entry.delivery - 1] == entry.ball
-
-  // No other delivery moves or changes.
-  claim every at, ball in old balls { at == entry.delivery - 1 or balls[at] == ball }
-
-  if entry.delivery > balls.size {
-    balls.push(entry.ball)
-  } else {
-    balls[entry.delivery - 1] = entry.ball
+// Returns where each id's latest entry is.
+fn latest_entries(entries: [Entry]) -> List<Size> {
+  var latest = List<Size>()
+  for at, entry in entries {
+    if entry.delivery == latest.size + 1 {
+      latest.push(at)
+    } else {
+      latest[entry.delivery - 1] = at
+    }
   }
+
+  latest
 }
 
 // Every request replays the book, so this links the deliveries up, and doesn't shift a list along
