@@ -1,8 +1,8 @@
 // One line of commentary.
 import json { Json }
 import ./fixture { Language }
-import ./scorebook { DeliveryId, Entry, Scorebook, order_in, place_in }
-import ./wording { Wording }
+import ./scorebook { DeliveryId, Entry, Scorebook, is_after }
+import ./wording { Wording, outlasts_later_entry }
 
 // The correction that sent a line back to its writer.
 pub data Return is Json { at: Moment, corrected_delivery: DeliveryId }
@@ -152,9 +152,12 @@ pub fn Line.rests_on_milestone(self) -> Bool {
 // that are on an earlier delivery, and those that rest on no milestone.
 pub proof fn needs_no_review(line: Line, entries: [Entry], entry: Entry) {
   claim if line.is_borne_out(entries)
-      and ((entry.delivery > order_in(entries).size and entry.before is none)
-        or place_in(entries + [entry], line.delivery) < place_in(entries + [entry], entry.delivery)
-        or not line.rests_on_milestone()) {
+      and (is_after(entries, entry, line.delivery) or not line.rests_on_milestone()) {
     line.is_borne_out(entries + [entry])
+  }
+
+  outlasts_later_entry(line.wording, line.delivery, entries, entry)
+  if line.previous is some(previous) {
+    outlasts_later_entry(previous, line.delivery, entries, entry)
   }
 }

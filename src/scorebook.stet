@@ -1,6 +1,8 @@
 // A match's scorebook is a list of entries that only grows. An entry gives what happened on one
 // delivery, so a correction is just a later entry for the same delivery. The first n entries are
 // the book's revision n, from which everything is rebuilt as it stood at that time.
+part proofs/scorebook
+
 import ./ball { Ball }
 import ./fixture { Fixture }
 
@@ -26,12 +28,20 @@ pub type Scorebook {
 }
   claim @order == order_in(@entries)
   claim @balls == replayed(@entries)
+  claim every entry in @entries { entry.delivery <= @order.size }
   claim @places.size == @order.size
     and every at, place in @places { place == place_in(@entries, at + 1) }
 
 // The deliveries' ids, in the order of play. No book has an entry that skips an id, or that goes
 // before one that isn't there, so what those would do doesn't matter.
 pub spec fn order_in(entries: [Entry]) -> [Int] {
+  // It has each id exactly once.
+  claim every id in result { 1 <= id <= result.size }
+  claim every id in 1..=result.size { result.has(id) }
+  claim every later, id in result {
+    every at in 0..later { result[at] != id }
+  }
+
   last = entries.last() else return []
   order = order_in(entries[..entries.size - 1])
   if last.delivery != order.size + 1 { return order }
@@ -41,11 +51,20 @@ pub spec fn order_in(entries: [Entry]) -> [Int] {
 
 // This is 0 for a delivery that hasn't been entered.
 pub spec fn place_in(entries: [Entry], delivery: Int) -> Int {
+  opaque
+
+  claim 0 <= result <= order_in(entries).size
+  claim (result > 0) == (1 <= delivery <= order_in(entries).size)
+  claim every at, id in order_in(entries) { (id == delivery) == (result == at + 1) }
+  claim result == 0 or order_in(entries)[result - 1] == delivery
+
   if order_in(entries).find(delivery) is some(at) { at + 1 } else { 0 }
 }
 
 // Each delivery has its latest entry's ball, and nothing else decides it.
 spec fn balls_by_id(entries: [Entry]) -> [Ball] {
+  claim result.size == order_in(entries).size
+
   last = entries.last() else return []
   before = balls_by_id(entries[..entries.size - 1])
   if last.delivery > before.size + 1 { return before }
@@ -54,15 +73,11 @@ spec fn balls_by_id(entries: [Entry]) -> [Ball] {
 }
 
 pub spec fn replayed(entries: [Entry]) -> [Ball] {
-  order_in(entries).map(id => balls_by_id(entries)[id - 1])
-}
+  opaque
 
-// Play that no later entry touches is already, at that revision, as it is now.
-pub proof fn stays_settled(entries: [Entry], revision: Int, reach: Int) {
-  require 0 <= revision <= entries.size and 0 <= reach <= order_in(entries).size
-  require every entry in entries[revision..] { place_in(entries, entry.delivery) > reach }
-  claim order_in(entries)[..reach].is_prefix_of(order_in(entries[..revision]))
-  claim replayed(entries)[..reach].is_prefix_of(replayed(entries[..revision]))
+  claim result.size == order_in(entries).size
+
+  order_in(entries).map(id => balls_by_id(entries)[id - 1])
 }
 
 pub fn Scorebook.new(take entries: List<Entry>) -> Scorebook {
@@ -70,13 +85,18 @@ pub fn Scorebook.new(take entries: List<Entry>) -> Scorebook {
 
   (order, latest) = (order_of_play(entries), latest_entries(entries))
   var places = List.filled(order.size, Place(1))
-  for at, id in order { places[id - 1] = at + 1 }
+  for at, id in order {
+    invariant every done in 0..at { places[order[done] - 1] == done + 1 }
+
+    places[id - 1] = at + 1
+  }
 
   balls = order.map(id => entries[latest[id - 1]].ball)
   Scorebook { entries, order, balls, places }
 }
 
 pub fn Scorebook.enter(edit self, take entry: Entry) {
+  require (entry.before else 0) <= @order.size
   claim @entries == old @entries + [old entry]
 
   // A correction changes its own ball, and moves nothing.
@@ -100,14 +120,29 @@ pub fn Scorebook.enter(edit self, take entry: Entry) {
       and @balls == (old @balls)[..gap] + [ball] + (old @balls)[gap..]
   }
 
+  proof one_more(@entries, entry)
   @entries.push(entry)
   self = Scorebook(replace(edit @entries, []))
 }
 
 // Returns where each id's latest entry is.
 fn latest_entries(entries: [Entry]) -> List<Size> {
+  claim result.size == balls_by_id(entries).size
+  claim every index, at in result {
+    at < entries.size and entries[at].ball == balls_by_id(entries)[index]
+  }
+
+  claim every entry in entries { entry.delivery <= result.size }
+
   var latest = List<Size>()
   for at, entry in entries {
+    invariant latest.size == balls_by_id(entries[..at]).size
+    invariant every index, found in latest {
+      found < at and entries[found].ball == balls_by_id(entries[..at])[index]
+    }
+
+    invariant every done in entries[..at] { done.delivery <= latest.size }
+
     if entry.delivery == latest.size + 1 {
       latest.push(at)
     } else {
@@ -125,15 +160,22 @@ fn order_of_play(entries: [Entry]) -> List<DeliveryId> {
 
   // For each id, the delivery just before it. 0 stands for both ends of the match.
   var previous: List<Int> = [0]
-  for entry in entries {
+  for at, entry in entries {
+    invariant links(previous, order_in(entries[..at]))
+
     if entry.delivery != previous.size { continue }
     next = entry.before else 0
+    proof links_one_more(previous, entries[..at], entry)
     previous.push(previous[next])
     previous[next] = entry.delivery
   }
 
   var order = List.filled(previous.size - 1, DeliveryId(1)), id = 0
   for at in reverse 0..order.size {
+    invariant order.size == order_in(entries).size
+    invariant id == (order_in(entries).get(at) else 0)
+    invariant every done in at..order.size { order[done] == order_in(entries)[done] }
+
     id = previous[id]
     order[at] = id
   }

@@ -3,8 +3,11 @@ import server/store
 import ./broadcast
 import ./fixture { DelaySeconds, Fixture }
 import ./laws
-import ./milestone { Milestone }
-import ./scorebook { DeliveryId, Entry, Place, Scorebook, place_in, replayed, stays_settled }
+import ./milestone { Milestone, ignores_later_play }
+import ./scorebook {
+  DeliveryId, Entry, Place, Scorebook, is_after, keeps_play_up_to, place_in, replayed,
+  stays_settled,
+}
 import ./template { Part }
 
 const max_source_bytes = 4_000
@@ -109,6 +112,11 @@ pub fn draft(
   // The milestone was checked against the live score, but nothing has touched it since then.
   prove every revision in airs_from..=book.entries.size {
     if milestone is some(claimed) { claimed.holds_in(book.entries[..revision], delivery) }
+  } by {
+    stays_settled(book.entries, revision, reach)
+    if milestone is some(claimed) {
+      ignores_later_play(claimed, delivery, book.entries[..revision], book.entries, reach)
+    }
   }
 
   Wording { source, parts, milestone, airs_from }
@@ -210,6 +218,25 @@ pub fn Wording.is_refuted_by(self, book: Scorebook, delivery: DeliveryId) -> Boo
 pub fn Wording.withdraw(edit self, revision: Int, aired: Int) {
   end = if @airs_from <= aired { revision } else { min(revision, @airs_from) }
   @airs_until = min(end, @airs_until else end)
+}
+
+// An entry can't take away a milestone that's on an earlier delivery.
+pub proof fn outlasts_later_entry(wording: Wording, delivery: Int, entries: [Entry], entry: Entry) {
+  claim if wording.is_borne_out(entries, delivery)
+      and (is_after(entries, entry, delivery) or not wording.rests_on_milestone()) {
+    wording.is_borne_out(entries + [entry], delivery)
+  }
+
+  prove every revision in 0..=entries.size {
+    (entries + [entry])[..revision] == entries[..revision]
+  }
+
+  if wording.milestone is some(claimed)
+      and is_after(entries, entry, delivery)
+      and claimed.holds_in(entries, delivery) {
+    keeps_play_up_to(entries, entry, delivery)
+    ignores_later_play(claimed, delivery, entries, entries + [entry], place_in(entries, delivery))
+  }
 }
 
 // The harm that holding a line is there to prevent, from a viewer's side. Whatever is entered after
