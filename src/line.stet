@@ -156,6 +156,7 @@ pub proof fn needs_no_review(line: Line, entries: [Entry], entry: Entry) {
     line.is_borne_out(entries + [entry])
   }
 
+  // Each of its wordings holds up by itself.
   outlasts_later_entry(line.wording, line.delivery, entries, entry)
   if line.previous is some(previous) {
     outlasts_later_entry(previous, line.delivery, entries, entry)

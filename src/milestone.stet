@@ -3,7 +3,7 @@ import json { Json }
 import ./ball { Ball }
 import ./fixture { PlayerId }
 import ./laws
-import ./scorebook { Entry, Place, agree_up_to, place_in, replayed }
+import ./scorebook { Entry, Place, place_in, replayed }
 import ./tally { Tally }
 
 type Mark = Int where it >= 1
@@ -39,24 +39,6 @@ pub spec fn Milestone.happens_on(self, balls: [Ball], place: Int) -> Bool {
 // The same, of a delivery in the play that these entries give.
 pub spec fn Milestone.holds_in(self, entries: [Entry], delivery: Int) -> Bool {
   @happens_on(replayed(entries), place_in(entries, delivery))
-}
-
-// Later play can't make a milestone, or take it away.
-pub proof fn ignores_later_play(
-  milestone: Milestone,
-  delivery: Int,
-  entries: [Entry],
-  others: [Entry],
-  reach: Int,
-) {
-  require agree_up_to(entries, others, reach)
-  require 1 <= place_in(entries, delivery) <= reach or 1 <= place_in(others, delivery) <= reach
-  claim milestone.holds_in(entries, delivery) == milestone.holds_in(others, delivery)
-
-  place = place_in(entries, delivery)
-  prove place == place_in(others, delivery)
-  prove replayed(entries)[..place] == replayed(others)[..place]
-  prove replayed(entries)[..place - 1] == replayed(others)[..place - 1]
 }
 
 pub fn Milestone.is_reached(self, balls: [Ball], place: Place) -> Bool {

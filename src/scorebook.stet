@@ -85,11 +85,7 @@ pub fn Scorebook.new(take entries: List<Entry>) -> Scorebook {
 
   (order, latest) = (order_of_play(entries), latest_entries(entries))
   var places = List.filled(order.size, Place(1))
-  for at, id in order {
-    invariant every done in 0..at { places[order[done] - 1] == done + 1 }
-
-    places[id - 1] = at + 1
-  }
+  for at, id in order { places[id - 1] = at + 1 }
 
   balls = order.map(id => entries[latest[id - 1]].ball)
   Scorebook { entries, order, balls, places }
@@ -141,8 +137,6 @@ fn latest_entries(entries: [Entry]) -> List<Size> {
       found < at and entries[found].ball == balls_by_id(entries[..at])[index]
     }
 
-    invariant every done in entries[..at] { done.delivery <= latest.size }
-
     if entry.delivery == latest.size + 1 {
       latest.push(at)
     } else {
@@ -172,7 +166,6 @@ fn order_of_play(entries: [Entry]) -> List<DeliveryId> {
 
   var order = List.filled(previous.size - 1, DeliveryId(1)), id = 0
   for at in reverse 0..order.size {
-    invariant order.size == order_in(entries).size
     invariant id == (order_in(entries).get(at) else 0)
     invariant every done in at..order.size { order[done] == order_in(entries)[done] }
 

@@ -3,7 +3,7 @@ import server/store
 import ./broadcast
 import ./fixture { DelaySeconds, Fixture }
 import ./laws
-import ./milestone { Milestone, ignores_later_play }
+import ./milestone { Milestone }
 import ./scorebook {
   DeliveryId, Entry, Place, Scorebook, is_after, keeps_play_up_to, place_in, replayed,
   stays_settled,
@@ -114,9 +114,6 @@ pub fn draft(
     if milestone is some(claimed) { claimed.holds_in(book.entries[..revision], delivery) }
   } by {
     stays_settled(book.entries, revision, reach)
-    if milestone is some(claimed) {
-      ignores_later_play(claimed, delivery, book.entries[..revision], book.entries, reach)
-    }
   }
 
   Wording { source, parts, milestone, airs_from }
@@ -227,15 +224,10 @@ pub proof fn outlasts_later_entry(wording: Wording, delivery: Int, entries: [Ent
     wording.is_borne_out(entries + [entry], delivery)
   }
 
-  prove every revision in 0..=entries.size {
-    (entries + [entry])[..revision] == entries[..revision]
-  }
-
   if wording.milestone is some(claimed)
       and is_after(entries, entry, delivery)
       and claimed.holds_in(entries, delivery) {
     keeps_play_up_to(entries, entry, delivery)
-    ignores_later_play(claimed, delivery, entries, entries + [entry], place_in(entries, delivery))
   }
 }
 

@@ -56,26 +56,16 @@ pub spec fn agree_up_to(entries: [Entry], others: [Entry], reach: Int) -> Bool {
     and replayed(entries)[..reach] == replayed(others)[..reach]
 }
 
-// An entry leaves the play before its delivery alone.
-pub proof fn keeps_earlier_play(entries: [Entry], entry: Entry, reach: Int) {
-  require 0 <= reach <= order_in(entries + [entry]).size
-  require not (1 <= place_in(entries + [entry], entry.delivery) <= reach)
-  claim agree_up_to(entries, entries + [entry], reach)
-
-  one_more(entries, entry)
-}
-
 // Whether the entry records a delivery last, or is otherwise about a later one than `delivery`.
 pub spec fn is_after(entries: [Entry], entry: Entry, delivery: Int) -> Bool {
   (entry.delivery > order_in(entries).size and entry.before is none)
     or place_in(entries + [entry], delivery) < place_in(entries + [entry], entry.delivery)
 }
 
+// Such an entry leaves the play up to `delivery` alone.
 pub proof fn keeps_play_up_to(entries: [Entry], entry: Entry, delivery: Int) {
   require is_after(entries, entry, delivery)
   claim agree_up_to(entries, entries + [entry], place_in(entries, delivery))
-
-  one_more(entries, entry)
 }
 
 // Play that no later entry touches is already, at that revision, as it is now.
@@ -87,12 +77,5 @@ pub proof fn stays_settled(entries: [Entry], revision: Int, reach: Int) {
 
   claim agree_up_to(entries[..revision], entries, reach)
 
-  if revision < entries.size {
-    earlier = entries[..entries.size - 1]
-    last = entries[entries.size - 1]
-    prove entries == earlier + [last]
-    keeps_earlier_play(earlier, last, reach)
-    prove every entry in earlier[revision..] { not order_in(earlier)[..reach].has(entry.delivery) }
-    stays_settled(earlier, revision, reach)
-  }
+  if revision < entries.size { stays_settled(entries[..entries.size - 1], revision, reach) }
 }
