@@ -66,8 +66,9 @@ None.
 - A removal waits for as long as a wording that a correction has ended is shown, even if a held
   rewrite will air first. Once that rewrite has aired, the line can be removed.
 - A viewer who's part way through a feed's pages when a missed ball airs gets no line twice, and
-  misses none that was on air throughout. If their last page ended on a missed ball, and a longer
-  delay then takes that ball back, they start again from the top.
+  misses none that was on air throughout. They may miss a line on the missed ball itself. If their
+  last page ended on a missed ball, and a longer delay then takes that ball back, they start again
+  from the top.
 - `at_once` is exactly `true` or `false`, and is sent once. Someone who may not remove the line gets
   their 401, 403 or 404 whatever it is.
 - A new delay applies at once, so a longer one takes the score and the lines back with it. It brings

@@ -12,7 +12,7 @@ import ./line { Line }
 import ./paging { Paging }
 import ./scorebook { DeliveryId }
 import ./scorecard { Scorecard, scorecards }
-import ./state { database, LineId, State }
+import ./state { database, LineId, MatchId, State }
 import ./template { Play }
 
 pub fn add_routes(edit router: http.Router<Text>) {
@@ -78,7 +78,7 @@ fn Feed.view(self, id: Str, stored: Private<Line>) -> LineView? {
 
 // The last line that a viewer has been sent. It names the delivery by its id, since a missed ball
 // would change its place.
-data Bookmark { delivery: DeliveryId, line_id: LineId }
+data Bookmark is Ordered { delivery: DeliveryId, line_id: LineId }
 
 fn Bookmark.text(self) -> Text { "{@delivery}.{@line_id}" }
 
@@ -90,21 +90,22 @@ fn Bookmark.parse(cursor: Str) -> Bookmark? {
 // Until a missed ball has aired, the index is in the order of play, and the store makes the pages.
 fn Feed.page(self, paging: Paging) -> Page<LineView> {
   bookmark = Bookmark.parse(paging.from)
-  if bookmark is none and @audience.book.recorded_in_turn() == @audience.book.order.size {
-    return @page_by_index(paging.from, paging.limit)
+  if bookmark is not none or @audience.book.has_missed_ball() {
+    return @page_by_play(bookmark else @bookmark_for(paging.from), paging.limit)
   }
 
-  @page_by_play(bookmark else @bookmark_for(paging.from), paging.limit)
+  @by_id().reversed().page(paging.from, paging.limit, ((_, id), stored) => @view(id, stored))
 }
 
-// This only has the deliveries that were recorded before the first missed ball.
-fn Feed.page_by_index(self, cursor: Str, limit: Int) -> Page<LineView> {
+type Rows =
+  store.Iter<(MatchId, LineId), Private<Line>, store.InMemory, store.ByIndex<(MatchId, Text, Int)>>
+
+// The lines on the deliveries that have aired, in the order of those deliveries' ids.
+fn Feed.by_id(self) -> Rows {
   @state.lines
     .all_by(it => it.feed)
     .under((@match_id, @language))
-    .through((@match_id, @language, @audience.book.recorded_in_turn()))
-    .reversed()
-    .page(cursor, limit, ((_, id), stored) => @view(id, stored))
+    .through((@match_id, @language, @audience.book.order.size))
 }
 
 // A bookmark on a delivery that hasn't aired gives the first page. If it were looked up in the live
@@ -139,18 +140,30 @@ fn Feed.page_by_play(self, bookmark: Bookmark?, limit: Int) -> Page<LineView> {
 }
 
 // For a viewer who was part way through when the first missed ball aired. Only the store can read
-// their cursor, so this asks it what they'd have been sent next, and marks the line above that.
+// their cursor, so this asks it for the lines on either side, and looks for theirs in between.
 fn Feed.bookmark_for(self, cursor: Str) -> Bookmark? {
   if cursor.is_empty() { return none }
 
-  unread = @page_by_index(cursor, 1).items.first().map(line => (line.delivery, line.id))
-  for delivery in (unread?.0 else 1)..=@audience.book.recorded_in_turn() {
-    for row in @state.lines.all_with_key(it => it.feed, (@match_id, @language, delivery)) {
-      line_id = row.key().1
-      if unread is some(next) and (delivery, line_id) <= next { continue }
-      if @audience.open(row.value()) is not none { return Bookmark { delivery, line_id } }
-    }
-  }
+  below = @first_on_air(@by_id().reversed(), cursor)
+  above = @first_on_air(@by_id(), cursor)
 
-  none
+  // If it isn't one of the store's cursors, each walk has begun at its own end.
+  if below is some(low) and above is some(high) and high <= low { return none }
+
+  between = @first_on_air(@by_id().from((@match_id, @language, below?.delivery else 1)), "", below)
+  if between != above { return between }
+
+  // Their line is off the air, so they go on with the one below it, or else are at the end. A
+  // bookmark that was any higher could send them their line again, if it came back.
+  unread = below else return Bookmark { delivery: @audience.book.order[0], line_id: "" }
+  Bookmark { ..unread, line_id: "{unread.line_id}-" }  // This sorts just above that line.
+}
+
+fn Feed.first_on_air(self, take rows: Rows, cursor: Str, after: Bookmark? = none) -> Bookmark? {
+  page = rows.page(cursor, 1, ((_, line_id), stored) => {
+    line = Bookmark { delivery: (try @audience.open(stored)).delivery, line_id }
+    if after is some(floor) and line <= floor { none } else { line }
+  })
+
+  page.items.first()
 }

@@ -233,10 +233,35 @@ test "a viewer carries on wherever a missed ball goes, even if their last line h
     var resumes = (whole.find(first.text_at("{last}.text")) else panic("it's on air")) + 1
     if is_removed { _ = ann.delete("{game}/lines/{first.text_at("{last}.id")}") }
 
-    // The store's cursor is found again by the line above it, so a new line in between is sent too.
-    if is_removed and not had_missed_ball and whole.get(resumes - 2) == "Missed" { resumes -= 2 }
-    expect read_on(game, first.text_at("next"))
-      == whole[resumes..].filter(text => text != first.text_at("{last}.text"))
+    // With their line gone, the store's cursor only tells which of the old lines is next.
+    if is_removed and not had_missed_ball and whole[resumes] == "Missed" { resumes += 1 }
+    expect read_on(game, first.text_at("next")) == whole[resumes..]
+  })
+}
+
+test "a viewer isn't sent their last line again if a missed ball takes it down and it's rewritten" {
+  after(the_over(), (game, sam, ann) => {
+    _ = comment(ann, game, "en", 1, "Away")
+    ten = celebrate(ann, game, 6, "Ten up", `{"kind":"team_runs","runs":10}`).text_at("id")
+    first = page(game, 1)
+    _ = put_before(sam, game, 3, faced("kohli", 4))
+    _ = comment(ann, game, "en", record(sam, game, faced("kohli", 0)).int_at("id"), "New over")
+    wait(3s)
+
+    expect read_on(game, first.text_at("next")) == ["Away"]
+    expect ann.put("{game}/lines/{ten}", `{"text":"Two more"}`).text_at("status") == "on_air"
+    expect read_on(game, first.text_at("next")) == ["Away"]
+  })
+}
+
+test "a viewer is at the end if every line that was left for them has gone" {
+  after(the_over(), (game, sam, ann) => {
+    ids = [1, 2, 3].map(delivery => comment(ann, game, "en", delivery, "A single").text_at("id"))
+    first = page(game, 2)
+    _ = put_before(sam, game, 1, faced("kohli", 0))
+    for id in ids[..each(1..=3)] { _ = ann.delete("{game}/lines/{id}") }
+    wait(3s)
+    expect read_on(game, first.text_at("next")).is_empty()
   })
 }
 

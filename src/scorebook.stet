@@ -193,12 +193,7 @@ pub fn Scorebook.ball(self, delivery: DeliveryId) -> read Ball {
 
 pub fn Scorebook.revision(self) -> Int { @entries.size }
 
-// Counts the deliveries that were entered before the first missed ball. Their ids are in the order
-// of play.
-pub fn Scorebook.recorded_in_turn(self) -> Int {
-  @entries.first_where(entry => entry.before is not none).map(missed => missed.delivery - 1)
-    else @order.size
-}
+pub fn Scorebook.has_missed_ball(self) -> Bool { @entries.any(entry => entry.before is not none) }
 
 // Returns the revision since which no delivery up to that place has been entered or corrected.
 pub fn Scorebook.revision_settling(self, reach: Place) -> Size {
