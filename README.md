@@ -95,9 +95,9 @@ since. To pull a leak, add `?at_once=true`, which removes any line at once.
 - `wicket`: a `player` and `how`, which is `bowled`, `caught`, `lbw`, `stumped`, `hit_wicket`,
   `run_out`, `obstructing`, `hit_twice`, `timed_out` or `retired_out`.
 
-Its `id` counts the match's deliveries from 1 as they're entered, and never changes. Its `label`, such
-as 12.3, can. A missed ball takes the next id too, so ids don't give the order of play, which is that
-of `GET /matches/:id/deliveries`. On air, putting a ball in is a correction.
+Its `id` counts the match's deliveries from 1 as they're entered, and never changes. Its `label`,
+such as 12.3, can. A missed ball takes the next id too, so ids don't give the order of play, which
+is that of `GET /matches/:id/deliveries`. On air, putting a ball in is a correction.
 Every delivery *counts* but a dead ball with no penalty and no wicket, and an innings has a scorecard
 only while it has a delivery that counts.
 
@@ -138,7 +138,7 @@ measure a score against [src/laws.stet](src/laws.stet), which shares no arithmet
 | 9 | A line counts as still on air just when its audience is reading a wording that a correction has ended. Any other line that they're reading would have stayed on their feed through all the play that's on its way, with its milestone still true | That the route refuses such a line, asks about the right audience, and obeys `at_once` |
 | 10 | The score of any deliveries has one card for each innings with a delivery that counts, and no others. An innings with no card has no runs or wickets | That the routes give the score of their reader's play |
 | 11 | The play with a missed ball is the play without it, with that ball just before the one named. Labels, counts and cards are measured from that order and those balls, as in 3 and 5, and never from ids or from when a ball was entered | That the route puts the ball before the delivery that was asked for, what it lists as `renumbered`, and the order of a card's batters, the crew's list and a feed |
-| 12 | When a ball is put in, every other delivery keeps its id, its ball and its order, and no id is used twice. The scorer's change leaves each line's delivery and references as they were, as in 4 and 7 | That a name is filled in from the right delivery, and that a viewer who's part way through a feed can carry on |
+| 12 | When a ball is put in, every other delivery keeps its id, its ball and its order, and no id is used twice. The review of the lines that follows leaves each one's delivery and references as they were | That a name is filled in from the right delivery, and that a viewer who's part way through a feed can carry on |
 | 13 | A missed ball is an entry, so 1, 2, 6 and 9 cover it, with earlier and later going by the order of play | That nothing else in a reply gives it away, `next` included |
 
 The rules about stored data, in 1, 4 and 7, are also checked on every write. The first sentence of 6
@@ -159,7 +159,7 @@ The tests also do these:
 - Return 5,000 lines, each with two wordings of the longest kind, by a correction and by a missed
   ball.
 
-`slow/largest.py tmp/main` fills one match to its quotas on entries, lines and milestones, and is the
-only test of the first two. It does so once with every ball recorded in its turn, and once with nearly
-all of them missed. There, the slowest read took about 0.15 s, the slowest correction or missed ball
-about 1 s, and the server about 350 MB at its peak.
+`slow/largest.py tmp/main` fills one match to its quotas on entries, lines and milestones, and is
+the only test of the first two. It does so once with every ball recorded in its turn, and once with
+nearly all of them missed. There, the slowest read took about 0.15 s, the slowest correction or
+missed ball about 1 s, and the server about 350 MB at its peak.
