@@ -2,7 +2,11 @@
 
 ## Open questions about the spec
 
-None.
+- **Whose score is a headline?** Its route is public and takes no language, and its ticket's cases
+  have no delay. A live headline would break rules 1 and 7, and one from any faster broadcast would
+  break rule 1 for a slower one's viewers. So it follows the broadcast with the longest delay, even
+  for the crew, and a match with no languages has none. One slow language therefore holds the front
+  page back for everyone. If that's too slow, the route would have to take a language.
 
 ## Rules that must always hold
 
@@ -24,6 +28,9 @@ None.
 12. Putting a ball in never moves a comment or a reference to another delivery, and never changes
     the order of the others.
 13. Viewers can't tell that a ball has been put in until it reaches their broadcast.
+14. A headline's totals, wickets and overs are those of the scorecards on the match's slowest
+    broadcast, and each stands beside the team that batted.
+15. Everyone who asks at the same moment gets the same headline, signed in or not.
 
 ## Other rules
 
@@ -72,7 +79,8 @@ None.
 - `at_once` is exactly `true` or `false`, and is sent once. Someone who may not remove the line gets
   their 401, 403 or 404 whatever it is.
 - A new delay applies at once, so a longer one takes the score and the lines back with it. It brings
-  an old wording back only if that was kept up for a held rewrite.
+  an old wording back only if that was kept up for a held rewrite. The headline goes back too, or
+  disappears, when the longest delay grows or a slower language is added.
 - A join without the code is refused before its name or password is looked at. So is one that sends
   `Join-Code` twice. With no code set, that header is ignored.
 - Any of the crew may write in any of the match's languages.
