@@ -17,7 +17,7 @@ pub type Place = Int where it >= 1
 // A new delivery goes last, unless it was missed, and has the one that it goes just `before`.
 pub data Entry { at: Moment, delivery: DeliveryId, ball: Ball, before: DeliveryId? = none }
 
-const max_wickets = 10
+pub const max_wickets = 10
 
 // `balls` has each delivery as it now stands, in the order of play, and `order` has their ids.
 pub type Scorebook {

@@ -1,0 +1,33 @@
+// How a match stands, in one line for a front page.
+import ./ball { Ball, InningsNumber }
+import ./fixture { Fixture, Team }
+import ./scorebook { max_wickets }
+import ./scorecard { Scorecard, scorecards }
+
+// As in "India 250 all out (48.3), Australia 14/1 (1.1)". Returns none if there's no scorecard.
+pub fn headline(fixture: Fixture, balls: [Ball]) -> Text? {
+  parts = standings(fixture, balls).map(standing => standing.text())
+  if parts.is_empty() { none } else { parts.join(", ") }
+}
+
+// A scorecard, with the name of the team that it belongs to.
+data Standing { team: Text, card: Scorecard }
+
+fn Standing.text(self) -> Text {
+  wickets = if @card.wickets == max_wickets { " all out" } else { "/{@card.wickets}" }
+  "{@team} {@card.total}{wickets} ({@card.overs})"
+}
+
+fn standings(fixture: Fixture, balls: [Ball]) -> List<Standing> {
+  scorecards(balls)
+    .map(card => Standing { team: batting_team(fixture, balls, card.innings).name, card })
+}
+
+// A ball that counts for nothing may have a batter from either side.
+fn batting_team(fixture: Fixture, balls: [Ball], innings: InningsNumber) -> read Team {
+  first = balls.first_where(ball => ball.innings == innings and not ball.counts_for_nothing())
+    else panic("an innings with a card has a delivery that counts")
+
+  team = fixture.team_of(first.batter) else panic("a batter is checked before they're saved")
+  fixture.teams[team]
+}
