@@ -171,6 +171,14 @@ pub fn audience_for(state: State, match_id: Str, language: Str, now: Moment) -> 
   Audience { fixture, book: Scorebook(entries), reader }
 }
 
+// For a reply that goes to the viewers of every language. Returns none if the match has no
+// broadcast, since then only its crew has seen any play.
+pub fn slowest_audience(state: State, match_id: Str, now: Moment) -> Audience? {
+  delays = error.found(state.matches.get(match_id)).fixture.delay_seconds
+  slowest = try delays.entry_list().max_by(feed => feed.value)
+  audience_for(state, match_id, slowest.key, now)
+}
+
 pub data AiredLine { delivery: DeliveryId, wording: Wording }
 
 // This mustn't call `Wording.is_shown_at`, or one slip there would change the code and its claims.

@@ -1,4 +1,4 @@
-// The routes that set a match up.
+// The routes that set a match up, and show it to anyone.
 import error
 import format
 import json { Json }
@@ -6,6 +6,7 @@ import server/http { Anyone, Created, Reply, Request, Response, SignedIn }
 import server/verbs { Verbs }
 import ./access
 import ./fixture { DelaySeconds, Fixture, Language, max_languages }
+import ./headline { headline }
 import ./paging { Paging }
 import ./state { database, Commentator, Match, MatchId }
 
@@ -23,7 +24,7 @@ pub fn add_routes(edit router: http.Router<Text>) {
   router.write("DELETE /matches/:id/commentators/:member", remove_commentator)
 }
 
-data MatchView is Json { id: MatchId, fixture: format.Flat<Fixture> }
+data MatchView is Json { id: MatchId, fixture: format.Flat<Fixture>, headline: Text? = none }
 
 fn create(caller: SignedIn<Text>, request: Request, new: Fixture) -> Response {
   database.write(request, caller, (state, tx) => {
@@ -53,8 +54,21 @@ fn list(caller: SignedIn<Text>, request: Request, paging: Paging) -> MatchesView
   })
 }
 
-fn show(_: Anyone, id: Str) -> MatchView {
-  MatchView { id, fixture: format.Flat(error.found(database.state().matches.get(id)).fixture) }
+fn show(_: Anyone, request: Request, id: Str) -> MatchView {
+  now = Clock.now()
+  database.read(request, state => {
+    fixture = error.found(state.matches.get(id)).fixture
+    audience = access.slowest_audience(state, id, now)
+    MatchView {
+      id,
+      fixture: format.Flat(fixture),
+      headline: if audience is some(slowest) {
+        headline(fixture, slowest.book.balls)
+      } else {
+        none
+      },
+    }
+  })
 }
 
 data Feed is Json { delay_seconds: DelaySeconds }
