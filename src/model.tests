@@ -161,11 +161,19 @@ data Listing is Json { lines: List<Listed> }
 data Labeled is Json { id: Int, label: Text }
 data Deliveries is Json { deliveries: List<Labeled> }
 
+data FrontPage is Json { headline: Text? }
+
 fn Model.compare(self) {
   for language in Language.all {
     expect feed(@game, language.name) == @feed(language)
     expect anonymous().get("{@game}/feeds/{language.name}/score").body
       == plain_cricket.score_json(@play_at(@seen(language)).balls)
+  }
+
+  seen_by_all = @play_at(min(@seen(:en), @seen(:hi)))
+  for reader in [anonymous(), @sam] {
+    expect json.decode<FrontPage>(reader.get(@game).body).headline
+      == plain_cricket.headline(seen_by_all.balls)
   }
 
   expect @ann.get("{@game}/score").body == plain_cricket.score_json(@play().balls)

@@ -157,6 +157,20 @@ fn card_json(number: Int, innings: [Played]) -> Text {
     .finish()
 }
 
+pub fn headline(play: [Played]) -> Text? {
+  var parts = List<Text>()
+  for number in 1..=4 {
+    innings = play.filter(it => it.innings == number)
+    opening = innings.first_where(it => not it.is_struck_out()) else continue
+    team = if opening.batter.is_indian { "India" } else { "Australia" }
+    (finished, balls) = overs(innings)
+    part = "{team} {total(innings)}/{wickets(innings)} ({finished}.{balls})"
+    parts.push(part.replace("/10 ", " all out "))
+  }
+
+  if parts.is_empty() { none } else { parts.join(", ") }
+}
+
 // A milestone, with the fields that the API gives it.
 pub type FeatKind = batter_runs | team_runs | bowler_wickets | wicket
 pub data Feat { kind: FeatKind, player: Player? = none, runs: Int? = none, wickets: Int? = none }
