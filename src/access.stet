@@ -174,6 +174,32 @@ pub fn audience_for(state: State, match_id: Str, language: Str, now: Moment) -> 
 // For a reply that goes to the viewers of every language. Returns none if the match has no
 // broadcast, since then only its crew has seen any play.
 pub fn slowest_audience(state: State, match_id: Str, now: Moment) -> Audience? {
+  claim succeeds == (state.matches.row(match_id) is not none)
+  claim if succeeds and state.matches.row(match_id) is some(game) {
+    (result is none) == game.fixture.delay_seconds.is_empty()
+  }
+
+  // Nobody is ahead of their own broadcast, whichever it is.
+  claim if succeeds and result is some(audience) and state.matches.row(match_id) is some(game) {
+    every _, delay in game.fixture.delay_seconds {
+      every entry in audience.book.entries { broadcast.is_due(entry, delay, now) }
+    }
+  }
+
+  // It's the start of that match's own scorebook, up to an entry that someone has yet to see.
+  claim every entries: List<Entry> {
+    if succeeds
+        and result is some(audience)
+        and state.has_scorebook(match_id, entries)
+        and state.matches.row(match_id) is some(game) {
+      aired = audience.book.entries.size
+      audience.book.entries.is_prefix_of(entries)
+        and (aired == entries.size or any _, delay in game.fixture.delay_seconds {
+          not broadcast.is_due(entries[aired], delay, now)
+        })
+    }
+  }
+
   delays = error.found(state.matches.get(match_id)).fixture.delay_seconds
   slowest = try delays.entry_list().max_by(feed => feed.value)
   audience_for(state, match_id, slowest.key, now)
