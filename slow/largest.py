@@ -109,6 +109,8 @@ def fill(server, has_missed_balls):
                  "/feeds/l0/score", "/feeds/l0/lines?limit=100", "/feeds/l1/lines?limit=100",
                  "/feeds/l2/lines?limit=100", "/feeds/l1/lines?from=junk"]:
         server.timed(f"GET {path or 'the match'}", "GET", game + path)
+    overs = "1666.4" if has_missed_balls else "1666.1"
+    assert server.call("GET", game)["headline"] == f"a {ENTRIES - 1}/0 ({overs})"
 
     # That audience goes back to before the corrections, so the returned lines are on air again.
     server.call("PUT", f"{game}/feeds/l1", {"delay_seconds": HOLD_SECONDS})

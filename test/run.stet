@@ -15,6 +15,8 @@ data Delivery is Json { id: Int, label: Text }
 data Correction is Json { returned_lines: List<Text> }
 data Line is Json { label: Text, text: Text }
 data Feed is Json { lines: List<Line> }
+data Delay is Json { delay_seconds: Int }
+data Match is Json { headline: Text? }
 
 const deliveries = 2_700
 const max_milestones = 5_000
@@ -118,6 +120,12 @@ fn main() {
 
   if not viewer.get_json<Feed>("/matches/{id}/feeds/ta/lines").lines.is_empty() {
     panic("the Tamil feed is early")
+  }
+
+  if viewer.get_json<Match>("/matches/{id}").headline is not none { panic("the headline is early") }
+  _ = put<Delay>(scorer, "/matches/{id}/feeds/ta", `{"delay_seconds":1}`)
+  if viewer.get_json<Match>("/matches/{id}").headline != "India 2701/0 (449.5)" {
+    panic("the headline is wrong")
   }
 
   // On Windows, :term is a kill.
