@@ -63,7 +63,7 @@ The *crew* of a match is its scorer, who set it up, and the commentators that th
 | `POST /logout` | member | Ends that token |
 | `POST /matches` | member | Sets up a match, as above |
 | `GET /matches` | member | The matches that they work on |
-| `GET /matches/:id` | anyone | Its teams, languages and delays |
+| `GET /matches/:id` | anyone | Its teams, languages, delays and `headline` |
 | `GET /matches/:id/feeds/:language/score` | anyone | The scorecards, as that broadcast has them |
 | `GET /matches/:id/feeds/:language/lines` | anyone | The lines on air, latest delivery first |
 | `PUT /matches/:id/feeds/:language` | scorer | Adds a language or changes its `delay_seconds` |
@@ -82,6 +82,11 @@ The *crew* of a match is its scorer, who set it up, and the commentators that th
 Lists of matches and lines take `?limit=` (up to 100), and `?from=` with the last page's `next`. Send
 an `Idempotency-Key` header with a write, and a retry won't score the same ball twice. A refusal has
 an `error` code and a `message`.
+
+**A headline** is ready to print, as in `India 250 all out (48.3), Australia 14/1 (1.1)`. It has a
+part for each scorecard, beside the team of the batter on that innings' first delivery that counts.
+Viewers of every language read it, so it gives the score as the broadcast with the longest delay has
+it, even to the crew. It's left out if that broadcast has no scorecard, or the match has no languages.
 
 **Removing a line** is immediate, except while its audience is still shown a wording that a correction
 on its way to them will take down. That's 409 `still_on_air`, even if the line has been rewritten
@@ -140,6 +145,8 @@ measure a score against [src/laws.stet](src/laws.stet), which shares no arithmet
 | 11 | The play with a missed ball is the play without it, with that ball just before the one named. Labels, counts and cards are measured from that order and those balls, as in 3 and 5, and never from ids or from when a ball was entered | That the route puts the ball before the delivery that was asked for, what it lists as `renumbered`, and the order of a card's batters, the crew's list and a feed |
 | 12 | When a ball is put in, every other delivery keeps its id, its ball and its order, and no id is used twice. The review of the lines that follows leaves each one's delivery and references as they were | That a name is filled in from the right delivery, and that a viewer who's part way through a feed can carry on |
 | 13 | A missed ball is an entry, so 1, 2, 6 and 9 cover it, with earlier and later going by the order of play | That nothing else in a reply gives it away, `next` included |
+| 14 | The slowest audience is given its match's scorebook up to the first entry that some broadcast has yet to show, and a match has such an audience just when it has a language. Any deliveries have a headline just when one of them counts. Each of their cards is paired, in order, with the name of a team that has the batter on that innings' first delivery that counts | That the headline prints those pairs, and how, "all out" included, that the innings' other batters are of that team, and that the route passes the real time and the slowest audience's play |
+| 15 | Nothing | That the scorer, another member and someone with no account get the same one |
 
 The rules about stored data, in 1, 4 and 7, are also checked on every write. The first sentence of 6
 isn't. It's proved of a new server and of each change, so it doesn't cover lines that were saved
