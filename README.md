@@ -126,34 +126,44 @@ another, as in `{ball@12}` or `{runs:kohli@12}`. Write `{{` and `}}` for braces.
 
 ## What's proved, and what's only tested
 
-The numbers are those of the rules in NOTES.md. The proofs take the server library's word for
-storage and sign-in, trust the machine's clock, and say nothing of a request that panics. They
-measure a score against [src/laws.stet](src/laws.stet), which shares no arithmetic with the code.
+The numbers are those of the rules in [NOTES.md](NOTES.md). An *entry* is a delivery, a correction or
+a missed ball, as the scorer entered it.
 
-| Rule | Proved | Only tested |
+These limits apply throughout:
+
+- **Most of the proofs are about the code behind the routes.** It's only tested that a route gives
+  that code the right match, language, delivery, time and play, that it saves and prints the answer
+  correctly, and that nothing else in a reply gives the play away.
+- **Reading and saving a line is only tested.** That includes finding its references, keeping the
+  milestone that was sent with it, and accepting it if it's valid. Its prose is never checked.
+- The proofs take the server library's word for storage and sign-in, trust the machine's clock, and
+  say nothing of a request that panics.
+
+| Rule | Proved | Also only tested |
 |-|-|-|
-| 1 | An entry has the time at which it was made. An audience is given its match's scorebook up to the first entry that's younger than its delay, and its deliveries are rebuilt from that alone. No route can open the stored play except as the crew or as an audience | That a feed's routes pass the real time and the language that was asked for, and that nothing else in a reply gives the play away |
-| 2 | A wording waits for its own delivery, each that it cites, each named player's first in the innings, and the play and corrections that led up to those when it was written. It waits for nothing else, and is then given to its audience until it's withdrawn or rewritten. While a rewrite is held, they keep the wording that they have. If it airs before they have all the play that its writer had, they've seen each player that it names with `{player:…}` take part in its innings | Finding the references in the text, that a valid line is accepted, that a feed lists every line that's on air, and that the routes pass the right scorebook and the right audience's place in it |
-| 3 | On every scorecard the batters' runs and the extras add up to the total. The total, the wickets and each batter's runs are what the innings' deliveries scored | Which kind of extra gets each run, and the card's overs, balls faced and ways out |
-| 4 | No route changes a stored line's delivery, language or writer, edits or removes an entry, or changes a match's teams. A correction moves no other delivery. An audience is given a line with the delivery that's stored | That a new line or a correction goes on the delivery that was asked for, and that a reply shows it |
-| 5 | Every label is the count of legal balls before it in its innings, in sixes. A reference to a label or a count is filled in with the right one. A line's total, wickets and batter's runs equal those on the scorecard as of that ball, or are 0 if there's no card yet | Names, how a label is printed, joining a line's pieces, and that the routes fill a line in from its reader's play |
-| 6 | Whatever the routes have done, and whatever the delay, no audience is given a wording whose milestone isn't reached on that delivery in the play that they've seen. A review returns a line just when its latest wording has lost its milestone. The wording that's on air then stays until that correction airs, and the line is never shown after it until it's rewritten | That a true milestone is accepted, that a returned line is listed for its writer, and that one that was still held never airs |
-| 7 | Only the scorer changes a match or its scorebook. Only the crew changes lines, and only its writer changes a line's words or milestone. Live play is opened only for the crew | The status codes, and that a route asks about the match in its path |
-| 8 | No route signs anyone up by name and password unless the join code has let that request in. A code lets in exactly its own value | Reading `JOIN_CODE` and the header, that a refusal stores nothing, and that the code stays out of replies, the log and the data |
-| 9 | A line counts as still on air just when its audience is reading a wording that a correction has ended. Any other line that they're reading would have stayed on their feed through all the play that's on its way, with its milestone still true | That the route refuses such a line, asks about the right audience, and obeys `at_once` |
-| 10 | The score of any deliveries has one card for each innings with a delivery that counts, and no others. An innings with no card has no runs or wickets | That the routes give the score of their reader's play |
-| 11 | The play with a missed ball is the play without it, with that ball just before the one named. Labels, counts and cards are measured from that order and those balls, as in 3 and 5, and never from ids or from when a ball was entered | That the route puts the ball before the delivery that was asked for, what it lists as `renumbered`, and the order of a card's batters, the crew's list and a feed |
-| 12 | When a ball is put in, every other delivery keeps its id, its ball and its order, and no id is used twice. The review of the lines that follows leaves each one's delivery and references as they were | That a name is filled in from the right delivery, and that a viewer who's part way through a feed can carry on |
-| 13 | A missed ball is an entry, so 1, 2, 6 and 9 cover it, with earlier and later going by the order of play | That nothing else in a reply gives it away, `next` included |
-| 14 | The slowest audience is given its match's scorebook up to the first entry that some broadcast has yet to show, and a match has such an audience just when it has a language. Any deliveries have a headline just when one of them counts. Each of their cards is paired, in order, with the name of a team that has the batter on that innings' first delivery that counts | That the headline prints those pairs, and how, "all out" included, that the innings' other batters are of that team, and that the route passes the real time and the slowest audience's play |
-| 15 | Nothing | That the scorer, another member and someone with no account get the same one |
+| 1. The score waits for the broadcast | Each entry has the time at which it was made. Viewers get the play up to the first entry that's younger than their delay, and no more. No route can read the stored play except as the crew or as viewers | |
+| 2. So does a line | It waits for its own delivery, each that it cites, and each named player's first in the innings, with the play and corrections that led up to those. It waits for nothing else, and **only for what was recorded when it was written**. So naming a player who has yet to take part holds it for the play so far, and not until they do. While a rewrite is held, viewers keep the old wording, unless a correction takes it down | That a line does go on air once its wait is over, and that a feed lists every line that's on air |
+| 3. The score adds up | On every card, the batters' runs and the extras add up to the total. The total, the wickets and each batter's runs are what the innings' deliveries scored | Which kind of extra gets each run, and a card's overs, balls faced, ways out and order of batters |
+| 4. A line stays on its delivery | No route changes a line's delivery, language or writer, edits or removes an entry, or changes a match's teams. A correction moves no other delivery | |
+| 5. Labels and scores in lines are right | A label counts the legal balls before it in its innings, in sixes. A reference to a label or a count is filled in with the right one. A line's total, wickets and batter's runs match the card as of that ball, or are 0 if there's no card yet | Names, and the `renumbered` list |
+| 6. A false milestone comes back | Whatever the routes have done, and whatever the delay, viewers never get a line whose saved milestone isn't reached on that delivery in the play that they've seen. When a line is checked after a correction, it's returned just when its latest wording has lost its milestone. Viewers keep what they're reading until that correction airs, and then lose the line until it's rewritten | That a correction returns those lines to their writers and no others, and that one that was still held never airs |
+| 7. Each has their own job | Only the scorer changes a match or its score. Only the crew sees live play or changes lines. Only its writer rewords a line, and only they or the scorer can remove it | That the crew is just the scorer and their current commentators, and the status codes |
+| 8. Joining takes the code | No route signs anyone up unless the join code has let that request in. A code lets in exactly its own value | Reading `JOIN_CODE` and the header, that a refusal stores nothing, and that the code stays out of replies, the log and the data |
+| 9. A removal gives no correction away | A line is `still_on_air` just when viewers are reading a wording that a correction on its way will take down. Any other line that they're reading would have stayed up through all the play that's on its way, with its milestone still true | That the route refuses to remove such a line, and obeys `at_once` |
+| 10. No empty cards | There's one card for each innings with a delivery that counts, and no others. An innings with no card has no runs or wickets | |
+| 11. A missed ball counts in its turn | It goes just before the delivery named. Labels, counts and cards follow that order of play, as in 3 and 5, and never the ids | The order of the crew's list of deliveries, and of a feed |
+| 12. It moves nothing else | Every other delivery keeps its id, its details and its order, and no id is used twice. Every line keeps its delivery and its references | That a viewer who's part way through a feed can carry on |
+| 13. It waits for the broadcast | It's an entry, so 1, 2, 6 and 9 cover it | |
+| 14. A headline is the slowest broadcast's | The slowest broadcast's play stops at the first entry that some language has yet to show. That play has a headline just when a delivery in it counts. Each card is paired, in order, with the team of the batter on that innings' first delivery that counts | The printed text, "all out" included, and that the innings' other batters are of that team |
+| 15. Everyone gets the same headline | Nothing | That the scorer, another member and someone with no account get the same one |
 
-The rules about stored data, in 1, 4 and 7, are also checked on every write. The first sentence of 6
-isn't. It's proved of a new server and of each change, so it doesn't cover lines that were saved
-before that proof was written, and nor does what 9 says of a milestone. The quotas are only tested,
-and so is which deliveries are refused. It's proved that parsing a line makes at most 41 pieces and
-no more words than were sent. That the largest correction then fits the server's limits is only
-tested.
+Scores are proved against [src/laws.stet](src/laws.stet), which shares no arithmetic with the code.
+The rules about stored data, in 1, 4 and 7, are also checked on every write. That milestones stay
+true, in 6 and 9, isn't. It's proved of a new server and of each change, so it doesn't cover lines
+saved by a build from before that proof.
+
+The quotas are only tested, and so are which deliveries are refused and that the largest correction
+fits the server's limits.
 
 The tests also do these:
 
@@ -169,4 +179,5 @@ The tests also do these:
 `slow/largest.py tmp/main` fills one match to its quotas on entries, lines and milestones, and is
 the only test of the first two. It does so once with every ball recorded in its turn, and once with
 nearly all of them missed. There, the slowest read took about 0.15 s, the slowest correction or
-missed ball about 1 s, and the server about 350 MB at its peak.
+missed ball about 1 s, and the server about 350 MB at its peak. Most of its lines are short. With all
+100,000 at 4,000 bytes, one match took 1.2 GB of memory and 1.8 GB of disk.
