@@ -42,3 +42,58 @@ NOTES.md or README.md allows each of these, but each could hurt a user. The wors
    airs. A regular viewer could take that silence as a sign that the wicket will be overturned.
 7. **An over that the umpire miscounted can't be recorded.** A seventh legal ball is labelled 1.1, so
    the rest of the innings' labels are one ball ahead of the broadcast's.
+
+## 2027-01-09, at 64ca0bd
+
+**One small bug found,** by looking where the review above didn't. These were tried against the built
+server, apart from the last:
+
+- Corrections and rewrites timed to land just as a line airs, with a viewer polling throughout.
+- A Test's 2,700 balls and 27,000 lines, each with an idempotency key, and then scoring while 16 or
+  400 viewers polled without a pause. No write failed or took over 0.11 s. With 400, the library
+  turned 44% to 68% of the reads away with 503.
+- Data, a key and a feed's cursor from two later builds (a3d74d9 and e243f40), with a rewrite and a
+  correction still on their way. Those builds refuse the upgraded data.
+- SIGTERM while busy, and then retries. A data folder behind a link, and one replaced while in use,
+  which makes writes 503. No ball was lost or scored twice.
+- A key reused for another ball or match, or after logging out. Members' names that differ by case,
+  spacing or accents. The largest squads, named in Hindi. Extras and wickets on balls that aren't
+  legal.
+- On the simulated machine: jumps in the clock, and a correction on a full disk, then a power cut.
+
+### Bug: a line that airs while it's being returned vanishes ahead of the correction
+
+**Input.** English has a 1 s delay. Record Kohli bowled as delivery 1, and write "Out!" on it with
+`{"kind": "wicket", "player": "kohli"}`. Have a viewer poll `GET /matches/:id/feeds/en/lines` without
+a pause. About 2 ms before the wicket is due to air, correct delivery 1 to a dot ball.
+
+**The right answer.** The viewer either never gets "Out!", or keeps it until the correction reaches
+them a second later. NOTES.md allows only those two: "A returned line that was on air stays there
+until the correction reaches its audience. One that was still held never airs". A line that vanishes
+early tells them that the wicket will be overturned.
+
+**What it did.** The viewer got "Out!", and within a few milliseconds an empty feed, while the match
+still stood at "India 0/1 (0.1)". That happened in 6 of 30 tries, sent 0 to 5 ms ahead. The timing has
+to be close, so it will be rare, though less so in a larger match. With 2,700 balls and 1,000 milestone
+lines, a correction to the first ball sent 10 ms ahead did it in 3 of 3 tries. So did one sent 200 ms
+ahead, with 9,900 balls and 4,990 such lines, where the line was up for as long as 44 ms.
+
+**A rewrite does the same.** "A" is on air, and its rewrite "B {ball@2}" is held. Record delivery 3,
+and 1 to 3 ms before delivery 2 airs, rewrite the line to "C {ball@3}". Until C airs, viewers should
+keep whichever wording they have. In 9 of 25 tries they got A, then B, and then A again.
+
+### More gaps for the owner to decide
+
+8. **One ball recorded while the clock is fast freezes the match for every viewer.** Put the clock a
+   day ahead for delivery 2, set it right, and record delivery 3. Ten minutes later the crew has 11/0,
+   and viewers on a 30 s delay have 4/0 and no new lines. A delay of 0, correcting that ball and a
+   restart don't help, and it lasts until that day comes. Smaller jumps show too: 30 s forward aired a
+   wicket 1 s after it fell, and five minutes back took it off the air. README.md says only that the
+   proofs trust the clock. Should the scorer have a way out?
+9. **Correcting who was on strike can garble a line.** Write `{batter} goes to {runs:kohli}` on Kohli's
+   six, and correct the batter to Gill. Viewers read "Gill goes to 0", and the writer isn't told. Each
+   reference is right by itself, and there's none for the runs of whoever is on strike. This is close
+   to gap 3.
+10. **A team's milestone can pass to the other team.** Write "India reach five" with
+    `{"kind": "team_runs", "runs": 5}` on Kohli's six, and correct that delivery to Head's six in
+    innings 2. The line stays on air beside "Australia 6/0 (0.1)", since the milestone names no team.
