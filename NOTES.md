@@ -2,11 +2,7 @@
 
 ## Open questions about the spec
 
-- **Whose score is a headline?** Its route is public and takes no language, and its ticket's cases
-  have no delay. A live headline would break rules 1 and 7, and one from any faster broadcast would
-  break rule 1 for a slower one's viewers. So it follows the broadcast with the longest delay, even
-  for the crew, and a match with no languages has none. One slow language therefore holds the front
-  page back for everyone. If that's too slow, the route would have to take a language.
+None.
 
 ## Rules that must always hold
 
