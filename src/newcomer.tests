@@ -1,0 +1,52 @@
+// Lines that name a player who has yet to take part in the innings.
+import server/scenarios { anonymous, kill, start, wait }
+import ./samples { bowled, faced }
+import ./scenes { cards, comment, feed, hold_rewrite, record, with_crew }
+
+with scenarios
+
+test "a newcomer's name waits for the moment when it was written, across a restart" {
+  with_crew((game, sam, ann) => {
+    began = Clock.now()
+    _ = record(sam, game, faced("kohli", 0))
+    wait(20s)
+    _ = comment(ann, game, "en", 1, `No run for {player:kohli}`)
+    line = "{game}/lines/{comment(ann, game, "en", 1, `In comes {player:gill}`).text_at("id")}"
+    wait(5s)
+    _ = record(sam, game, bowled("kohli"))
+
+    for second in [31s, 49s] {
+      wait(began + second - Clock.now())
+      expect feed(game, "en") == ["0.1 No run for Virat Kohli"]
+      expect ann.get(line).text_at("status") == "held"
+      kill()
+      start([])
+    }
+
+    wait(began + 51s - Clock.now())
+    expect feed(game, "en") == ["0.1 In comes Shubman Gill", "0.1 No run for Virat Kohli"]
+    expect cards(anonymous(), "{game}/feeds/en/score") == ["0/0 (0.1)"]
+    wait(5s)
+    expect cards(anonymous(), "{game}/feeds/en/score") == ["0/1 (0.2)"]
+  })
+}
+
+test "a newcomer's name waits in a rewrite too, and a new delay applies to it at once" {
+  with_crew((game, sam, ann) => {
+    _ = record(sam, game, faced("kohli", 0))
+    line = "{game}/lines/{comment(ann, game, "en", 1, "Quiet").text_at("id")}"
+    wait(5m)
+    hold_rewrite(ann, line, `{player:gill} is padded up`)
+    wait(29s)
+    expect feed(game, "en") == ["0.1 Quiet"]
+    wait(2s)
+    expect feed(game, "en") == ["0.1 Shubman Gill is padded up"]
+
+    wait(9s)
+    expect comment(ann, game, "en", 1, `{runs:gill} so far`).text_at("status") == "held"
+    wait(15s)
+    expect feed(game, "en") == ["0.1 Shubman Gill is padded up"]
+    _ = sam.put("{game}/feeds/en", `{"delay_seconds":10}`)
+    expect feed(game, "en") == ["0.1 0 so far", "0.1 Shubman Gill is padded up"]
+  })
+}
