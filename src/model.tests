@@ -288,7 +288,9 @@ fn Model.accept(self, draft: Draft, about: Int) -> Version {
   if draft.naming is some(player) {
     first =
       play.balls.find_where(it => it.innings == play.ball(about).innings and it.involves(player))
-    reach = max(reach, first.map(at => at + 1) else play.balls.size)
+
+    // A newcomer's name tells of what its writer can see at the ground, recorded or not.
+    reach = max(reach, (first else return Version { draft, last_event_at: @now }) + 1)
   }
 
   events = @history.filter(it => play.turn(it.touched) <= reach)
