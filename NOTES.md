@@ -27,11 +27,11 @@ None.
 14. A headline's totals, wickets and overs are those of the scorecards on the match's slowest
     broadcast, and each stands beside the team that batted.
 15. Everyone who asks at the same moment gets the same headline, signed in or not.
+16. A newcomer's name never reaches me before my broadcast reaches the moment when it was written.
 
 ## Other rules
 
-- A ball happened when the scorer recorded it, so a slow scorer makes commentary late, and never
-  early.
+- A ball happened when the scorer recorded it, so a slow scorer makes the score and its lines late.
 - A correction reaches each audience after that audience's delay, as a delivery does. Until then they
   keep the old labels, score and lines.
 - An over is always six legal balls, so a correction renumbers to the end of the innings, and can
@@ -58,7 +58,8 @@ None.
 - A line about play that has already aired goes out at once.
 - A line that names a player waits for that player's first delivery in its innings, or with an `@`,
   in that delivery's innings. A dead ball with no penalty or wicket doesn't count. If they haven't
-  had one, it waits for all the play that was recorded when it was written.
+  had one, they're a newcomer. It then waits for all the play that was recorded when it was written,
+  and until its language's delay has passed since then. Each rewrite that names one waits afresh.
 - A milestone comes back if a correction moves it to another delivery, as well as if it's gone.
 - A returned line that was on air stays there until the correction reaches its audience. One that
   was still held never airs, even for the stretch in which their score supports it. It stays

@@ -117,6 +117,11 @@ another, as in `{ball@12}` or `{runs:kohli@12}`. Write `{{` and `}}` for braces.
 | `{total}`, `{wickets}` | The innings' runs and wickets |
 | `{runs:kohli}`, `{wickets:starc}` | A batter's runs or a bowler's wickets in the innings |
 
+**A newcomer** is a player who has yet to take part in that innings. A line or rewrite that names one,
+as `{player:gill}` and `{runs:gill}` do, is `held` until its language's delay has passed since it was
+written. A slow scorer's score may still trail it: viewers can read "In comes Gill" before the wicket
+is in their score, though not before their broadcast has shown the moment when that was written.
+
 **A milestone** has to be reached on the line's own delivery. It's one of these:
 
     {"kind": "batter_runs", "player": "kohli", "runs": 50}

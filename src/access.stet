@@ -5,7 +5,7 @@ import settings
 import server/http { Request, SignedIn }
 import server/private_rows { Private, Reader }
 import server/saved_state { Tx }
-import ./broadcast
+import ./broadcast { Progress }
 import ./fixture { Fixture }
 import ./join_code { JoinCode }
 import ./line { Line }
@@ -141,13 +141,19 @@ fn entries_of(state: State, reader: Reader) -> List<Entry> {
 
 // Those who watch one language's broadcast. Their `book` ends where that broadcast has got to, so a
 // route that has only an Audience has nothing to spoil the match with.
-pub check Audience { pub readonly fixture: Fixture, pub readonly book: Scorebook, reader: Reader }
+pub check Audience {
+  pub readonly fixture: Fixture,
+  pub readonly book: Scorebook,
+  pub readonly aired: Progress,
+  reader: Reader,
+}
 
 pub fn audience_for(state: State, match_id: Str, language: Str, now: Moment) -> Audience {
   claim if succeeds {
     state.matches.row(match_id) is some(game)
       and game.fixture.delay_seconds.get(language) is some(delay)
-      and every entry in result.book.entries { broadcast.is_due(entry, delay, now) }
+      and result.aired == Progress { revision: result.book.entries.size, delay, now }
+      and every entry in result.book.entries { broadcast.is_due(entry.at, delay, now) }
   }
 
   // It's the start of that match's own scorebook, and stops only at an entry that isn't due.
@@ -159,7 +165,7 @@ pub fn audience_for(state: State, match_id: Str, language: Str, now: Moment) -> 
         and state.matches.row(match_id)?.fixture.delay_seconds.get(language) is some(delay) {
       aired = result.book.entries.size
       result.book.entries.is_prefix_of(entries)
-        and (aired == entries.size or not broadcast.is_due(entries[aired], delay, now))
+        and (aired == entries.size or not broadcast.is_due(entries[aired].at, delay, now))
     }
   }
 
@@ -167,8 +173,9 @@ pub fn audience_for(state: State, match_id: Str, language: Str, now: Moment) -> 
   delay = error.found(fixture.delay_seconds.get(language))
   reader = private_rows.read_as(match_id)
   var entries = entries_of(state, reader)
-  entries.truncate(broadcast.aired_revision(entries, delay, now))
-  Audience { fixture, book: Scorebook(entries), reader }
+  aired = Progress { revision: broadcast.aired_revision(entries, delay, now), delay, now }
+  entries.truncate(aired.revision)
+  Audience { fixture, book: Scorebook(entries), aired, reader }
 }
 
 // For a reply that goes to the viewers of every language. Returns none if the match has no
@@ -182,7 +189,7 @@ pub fn slowest_audience(state: State, match_id: Str, now: Moment) -> Audience? {
   // Nobody is ahead of their own broadcast, whichever it is.
   claim if succeeds and result is some(audience) and state.matches.row(match_id) is some(game) {
     every _, delay in game.fixture.delay_seconds {
-      every entry in audience.book.entries { broadcast.is_due(entry, delay, now) }
+      every entry in audience.book.entries { broadcast.is_due(entry.at, delay, now) }
     }
   }
 
@@ -195,7 +202,7 @@ pub fn slowest_audience(state: State, match_id: Str, now: Moment) -> Audience? {
       aired = audience.book.entries.size
       audience.book.entries.is_prefix_of(entries)
         and (aired == entries.size or any _, delay in game.fixture.delay_seconds {
-          not broadcast.is_due(entries[aired], delay, now)
+          not broadcast.is_due(entries[aired].at, delay, now)
         })
     }
   }
@@ -209,8 +216,9 @@ pub data AiredLine { delivery: DeliveryId, wording: Wording }
 
 // This mustn't call `Wording.is_shown_at`, or one slip there would change the code and its claims.
 spec fn Audience.is_due(self, wording: Wording) -> Bool {
-  wording.airs_from <= @book.entries.size
-    and not (wording.airs_until is some(end) and end <= @book.entries.size)
+  wording.airs_from <= @aired.revision
+    and not (wording.written_at is some(at) and not broadcast.is_due(at, @aired.delay, @aired.now))
+    and not (wording.airs_until is some(end) and end <= @aired.revision)
 }
 
 // Returns none if the line isn't on air.
@@ -231,7 +239,7 @@ pub fn Audience.open(self, stored: Private<Line>) -> AiredLine? {
   }
 
   line = stored.read(@reader) else panic("a line belongs to the match in its key")
-  AiredLine { delivery: line.delivery, wording: try line.shown_at(@book.revision()) }
+  AiredLine { delivery: line.delivery, wording: try line.shown_at(@aired) }
 }
 
 // The harm that returning a line is there to prevent, from a viewer's side. In any state that the

@@ -5,7 +5,7 @@ import server/http { Created, Reply, Request, Response, SignedIn }
 import server/private_rows { Private }
 import server/verbs { Verbs }
 import ./access { Crew }
-import ./broadcast
+import ./broadcast { Progress }
 import ./fixture { Language }
 import ./line { Line, Return, needs_no_review }
 import ./milestone { Milestone }
@@ -49,14 +49,17 @@ data LineView is Json {
 data LinesView is Json { lines: List<LineView>, next: Text? }
 
 // What the crew's view of any line is made from.
-type Desk { play: Play, aired: Map<Language, Int> }
+type Desk { play: Play, aired: Map<Language, Progress> }
 
 fn Desk.new(crew: Crew, book: Scorebook, now: Moment) -> Desk {
-  Desk { play: Play(crew.fixture, book), aired: broadcast.aired_revisions(crew.fixture, book, now) }
+  Desk {
+    play: Play(crew.fixture, book),
+    aired: broadcast.progress_of_each(crew.fixture, book.entries, now),
+  }
 }
 
-// The revision that the line's audience has reached.
-fn Desk.aired_for(self, line: Line) -> Int {
+// How far the line's audience has got.
+fn Desk.aired_for(self, line: Line) -> Progress {
   @aired.get(line.language) else panic("a language is never removed")
 }
 
@@ -106,7 +109,7 @@ fn create(caller: SignedIn<Text>, request: Request, id: Str, new: NewLine) -> Re
       writer: tx.user_id,
       language: new.language,
       delivery: new.delivery,
-      wording: draft(crew, book, new.delivery, new.text, new.milestone),
+      wording: draft(crew, book, new.delivery, new.text, tx.now, new.milestone),
     }
 
     line_id = tx.new_id()
@@ -130,7 +133,10 @@ fn rewrite(
     var line = crew.line_to_rewrite(state, line_id)
     book = crew.scorebook(state)
     desk = Desk(crew, book, tx.now)
-    line.rewrite(draft(crew, book, line.delivery, new.text, new.milestone), desk.aired_for(line))
+    line.rewrite(
+      draft(crew, book, line.delivery, new.text, tx.now, new.milestone),
+      desk.aired_for(line),
+    )
     save(edit state, id, book, line_id, line)
     http.json_of(200, desk.view(line_id, line))
   })
@@ -153,7 +159,7 @@ fn remove(
     line = access.writer_for(state, tx, id).line_to_remove(state, line_id)
     if removal.read().at_once == "false" {
       audience = access.audience_for(state, id, line.language, tx.now)
-      if line.is_coming_down(audience.book.revision()) {
+      if line.is_coming_down(audience.aired) {
         fail error.conflict(
           "its audience has yet to see the correction, so wait or send at_once=true",
           code: "still_on_air",
@@ -184,11 +190,12 @@ fn draft(
   book: Scorebook,
   delivery: DeliveryId,
   text: Source,
+  now: Moment,
   milestone: Milestone?,
 ) -> Wording {
   claim if succeeds { result.is_borne_out(book.entries, delivery) }
 
-  wording.draft(crew.fixture, book, delivery, text, milestone) catch refusal {
+  wording.draft(crew.fixture, book, delivery, text, now, milestone) catch refusal {
     fail match refusal {
       :malformed(reason) => error.new(422, "{reason}", code: "malformed_reference")
       :unknown_player =>

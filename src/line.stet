@@ -1,5 +1,6 @@
 // One line of commentary.
 import json { Json }
+import ./broadcast { Progress }
 import ./fixture { Language }
 import ./scorebook { DeliveryId, Entry, Scorebook, is_after }
 import ./wording { Wording, outlasts_later_entry }
@@ -19,21 +20,22 @@ pub data Line {
   returned: Return? = none,
 }
 
-// Returns what the line says to an audience whose broadcast has reached `revision`, if anything.
-pub fn Line.shown_at(self, revision: Int) -> Wording? {
-  if @wording.is_shown_at(revision) { return @wording }
-  if @previous is some(previous) and previous.is_shown_at(revision) { previous } else { none }
+// Returns what the line says to an audience whose broadcast has reached `aired`, if anything.
+pub fn Line.shown_at(self, aired: Progress) -> Wording? {
+  if @wording.is_shown_at(aired) { return @wording }
+  if @previous is some(previous) and previous.is_shown_at(aired) { previous } else { none }
 }
 
 // Whether an audience that has reached `aired` is reading a wording that a correction on its way to
 // them has ended. If the line vanished now, they could guess what that correction says.
-pub fn Line.is_coming_down(self, aired: Int) -> Bool {
-  claim result == (@shown_at(aired) is some(seen) and seen.airs_until is some(end) and aired < end)
+pub fn Line.is_coming_down(self, aired: Progress) -> Bool {
+  claim result
+    == (@shown_at(aired) is some(seen) and seen.airs_until is some(end) and aired.revision < end)
 
   // Otherwise, nothing that's on its way to them would have taken the line off their feed.
-  claim every revision: Int {
-    if not result and @shown_at(aired) is not none and revision >= aired {
-      @shown_at(revision) is not none
+  claim every later: Progress {
+    if not result and @shown_at(aired) is not none and later.covers(aired) {
+      @shown_at(later) is not none
     }
   }
 
@@ -41,7 +43,7 @@ pub fn Line.is_coming_down(self, aired: Int) -> Bool {
   claim every entries: List<Entry> {
     if not result and @is_borne_out(entries) and @shown_at(aired)?.milestone is some(claimed) {
       every revision in 0..=entries.size {
-        revision < aired or claimed.holds_in(entries[..revision], @delivery)
+        revision < aired.revision or claimed.holds_in(entries[..revision], @delivery)
       }
     }
   }
@@ -63,19 +65,22 @@ pub spec fn Line.is_borne_out(self, entries: [Entry]) -> Bool {
     and if @previous is some(previous) { previous.is_borne_out(entries, @delivery) } else { true }
 }
 
-// `aired` is the revision that its audience has reached.
-pub fn Line.rewrite(edit self, take wording: Wording, aired: Int) {
+// `aired` is how far its audience has got.
+pub fn Line.rewrite(edit self, take wording: Wording, aired: Progress) {
   claim identical(@wording, old wording) and @returned is none
 
   // Until the new wording airs, the audience can't tell that anything has happened.
-  claim if aired < (old wording).airs_from {
+  claim if not (old wording).is_due_at(aired) {
     @shown_at(aired)?.parts == (old self).shown_at(aired)?.parts
   }
 
   // What they're reading stays up for all of that time, unless a correction has already ended it.
-  claim every revision in aired..(old wording).airs_from {
-    if (old self).shown_at(aired) is some(seen) and seen.is_shown_at(revision) {
-      @shown_at(revision)?.parts == seen.parts
+  claim every later: Progress {
+    if later.covers(aired)
+        and not (old wording).is_due_at(later)
+        and (old self).shown_at(aired) is some(seen)
+        and seen.is_shown_at(later) {
+      @shown_at(later)?.parts == seen.parts
     }
   }
 
@@ -85,7 +90,7 @@ pub fn Line.rewrite(edit self, take wording: Wording, aired: Int) {
     }
   }
 
-  @previous = if aired < wording.airs_from { @shown_at(aired) } else { none }
+  @previous = if wording.is_due_at(aired) { none } else { @shown_at(aired) }
   @wording = wording
   @returned = none
 }
@@ -94,8 +99,8 @@ pub type Verdict = stands | previous_withdrawn | returned
 
 // Returns the line to its writer if the book, which ends with a correction, no longer supports its
 // milestone. If it's only the previous wording's milestone that's gone, that alone comes down.
-// `aired` is the revision that its audience has reached.
-pub fn Line.review(edit self, book: Scorebook, correction: Entry, aired: Int) -> Verdict {
+// `aired` is how far its audience has got.
+pub fn Line.review(edit self, book: Scorebook, correction: Entry, aired: Progress) -> Verdict {
   require book.has(@delivery)
 
   spec is_lost = (old @wording).is_refuted_by(book, old @delivery)
@@ -106,8 +111,8 @@ pub fn Line.review(edit self, book: Scorebook, correction: Entry, aired: Int) ->
   claim if result is :stands { identical(self, old self) }
 
   // No audience that has seen the correction reads a line that it sent back.
-  claim every revision: Int {
-    if revision >= book.entries.size and is_lost { @shown_at(revision) is none }
+  claim every later: Progress {
+    if later.revision >= book.entries.size and is_lost { @shown_at(later) is none }
   }
 
   // Nor, at any revision, a milestone that their score doesn't have.
@@ -118,13 +123,16 @@ pub fn Line.review(edit self, book: Scorebook, correction: Entry, aired: Int) ->
 
   // A line that vanished early would tell them that the correction is coming. So until then they
   // keep the wording that they have, even if a rewrite would have replaced it.
-  claim if aired < book.entries.size {
+  claim if aired.revision < book.entries.size {
     @shown_at(aired)?.parts == (old self).shown_at(aired)?.parts
   }
 
-  claim every revision in aired..book.entries.size {
-    if is_lost and (old self).shown_at(aired) is some(seen) and seen.is_shown_at(revision) {
-      @shown_at(revision)?.parts == seen.parts
+  claim every later: Progress {
+    if is_lost
+        and aired.revision <= later.revision < book.entries.size
+        and (old self).shown_at(aired) is some(seen)
+        and seen.is_shown_at(later) {
+      @shown_at(later)?.parts == seen.parts
     }
   }
 

@@ -167,6 +167,14 @@ test "viewers can't tell that a rewrite is waiting for them" {
   })
 }
 
+test "viewers can't tell that a newcomer's name is waiting for them" {
+  set_time_limit(5m)
+  hides_from_viewers((scorer, game, line) => {
+    hold_rewrite(scorer, line, `In comes {player:pant}`)
+    comment(scorer, game, "hi", 1, `In comes {player:pant}`)
+  })
+}
+
 test "viewers can't tell that a milestone has been returned" {
   set_time_limit(5m)
   hides_from_viewers((scorer, game, _) => {

@@ -1,7 +1,7 @@
 // Lines that name a player who has yet to take part in the innings.
-import server/scenarios { anonymous, kill, start, wait }
+import server/scenarios { anonymous, consistently, kill, start, wait }
 import ./samples { bowled, faced }
-import ./scenes { cards, comment, feed, hold_rewrite, record, with_crew }
+import ./scenes { cards, celebrate, comment, correct, feed, hold_rewrite, record, with_crew }
 
 with scenarios
 
@@ -48,5 +48,16 @@ test "a newcomer's name waits in a rewrite too, and a new delay applies to it at
     expect feed(game, "en") == ["0.1 Shubman Gill is padded up"]
     _ = sam.put("{game}/feeds/en", `{"delay_seconds":10}`)
     expect feed(game, "en") == ["0.1 0 so far", "0.1 Shubman Gill is padded up"]
+  })
+}
+
+test "a newcomer's name that comes back while it waits for the clock never airs" {
+  with_crew((game, sam, ann) => {
+    _ = record(sam, game, faced("kohli", 4))
+    wait(5m)
+    _ = celebrate(ann, game, 1, `Four up, says {player:gill}`, `{"kind":"team_runs","runs":4}`)
+    wait(20s)
+    expect correct(sam, game, 1, faced("kohli", 1)).int_at("returned_lines.size") == 1
+    expect consistently(40s, () => feed(game, "en").is_empty())
   })
 }

@@ -1,6 +1,7 @@
 // These tests break each rule in `State.rules` on purpose. The routes never do, so nothing else
 // would notice if a rule were weakened or removed.
 import ./ball { Runs }
+import ./broadcast { Progress }
 import ./samples
 import ./wording
 
@@ -28,7 +29,7 @@ fn anns_line(text: wording.Source = "Four!") -> Line {
     writer: "ann",
     language: "en",
     delivery: 1,
-    wording: wording.draft(samples.final(), book, 1, text),
+    wording: wording.draft(samples.final(), book, 1, text, samples.second(1)),
   }
 }
 
@@ -99,7 +100,7 @@ test "only its writer words a line, though the scorer may remove it" {
   }
 
   var withdrawn = anns_line()
-  withdrawn.wording.withdraw(2, 1)
+  withdrawn.wording.withdraw(2, Progress { revision: 1, delay: 0, now: samples.second(1) })
   expect may_save("sam", "a", withdrawn) and not may_save("cy", "a", withdrawn)
 
   expect not is_allowed("cy", state => state.lines.remove(("m", "a")))

@@ -87,6 +87,11 @@ pub fn Part.named_player(self) -> PlayerId? {
   }
 }
 
+// The delivery that the part is filled in from.
+pub fn Part.cited(self) -> DeliveryId? {
+  if self is :fact(_, delivery) { delivery } else { none }
+}
+
 // The play that references are filled in from.
 pub type Play { fixture: read Fixture, book: read Scorebook, labels: List<Label> }
   claim @labels == overs.labels(@book.balls)

@@ -1,6 +1,6 @@
 // What a line says, and which revisions of the scorebook it may be shown with.
 import server/store
-import ./broadcast
+import ./broadcast { Progress }
 import ./fixture { DelaySeconds, Fixture }
 import ./laws
 import ./milestone { Milestone }
@@ -21,12 +21,15 @@ pub type Source = Text
 
 // An audience gets it once their broadcast has reached revision `airs_from`, and until it reaches
 // `airs_until`. Those are revisions and not times, so that they stay right if its delay changes.
+// One that names a newcomer also waits for `written_at`, since its writer may be ahead of the
+// scorer.
 pub type Wording {
   pub readonly source: Source,
   pub readonly parts: List<Part>,
   pub readonly milestone: Milestone?,
   pub readonly airs_from: Int,
   pub readonly airs_until: Int? = none,
+  pub readonly written_at: Moment? = none,
 }
 
 pub Wording is store.Row
@@ -39,6 +42,7 @@ pub fn draft(
   book: Scorebook,
   delivery: DeliveryId,
   source: Source,
+  now: Moment,
   milestone: Milestone? = none,
 ) -> Wording {
   // It waits for its own delivery and each that it cites, with all the corrections that its writer
@@ -86,6 +90,15 @@ pub fn draft(
     }
   }
 
+  // Only a newcomer's name waits for the clock, and it waits for all the play so far as well.
+  claim if succeeds {
+    if any part in result.parts { is_newcomer(part, delivery, book) } {
+      result.written_at == now and result.airs_from == book.entries.size
+    } else {
+      result.written_at is none
+    }
+  }
+
   claim if succeeds and milestone is some(claimed) { claimed.holds_in(book.entries, delivery) }
   claim if succeeds { result.is_borne_out(book.entries, delivery) }
 
@@ -116,7 +129,8 @@ pub fn draft(
     stays_settled(book.entries, revision, reach)
   }
 
-  Wording { source, parts, milestone, airs_from }
+  has_newcomer = parts.any(part => names_newcomer(part, delivery, book))
+  Wording { source, parts, milestone, airs_from, written_at: if has_newcomer { now } else { none } }
 }
 
 // Whether a line about `own` would give something away to a viewer who hadn't seen the delivery at
@@ -144,6 +158,28 @@ spec fn is_unseen_before(player: Str, about: Int, book: Scorebook, place: Int) -
   }
 }
 
+// Whether the part names a player who has yet to take part in the innings that it's about.
+spec fn is_newcomer(part: Part, own: Int, book: Scorebook) -> Bool {
+  match part {
+    :player(id) => is_absent(id, own, book)
+    :fact(:count(:runs_of(id) | :wickets_of(id)), cited) => is_absent(id, cited, book)
+    :fact(_, _) | :words(_) => false
+  }
+}
+
+spec fn is_absent(player: Str, about: Int, book: Scorebook) -> Bool {
+  every ball in book.balls {
+    ball.innings != book.balls.get(place_in(book.entries, about) - 1)?.innings
+      or not laws.takes_part(player, ball)
+  }
+}
+
+fn names_newcomer(part: Part, delivery: DeliveryId, book: Scorebook) -> Bool {
+  claim result == is_newcomer(part, delivery, book)
+
+  part.named_player() is some(id) and first_ball_of(id, part.cited() else delivery, book) is none
+}
+
 fn last_place_needed(book: Scorebook, delivery: DeliveryId, parts: [Part]) -> Place {
   claim place_in(book.entries, delivery) <= result <= book.balls.size
   claim every part in parts {
@@ -154,7 +190,7 @@ fn last_place_needed(book: Scorebook, delivery: DeliveryId, parts: [Part]) -> Pl
 
   var reach = book.place_of(delivery)
   for part in parts {
-    about = if part is :fact(_, cited) { cited } else { delivery }
+    about = part.cited() else delivery
     reach = max(reach, book.place_of(about))
     if part.named_player() is some(id) { reach = max(reach, entrance_of(id, about, book)) }
   }
@@ -169,13 +205,21 @@ fn entrance_of(player: Str, about: DeliveryId, book: Scorebook) -> Place {
     (place <= result) == is_unseen_before(player, about, book, place)
   }
 
-  innings = book.ball(about).innings
-  first = book.balls.find_where(ball => ball.innings == innings and ball.involves(player))
-  first.map(at => at + 1) else book.balls.size
+  first_ball_of(player, about, book).map(at => at + 1) else book.balls.size
 }
 
-pub fn Wording.is_shown_at(self, revision: Int) -> Bool {
-  @airs_from <= revision and not (@airs_until is some(end) and end <= revision)
+fn first_ball_of(player: Str, about: DeliveryId, book: Scorebook) -> Size? {
+  innings = book.ball(about).innings
+  book.balls.find_where(ball => ball.innings == innings and ball.involves(player))
+}
+
+// Whether its wait is over.
+pub fn Wording.is_due_at(self, aired: Progress) -> Bool {
+  @airs_from <= aired.revision and not (@written_at is some(at) and not aired.has_reached(at))
+}
+
+pub fn Wording.is_shown_at(self, aired: Progress) -> Bool {
+  @is_due_at(aired) and not (@airs_until is some(end) and end <= aired.revision)
 }
 
 pub fn Wording.has_words_of(self, other: Wording) -> Bool {
@@ -188,7 +232,7 @@ pub spec fn Wording.is_borne_out(self, entries: [Entry], delivery: Int) -> Bool 
   @airs_from <= entries.size
     and (@airs_until else 0) <= entries.size
     and every revision in 0..=entries.size {
-      if @is_shown_at(revision) and @milestone is some(claimed) {
+      if @airs_from <= revision < (@airs_until else revision + 1) and @milestone is some(claimed) {
         claimed.holds_in(entries[..revision], delivery)
       }
     }
@@ -212,8 +256,8 @@ pub fn Wording.is_refuted_by(self, book: Scorebook, delivery: DeliveryId) -> Boo
 
 // Takes it off the air from that revision on, unless it already ends sooner. If its audience, who
 // have reached `aired`, are still waiting for it, then it never airs.
-pub fn Wording.withdraw(edit self, revision: Int, aired: Int) {
-  end = if @airs_from <= aired { revision } else { min(revision, @airs_from) }
+pub fn Wording.withdraw(edit self, revision: Int, aired: Progress) {
+  end = if @is_due_at(aired) { revision } else { min(revision, @airs_from) }
   @airs_until = min(end, @airs_until else end)
 }
 
@@ -239,6 +283,7 @@ pub proof fn never_spoils(
   book: Scorebook,
   delivery: DeliveryId,
   source: Source,
+  written_at: Moment,
   milestone: Milestone?,
   later: Scorebook,
   delay: DelaySeconds,
@@ -246,14 +291,30 @@ pub proof fn never_spoils(
 ) {
   require book.entries.size <= later.entries.size
     and later.entries[..book.entries.size] == book.entries
-  claim if (some(draft(fixture, book, delivery, source, milestone)) catch _ { none })
-        is some(written)
-      and written.is_shown_at(broadcast.aired_revision(later.entries, delay, now)) {
+
+  spec drafted = some(draft(fixture, book, delivery, source, written_at, milestone)) catch _ {
+    none
+  }
+
+  spec aired = Progress {
+    revision: broadcast.aired_revision(later.entries, delay, now),
+    delay,
+    now,
+  }
+
+  claim if drafted is some(written) and written.is_shown_at(aired) {
     every entry in book.entries {
       if entry.delivery == delivery
           or any part in written.parts { part is :fact(_, cited) and cited == entry.delivery } {
-        broadcast.is_due(entry, delay, now)
+        broadcast.is_due(entry.at, delay, now)
       }
     }
+  }
+
+  // Nor can they read a newcomer's name before they've seen the moment when it was written.
+  claim if drafted is some(written)
+      and written.is_shown_at(aired)
+      and any part in written.parts { is_newcomer(part, delivery, book) } {
+    broadcast.is_due(written_at, delay, now)
   }
 }

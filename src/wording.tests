@@ -7,7 +7,7 @@ fn four_balls() -> Scorebook {
 }
 
 fn airs_from(book: Scorebook, delivery: DeliveryId, source: Source) -> Int {
-  draft(samples.final(), book, delivery, source).airs_from
+  draft(samples.final(), book, delivery, source, second(10)).airs_from
 }
 
 test "a line waits for its own delivery and those that it cites, and no longer" {
@@ -31,6 +31,18 @@ test "a player's runs wait for their first delivery in the innings that's quoted
   expect airs_from(book, 2, `He had {runs:gill@1}`) == 2
   expect airs_from(book, 1, `He'll have {runs:gill@2}`) == 4
   expect airs_from(book, 1, `{runs:gill@6}`) fails :unrecorded_delivery
+}
+
+test "only a player who has yet to take part in that innings makes a line wait for the clock" {
+  book =
+    book_of([faced("gill", 4), faced("pant", 0, :dead), Ball { ..faced("kohli", 1), innings: 3 }])
+  for source in [`{player:kohli}`, `{player:pant}`, `{wickets:lyon}`, `{runs:gill@3}`] {
+    expect draft(samples.final(), book, 1, source, second(10)).written_at == second(10)
+  }
+
+  for source in ["Kohli", `{player:gill}`, `{wickets:starc}`, `{runs:kohli@3}`, `{batter@3}`] {
+    expect draft(samples.final(), book, 1, source, second(10)).written_at is none
+  }
 }
 
 test "a line waits for a correction of its own ball or an earlier one" {
