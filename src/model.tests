@@ -28,7 +28,7 @@ fn Play.innings_to(self, id: Int) -> List<Played> { plain_cricket.innings_to(@ba
 fn Play.feats_on(self, id: Int) -> List<Feat> { feats_on(@balls, @turn(id)) }
 
 // All the play, just after the scorer recorded, put in or corrected delivery `touched`.
-data Snapshot { at: Int, touched: Int, play: Play }
+data Snapshot { at: Int, touched: Int, play: Play, is_voided: Bool }
 
 // What a commentator sends. Its text quotes the score, another delivery and perhaps a player. It
 // ends with the time, so that no two are alike.
@@ -144,6 +144,14 @@ fn Model.feed(self, language: Language) -> List<Text> {
 
     // Whatever the model makes of NOTES.md, nobody reads a milestone that their score doesn't have.
     expect version.draft.is_true_of(play, comment.about)
+
+    // Nor words from before they saw that ball struck out, or given to the other team.
+    expect not @history.any(it => {
+      it.is_voided
+        and it.touched == comment.about
+        and version.draft.sent_at < it.at <= @seen(language)
+    })
+
     lines.push(version.draft.filled_in(play, comment.about, language))
   }
 
@@ -242,7 +250,12 @@ fn Model.put_before(edit self, next: Int, played: Played) {
 fn Model.enter(edit self, touched: Int, play: Play, reply: Reply, status: Int) -> Bool {
   is_possible = not plain_cricket.has_player_out_twice(play.balls)
   expect reply.status() == if is_possible { status } else { 422 }
-  if is_possible and play != @play() { @history.push(Snapshot { at: @now, touched, play }) }
+  was = @play()
+  if is_possible and play != was {
+    is_voided = was.ids.has(touched) and was.ball(touched).is_voided_by(play.ball(touched))
+    @history.push(Snapshot { at: @now, touched, play, is_voided })
+  }
+
   is_possible
 }
 
@@ -266,7 +279,9 @@ fn Model.review_lines(edit self) -> List<Text> {
   for at in 0..@comments.size {
     var comment = @comments[at]
     (about, seen) = (comment.about, @seen(comment.language))
+    has_lost_ball = @history.any(it => it.at == @now and it.is_voided and it.touched == about)
     is_returned = comment.latest.has_just_lost_feat(play, about)
+      or (has_lost_ball and not comment.is_returned())
     if is_returned {
       comment.latest.withdraw(@now, seen)
       returned.push(comment.id)

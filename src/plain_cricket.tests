@@ -59,6 +59,12 @@ pub fn Played.involves(self, player: Player) -> Bool {
   not @is_struck_out() and (@batter == player or @bowler == player or @wicket?.player == player)
 }
 
+// Whether a correction from this ball to that one strikes it out, or gives it to the other team.
+pub fn Played.is_voided_by(self, corrected: Played) -> Bool {
+  (corrected.is_struck_out() and not @is_struck_out())
+    or corrected.batter.is_indian != @batter.is_indian
+}
+
 pub fn has_player_out_twice(play: [Played]) -> Bool {
   outs = play.filter_map(it => it.wicket.map(out => (it.innings, out.player.name)))
   Set.of(outs).size < outs.size
