@@ -28,6 +28,8 @@ None.
     broadcast, and each stands beside the team that batted.
 15. Everyone who asks at the same moment gets the same headline, signed in or not.
 16. A newcomer's name never reaches me before my broadcast reaches the moment when it was written.
+17. Once I see a ball struck out or given to the other team, I read no wording that was on it
+    beforehand.
 
 ## Other rules
 
@@ -61,6 +63,10 @@ None.
   had one, they're a newcomer. It then waits for all the play that was recorded when it was written,
   and until its language's delay has passed since then. Each rewrite that names one waits afresh.
 - A milestone comes back if a correction moves it to another delivery, as well as if it's gone.
+- A correction that makes a delivery stop counting, or changes its batter to one of the other team,
+  returns every line on it. That includes a change of team on a ball that doesn't count. A line that's
+  already returned stays as it is, and isn't listed again. Corrections that were stored before this
+  rule return nothing more.
 - A returned line that was on air stays there until the correction reaches its audience. One that
   was still held never airs, even for the stretch in which their score supports it. It stays
   returned until it's rewritten, even if the correction is undone.
@@ -87,8 +93,10 @@ None.
 - A match's title and teams can't change. Matches, languages and accounts can't be deleted.
 - A scorer may have 10,000 matches. A match may have 30 players a side, 32 languages, 100
   commentators, 10,000 deliveries and corrections together, and 100,000 lines, of which 5,000 may
-  rest on milestones. A line may have 4,000 bytes and 20 references. A delivery may have 20 runs and
+  rest on milestones. A delivery may have 5,000 lines, in all languages together, and returned ones
+  count. A line may have 4,000 bytes and 20 references. A delivery may have 20 runs and
   20 in penalties, and a delay may be a week.
-- No lines within those quotas can get a correction refused.
-- An old wording that was kept up for a held rewrite still counts toward the 5,000, even once the
-  rewrite has aired. That ends when a correction takes it down, or a later rewrite displaces it.
+- No lines within those quotas can get a correction refused. A stored delivery that already has more
+  than 5,000 keeps them, and takes no new ones.
+- An old wording that was kept up for a held rewrite still counts toward the 5,000 milestones, even
+  once the rewrite has aired. That ends when a correction takes it down, or a later rewrite displaces it.

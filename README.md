@@ -5,8 +5,8 @@ An HTTP service that releases cricket commentary in step with each language's de
 A scorer records deliveries, and commentators write lines that refer to players, totals and balls.
 Each audience gets the score, and each line, only once its own broadcast has shown the play. When
 the scorer corrects a delivery or puts in one that they missed, the balls are renumbered, the lines
-are repaired, and any milestone that no longer stands goes back to its writer. [NOTES.md](NOTES.md)
-has the finer rules.
+are repaired, and any milestone that no longer stands goes back to its writer. So does every line on
+a ball that's struck out or given to the other team. [NOTES.md](NOTES.md) has the finer rules.
 
 ## Running it
 

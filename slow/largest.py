@@ -12,8 +12,8 @@ import sys
 import tempfile
 import time
 
-ENTRIES, LINES, MILESTONES, LANGUAGES, SQUAD = 10_000, 100_000, 5_000, 32, 30
-HOLD_SECONDS = 60  # Long enough to rewrite every milestone line.
+ENTRIES, LINES, MILESTONES, ON_DELIVERY, LANGUAGES, SQUAD = 10_000, 100_000, 5_000, 5_000, 32, 30
+HOLD_SECONDS = 90  # Long enough to rewrite every line that a correction returns.
 program, port = os.path.abspath(sys.argv[1]), int(sys.argv[2]) if len(sys.argv) > 2 else 8391
 
 
@@ -63,19 +63,25 @@ def fill(server, has_missed_balls):
 
     batter, last = player("a", SQUAD - 1), ENTRIES - 2
     ball = {"innings": 1, "batter": batter, "bowler": player("b", SQUAD - 1), "runs": 1}
-    server.call("POST", f"{game}/deliveries", ball, 201)
-    for n in range(LINES - MILESTONES - 100):
-        line = {"language": languages[n % LANGUAGES], "delivery": 1, "text": "{batter} takes a single"}
+    opening = LINES // ON_DELIVERY  # These deliveries hold the short lines, from the second on.
+    for _ in range(opening):
+        server.call("POST", f"{game}/deliveries", ball, 201)
+    for n in range(LINES - MILESTONES - ON_DELIVERY - 100):
+        line = {"language": languages[n % LANGUAGES], "delivery": 2 + n // ON_DELIVERY, "text": "{batter} takes a single"}
         server.call("POST", f"{game}/lines", line, 201)
-    for _ in range(last - 3):
+    for _ in range(last - opening - 2):
         server.call("POST", f"{game}/deliveries" + ("/1/before" if has_missed_balls else ""), ball, 201)
     server.call("POST", f"{game}/deliveries", ball, 201)
 
-    # Each milestone line is rewritten while the last ball is held, so it has two wordings to check
-    # and to save.
+    # Each milestone line, and each on the first delivery, is rewritten while the last ball is held.
+    # So it has two wordings to check and to save.
     milestone = {"kind": "batter_runs", "player": batter, "runs": last - 1}
     line = {"language": "l1", "delivery": last - 1, "text": longest_text(batter, last - 1), "milestone": milestone}
     celebrations = [server.call("POST", f"{game}/lines", line, 201)["id"] for _ in range(MILESTONES)]
+    first_run = {**milestone, "runs": last - opening - 1 if has_missed_balls else 1}
+    assert server.call("POST", f"{game}/lines", {**line, "delivery": 1, "milestone": first_run}, 409)["error"] == "quota"
+    line = {"language": "l1", "delivery": 1, "text": longest_text(batter, 1)}
+    reports = [server.call("POST", f"{game}/lines", line, 201)["id"] for _ in range(ON_DELIVERY)]
     server.call("POST", f"{game}/lines", line, 409)
     time.sleep(HOLD_SECONDS)
     server.call("PUT", f"{game}/feeds/l1", {"delay_seconds": HOLD_SECONDS})
@@ -83,6 +89,8 @@ def fill(server, has_missed_balls):
     rewrite = {"text": longest_text(batter, last), "milestone": milestone}
     for line_id in celebrations:
         assert server.call("PUT", f"{game}/lines/{line_id}", rewrite)["status"] == "held"
+    for line_id in reports:
+        assert server.call("PUT", f"{game}/lines/{line_id}", {"text": rewrite["text"]})["status"] == "held"
     server.call("PUT", f"{game}/feeds/l1", {"delay_seconds": 0})
 
     line = {"language": "l0", "delivery": last, "text": longest_text(batter, last)}
@@ -93,7 +101,7 @@ def fill(server, has_missed_balls):
     server.timed("rewrite it", "PUT", f"{game}/lines/{line_id}", {"text": line["text"]})
 
     if has_missed_balls:
-        first = f"{game}/deliveries/2/before"
+        first = f"{game}/deliveries/{opening + 1}/before"
         corrected = server.timed("put a ball in first, and return no line", "POST", first, {**ball, "runs": 0}, status=201)
         assert not corrected["returned_lines"]
         corrected = server.timed("put in another, and return every milestone", "POST", first, ball, status=201)
@@ -101,16 +109,16 @@ def fill(server, has_missed_balls):
     else:
         corrected = server.timed("correct the first ball, and return no line", "PUT", f"{game}/deliveries/1", {**ball, "bowler": player("b", 0)})
         assert not corrected["returned_lines"]
-        corrected = server.timed("correct it, and return every milestone", "PUT", f"{game}/deliveries/1", {**ball, "kind": "wide"})
-        assert (len(corrected["renumbered"]), len(corrected["returned_lines"])) == (last - 1, MILESTONES)
+        corrected = server.timed("strike it out, and return its lines and every milestone", "PUT", f"{game}/deliveries/1", {**ball, "kind": "dead", "runs": 0})
+        assert (len(corrected["renumbered"]), len(corrected["returned_lines"])) == (last - 1, MILESTONES + ON_DELIVERY)
     for path in ["/deliveries", "/deliveries/1/before"]:
         assert server.call("POST", game + path, ball, 409)["error"] == "quota"
     for path in ["", "/score", "/deliveries", "/lines?limit=100", "/returned-lines?limit=100",
                  "/feeds/l0/score", "/feeds/l0/lines?limit=100", "/feeds/l1/lines?limit=100",
                  "/feeds/l2/lines?limit=100", "/feeds/l1/lines?from=junk"]:
         server.timed(f"GET {path or 'the match'}", "GET", game + path)
-    overs = "1666.4" if has_missed_balls else "1666.1"
-    assert server.call("GET", game)["headline"] == f"a {ENTRIES - 1}/0 ({overs})"
+    total, overs = (last + 1, "1666.4") if has_missed_balls else (last - 1, "1666.1")
+    assert server.call("GET", game)["headline"] == f"a {total}/0 ({overs})"
 
     # That audience goes back to before the corrections, so the returned lines are on air again.
     server.call("PUT", f"{game}/feeds/l1", {"delay_seconds": HOLD_SECONDS})
@@ -118,7 +126,7 @@ def fill(server, has_missed_balls):
     server.timed("refuse to remove a returned line", "DELETE", returned, status=409)
     server.timed("remove it at once", "DELETE", f"{returned}?at_once=true", status=204)
     server.timed("remove another line", "DELETE", f"{game}/lines/{line_id}", status=204)
-    return game
+    return game, total
 
 
 for has_missed_balls in [False, True]:
@@ -126,12 +134,12 @@ for has_missed_balls in [False, True]:
     with tempfile.TemporaryDirectory() as data:
         server = Server(data)
         try:
-            game = fill(server, has_missed_balls)
+            game, total = fill(server, has_missed_balls)
             print(next(row for row in open(f"/proc/{server.process.pid}/status") if "VmHWM" in row), end="")
             server.process.kill()
             server.process.wait()
             server = Server(data)
-            assert server.call("GET", f"{game}/feeds/l0/score")["innings"][0]["total"] == ENTRIES - 1
+            assert server.call("GET", f"{game}/feeds/l0/score")["innings"][0]["total"] == total
         finally:
             server.process.kill()
             server.process.wait()

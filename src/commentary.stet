@@ -17,9 +17,11 @@ import ./wording { Source, Wording }
 
 const max_lines = 100_000
 const max_milestones = 5_000  // A correction may have to check them all.
+const max_lines_on_delivery = 5_000
 
-// It may have to save them all too, each with two wordings, and mustn't be refused for that.
-pub const max_review_bytes = max_milestones * 2 * wording.max_saved_bytes
+// It may have to save them all too, along with its own delivery's, each with two wordings, and
+// mustn't be refused for that.
+pub const max_review_bytes = (max_milestones + max_lines_on_delivery) * 2 * wording.max_saved_bytes
 
 pub fn add_routes(edit router: http.Router<Text>) {
   router.write("POST /matches/:id/lines", create)
@@ -102,6 +104,10 @@ fn create(caller: SignedIn<Text>, request: Request, id: Str, new: NewLine) -> Re
 
     if state.lines.count_under(id) >= max_lines {
       fail error.conflict("the match already has {max_lines} lines", code: "quota")
+    }
+
+    if state.lines.count_by(it => it.delivery, (id, new.delivery)) >= max_lines_on_delivery {
+      fail error.conflict("the delivery already has {max_lines_on_delivery} lines", code: "quota")
     }
 
     book = crew.scorebook(state)
@@ -324,6 +330,40 @@ pub fn return_unsupported(
 
     state.lines.put((crew.match_id(), line_id), Private(crew.match_id(), line))
     if verdict is :returned { returned.push(line_id) }
+  }
+
+  returned
+}
+
+// Sends back each line on the corrected delivery that isn't back already, and returns their ids.
+// Call it in the correction's own change, after `return_unsupported`.
+pub fn return_voided(
+  edit state: State,
+  crew: Crew,
+  book: Scorebook,
+  correction: Entry,
+) -> List<LineId> {
+  claim crew.changed_no_words(old state, state)
+  claim identical(state.entries, old state.entries)
+  claim every key: (MatchId, LineId) {
+    if key.0 != crew.match_id() { identical(state.lines.row(key), (old state).lines.row(key)) }
+  }
+
+  claim if succeeds and (old state).is_borne_out(crew.match_id(), book.entries) {
+    state.is_borne_out(crew.match_id(), book.entries)
+      and state.has_cleared(crew.match_id(), correction.delivery, book.entries.size)
+  }
+
+  desk = Desk(crew, book, correction.at)
+  var returned = List<LineId>()
+  keys = state.lines.all_with_key(it => it.delivery, (crew.match_id(), correction.delivery)).keys()
+  for (_, line_id) in keys {
+    var line = crew.line(state, line_id)
+    if line.is_withdrawn() { continue }
+
+    line.send_back(correction, book.revision(), desk.aired_for(line))
+    state.lines.put((crew.match_id(), line_id), Private(crew.match_id(), line))
+    returned.push(line_id)
   }
 
   returned

@@ -260,7 +260,11 @@ test "an old wording counts toward the 5,000 milestones until it's displaced or 
 
     expect correct(sam, game, 2, faced("kohli", 0)).int_at("returned_lines.size") == 0
     expect celebrate(ann, game, 1, "Away", first_run).status() == 201
-    expect celebrate(ann, game, 1, "Away", first_run).text_at("error") == "quota"
+
+    // That delivery is full too by now, so this goes on another.
+    _ = scenes.record(sam, game, faced("gill", 1))
+    expect celebrate(ann, game, 4, "Two", `{"kind":"team_runs","runs":2}`).text_at("error")
+      == "quota"
   })
 }
 

@@ -95,6 +95,45 @@ pub fn Line.rewrite(edit self, take wording: Wording, aired: Progress) {
   @returned = none
 }
 
+// Returns the line to its writer, for the correction that made that revision of the scorebook.
+// `aired` is how far its audience has got.
+pub fn Line.send_back(edit self, correction: Entry, revision: Int, aired: Progress) {
+  claim @returned == Return { at: correction.at, corrected_delivery: correction.delivery }
+  claim @has_words_of(old self) and @is_gone_by(revision)
+  claim every entries: List<Entry> {
+    if (old self).is_borne_out(entries) and revision <= entries.size { @is_borne_out(entries) }
+  }
+
+  // A line that vanished early would tell them that the correction is coming. So until then they
+  // keep the wording that they have, even if a rewrite would have replaced it.
+  claim every later: Progress {
+    if aired.revision <= later.revision < revision
+        and (old self).shown_at(aired) is some(seen)
+        and seen.is_shown_at(later) {
+      @shown_at(later)?.parts == seen.parts
+    }
+  }
+
+  // If they have none, they never get one.
+  claim every later: Progress {
+    if (old self).shown_at(aired) is none and later.covers(aired) { @shown_at(later) is none }
+  }
+
+  @wording.withdraw(revision, aired)
+  if edit @previous is some(previous) { previous.withdraw(revision, aired) }
+  @returned = Return { at: correction.at, corrected_delivery: correction.delivery }
+}
+
+// Whether corrections have ended both of its wordings, as they have for a line that's returned.
+pub fn Line.is_withdrawn(self) -> Bool {
+  @wording.airs_until is not none and (@previous is none or @previous?.airs_until is not none)
+}
+
+// Whether no audience that has reached that revision can read it.
+pub spec fn Line.is_gone_by(self, revision: Int) -> Bool {
+  every aired: Progress { aired.revision < revision or @shown_at(aired) is none }
+}
+
 pub type Verdict = stands | previous_withdrawn | returned
 
 // Returns the line to its writer if the book, which ends with a correction, no longer supports its
@@ -111,9 +150,7 @@ pub fn Line.review(edit self, book: Scorebook, correction: Entry, aired: Progres
   claim if result is :stands { identical(self, old self) }
 
   // No audience that has seen the correction reads a line that it sent back.
-  claim every later: Progress {
-    if later.revision >= book.entries.size and is_lost { @shown_at(later) is none }
-  }
+  claim if is_lost { @is_gone_by(book.entries.size) }
 
   // Nor, at any revision, a milestone that their score doesn't have.
   claim if book.entries.size > 0
@@ -137,9 +174,7 @@ pub fn Line.review(edit self, book: Scorebook, correction: Entry, aired: Progres
   }
 
   if @wording.is_refuted_by(book, @delivery) {
-    @wording.withdraw(book.revision(), aired)
-    if edit @previous is some(previous) { previous.withdraw(book.revision(), aired) }
-    @returned = Return { at: correction.at, corrected_delivery: correction.delivery }
+    @send_back(correction, book.revision(), aired)
     return :returned
   }
 

@@ -207,6 +207,16 @@ pub fn Scorebook.revision_settling(self, reach: Place) -> Size {
   @entries.find_last_where(entry => @place_of(entry.delivery) <= reach).map(at => at + 1) else 0
 }
 
+// Whether the entry strikes a delivery out or gives it to the other team, so that nothing that has
+// been said of it stands.
+pub fn Scorebook.has_ball_voided_by(self, fixture: Fixture, entry: Entry) -> Bool {
+  if not @has(entry.delivery) { return false }
+
+  (was, now) = (@ball(entry.delivery), entry.ball)
+  (now.counts_for_nothing() and not was.counts_for_nothing())
+    or fixture.team_of(now.batter) != fixture.team_of(was.batter)
+}
+
 // Returns why the entry can't go in this book, or none if it can. This stops slips of the pen, and
 // leaves the strike, the bowling changes and the end of an innings to the umpires.
 pub fn Scorebook.objection(self, fixture: Fixture, entry: Entry) -> Literal? {

@@ -8,9 +8,10 @@ import server/verbs { Verbs }
 import ./access { Crew }
 import ./ball { Ball }
 import ./commentary
+import ./laws
 import ./line { needs_no_review }
 import ./overs { Label }
-import ./scorebook { DeliveryId, Entry, Scorebook }
+import ./scorebook { DeliveryId, Entry, Scorebook, place_in }
 import ./scorecard { Scorecard, scorecards }
 import ./state { changes_one_match, database, LineId, State }
 
@@ -122,10 +123,19 @@ fn put_before(
   })
 }
 
-// Returns the ids of the lines that the entry sends back.
+// Returns the ids of the lines that the entry sends back, oldest first.
 fn enter(edit state: State, crew: Crew, edit book: Scorebook, entry: Entry) -> List<LineId> {
   proved require state.has_scorebook(crew.match_id(), book.entries)
   claim if succeeds and (old state).has_true_milestones() { state.has_true_milestones() }
+
+  // Once viewers see a ball struck out or given to the other team, they read nothing that's on it.
+  claim if succeeds
+      and (old state).has_true_milestones()
+      and (old book).balls.get(place_in((old book).entries, entry.delivery) - 1) is some(was)
+      and ((laws.counts(was) and not laws.counts(entry.ball))
+        or crew.fixture.team_of(was.batter) != crew.fixture.team_of(entry.ball.batter)) {
+    state.has_cleared(crew.match_id(), entry.delivery, book.entries.size)
+  }
 
   if book.objection(crew.fixture, entry) is some(reason) {
     fail error.new(422, "{reason}", code: "impossible_delivery")
@@ -136,6 +146,7 @@ fn enter(edit state: State, crew: Crew, edit book: Scorebook, entry: Entry) -> L
   }
 
   is_correction = book.has(entry.delivery) or entry.before is not none
+  is_voiding = book.has_ball_voided_by(crew.fixture, entry)
   book.enter(entry)
   state.entries.insert((crew.match_id(), book.revision()), Private(crew.match_id(), entry))
   prove state.has_scorebook(crew.match_id(), book.entries)
@@ -143,6 +154,11 @@ fn enter(edit state: State, crew: Crew, edit book: Scorebook, entry: Entry) -> L
   var returned = List<LineId>()
   if is_correction {
     returned = commentary.return_unsupported(edit state, crew, book, entry)
+  }
+
+  if is_voiding {
+    returned.append(commentary.return_voided(edit state, crew, book, entry))
+    returned.sort()
   }
 
   // A delivery that goes last can't take a milestone away.

@@ -32,6 +32,7 @@ pub MatchIndexes is store.Indexes<MatchId, Match> {
 
 pub data LineIndexes {
   feed: store.Index<(MatchId, Text, Int)>,  // by language and delivery
+  delivery: store.Index<(MatchId, Int)>,
   milestones: store.Index<MatchId>,
   returned: store.Index<(MatchId, MemberId)>,  // by writer
 }
@@ -40,6 +41,7 @@ pub LineIndexes is store.Indexes<(MatchId, LineId), Private<Line>> {
   fn add_keys(edit self, key: (MatchId, LineId), stored: Private<Line>) {
     line = stored.read_for_index(@feed)
     @feed.add((key.0, line.language, line.delivery))
+    @delivery.add((key.0, line.delivery))
     if line.rests_on_milestone() { @milestones.add(key.0) }
     if line.returned is not none { @returned.add((key.0, line.writer)) }
   }
@@ -83,6 +85,15 @@ pub spec fn State.line_at(self, key: (MatchId, LineId)) -> Line? {
 pub spec fn State.is_borne_out(self, match_id: Str, entries: [Entry]) -> Bool {
   every line_id: LineId {
     if @line_at((match_id, line_id)) is some(line) { line.is_borne_out(entries) }
+  }
+}
+
+// Whether viewers who have reached that revision can read none of the lines on that delivery.
+pub spec fn State.has_cleared(self, match_id: Str, delivery: Int, revision: Int) -> Bool {
+  every line_id: LineId {
+    if @line_at((match_id, line_id)) is some(line) and line.delivery == delivery {
+      line.is_gone_by(revision)
+    }
   }
 }
 

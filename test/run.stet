@@ -1,5 +1,5 @@
 // Plays a match the length of a Test on the built server, with real sockets, files and time, and
-// makes the correction and the missed ball that have the most to save. slow/largest.py fills every
+// makes the corrections and the missed ball that have the most to save. slow/largest.py fills every
 // quota.
 import exec
 import json { Json }
@@ -20,6 +20,7 @@ data Match is Json { headline: Text? }
 
 const deliveries = 2_700
 const max_milestones = 5_000
+const max_lines_on_delivery = 5_000
 
 // Tamil is so far behind that it never gets to the first ball.
 const fixture = `
@@ -30,6 +31,7 @@ const fixture = `
 
 const single = `{"innings":1,"batter":"kohli","bowler":"starc","runs":1}`
 const wide = `{"innings":1,"batter":"kohli","bowler":"starc","runs":1,"kind":"wide"}`
+const dead = `{"innings":1,"batter":"kohli","bowler":"starc","kind":"dead"}`
 const report = `{"language":"en","delivery":2700,"text":"{batter} has {runs:kohli} of {total}"}`
 
 const celebration = `
@@ -50,31 +52,39 @@ fn put<T: Json + Owned>(client: web.Client, path: Url, body: Str) -> T {
   json.decode<T>(client.request(path, web.Request { method: "PUT", body: :json(body) }).body)
 }
 
-// A rewrite with all the text and references that a line may have. It rests on the first ball.
-fn longest_wording(citing: Int) -> json.Writer {
+// A wording with all the text and references that a line may have. On the second ball it has a
+// milestone, which rests on the first.
+fn longest_wording(delivery: Int, citing: Int) -> json.Writer {
   text = `{runs:kohli@N}`.replace("N", "{citing}").repeat(20).pad_end(4_000, '.')
-  milestone = json.object().put("kind", "batter_runs").put("player", "kohli").put("runs", 1)
-  json.object().put("text", text).object("milestone", milestone)
+  wording = json.object().put("text", text)
+  milestone = json.object().put("kind", "batter_runs").put("player", "kohli").put("runs", 2)
+  if delivery == 2 { wording.object("milestone", milestone) } else { wording }
 }
 
-type Amendment = correction | missed_ball
+type Amendment = correction | missed_ball | striking_out
 
 // Whatever the commentators have written, the scorer can still correct a ball or put one in.
 fn return_largest_lines(scorer: web.Client, amendment: Amendment) {
   id = scorer.post_json<Created>("/matches", fixture).id
-  var latest = scorer.post_json<Delivery>("/matches/{id}/deliveries", single).id
-  line = longest_wording(1).put("language", "en").put("delivery", 1).finish()
-  lines =
-    List.filled_by(max_milestones, _ => scorer.post_json<Created>("/matches/{id}/lines", line))
+  var latest = 0
+  for _ in 0..2 {
+    latest = scorer.post_json<Delivery>("/matches/{id}/deliveries", single).id
+  }
+
+  on_first_ball = if amendment is :striking_out { max_lines_on_delivery } else { 0 }
+  lines = List.filled_by(max_milestones + on_first_ball, n => {
+    delivery = if n < max_milestones { 2 } else { 1 }
+    line = longest_wording(delivery, 1).put("language", "en").put("delivery", delivery).finish()
+    (scorer.post_json<Created>("/matches/{id}/lines", line).id, delivery)
+  })
+
   _ = tasks.sleep(1100ms)
 
   // A line keeps its old wording only if the rewrite is held, which takes a ball that's yet to air.
-  for written in lines {
+  for (line_id, delivery) in lines {
     loop {
-      rewrite = longest_wording(latest).finish()
-      if put<Rewritten>(scorer, "/matches/{id}/lines/{written.id}", rewrite).status == "held" {
-        break
-      }
+      rewrite = longest_wording(delivery, latest).finish()
+      if put<Rewritten>(scorer, "/matches/{id}/lines/{line_id}", rewrite).status == "held" { break }
 
       latest = scorer.post_json<Delivery>("/matches/{id}/deliveries", single).id
     }
@@ -83,9 +93,10 @@ fn return_largest_lines(scorer: web.Client, amendment: Amendment) {
   correction = match amendment {
     :correction => put<Correction>(scorer, "/matches/{id}/deliveries/1", wide)
     :missed_ball => scorer.post_json<Correction>("/matches/{id}/deliveries/1/before", single)
+    :striking_out => put<Correction>(scorer, "/matches/{id}/deliveries/1", dead)
   }
 
-  if correction.returned_lines.size != max_milestones { panic("a milestone wasn't returned") }
+  if correction.returned_lines.size != lines.size { panic("a line wasn't returned") }
 }
 
 fn main() {
