@@ -2,21 +2,14 @@
 import json { Json }
 import server/scenarios { TestClient, anonymous, kill, start, wait }
 import ./ball { Ball, InningsNumber, Runs }
-import ./fixture { Player }
 import ./samples { bowled, faced }
 import ./scenes { correct, put_before, record, sign_up, with_crew, with_server }
 
 with scenarios
 
-// India have ten more batters, and Australia have Head.
 fn fixture_json(india: Str = "India", delays: Str = `{"en":0}`) -> Text {
-  var fixture = samples.final()
+  var fixture = samples.full_sides()
   fixture.teams[0].name = india
-  for n in 1..=10 {
-    fixture.teams[0].players.push(Player { id: "batter-{n}", name: "Batter {n}" })
-  }
-
-  fixture.teams[1].players.push(Player { id: "head", name: "Travis Head" })
   json.encode(fixture).replace(`{"en":30,"hi":120}`, delays)
 }
 

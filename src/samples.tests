@@ -1,7 +1,7 @@
 // Values that several test files start from.
 import json
 import ./ball { Ball, Dismissal, Kind, Runs, Wicket }
-import ./fixture { Fixture, PlayerId }
+import ./fixture { Fixture, Player, PlayerId }
 import ./scorebook { DeliveryId, Entry, Scorebook }
 
 // English is 30 seconds behind the ground, and Hindi is two minutes behind.
@@ -21,6 +21,17 @@ pub fn final_json(title: Str = "The final") -> Text {
 
 pub fn final() -> Fixture {
   json.try_decode<Fixture>(final_json()) else panic("a valid sample")
+}
+
+// The same, but India have ten more batters, and Australia have Head.
+pub fn full_sides() -> Fixture {
+  var fixture = final()
+  for n in 1..=10 {
+    fixture.teams[0].players.push(Player { id: "batter-{n}", name: "Batter {n}" })
+  }
+
+  fixture.teams[1].players.push(Player { id: "head", name: "Travis Head" })
+  fixture
 }
 
 // A ball from Starc in India's first innings.

@@ -1,7 +1,9 @@
+import json
 import tasks
-import server/scenarios { TestClient, anonymous }
+import server/scenarios { TestClient, anonymous, wait }
+import ./ball { Ball }
 import ./samples { bowled, faced }
-import ./scenes { new_match, sign_up, with_server }
+import ./scenes { cards, new_match, sign_up, with_server }
 
 with scenarios
 
@@ -64,6 +66,55 @@ test "a correction has to be possible, and of a recorded delivery" {
     for delivery in [-1, 0, 2, Int.max_value()] {
       expect scenes.correct(sam, game, delivery, faced("kohli", 1)).status() == 404
     }
+  })
+}
+
+fn expect_impossible(reply: scenarios.Reply) {
+  expect (reply.status(), reply.text_at("error")) == (422, "impossible_delivery")
+}
+
+test "a batter who's out faces no later ball in that innings, however it's entered" {
+  with_server(() => {
+    sam = sign_up("sam")
+    game = new_match(sam)
+    _ = scenes.record(sam, game, bowled("kohli"))
+    expect_impossible(scenes.record(sam, game, faced("kohli", 4)))
+    expect scenes.record(sam, game, faced("gill", 4)).int_at("id") == 2
+    expect_impossible(scenes.correct(sam, game, 2, faced("kohli", 4)))
+    expect_impossible(scenes.put_before(sam, game, 2, faced("kohli", 1)))
+
+    expect scenes.put_before(sam, game, 1, faced("kohli", 1)).status() == 201
+    expect scenes.record(sam, game, Ball { ..faced("kohli", 1), innings: 3 }).status() == 201
+  })
+}
+
+test "only a dead ball can follow the tenth wicket" {
+  with_server(() => {
+    sam = sign_up("sam")
+    game = "/matches/{sam.post("/matches", json.encode(samples.full_sides())).text_at("id")}"
+    for n in 1..=10 { _ = scenes.record(sam, game, bowled("batter-{n}")) }
+    expect_impossible(scenes.record(sam, game, faced("kohli", 6)))
+
+    expect scenes.record(sam, game, Ball { ..faced("kohli", 0, :dead), penalty: 5 }).status() == 201
+    wait(2m)
+    expect anonymous().get(game).text_at("headline") == "India 5 all out (1.4)"
+  })
+}
+
+test "a correction may add a wicket that later balls contradict, and they can then be mended" {
+  with_server(() => {
+    sam = sign_up("sam")
+    game = new_match(sam)
+    for _ in 0..3 { _ = scenes.record(sam, game, faced("kohli", 1)) }
+    expect scenes.correct(sam, game, 1, bowled("kohli")).status() == 200
+    expect_impossible(scenes.correct(sam, game, 2, faced("kohli", 2)))
+
+    // This changes nothing, so it isn't entered.
+    expect scenes.correct(sam, game, 2, faced("kohli", 1)).status() == 200
+
+    expect scenes.correct(sam, game, 2, faced("gill", 1)).status() == 200
+    expect scenes.correct(sam, game, 3, faced("kohli", 0, :dead)).status() == 200
+    expect cards(sam, "{game}/score") == ["1/1 (0.2)"]
   })
 }
 
