@@ -20,6 +20,13 @@ pub spec fn takes_part(player: Str, ball: Ball) -> Bool {
   (ball.batter == player or ball.bowler == player or ball.wicket?.player == player) and counts(ball)
 }
 
+// Whether it's bowled, after that play, to a batter who's out or to a side that's all out.
+pub spec fn comes_too_late(ball: Ball, earlier: [Ball]) -> Bool {
+  played = innings_of(earlier, ball.innings)
+  ball.kind is not :dead
+    and (wickets(played) >= 10 or any other in played { other.wicket?.player == ball.batter })
+}
+
 // The rest are given the deliveries of one innings.
 
 pub spec fn total(played: [Ball]) -> Int {

@@ -248,9 +248,10 @@ fn Model.put_before(edit self, next: Int, played: Played) {
 
 // `play` is what the scorer's request would make of the match. Returns whether it's accepted.
 fn Model.enter(edit self, touched: Int, play: Play, reply: Reply, status: Int) -> Bool {
-  is_possible = not plain_cricket.has_player_out_twice(play.balls)
-  expect reply.status() == if is_possible { status } else { 422 }
   was = @play()
+  is_too_late = play.ball(touched).is_too_late(play.balls[..play.turn(touched) - 1])
+  is_possible = play == was or not (is_too_late or plain_cricket.has_player_out_twice(play.balls))
+  expect reply.status() == if is_possible { status } else { 422 }
   if is_possible and play != was {
     is_voided = was.ids.has(touched) and was.ball(touched).is_voided_by(play.ball(touched))
     @history.push(Snapshot { at: @now, touched, play, is_voided })
@@ -404,19 +405,30 @@ fn Model.any_draft(self, edit rng: Rng, about: Int) -> Draft {
   draft
 }
 
+// The sides are small, so without a second and a third draw, most balls would soon be refused.
+fn any_ball_after(edit rng: Rng, earlier: [Played], innings: Int) -> Played {
+  for _ in 0..2 {
+    ball = any_ball(edit rng, innings)
+    if not ball.is_too_late(earlier) { return ball }
+  }
+
+  any_ball(edit rng, innings)
+}
+
 fn Model.take_any_step(edit self, edit rng: Rng) {
   @pause(1)
   (play, delivery) = (@play(), @any_delivery(edit rng))
+  earlier = play.balls[..play.turn(delivery) - 1]
   language = one_of(edit rng, Language.all)
   match rng.below(47) {
     0..=3 => {
       if rng.below(5) == 0 { @innings = min(@innings + 1, 4) }
-      @record(any_ball(edit rng, @innings))
+      @record(any_ball_after(edit rng, play.balls, @innings))
     }
     4..=12 => {
       // Now and then the scorer had the wrong innings.
       innings = if rng.below(6) == 0 { @innings } else { play.ball(delivery).innings }
-      @correct(delivery, any_ball(edit rng, innings))
+      @correct(delivery, any_ball_after(edit rng, earlier, innings))
     }
     13..=18 => @write(language, delivery, @any_draft(edit rng, delivery))
     19..=29 => if @any_comment(edit rng) is some(at) {
@@ -431,7 +443,7 @@ fn Model.take_any_step(edit self, edit rng: Rng) {
     42..=45 => {
       // The ball may have been the last of the innings before.
       innings = play.balls[play.turn(delivery) - 1 - rng.below(2)].innings
-      @put_before(delivery, any_ball(edit rng, innings))
+      @put_before(delivery, any_ball_after(edit rng, earlier, innings))
     }
     else => restart()
   }

@@ -70,6 +70,12 @@ pub fn has_player_out_twice(play: [Played]) -> Bool {
   Set.of(outs).size < outs.size
 }
 
+// Whether the ball would go, after that play, to a batter who's out or a side that's all out.
+pub fn Played.is_too_late(self, earlier: [Played]) -> Bool {
+  outs = earlier.filter(it => it.innings == @innings).filter_map(it => it.wicket?.player)
+  @kind is not :dead and (outs.has(@batter) or outs.size >= 10)
+}
+
 // That delivery's innings, up to and including it.
 pub fn innings_to(play: [Played], delivery: Int) -> List<Played> {
   play[..delivery].filter(it => it.innings == play[delivery - 1].innings)

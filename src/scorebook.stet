@@ -5,6 +5,7 @@ part proofs/scorebook
 
 import ./ball { Ball }
 import ./fixture { Fixture }
+import ./laws
 
 // Counts a match's deliveries from 1, legal or not, as they were entered. Unlike a label, it never
 // changes. It doesn't give the order of play, since a missed ball takes the next one too.
@@ -220,6 +221,11 @@ pub fn Scorebook.has_ball_voided_by(self, fixture: Fixture, entry: Entry) -> Boo
 // Returns why the entry can't go in this book, or none if it can. This stops slips of the pen, and
 // leaves the strike, the bowling changes and the end of an innings to the umpires.
 pub fn Scorebook.objection(self, fixture: Fixture, entry: Entry) -> Literal? {
+  // However it's entered, no ball is bowled to a batter who was out by its turn.
+  spec place = place_in(@entries, entry.delivery)
+  spec earlier = @balls[..if place > 0 { place - 1 } else { gap_for(@entries, entry) }]
+  claim if result is none { not laws.comes_too_late(entry.ball, earlier) }
+
   ball = entry.ball
   if ball.impossibility() is some(reason) { return reason }
 
