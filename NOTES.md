@@ -49,9 +49,11 @@ None.
   innings of the delivery that it goes before.
 - A delivery is refused (422) if its players are on the wrong sides, its wicket can't fall that way,
   it dismisses a player who's already out, or it's an eleventh wicket. Strike, bowling changes and
-  the end of an innings aren't checked, so a batter who's out can still be given runs. An innings'
-  first delivery that counts decides who bats in it.
-- A correction that changes nothing isn't entered.
+  declarations aren't checked. An innings' first delivery that counts decides who bats in it.
+- Any delivery but a dead ball is also refused if, earlier in its innings, its batter was out or ten
+  wickets had fallen. A correction or a missed ball may add a wicket that later balls contradict, and
+  those stand until the scorer mends them. It still can't dismiss anyone twice, or be an eleventh.
+- A correction that changes nothing isn't entered, so it's 200 even for a ball that's contradicted.
 - A line has to name a recorded delivery, so there's no commentary before the first ball. One that's
   ahead of the scorer gets 409, and can be sent again.
 - A line refers to its own delivery, those that it cites, the play before them, and the players that

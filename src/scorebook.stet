@@ -219,7 +219,7 @@ pub fn Scorebook.has_ball_voided_by(self, fixture: Fixture, entry: Entry) -> Boo
 }
 
 // Returns why the entry can't go in this book, or none if it can. This stops slips of the pen, and
-// leaves the strike, the bowling changes and the end of an innings to the umpires.
+// leaves the strike, the bowling changes and declarations to the umpires.
 pub fn Scorebook.objection(self, fixture: Fixture, entry: Entry) -> Literal? {
   // However it's entered, no ball is bowled to a batter who was out by its turn.
   spec place = place_in(@entries, entry.delivery)
@@ -251,5 +251,20 @@ pub fn Scorebook.objection(self, fixture: Fixture, entry: Entry) -> Literal? {
   }
 
   if ball.wicket is not none and wickets >= max_wickets { return "that innings is all out" }
-  none
+  if ball.kind is :dead { return none }
+
+  // Later balls may contradict this one, so that the scorer can mend those next.
+  played = @balls_before(entry)
+  if played.any(other => other.innings == ball.innings and other.dismisses(ball.batter)) {
+    return "the batter is already out in that innings"
+  }
+
+  fallen = played.count(other => other.innings == ball.innings and other.wicket is not none)
+  if fallen >= max_wickets { "that innings is all out" } else { none }
+}
+
+// The play that leads up to the entry's delivery.
+fn Scorebook.balls_before(self, entry: Entry) -> [Ball] {
+  next = if @has(entry.delivery) { entry.delivery } else { entry.before else return @balls }
+  @balls[..@place_of(next) - 1]
 }

@@ -66,6 +66,13 @@ test "a correction isn't checked against the ball that it replaces, wherever tha
   expect not takes(book, 2, bowled("kohli"))
 }
 
+test "a batter is out from the ball after their wicket, at whichever end they were" {
+  book = book_of([faced("gill", 1), samples.dismissal("gill", :run_out), faced("kohli", 1)])
+  expect [1, 2, 3, 4].map(id => takes(book, id, faced("gill", 0, :wide)))
+    == [true, true, false, false]
+  expect takes(book, 4, faced("kohli", 0)) and takes(book, 4, faced("gill", 0, :dead))
+}
+
 test "an innings has at most ten wickets" {
   var fixture = samples.final()
   players = List.filled_by(11, n => Player { id: "p{n}", name: "Player {n}" })
@@ -75,4 +82,9 @@ test "an innings has at most ten wickets" {
   entry = Entry { at: second(11), delivery: 11, ball: bowled("p10") }
   expect book.objection(fixture, entry) == "that innings is all out"
   expect book.objection(fixture, Entry { ..entry, delivery: 10 }) is none
+
+  six = Entry { ..entry, ball: faced("p10", 6) }
+  expect book.objection(fixture, six) == "that innings is all out"
+  expect book.objection(fixture, Entry { ..six, before: 10 }) is none
+  expect book.objection(fixture, Entry { ..six, ball: Ball { ..six.ball, innings: 3 } }) is none
 }
