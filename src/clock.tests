@@ -1,0 +1,50 @@
+// What viewers get when the machine's clock has been wrong.
+import server/scenarios { anonymous, kill, move_clock, start, wait }
+import ./samples { faced }
+import ./scenes { cards, celebrate, comment, correct, feed, put_before, record, with_crew }
+
+with scenarios
+
+fn english(game: Str) -> List<Text> {
+  cards(anonymous(), "{game}/feeds/en/score") + feed(game, "en")
+}
+
+test "the next entry frees a ball and a line that were entered while the clock was fast" {
+  with_crew((game, sam, ann) => {
+    _ = record(sam, game, faced("kohli", 4))
+    wait(60s)
+    move_clock(24h)
+    _ = record(sam, game, faced("kohli", 6))
+    _ = comment(ann, game, "en", 2, `{player:gill} applauds`)
+    move_clock(-24h)
+
+    (entered, label) = match each(0..3) {
+      0 => (record(sam, game, faced("kohli", 1)), "11/0 (0.3)")
+      1 => (correct(sam, game, 1, faced("kohli", 5)), "11/0 (0.2)")
+      else => (put_before(sam, game, 1, faced("kohli", 0, :wide)), "11/0 (0.2)")
+    }
+
+    expect entered.status() < 300
+    wait(29s)
+    expect english(game) == ["4/0 (0.1)"]
+    wait(2s)
+    expect english(game) == [label, "0.2 Shubman Gill applauds"]
+    kill()
+    start([])
+    expect english(game) == [label, "0.2 Shubman Gill applauds"]
+  })
+}
+
+test "with no delay, a correction frees the match at once, without the line that it returns" {
+  with_crew((game, sam, ann) => {
+    _ = sam.put("{game}/feeds/en", `{"delay_seconds":0}`)
+    move_clock(24h)
+    _ = record(sam, game, faced("kohli", 6))
+    _ = celebrate(ann, game, 1, "Five up", `{"kind":"team_runs","runs":5}`)
+    move_clock(-24h)
+    expect english(game).is_empty()
+
+    expect correct(sam, game, 1, faced("kohli", 4)).int_at("returned_lines.size") == 1
+    expect english(game) == ["4/0 (0.1)"]
+  })
+}
