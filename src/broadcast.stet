@@ -26,6 +26,9 @@ pub fn aired_revision(entries: [Entry], delay: DelaySeconds, now: Moment) -> Siz
   claim every entry in entries[..result] { is_due(entry.at, delay, now) }
   claim result == entries.size or not is_due(entries[result].at, delay, now)
 
+  // Whatever times the other entries have, none holds up one whose own delay is over.
+  claim every entry in entries[result..] { not is_due(entry.at, delay, now) }
+
   entries.find_where(entry => now - entry.at < Duration.from_seconds(delay)) else entries.size
 }
 

@@ -3,7 +3,7 @@
 // code. It keeps a copy of all the play for each moment, and knows nothing of revisions.
 import json { Json }
 import random { Rng }
-import server/scenarios { Reply, TestClient, anonymous, kill, start, wait }
+import server/scenarios { Reply, TestClient, anonymous, kill, move_clock, start, wait }
 import ./plain_cricket { Feat, Played, Player, any_ball, feats_on, label, one_of }
 import ./scenes { feed, with_crew }
 
@@ -110,6 +110,7 @@ type Model {
   ann: TestClient,
   began: Moment,
   now: Int = 0,
+  clock_error: Int = 0,
   innings: Int = 1,
   delays: [Int; 2] = [30_000, 120_000],
   history: List<Snapshot> = [],
@@ -121,7 +122,7 @@ fn Model.play_at(self, time: Int) -> Play {
   @history.last_where(snapshot => snapshot.at <= time)?.play else Play {}
 }
 
-fn Model.play(self) -> Play { @play_at(@now) }
+fn Model.play(self) -> Play { @history.last()?.play else Play {} }
 
 // The time at the ground that this broadcast is showing.
 fn Model.seen(self, language: Language) -> Int { @now - @delays[Int(language)] }
@@ -254,10 +255,20 @@ fn Model.enter(edit self, touched: Int, play: Play, reply: Reply, status: Int) -
   expect reply.status() == if is_possible { status } else { 422 }
   if is_possible and play != was {
     is_voided = was.ids.has(touched) and was.ball(touched).is_voided_by(play.ball(touched))
-    @history.push(Snapshot { at: @now, touched, play, is_voided })
+    at = @now + @clock_error
+    @bring_forward_to(at)
+    @history.push(Snapshot { at, touched, play, is_voided })
   }
 
   is_possible
+}
+
+// Nothing counts as made later than an entry that comes after it.
+fn Model.bring_forward_to(edit self, at: Int) {
+  for edit snapshot in @history { snapshot.at = min(snapshot.at, at) }
+  for edit comment in @comments {
+    comment.latest.last_event_at = min(comment.latest.last_event_at, at)
+  }
 }
 
 data Renumbering is Json { id: Int, was: Text, now: Text }
@@ -301,16 +312,19 @@ fn Model.review_lines(edit self) -> List<Text> {
 fn Model.accept(self, draft: Draft, about: Int) -> Version {
   play = @play()
   var reach = max(play.turn(about), play.turn(draft.citing))
+  var is_newcomer = false
   if draft.naming is some(player) {
     first =
       play.balls.find_where(it => it.innings == play.ball(about).innings and it.involves(player))
-
-    // A newcomer's name tells of what its writer can see at the ground, recorded or not.
-    reach = max(reach, (first else return Version { draft, last_event_at: @now }) + 1)
+    reach = max(reach, first.map(at => at + 1) else play.balls.size)
+    is_newcomer = first is none
   }
 
-  events = @history.filter(it => play.turn(it.touched) <= reach)
-  Version { draft, last_event_at: events[events.size - 1].at }
+  var times = @history.filter(it => play.turn(it.touched) <= reach).map(it => it.at)
+
+  // A newcomer's name tells of what its writer can see at the ground, recorded or not.
+  if is_newcomer { times.push(@now + @clock_error) }
+  Version { draft, last_event_at: times.max() else panic("its own delivery is recorded") }
 }
 
 data NewLine is Json { language: Language, delivery: Int, text: Text, milestone: Feat? }
@@ -420,7 +434,7 @@ fn Model.take_any_step(edit self, edit rng: Rng) {
   (play, delivery) = (@play(), @any_delivery(edit rng))
   earlier = play.balls[..play.turn(delivery) - 1]
   language = one_of(edit rng, Language.all)
-  match rng.below(47) {
+  match rng.below(49) {
     0..=3 => {
       if rng.below(5) == 0 { @innings = min(@innings + 1, 4) }
       @record(any_ball_after(edit rng, play.balls, @innings))
@@ -445,8 +459,24 @@ fn Model.take_any_step(edit self, edit rng: Rng) {
       innings = play.balls[play.turn(delivery) - 1 - rng.below(2)].innings
       @put_before(delivery, any_ball_after(edit rng, earlier, innings))
     }
+    46..=47 => @use_fast_clock(edit rng, language, delivery)
     else => restart()
   }
+}
+
+// The clock is set right after one delivery or one line. It's out by a whole number of ticks, and
+// by more than the minute that the store would smooth over.
+fn Model.use_fast_clock(edit self, edit rng: Rng, language: Language, about: Int) {
+  @clock_error = tick * one_of(edit rng, [20, 25_000])
+  move_clock(Duration.from_ms(@clock_error))
+  if rng.below(2) == 0 {
+    @record(any_ball_after(edit rng, @play().balls, @innings))
+  } else {
+    @write(language, about, Draft { ..@any_draft(edit rng, about), naming: :pant })
+  }
+
+  move_clock(Duration.from_ms(-@clock_error))
+  @clock_error = 0
 }
 
 fn restart() {
