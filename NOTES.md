@@ -34,6 +34,9 @@ None.
 ## Other rules
 
 - A ball happened when the scorer recorded it, so a slow scorer makes the score and its lines late.
+- A delivery, correction or missed ball counts as made no later than any that's entered after it. So
+  does a line that waits for a newcomer's name, though writing a line frees nothing. Rules 1 and 16
+  go by those times.
 - A correction reaches each audience after that audience's delay, as a delivery does. Until then they
   keep the old labels, score and lines.
 - An over is always six legal balls, so a correction renumbers to the end of the innings, and can

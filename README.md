@@ -22,6 +22,11 @@ empty one, the server doesn't start. Joining then takes a `Join-Code` header wit
 have one. Give it only to people you trust: an invited member can still fill the server, and matches
 can't be deleted.
 
+**Keep the machine's clock right.** A clock that jumps forward airs play early. Whatever is entered
+while it's fast is stamped in the future, so once it's set right, that match is frozen for viewers.
+The next entry frees it: a delivery, a missed ball, or a correction that changes something. The play
+and the lines that were stuck then air along with that entry.
+
 In this example Sam both scores and commentates, and English is two seconds behind the ground.
 
 ```sh

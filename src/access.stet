@@ -153,10 +153,10 @@ pub fn audience_for(state: State, match_id: Str, language: Str, now: Moment) -> 
     state.matches.row(match_id) is some(game)
       and game.fixture.delay_seconds.get(language) is some(delay)
       and result.aired == Progress { revision: result.book.entries.size, delay, now }
-      and every entry in result.book.entries { broadcast.is_due(entry.at, delay, now) }
+      and broadcast.ends_when_due(result.book.entries, delay, now)
   }
 
-  // It's the start of that match's own scorebook, and stops only at an entry that isn't due.
+  // It's the start of that match's own scorebook, and leaves out no entry that's due.
   claim succeeds == (state.matches.row(match_id)?.fixture.delay_seconds.has(language) == true)
   claim if succeeds { result.reader.owner == match_id }
   claim every entries: List<Entry> {
@@ -165,7 +165,7 @@ pub fn audience_for(state: State, match_id: Str, language: Str, now: Moment) -> 
         and state.matches.row(match_id)?.fixture.delay_seconds.get(language) is some(delay) {
       aired = result.book.entries.size
       result.book.entries.is_prefix_of(entries)
-        and (aired == entries.size or not broadcast.is_due(entries[aired].at, delay, now))
+        and every entry in entries[aired..] { not broadcast.is_due(entry.at, delay, now) }
     }
   }
 
@@ -189,7 +189,7 @@ pub fn slowest_audience(state: State, match_id: Str, now: Moment) -> Audience? {
   // Nobody is ahead of their own broadcast, whichever it is.
   claim if succeeds and result is some(audience) and state.matches.row(match_id) is some(game) {
     every _, delay in game.fixture.delay_seconds {
-      every entry in audience.book.entries { broadcast.is_due(entry.at, delay, now) }
+      broadcast.ends_when_due(audience.book.entries, delay, now)
     }
   }
 
@@ -200,10 +200,9 @@ pub fn slowest_audience(state: State, match_id: Str, now: Moment) -> Audience? {
         and state.has_scorebook(match_id, entries)
         and state.matches.row(match_id) is some(game) {
       aired = audience.book.entries.size
-      audience.book.entries.is_prefix_of(entries)
-        and (aired == entries.size or any _, delay in game.fixture.delay_seconds {
-          not broadcast.is_due(entries[aired].at, delay, now)
-        })
+      audience.book.entries.is_prefix_of(entries) and any _, delay in game.fixture.delay_seconds {
+        every entry in entries[aired..] { not broadcast.is_due(entry.at, delay, now) }
+      }
     }
   }
 
@@ -217,7 +216,11 @@ pub data AiredLine { delivery: DeliveryId, wording: Wording }
 // This mustn't call `Wording.is_shown_at`, or one slip there would change the code and its claims.
 spec fn Audience.is_due(self, wording: Wording) -> Bool {
   wording.airs_from <= @aired.revision
-    and not (wording.written_at is some(at) and not broadcast.is_due(at, @aired.delay, @aired.now))
+    and if wording.written_at is some(at) and wording.airs_from == @aired.revision {
+      broadcast.is_due(at, @aired.delay, @aired.now)
+    } else {
+      true
+    }
     and not (wording.airs_until is some(end) and end <= @aired.revision)
 }
 

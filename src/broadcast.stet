@@ -19,17 +19,32 @@ pub spec fn Progress.covers(self, other: Progress) -> Bool {
   }
 }
 
-// Returns the revision that the broadcast has reached. Entries air in the book's order, so if the
-// clock was set back between two of them, the later one waits for the earlier.
+// Returns the revision that the broadcast has reached. If the clock was set back, nothing can tell
+// which time was right, so an entry counts as made no later than any that comes after it.
 pub fn aired_revision(entries: [Entry], delay: DelaySeconds, now: Moment) -> Size {
   claim result <= entries.size
-  claim every entry in entries[..result] { is_due(entry.at, delay, now) }
-  claim result == entries.size or not is_due(entries[result].at, delay, now)
+  claim ends_when_due(entries[..result], delay, now)
 
   // Whatever times the other entries have, none holds up one whose own delay is over.
   claim every entry in entries[result..] { not is_due(entry.at, delay, now) }
 
-  entries.find_where(entry => now - entry.at < Duration.from_seconds(delay)) else entries.size
+  // Nor does one air before its own delay is over, unless a later one has an earlier time.
+  claim every at, entry in entries[..result] {
+    is_due(entry.at, delay, now) or any later in entries[at..] { later.at < entry.at }
+  }
+
+  last = entries.find_last_where(entry => now - entry.at >= Duration.from_seconds(delay))
+  last.map(at => at + 1) else 0
+}
+
+// Whether all of these count as due, since the last of them is.
+pub spec fn ends_when_due(entries: [Entry], delay: Int, now: Moment) -> Bool {
+  entries.size == 0 or is_due(entries[entries.size - 1].at, delay, now)
+}
+
+// Whether something that was made at that time, and then followed by those entries, counts as due.
+pub spec fn counts_as_due(at: Moment, later: [Entry], delay: Int, now: Moment) -> Bool {
+  is_due(at, delay, now) or any entry in later { is_due(entry.at, delay, now) }
 }
 
 pub spec fn is_due(at: Moment, delay: Int, now: Moment) -> Bool {

@@ -17,10 +17,12 @@ test "an entry airs exactly when its delay is over" {
   expect aired_revision([], 30, second(50)) == 0
 }
 
-test "an entry that was made after the clock went back doesn't jump ahead" {
-  entries = recorded_at([100, 10])
-  expect aired_revision(entries, 30, second(129)) == 0
-  expect aired_revision(entries, 30, second(130)) == 2
+test "an entry counts as made no later than any that comes after it" {
+  entries = recorded_at([5, 100, 50, 10, 20, 200])
+  expect aired_revision(entries, 30, second(40) - 1ms) == 1
+  expect aired_revision(entries, 30, second(40)) == 4
+  expect aired_revision(entries, 30, second(229)) == 5
+  expect aired_revision(entries, 30, second(230)) == 6
 }
 
 test "a delay isn't cut short at the earliest time that there is" {

@@ -213,9 +213,11 @@ fn first_ball_of(player: Str, about: DeliveryId, book: Scorebook) -> Size? {
   book.balls.find_where(ball => ball.innings == innings and ball.involves(player))
 }
 
-// Whether its wait is over.
+// Whether its wait is over. If it has a `written_at`, then `airs_from` is the revision at which it
+// was written, and it counts as made no later than the entries after that.
 pub fn Wording.is_due_at(self, aired: Progress) -> Bool {
-  @airs_from <= aired.revision and not (@written_at is some(at) and not aired.has_reached(at))
+  is_waiting = @written_at is some(at) and not aired.has_reached(at)
+  @airs_from < aired.revision or (@airs_from == aired.revision and not is_waiting)
 }
 
 pub fn Wording.is_shown_at(self, aired: Progress) -> Bool {
@@ -303,10 +305,10 @@ pub proof fn never_spoils(
   }
 
   claim if drafted is some(written) and written.is_shown_at(aired) {
-    every entry in book.entries {
+    every at, entry in book.entries {
       if entry.delivery == delivery
           or any part in written.parts { part is :fact(_, cited) and cited == entry.delivery } {
-        broadcast.is_due(entry.at, delay, now)
+        broadcast.counts_as_due(entry.at, later.entries[at + 1..], delay, now)
       }
     }
   }
@@ -315,6 +317,6 @@ pub proof fn never_spoils(
   claim if drafted is some(written)
       and written.is_shown_at(aired)
       and any part in written.parts { is_newcomer(part, delivery, book) } {
-    broadcast.is_due(written_at, delay, now)
+    broadcast.counts_as_due(written_at, later.entries[book.entries.size..], delay, now)
   }
 }
