@@ -1,8 +1,12 @@
 // Writes that start just before something is due to air, and are saved just after.
+import random { Rng }
 import tasks
-import server/scenarios { Reply, anonymous, set_disk_fault, wait }
+import server/scenarios { Reply, TestClient, anonymous, set_disk_fault, wait }
+import ./plain_cricket { one_of }
 import ./samples { bowled, faced }
-import ./scenes { cards, celebrate, comment, correct, feed, hold_rewrite, record, with_crew }
+import ./scenes {
+  cards, celebrate, comment, correct, feed, hold_rewrite, put_before, record, with_crew,
+}
 
 with scenarios
 
@@ -66,5 +70,84 @@ test "a rewrite that's replaced just before it's due never airs, however long th
     expect watch_write(game, due, () => ann.put(line, `{"text":"C {ball@3}"}`)) == [["0.1 A"]]
     wait(1s)
     expect feed(game, "en") == ["0.1 C 0.3"]
+  })
+}
+
+type Write = overturn | strike_out | put_in | rewrite | name_newcomer
+
+fn Write.send(self, game: Str, sam: TestClient, ann: TestClient, line: Str) -> Reply {
+  match self {
+    :overturn => correct(sam, game, 2, faced("kohli", 0))
+    :strike_out => correct(sam, game, 2, faced("kohli", 0, :dead))
+    :put_in => put_before(sam, game, 1, faced("kohli", 1))
+    :rewrite => ann.put(line, `{"text":"rewritten after {ball@5}"}`)
+    :name_newcomer => ann.put(line, `{"text":"rewritten for {player:pant}"}`)
+  }
+}
+
+// Deliveries 2 to 4 air a second apart from `due`, and each brings a new line or a held rewrite.
+// Returns the lines' paths.
+fn set_up_lines(game: Str, sam: TestClient, ann: TestClient, due: Moment) -> List<Text> {
+  _ = record(sam, game, faced("kohli", 0))
+  var ids = [1, 2].map(n => comment(ann, game, "en", 1, "Early {n}").text_at("id"))
+  wait(due - 30s - Clock.now())
+  _ = record(sam, game, faced("kohli", 4))
+  ids.push(comment(ann, game, "en", 2, "Four").text_at("id"))
+  ids.push(celebrate(ann, game, 2, "Four up", `{"kind":"team_runs","runs":4}`).text_at("id"))
+  wait(1s)
+  _ = record(sam, game, faced("kohli", 0))
+  hold_rewrite(ann, "{game}/lines/{ids[0]}", `Later 1 {ball@3}`)
+  wait(1s)
+  _ = record(sam, game, faced("kohli", 0))
+  hold_rewrite(ann, "{game}/lines/{ids[1]}", `Later 2 {player:gill}`)
+  wait(25s)
+  _ = record(sam, game, faced("kohli", 0))
+  ids.map(id => "{game}/lines/{id}")
+}
+
+// No write's reason reaches the viewer while they watch. So their feed may only go forward: a line
+// stays once it's up, and no wording comes back once it has given way.
+fn race_writes(game: Str, sam: TestClient, ann: TestClient, edit rng: Rng) {
+  writes = List.filled_by(1 + rng.below(4), _ => {
+    (one_of(edit rng, Write.all), rng.below(4), 1ms * rng.below(4_000))
+  })
+
+  due = Clock.now() + 65s
+  lines = set_up_lines(game, sam, ann, due)
+  wait(due - 2s - Clock.now())
+  set_disk_fault(:slow(1ms * (500 + rng.below(1_500))))
+  (feeds, _) = tasks.all(
+    () => watch(game, due + 10s),
+    () => {
+      tasks.map(writes, ((write, line, after)) => {
+        wait(after)
+        expect write.send(game, sam, ann, lines[line]).status() is 200 | 201
+      })
+    },
+  )
+
+  set_disk_fault(:ok)
+  for at in 1..feeds.size {
+    expect feeds[at].size >= feeds[at - 1].size
+    for text in feeds[at] {
+      expect feeds[at - 1].has(text) or feeds[..at].all(earlier => not earlier.has(text))
+    }
+  }
+
+  // Once they're saved, the play is no longer late.
+  expect cards(anonymous(), "{game}/feeds/en/score") == ["4/0 (0.4)"]
+}
+
+test "whichever writes are being saved as lines air, none takes anything from a viewer" (
+  seed: u64,
+) {
+  set_time_limit(5m)
+  with_crew((_, sam, ann) => {
+    var rng = random.new(seed)
+    for _ in 0..20 {
+      game = scenes.new_match(sam)
+      _ = scenes.hire(sam, game, "ann")
+      race_writes(game, sam, ann, edit rng)
+    }
   })
 }
