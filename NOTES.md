@@ -30,6 +30,7 @@ None.
 16. A newcomer's name never reaches me before my broadcast reaches the moment when it was written.
 17. Once I see a ball struck out or given to the other team, I read no wording that was on it
     beforehand.
+18. No correction or rewrite takes a wording from me before my broadcast reaches the reason.
 
 ## Other rules
 
@@ -78,6 +79,8 @@ None.
 - While a rewrite is held, the audience keeps the old wording, however often it's rewritten again.
   If the rewrite is returned, or the old wording's own milestone is taken away, they keep it until
   that correction reaches them. Only the latest wording's milestone sends a line back.
+- While a correction, a missed ball, a rewrite or a removal is being saved, its match stands still for
+  viewers. So play and lines may air late, by as long as that write takes. Rule 2 allows for that.
 - A removal waits for as long as a wording that a correction has ended is shown, even if a held
   rewrite will air first. Once that rewrite has aired, the line can be removed.
 - A viewer who's part way through a feed's pages when a missed ball airs gets no line twice, and

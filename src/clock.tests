@@ -48,3 +48,17 @@ test "with no delay, a correction frees the match at once, without the line that
     expect english(game) == ["4/0 (0.1)"]
   })
 }
+
+test "a rewrite that was made while the clock was fast airs nothing early once it's set right" {
+  with_crew((game, sam, ann) => {
+    _ = record(sam, game, faced("kohli", 4))
+    line = "{game}/lines/{comment(ann, game, "en", 1, "Fore!").text_at("id")}"
+    move_clock(24h)
+    expect ann.put(line, `{"text":"Four!"}`).status() == 200
+    move_clock(-24h)
+    wait(29s)
+    expect english(game).is_empty()
+    wait(1s)
+    expect english(game) == ["4/0 (0.1)", "0.1 Four!"]
+  })
+}

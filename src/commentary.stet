@@ -5,6 +5,7 @@ import server/http { Created, Reply, Request, Response, SignedIn }
 import server/private_rows { Private }
 import server/verbs { Verbs }
 import ./access { Crew }
+import ./airtime
 import ./broadcast { Progress }
 import ./fixture { Language }
 import ./line { Line, Return, needs_no_review }
@@ -134,7 +135,7 @@ fn rewrite(
   line_id: Str,
   new: Rewrite,
 ) -> Response {
-  database.write(request, caller, (state, tx) => {
+  airtime.write(request, caller, id, (state, tx) => {
     crew = access.writer_for(state, tx, id)
     var line = crew.line_to_rewrite(state, line_id)
     book = crew.scorebook(state)
@@ -161,7 +162,7 @@ fn remove(
   line_id: Str,
   removal: http.Later<Removal>,
 ) -> Response {
-  database.write(request, caller, (state, tx) => {
+  airtime.write(request, caller, id, (state, tx) => {
     line = access.writer_for(state, tx, id).line_to_remove(state, line_id)
     if removal.read().at_once == "false" {
       audience = access.audience_for(state, id, line.language, tx.now)
@@ -222,8 +223,7 @@ fn draft(
 
 // All of the match's lines, with the last one written first.
 fn list(caller: SignedIn<Text>, request: Request, id: Str, paging: Paging) -> LinesView {
-  now = Clock.now()
-  database.read(request, state => {
+  airtime.read(request, id, (state, now) => {
     crew = access.crew_for(state, caller, id)
     book = crew.scorebook(state)
     desk = Desk(crew, book, now)
@@ -239,8 +239,7 @@ fn list(caller: SignedIn<Text>, request: Request, id: Str, paging: Paging) -> Li
 }
 
 fn show(caller: SignedIn<Text>, request: Request, id: Str, line_id: Str) -> LineView {
-  now = Clock.now()
-  database.read(request, state => {
+  airtime.read(request, id, (state, now) => {
     crew = access.crew_for(state, caller, id)
     line = crew.line(state, line_id)
     book = crew.scorebook(state)
@@ -250,8 +249,7 @@ fn show(caller: SignedIn<Text>, request: Request, id: Str, line_id: Str) -> Line
 
 // The caller's own lines that corrections have sent back, oldest first.
 fn list_returned(caller: SignedIn<Text>, request: Request, id: Str, paging: Paging) -> LinesView {
-  now = Clock.now()
-  database.read(request, state => {
+  airtime.read(request, id, (state, now) => {
     crew = access.crew_for(state, caller, id)
     book = crew.scorebook(state)
     desk = Desk(crew, book, now)

@@ -6,13 +6,14 @@ import server/private_rows { Private }
 import server/store { Page }
 import server/verbs { Verbs }
 import ./access { Audience }
+import ./airtime
 import ./ball { InningsNumber }
 import ./fixture { Language }
 import ./line { Line }
 import ./paging { Paging }
 import ./scorebook { DeliveryId }
 import ./scorecard { Scorecard, scorecards }
-import ./state { database, LineId, MatchId, State }
+import ./state { LineId, MatchId, State }
 import ./template { Play }
 
 pub fn add_routes(edit router: http.Router<Text>) {
@@ -23,8 +24,7 @@ pub fn add_routes(edit router: http.Router<Text>) {
 data ScoreView is Json { innings: List<Scorecard> }
 
 fn show_score(_: Anyone, request: Request, id: Str, language: Language) -> ScoreView {
-  now = Clock.now()
-  database.read(request, state => {
+  airtime.read(request, id, (state, now) => {
     ScoreView { innings: scorecards(access.audience_for(state, id, language, now).book.balls) }
   })
 }
@@ -47,8 +47,7 @@ fn list_lines(
   language: Language,
   paging: Paging,
 ) -> LinesView {
-  now = Clock.now()
-  database.read(request, state => {
+  airtime.read(request, id, (state, now) => {
     audience = access.audience_for(state, id, language, now)
     play = Play(audience.fixture, audience.book)
     page = Feed { state, audience, play, match_id: id, language }.page(paging)

@@ -33,7 +33,7 @@ fn watch_write(game: Str, due: Moment, write: concurrent fn() -> Reply) -> Feeds
     () => {
       wait(1s)
       set_disk_fault(:slow(2s))
-      expect write().status() == 200
+      expect write().status() is 200 | 204
       set_disk_fault(:ok)
     },
   )
@@ -70,6 +70,43 @@ test "a rewrite that's replaced just before it's due never airs, however long th
     expect watch_write(game, due, () => ann.put(line, `{"text":"C {ball@3}"}`)) == [["0.1 A"]]
     wait(1s)
     expect feed(game, "en") == ["0.1 C 0.3"]
+  })
+}
+
+test "a returned line that's removed just before a longer delay replays it doesn't show at all" {
+  with_crew((game, sam, ann) => {
+    due = Clock.now() + 60s
+    _ = record(sam, game, bowled("kohli"))
+    line = "{game}/lines/{celebrate(ann, game, 1, "Out!", kohli_out).text_at("id")}"
+    wait(40s)
+    _ = correct(sam, game, 1, faced("kohli", 0))
+    _ = sam.put("{game}/feeds/en", `{"delay_seconds":60}`)
+
+    expect watch_write(game, due, () => ann.delete(line)) == [[]]
+  })
+}
+
+test "a write holds back its own match's score and headline, and only until it has ended" {
+  with_crew((game, sam, ann) => {
+    games = [game, scenes.new_match(sam)]
+    for each_game in games {
+      _ = sam.put("{each_game}/feeds/hi", `{"delay_seconds":30}`)
+      _ = record(sam, each_game, faced("kohli", 4))
+    }
+
+    wait(29s)
+    expect correct(ann, games[1], 1, faced("kohli", 6)).status() == 404
+    set_disk_fault(:slow(2s))
+    _ = tasks.all(
+      () => correct(sam, game, 1, faced("kohli", 6)),
+      () => {
+        wait(1500ms)
+        expect games.map(it => cards(anonymous(), "{it}/feeds/en/score").size) == [0, 1]
+        expect games.map(it => anonymous().get(it).contains("headline")) == [false, true]
+      },
+    )
+
+    expect cards(anonymous(), "{game}/feeds/en/score") == ["4/0 (0.1)"]
   })
 }
 

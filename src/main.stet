@@ -12,6 +12,7 @@ import server/private_rows
 import server/saved_state
 import ./access
 import ./accounts
+import ./airtime
 import ./commentary
 import ./feeds
 import ./join_code
@@ -63,7 +64,9 @@ pub fn main() {
 
   // Check the settings first, since opening the data may upgrade it, and that can't be undone.
   http_config.validate(host)
-  with saved_state.Store = database.open(store_options), settings.Given = settings.give(code) {
+  with saved_state.Store = database.open(store_options),
+      settings.Given = settings.give(code),
+      airtime.Pauses = airtime.PauseList() {
     // Up to four cores serve requests.
     cores.each(config.core_count(port), _ => {
       http.serve(

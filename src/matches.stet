@@ -5,6 +5,7 @@ import json { Json }
 import server/http { Anyone, Created, Reply, Request, Response, SignedIn }
 import server/verbs { Verbs }
 import ./access
+import ./airtime
 import ./fixture { DelaySeconds, Fixture, Language, max_languages }
 import ./headline { headline }
 import ./paging { Paging }
@@ -55,8 +56,7 @@ fn list(caller: SignedIn<Text>, request: Request, paging: Paging) -> MatchesView
 }
 
 fn show(_: Anyone, request: Request, id: Str) -> MatchView {
-  now = Clock.now()
-  database.read(request, state => {
+  airtime.read(request, id, (state, now) => {
     fixture = error.found(state.matches.get(id)).fixture
     audience = access.slowest_audience(state, id, now)
     MatchView {

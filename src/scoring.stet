@@ -6,6 +6,7 @@ import server/http { Created, Reply, Request, Response, SignedIn }
 import server/private_rows { Private }
 import server/verbs { Verbs }
 import ./access { Crew }
+import ./airtime
 import ./ball { Ball }
 import ./commentary
 import ./laws
@@ -87,7 +88,7 @@ fn correct(
   delivery: DeliveryId,
   ball: Ball,
 ) -> Response {
-  database.write(request, caller, (state, tx) => {
+  airtime.write(request, caller, id, (state, tx) => {
     crew = access.scorer_for(state, tx, id)
     var book = crew.scorebook(state)
     if not book.has(delivery) { fail error.not_found() }
@@ -111,7 +112,7 @@ fn put_before(
   delivery: DeliveryId,
   ball: Ball,
 ) -> Response {
-  database.write(request, caller, (state, tx) => {
+  airtime.write(request, caller, id, (state, tx) => {
     crew = access.scorer_for(state, tx, id)
     var book = crew.scorebook(state)
     if not book.has(delivery) { fail error.not_found() }

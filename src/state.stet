@@ -54,6 +54,8 @@ pub type State {
   pub entries: store.Table<(MatchId, Int), Private<Entry>> = store.Table(),
   pub lines: store.Table<(MatchId, LineId), Private<Line>, store.InMemory, LineIndexes> =
     store.Table(),
+  // The time of each match's latest `airtime.write`.
+  pub last_paused: store.Table<MatchId, Moment, store.Unsaved> = store.Table(),
 }
 
 pub State is store.Tables
@@ -110,7 +112,7 @@ pub State is saved_state.Stored {
 
   fn rules(before: State, after: State, edit tx: Tx) {
     // A new table won't compile until it's listed here.
-    State { matches, entries, lines } = after
+    State { matches, entries, lines, last_paused } = after
 
     is_own_match = matches.all_old_rows(before.matches, game => game.scorer == tx.user_id)
       and matches.all_new_values(before.matches, game => game.scorer, id => id == tx.user_id)
@@ -162,6 +164,14 @@ pub State is saved_state.Stored {
     kept_stays_put =
       tx.keeps_rule("a line keeps its delivery, its language and its writer", stays_put)
     proved require kept_stays_put
+
+    // Otherwise viewers could get a wording while the change that takes it away was being saved.
+    is_paused = lines.all_changes(before.lines, ((id, _), old_row, _) => {
+      old_row is none or last_paused.get(id) == tx.now
+    })
+
+    kept_is_paused = tx.keeps_rule("a line only changes while its match is paused", is_paused)
+    proved require kept_is_paused
 
     // The scorer's corrections return other people's lines, which leaves their words alone.
     own_words = lines.all_changes(before.lines, ((id, _), old_row, new_row) => {

@@ -13,6 +13,7 @@ fn is_allowed(user_id: Str, make_edit: fn(edit State)) -> Bool {
   before.entries.insert(("m", 1), entry_of(1))
   before.lines.insert(("m", "a"), Private("m", anns_line()))
   var after = copy before, tx = saved_state.fake_tx(user_id, Moment.epoch())
+  after.last_paused.put("m", tx.now)
   make_edit(edit after)
   saved_state.run_rules(before, after, edit tx)
   tx.broken_rule is none
@@ -90,6 +91,19 @@ test "a line keeps its delivery, its language and its writer" {
   expect not may_save("ann", "a", Line { ..anns_line(), delivery: 2 })
   expect not may_save("ann", "a", Line { ..anns_line(), language: "hi" })
   expect not may_save("ann", "a", Line { ..anns_line(), writer: "cy" })
+}
+
+test "a line only changes while its match is paused" {
+  line_id = each("a", "b")
+  expect (line_id == "b") == is_allowed("ann", state => {
+    state.last_paused.put("m", Moment.epoch() - 1ms)
+    state.lines.put(("m", line_id), Private("m", anns_line("What a shot!")))
+  })
+
+  expect not is_allowed("ann", state => {
+    state.last_paused.remove("m")
+    state.lines.remove(("m", "a"))
+  })
 }
 
 test "only its writer words a line, though the scorer may remove it" {
