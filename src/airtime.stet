@@ -6,7 +6,7 @@
 // wording that the write took for held, or be left without one that it took for replaced.
 import error
 import server/http { Request, Response, SignedIn }
-import server/saved_state
+import server/saved_state { Tx }
 import ./state { database, MatchId, State }
 
 pub locked port Pauses = PauseList { begin, end, time_of }
@@ -37,16 +37,17 @@ fn PauseList.time_of(self, match_id: Str) -> Moment {
 }
 
 // Makes a change that goes by what's on air. The match's broadcasts stand still until it's saved.
-pub inline fn write(
+// `change` is given the match's id, so that a proof of the rules knows which match is paused.
+pub fn write(
   request: Request,
   caller: SignedIn<Text>,
   match_id: Str,
-  change: saved_state.Edit<State, Response>,
+  change: pure fn(edit State, edit Tx, Str) -> Response fails error.Error,
 ) -> Response {
   _pause = Pauses.begin(match_id)
   database.write(request, caller, (state, tx) => {
     state.last_paused.put(match_id, tx.now)
-    change(edit state, edit tx)
+    change(edit state, edit tx, match_id)
   })
 }
 

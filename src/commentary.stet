@@ -135,8 +135,8 @@ fn rewrite(
   line_id: Str,
   new: Rewrite,
 ) -> Response {
-  airtime.write(request, caller, id, (state, tx) => {
-    crew = access.writer_for(state, tx, id)
+  airtime.write(request, caller, id, (state, tx, match_id) => {
+    crew = access.writer_for(state, tx, match_id)
     var line = crew.line_to_rewrite(state, line_id)
     book = crew.scorebook(state)
     desk = Desk(crew, book, tx.now)
@@ -144,7 +144,7 @@ fn rewrite(
       draft(crew, book, line.delivery, new.text, tx.now, new.milestone),
       desk.aired_for(line),
     )
-    save(edit state, id, book, line_id, line)
+    save(edit state, match_id, book, line_id, line)
     http.json_of(200, desk.view(line_id, line))
   })
 }
@@ -162,10 +162,10 @@ fn remove(
   line_id: Str,
   removal: http.Later<Removal>,
 ) -> Response {
-  airtime.write(request, caller, id, (state, tx) => {
-    line = access.writer_for(state, tx, id).line_to_remove(state, line_id)
+  airtime.write(request, caller, id, (state, tx, match_id) => {
+    line = access.writer_for(state, tx, match_id).line_to_remove(state, line_id)
     if removal.read().at_once == "false" {
-      audience = access.audience_for(state, id, line.language, tx.now)
+      audience = access.audience_for(state, match_id, line.language, tx.now)
       if line.is_coming_down(audience.aired) {
         fail error.conflict(
           "its audience has yet to see the correction, so wait or send at_once=true",
@@ -174,7 +174,7 @@ fn remove(
       }
     }
 
-    state.lines.remove((id, line_id))
+    state.lines.remove((match_id, line_id))
     http.empty(204)
   })
 }
@@ -355,11 +355,29 @@ pub fn return_voided(
   desk = Desk(crew, book, correction.at)
   var returned = List<LineId>()
   keys = state.lines.all_with_key(it => it.delivery, (crew.match_id(), correction.delivery)).keys()
-  for (_, line_id) in keys {
+  spec was_borne_out = state.is_borne_out(crew.match_id(), book.entries)
+  for done, key in keys {
+    invariant crew.changed_no_words(old state, state)
+    invariant every other: (MatchId, LineId) {
+      keys[..done].has(other) or identical(state.lines.row(other), (old state).lines.row(other))
+    }
+
+    invariant every other in keys[..done] {
+      if was_borne_out and state.line_at(other) is some(line) {
+        line.is_borne_out(book.entries) and line.is_gone_by(book.entries.size)
+      }
+    }
+
+    line_id = key.1
     var line = crew.line(state, line_id)
+    prove key.0 == crew.match_id()
+    prove not keys[..done].has(key)
+    prove identical((old state).line_at((crew.match_id(), line_id)), some(line))
+    prove if was_borne_out { line.is_borne_out(book.entries) }
     if line.is_withdrawn() { continue }
 
     line.send_back(correction, book.revision(), desk.aired_for(line))
+    prove if was_borne_out { line.is_borne_out(book.entries) }
     state.lines.put((crew.match_id(), line_id), Private(crew.match_id(), line))
     returned.push(line_id)
   }

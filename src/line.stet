@@ -126,11 +126,16 @@ pub fn Line.send_back(edit self, correction: Entry, revision: Int, aired: Progre
 
 // Whether corrections have ended both of its wordings, as they have for a line that's returned.
 pub fn Line.is_withdrawn(self) -> Bool {
+  claim every entries: List<Entry> {
+    if result and @is_borne_out(entries) { @is_gone_by(entries.size) }
+  }
+
   @wording.airs_until is not none and (@previous is none or @previous?.airs_until is not none)
 }
 
 // Whether no audience that has reached that revision can read it.
 pub spec fn Line.is_gone_by(self, revision: Int) -> Bool {
+  opaque
   every aired: Progress { aired.revision < revision or @shown_at(aired) is none }
 }
 

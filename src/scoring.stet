@@ -88,8 +88,8 @@ fn correct(
   delivery: DeliveryId,
   ball: Ball,
 ) -> Response {
-  airtime.write(request, caller, id, (state, tx) => {
-    crew = access.scorer_for(state, tx, id)
+  airtime.write(request, caller, id, (state, tx, match_id) => {
+    crew = access.scorer_for(state, tx, match_id)
     var book = crew.scorebook(state)
     if not book.has(delivery) { fail error.not_found() }
     old_labels = labels_by_id(book)
@@ -112,8 +112,8 @@ fn put_before(
   delivery: DeliveryId,
   ball: Ball,
 ) -> Response {
-  airtime.write(request, caller, id, (state, tx) => {
-    crew = access.scorer_for(state, tx, id)
+  airtime.write(request, caller, id, (state, tx, match_id) => {
+    crew = access.scorer_for(state, tx, match_id)
     var book = crew.scorebook(state)
     if not book.has(delivery) { fail error.not_found() }
     old_labels = labels_by_id(book)
