@@ -35,10 +35,15 @@ claim never uses members.sign_up except [members.sign_up_by_name]
 claim never uses members.add_account except [members.sign_up_by_name]
 
 fn add_routes(edit router: http.Router<Text>) {
-  accounts.add_routes(edit router)
-  matches.add_routes(edit router)
-  scoring.add_routes(edit router)
-  commentary.add_routes(edit router)
+  // If the store is rewriting its log when the largest correction lands, whichever write comes next
+  // has to copy that too, which takes longer than the usual limit.
+  router.with(http.Options { cpu: 5s }, group => {
+    accounts.add_routes(edit group)
+    matches.add_routes(edit group)
+    scoring.add_routes(edit group)
+    commentary.add_routes(edit group)
+  })
+
   feeds.add_routes(edit router)
   router.health("/healthz", () => true)
 }

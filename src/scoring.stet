@@ -24,9 +24,9 @@ pub fn add_routes(edit router: http.Router<Text>) {
   router.read("GET /matches/:id/deliveries", list)
   router.read("GET /matches/:id/score", show_score)
 
-  // With every quota full, checking the milestones takes about half a second, which is too close to
-  // the usual limit.
-  router.with(http.Options { cpu: 5s }, group => {
+  // With every quota full, checking and returning the lines takes a second or two, and the request
+  // needs room for all that it saves.
+  router.with(http.Options { cpu: 10s, memory: 2 * commentary.max_review_bytes }, group => {
     group.write("PUT /matches/:id/deliveries/:delivery", correct)
     group.write("POST /matches/:id/deliveries/:delivery/before", put_before)
   })
