@@ -25,7 +25,7 @@ const max_lines_on_delivery = 5_000
 // Tamil is so far behind that it never gets to the first ball.
 const fixture = `
   {"title":"The final","delay_seconds":{"en":1,"ta":3600},"teams":[
-  {"name":"India","players":[{"id":"kohli","name":"Virat Kohli"}]},
+  {"name":"India","players":[{"id":"kohli","name":"Virat Kohli"},{"id":"gill","name":"Gill"}]},
   {"name":"Australia","players":[{"id":"starc","name":"Mitchell Starc"}]}]}
   `
 
@@ -54,8 +54,8 @@ fn put<T: Json + Owned>(client: web.Client, path: Url, body: Str) -> T {
 
 // A wording with all the text and references that a line may have. On the second ball it has a
 // milestone, which rests on the first.
-fn longest_wording(delivery: Int, citing: Int) -> json.Writer {
-  text = `{runs:kohli@N}`.replace("N", "{citing}").repeat(20).pad_end(4_000, '.')
+fn longest_wording(delivery: Int, naming: Str) -> json.Writer {
+  text = `{runs:P}`.replace("P", naming).repeat(20).pad_end(4_000, '.')
   wording = json.object().put("text", text)
   milestone = json.object().put("kind", "batter_runs").put("player", "kohli").put("runs", 2)
   if delivery == 2 { wording.object("milestone", milestone) } else { wording }
@@ -66,29 +66,26 @@ type Amendment = correction | missed_ball | striking_out
 // Whatever the commentators have written, the scorer can still correct a ball or put one in.
 fn return_largest_lines(scorer: web.Client, amendment: Amendment) {
   id = scorer.post_json<Created>("/matches", fixture).id
-  var latest = 0
   for _ in 0..2 {
-    latest = scorer.post_json<Delivery>("/matches/{id}/deliveries", single).id
+    _ = scorer.post_json<Delivery>("/matches/{id}/deliveries", single)
   }
 
   on_first_ball = if amendment is :striking_out { max_lines_on_delivery } else { 0 }
-  lines = List.filled_by(max_milestones + on_first_ball, n => {
-    delivery = if n < max_milestones { 2 } else { 1 }
-    line = longest_wording(delivery, 1).put("language", "en").put("delivery", delivery).finish()
-    (scorer.post_json<Created>("/matches/{id}/lines", line).id, delivery)
+  deliveries_written_on = List.filled(max_milestones, 2) + List.filled(on_first_ball, 1)
+  lines = tasks.map(deliveries_written_on, max_tasks: 8, delivery => {
+    line = longest_wording(delivery, "kohli").put("language", "en").put("delivery", delivery)
+    (scorer.post_json<Created>("/matches/{id}/lines", line.finish()).id, delivery)
   })
 
   _ = tasks.sleep(1100ms)
 
-  // A line keeps its old wording only if the rewrite is held, which takes a ball that's yet to air.
-  for (line_id, delivery) in lines {
-    loop {
-      rewrite = longest_wording(delivery, latest).finish()
-      if put<Rewritten>(scorer, "/matches/{id}/lines/{line_id}", rewrite).status == "held" { break }
+  // A line keeps its old wording only if the rewrite is held, as it is for a newcomer's name.
+  statuses = tasks.map(lines, max_tasks: 8, ((line_id, delivery)) => {
+    rewrite = longest_wording(delivery, "gill").finish()
+    put<Rewritten>(scorer, "/matches/{id}/lines/{line_id}", rewrite).status
+  })
 
-      latest = scorer.post_json<Delivery>("/matches/{id}/deliveries", single).id
-    }
-  }
+  if statuses.any(status => status != "held") { panic("a rewrite wasn't held") }
 
   correction = match amendment {
     :correction => put<Correction>(scorer, "/matches/{id}/deliveries/1", wide)
