@@ -8,7 +8,7 @@ None.
 
 1. I never see a ball, a wicket or a correction in the score before my broadcast reaches it.
 2. I never read a line before my broadcast has shown everything that it refers to, and once it has,
-   the line isn't kept from me.
+   the line isn't kept from me, except under 16 or while a write is being saved.
 3. The batters' runs and the extras always add up to the team's total.
 4. My comment stays on the delivery that I wrote it for, whatever that ball's number becomes.
 5. After a correction, every over still has six legal balls, and the labels and scores in my lines
@@ -38,6 +38,8 @@ None.
 - A delivery, correction or missed ball counts as made no later than any that's entered after it. So
   does a line that waits for a newcomer's name, though writing a line frees nothing. Rules 1 and 16
   go by those times.
+- If the clock is set back by a minute or less, what's entered is stamped no earlier than the last
+  write, so it may air up to that much late.
 - A correction reaches each audience after that audience's delay, as a delivery does. Until then they
   keep the old labels, score and lines.
 - An over is always six legal balls, so a correction renumbers to the end of the innings, and can
@@ -55,32 +57,33 @@ None.
   it dismisses a player who's already out, or it's an eleventh wicket. Strike, bowling changes and
   declarations aren't checked. An innings' first delivery that counts decides who bats in it.
 - Any delivery but a dead ball is also refused if, earlier in its innings, its batter was out or ten
-  wickets had fallen. A correction or a missed ball may add a wicket that later balls contradict, and
-  those stand until the scorer mends them. It still can't dismiss anyone twice, or be an eleventh.
+  wickets had fallen. A correction or a missed ball may add a wicket that later balls contradict,
+  and those stand until the scorer mends them. It still can't dismiss anyone twice, or be an
+  eleventh.
 - A correction that changes nothing isn't entered, so it's 200 even for a ball that's contradicted.
 - A line has to name a recorded delivery, so there's no commentary before the first ball. One that's
   ahead of the scorer gets 409, and can be sent again.
 - A line refers to its own delivery, those that it cites, the play before them, and the players that
   it names by reference. Its prose isn't read. So "Out!" on the wrong delivery can air early, and a
-  "Fifty!" with no `milestone` is never returned.
-- A line about play that has already aired goes out at once.
+  "Fifty!" with no `milestone` isn't returned when the score changes.
+- A line about play that has already aired goes out at once, unless it names a newcomer.
 - A line that names a player waits for that player's first delivery in its innings, or with an `@`,
   in that delivery's innings. A dead ball with no penalty or wicket doesn't count. If they haven't
   had one, they're a newcomer. It then waits for all the play that was recorded when it was written,
   and until its language's delay has passed since then. Each rewrite that names one waits afresh.
 - A milestone comes back if a correction moves it to another delivery, as well as if it's gone.
 - A correction that makes a delivery stop counting, or changes its batter to one of the other team,
-  returns every line on it. That includes a change of team on a ball that doesn't count. A line that's
-  already returned stays as it is, and isn't listed again. Corrections that were stored before this
-  rule return nothing more.
+  returns every line on it. That includes a change of team on a ball that doesn't count. A line
+  that's already returned stays as it is, and isn't listed again. Corrections that were stored
+  before this rule return nothing more.
 - A returned line that was on air stays there until the correction reaches its audience. One that
   was still held never airs, even for the stretch in which their score supports it. It stays
   returned until it's rewritten, even if the correction is undone.
 - While a rewrite is held, the audience keeps the old wording, however often it's rewritten again.
   If the rewrite is returned, or the old wording's own milestone is taken away, they keep it until
-  that correction reaches them. Only the latest wording's milestone sends a line back.
-- While a correction, a missed ball, a rewrite or a removal is being saved, its match stands still for
-  viewers. So play and lines may air late, by as long as that write takes. Rule 2 allows for that.
+  that correction reaches them. An old wording's milestone never sends a line back.
+- While a correction, a missed ball, a rewrite or a removal is being saved, its match stands still
+  for viewers. So play and lines may air late, by as long as that write takes.
 - A removal waits for as long as a wording that a correction has ended is shown, even if a held
   rewrite will air first. Once that rewrite has aired, the line can be removed.
 - A viewer who's part way through a feed's pages when a missed ball airs gets no line twice, and
@@ -105,6 +108,8 @@ None.
   count. A line may have 4,000 bytes and 20 references. A delivery may have 20 runs and
   20 in penalties, and a delay may be a week.
 - No lines within those quotas can get a correction refused. A stored delivery that already has more
-  than 5,000 keeps them, and takes no new ones.
+  than 5,000 keeps them, and takes no new ones. If they're too large to return at once, striking it
+  out is 413 until some are removed.
 - An old wording that was kept up for a held rewrite still counts toward the 5,000 milestones, even
-  once the rewrite has aired. That ends when a correction takes it down, or a later rewrite displaces it.
+  once the rewrite has aired. That ends when a correction takes it down, or a later rewrite
+  displaces it.

@@ -122,10 +122,11 @@ another, as in `{ball@12}` or `{runs:kohli@12}`. Write `{{` and `}}` for braces.
 | `{total}`, `{wickets}` | The innings' runs and wickets |
 | `{runs:kohli}`, `{wickets:starc}` | A batter's runs or a bowler's wickets in the innings |
 
-**A newcomer** is a player who has yet to take part in that innings. A line or rewrite that names one,
-as `{player:gill}` and `{runs:gill}` do, is `held` until its language's delay has passed since it was
-written. A slow scorer's score may still trail it: viewers can read "In comes Gill" before the wicket
-is in their score, though not before their broadcast has shown the moment when that was written.
+**A newcomer** is a player who has yet to take part in that innings. A line or rewrite that names
+one, as `{player:gill}` and `{runs:gill}` do, is `held` until its language's delay has passed since
+it was written. A slow scorer's score may still trail it: viewers can read "In comes Gill" before
+the wicket is in their score, though not before their broadcast has shown the moment when that was
+written.
 
 **A milestone** has to be reached on the line's own delivery. It's one of these:
 
@@ -147,16 +148,17 @@ These limits apply throughout:
 - **Reading and saving a line is only tested.** That includes finding its references, keeping the
   milestone that was sent with it, and accepting it if it's valid. Its prose is never checked.
 - The proofs take the server library's word for storage and sign-in, trust the machine's clock, and
-  say nothing of a request that panics.
+  say nothing of a request that panics. An entry or a newcomer's name counts as made no later than
+  any entry that follows it.
 
 | Rule | Proved | Also only tested |
 |-|-|-|
-| 1. The score waits for the broadcast | Each entry has the time at which it was made. Viewers get the play up to the first entry that's younger than their delay, and no more. No route can read the stored play except as the crew or as viewers | |
-| 2. So does a line | It waits for its own delivery, each that it cites, and each named player's first in the innings, with the play and corrections that led up to those. It waits for nothing else, and **only for what was recorded when it was written**. So naming a player who has yet to take part holds it for the play so far, and not until they do. While a rewrite is held, viewers keep the old wording, unless a correction takes it down | That a line does go on air once its wait is over, and that a feed lists every line that's on air |
+| 1. The score waits for the broadcast | Each entry has the time at which it was made. Viewers get the play up to the last entry that's as old as their delay, and no more. So an entry airs early only if a later one has an earlier time, and never holds up one that's due. No route can read the stored play except as the crew or as viewers | |
+| 2. So does a line | It waits for its own delivery, each that it cites, and each named player's first in the innings, with the play and corrections that led up to those. It waits for no other play, and **only for what was recorded when it was written**. So naming a newcomer holds it for the play so far and as in 16, and not until they take part. While a rewrite is held, viewers keep the old wording, unless a correction takes it down | That a line does go on air once its wait is over, and that a feed lists every line that's on air |
 | 3. The score adds up | On every card, the batters' runs and the extras add up to the total. The total, the wickets and each batter's runs are what the innings' deliveries scored | Which kind of extra gets each run, and a card's overs, balls faced, ways out and order of batters |
 | 4. A line stays on its delivery | No route changes a line's delivery, language or writer, edits or removes an entry, or changes a match's teams. A correction moves no other delivery | |
 | 5. Labels and scores in lines are right | A label counts the legal balls before it in its innings, in sixes. A reference to a label or a count is filled in with the right one. A line's total, wickets and batter's runs match the card as of that ball, or are 0 if there's no card yet | Names, and the `renumbered` list |
-| 6. A false milestone comes back | Whatever the routes have done, and whatever the delay, viewers never get a line whose saved milestone isn't reached on that delivery in the play that they've seen. When a line is checked after a correction, it's returned just when its latest wording has lost its milestone. Viewers keep what they're reading until that correction airs, and then lose the line until it's rewritten | That a correction returns those lines to their writers and no others, and that one that was still held never airs |
+| 6. A false milestone comes back | Whatever the routes have done, and whatever the delay, viewers never get a line whose saved milestone isn't reached on that delivery in the play that they've seen. When a line's milestones are checked after a correction, it's returned just when its latest wording has lost its own. Viewers keep what they're reading until that correction airs, and then lose the line until it's rewritten | That a correction returns those lines and the ones in 17 to their writers, and no others, and that one that was still held never airs |
 | 7. Each has their own job | Only the scorer changes a match or its score. Only the crew sees live play or changes lines. Only its writer rewords a line, and only they or the scorer can remove it | That the crew is just the scorer and their current commentators, and the status codes |
 | 8. Joining takes the code | No route signs anyone up unless the join code has let that request in. A code lets in exactly its own value | Reading `JOIN_CODE` and the header, that a refusal stores nothing, and that the code stays out of replies, the log and the data |
 | 9. A removal gives no correction away | A line is `still_on_air` just when viewers are reading a wording that a correction on its way will take down. Any other line that they're reading would have stayed up through all the play that's on its way, with its milestone still true | That the route refuses to remove such a line, and obeys `at_once` |
@@ -164,30 +166,43 @@ These limits apply throughout:
 | 11. A missed ball counts in its turn | It goes just before the delivery named. Labels, counts and cards follow that order of play, as in 3 and 5, and never the ids | The order of the crew's list of deliveries, and of a feed |
 | 12. It moves nothing else | Every other delivery keeps its id, its details and its order, and no id is used twice. Every line keeps its delivery and its references | That a viewer who's part way through a feed can carry on |
 | 13. It waits for the broadcast | It's an entry, so 1, 2, 6 and 9 cover it | |
-| 14. A headline is the slowest broadcast's | The slowest broadcast's play stops at the first entry that some language has yet to show. That play has a headline just when a delivery in it counts. Each card is paired, in order, with the team of the batter on that innings' first delivery that counts | The printed text, "all out" included, and that the innings' other batters are of that team |
+| 14. A headline is the slowest broadcast's | The slowest broadcast's play is all that every language has shown, and no more. That play has a headline just when a delivery in it counts. Each card is paired, in order, with the team of the batter on that innings' first delivery that counts | The printed text, "all out" included, and that the innings' other batters are of that team |
 | 15. Everyone gets the same headline | Nothing | That the scorer, another member and someone with no account get the same one |
+| 16. A newcomer's name waits | Viewers can't read a line or rewrite that names a newcomer until their delay has passed since it was written, or since an entry that followed it. No other line waits for the clock | That it does air then |
+| 17. A line doesn't outlive its ball | After a correction that makes a delivery stop counting or changes its batter's team, viewers who have reached it can read none of the lines that were on that delivery, in either wording | Which team a player is in, that a later rewrite doesn't bring an old wording back, and that each line is listed once |
+| 18. Nothing is taken down ahead of its reason | A rewrite or a returned line leaves viewers with the wording that they have at the time of that write, until the new wording, or a correction that ends theirs, reaches them. No route changes or removes a stored line without marking its match as paused | **That viewers are still at that time when the write is saved.** The pause that holds them there is only tested |
 
 Scores are proved against [src/laws.stet](src/laws.stet), which shares no arithmetic with the code.
-The rules about stored data, in 1, 4 and 7, are also checked on every write. That milestones stay
-true, in 6 and 9, isn't. It's proved of a new server and of each change, so it doesn't cover lines
-saved by a build from before that proof.
+The rules about stored data, in 1, 4, 7 and 18, are also checked on every write. That milestones
+stay true, in 6 and 9, isn't. It's proved of a new server and of each change, so it doesn't cover
+lines saved by a build from before that proof, and nor does 17, which rests on it.
 
-The quotas are only tested, and so are which deliveries are refused and that the largest correction
-fits the server's limits.
+The check on an entry is proved to pass nothing but a dead ball if, earlier in its innings, its
+batter was out or ten wickets had fallen. Which other deliveries are refused, and that the rest are
+accepted, is only tested. So are the quotas, and that the largest correction fits the server's
+limits.
+
+A pause ends with its request. If that times out or the disk fails, and the write turns out to have
+been saved anyway, a line can still flicker.
 
 The tests also do these:
 
 - Play generated matches against a plain model, with every kind of ball and milestone, several
-  innings, corrections, missed balls, rewrites, removals, changes of delay and restarts.
+  innings, corrections, missed balls, rewrites, removals, changes of delay, a fast clock and
+  restarts.
 - Check that no route lets a viewer tell that a wicket, a correction, a missed ball, a line, a
-  rewrite or a returned milestone is on its way, even if its writer tries to remove it. They don't
-  compare how long a reply takes.
+  rewrite, a newcomer's name or a returned milestone is on its way, even if its writer tries to
+  remove it. They don't compare how long a reply takes.
+- Poll a feed while overlapping corrections and rewrites are saved to a slow disk, just as lines
+  air.
 - Try every route as another match's crew, and race writes through crashes and disk faults.
 - Return 5,000 lines, each with two wordings of the longest kind, by a correction and by a missed
-  ball.
+  ball, and 10,000 by striking a ball out.
 
 `slow/largest.py tmp/main` fills one match to its quotas on entries, lines and milestones, and is
 the only test of the first two. It does so once with every ball recorded in its turn, and once with
-nearly all of them missed. There, the slowest read took about 0.15 s, the slowest correction or
-missed ball about 1 s, and the server about 350 MB at its peak. Most of its lines are short. With all
-100,000 at 4,000 bytes, one match took 1.2 GB of memory and 1.8 GB of disk.
+nearly all of them missed. There, the slowest read took about 0.2 s, and the server about 670 MB at
+its peak. The slowest write struck out a ball and returned 10,000 lines, and took 2 to 3 s, so play
+may air that late. Most of the match's lines are short. With all 100,000 at 4,000 bytes, one
+match took 1.2 GB of memory and 1.8 GB of disk. `slow/heaviest.py tmp/main` checks that no other
+write fails around such a correction.
