@@ -62,3 +62,36 @@ test "a rewrite that was made while the clock was fast airs nothing early once i
     expect english(game) == ["4/0 (0.1)", "0.1 Four!"]
   })
 }
+
+// The store's own time stands still through a step back of up to a minute.
+test "the next entry frees a match even if the clock was only a little fast" {
+  with_crew((game, sam, ann) => {
+    move_clock(50s)
+    _ = record(sam, game, faced("kohli", 6))
+    move_clock(-50s)
+    _ = record(sam, game, faced("kohli", 1))
+    _ = comment(ann, game, "en", 2, `{player:gill} applauds`)
+    wait(29s)
+    expect english(game).is_empty()
+    wait(1s)
+    expect english(game) == ["7/0 (0.2)", "0.2 Shubman Gill applauds"]
+  })
+}
+
+test "a rewrite or a removal goes by what viewers have just after the clock is set back" {
+  with_crew((game, sam, ann) => {
+    _ = record(sam, game, faced("kohli", 4))
+    line =
+      "{game}/lines/{celebrate(ann, game, 1, "A", `{"kind":"team_runs","runs":4}`).text_at("id")}"
+    wait(60s)
+    _ = correct(sam, game, 1, faced("kohli", 1))
+    scenes.hold_rewrite(ann, line, "B")
+    move_clock(50s)
+    _ = record(sam, game, faced("kohli", 0))
+    move_clock(-50s)
+
+    expect ann.delete(line).status() == 409
+    scenes.hold_rewrite(ann, line, `C {ball@2}`)
+    expect feed(game, "en") == ["0.1 A"]
+  })
+}
