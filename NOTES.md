@@ -38,8 +38,6 @@ None.
 - A delivery, correction or missed ball counts as made no later than any that's entered after it. So
   does a line that waits for a newcomer's name, though writing a line frees nothing. Rules 1 and 16
   go by those times.
-- If the clock is set back by a minute or less, what's entered is stamped no earlier than the last
-  write, so it may air up to that much late.
 - A correction reaches each audience after that audience's delay, as a delivery does. Until then they
   keep the old labels, score and lines.
 - An over is always six legal balls, so a correction renumbers to the end of the innings, and can

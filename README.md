@@ -153,7 +153,7 @@ These limits apply throughout:
 
 | Rule | Proved | Also only tested |
 |-|-|-|
-| 1. The score waits for the broadcast | Each entry has the time at which it was made. Viewers get the play up to the last entry that's as old as their delay, and no more. So an entry airs early only if a later one has an earlier time, and never holds up one that's due. No route can read the stored play except as the crew or as viewers | |
+| 1. The score waits for the broadcast | Each entry has a time that was read for a write, at most a minute behind the store's time for its own. Viewers get the play up to the last entry that's as old as their delay, and no more. So an entry airs early only if a later one has an earlier time, and never holds up one that's due. No route can read the stored play except as the crew or as viewers | That this time is the machine's clock at that write |
 | 2. So does a line | It waits for its own delivery, each that it cites, and each named player's first in the innings, with the play and corrections that led up to those. It waits for no other play, and **only for what was recorded when it was written**. So naming a newcomer holds it for the play so far and as in 16, and not until they take part. While a rewrite is held, viewers keep the old wording, unless a correction takes it down | That a line does go on air once its wait is over, and that a feed lists every line that's on air |
 | 3. The score adds up | On every card, the batters' runs and the extras add up to the total. The total, the wickets and each batter's runs are what the innings' deliveries scored | Which kind of extra gets each run, and a card's overs, balls faced, ways out and order of batters |
 | 4. A line stays on its delivery | No route changes a line's delivery, language or writer, edits or removes an entry, or changes a match's teams. A correction moves no other delivery | |
@@ -173,9 +173,10 @@ These limits apply throughout:
 | 18. Nothing is taken down ahead of its reason | A rewrite or a returned line leaves viewers with the wording that they have at the time of that write, until the new wording, or a correction that ends theirs, reaches them. No route changes or removes a stored line without marking its match as paused | **That viewers are still at that time when the write is saved.** The pause that holds them there is only tested |
 
 Scores are proved against [src/laws.stet](src/laws.stet), which shares no arithmetic with the code.
-The rules about stored data, in 1, 4, 7 and 18, are also checked on every write. That milestones
-stay true, in 6 and 9, isn't. It's proved of a new server and of each change, so it doesn't cover
-lines saved by a build from before that proof, and nor does 17, which rests on it.
+The rules about stored data, in 1, 4, 7 and 18, are also checked on every write, though an entry's
+time only to within a minute. That milestones stay true, in 6 and 9, isn't. It's proved of a new
+server and of each change, so it doesn't cover lines saved by a build from before that proof, and
+nor does 17, which rests on it.
 
 The check on an entry is proved to pass nothing but a dead ball if, earlier in its innings, its
 batter was out or ten wickets had fallen. Which other deliveries are refused, and that the rest are

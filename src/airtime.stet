@@ -1,15 +1,15 @@
 // The time by which a match's broadcasts are run.
 //
-// A write that takes a wording down or replaces it goes by what's on air at its `tx.now`, but
+// A write that takes a wording down or replaces it goes by what's on air at its own time, but
 // nobody sees it until it's saved. So a read has to use a time that's no earlier than any such
 // write that it can see, and no later than any that it can't. Otherwise a viewer would get a
 // wording that the write took for held, or be left without one that it took for replaced.
 import error
 import server/http { Request, Response, SignedIn }
 import server/saved_state { Tx }
-import ./state { database, MatchId, State }
+import ./state { database, is_time_of, MatchId, PausedWrite, State }
 
-pub locked port Pauses = PauseList { begin, end, time_of }
+pub locked port Pauses = PauseList { begin, end, now_in }
 
 // The writes that are under way, by id, each with its match and the time when it began.
 pub type PauseList { by_id: Map<Int, (MatchId, Moment)> = Map(), last_id: Int = 0 }
@@ -27,7 +27,7 @@ fn PauseList.begin(edit self, match_id: Str) -> Pause {
 
 fn PauseList.end(edit self, id: Int) { _ = @by_id.swap_remove(id) }
 
-fn PauseList.time_of(self, match_id: Str) -> Moment {
+fn PauseList.now_in(self, match_id: Str) -> Moment {
   var time = Clock.now()
   for _, (paused, began) in @by_id {
     if paused == match_id { time = min(time, began) }
@@ -36,18 +36,29 @@ fn PauseList.time_of(self, match_id: Str) -> Moment {
   time
 }
 
+// The time of a change, by the clock that viewers go by. That's `tx.now`, unless the clock has just
+// been set back a little.
+pub fn time_of(tx: Tx) -> Moment {
+  claim is_time_of(result, tx)
+
+  clock = Moment.from_ms(Clock.now().ms())
+  if is_time_of(clock, tx) { clock } else { tx.now }
+}
+
 // Makes a change that goes by what's on air. The match's broadcasts stand still until it's saved.
-// `change` is given the match's id, so that a proof of the rules knows which match is paused.
+// `change` is given the match's id, so that a proof of the rules knows which match is paused, and
+// the time to go by.
 pub fn write(
   request: Request,
   caller: SignedIn<Text>,
   match_id: Str,
-  change: pure fn(edit State, edit Tx, Str) -> Response fails error.Error,
+  change: pure fn(edit State, edit Tx, Str, Moment) -> Response fails error.Error,
 ) -> Response {
   _pause = Pauses.begin(match_id)
   database.write(request, caller, (state, tx) => {
-    state.last_paused.put(match_id, tx.now)
-    change(edit state, edit tx, match_id)
+    now = time_of(tx)
+    state.last_paused.put(match_id, PausedWrite { tx_now: tx.now, at: now })
+    change(edit state, edit tx, match_id, now)
   })
 }
 
@@ -59,9 +70,9 @@ pub fn read<T: Copy + Owned>(
 ) -> T {
   // The order matters. A write that's missing from the state has either paused the match already,
   // or will start after this time.
-  paused_at = Pauses.time_of(match_id)
+  paused_at = Pauses.now_in(match_id)
   saved = database.state()
-  now = time_for(paused_at, saved.last_paused.get(match_id), Clock.now())
+  now = time_for(paused_at, saved.last_paused.get(match_id)?.at, Clock.now())
   saved_state.read(request, saved, state => view(state, now))
 }
 

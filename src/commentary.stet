@@ -111,18 +111,18 @@ fn create(caller: SignedIn<Text>, request: Request, id: Str, new: NewLine) -> Re
       fail error.conflict("the delivery already has {max_lines_on_delivery} lines", code: "quota")
     }
 
-    book = crew.scorebook(state)
+    (book, now) = (crew.scorebook(state), airtime.time_of(tx))
     line = Line {
       writer: tx.user_id,
       language: new.language,
       delivery: new.delivery,
-      wording: draft(crew, book, new.delivery, new.text, tx.now, new.milestone),
+      wording: draft(crew, book, new.delivery, new.text, now, new.milestone),
     }
 
     line_id = tx.new_id()
     if state.lines.has((id, line_id)) { panic("a new id isn't in use") }
     save(edit state, id, book, line_id, line)
-    Created(Desk(crew, book, tx.now).view(line_id, line)).respond()
+    Created(Desk(crew, book, now).view(line_id, line)).respond()
   })
 }
 
@@ -135,13 +135,13 @@ fn rewrite(
   line_id: Str,
   new: Rewrite,
 ) -> Response {
-  airtime.write(request, caller, id, (state, tx, match_id) => {
+  airtime.write(request, caller, id, (state, tx, match_id, now) => {
     crew = access.writer_for(state, tx, match_id)
     var line = crew.line_to_rewrite(state, line_id)
     book = crew.scorebook(state)
-    desk = Desk(crew, book, tx.now)
+    desk = Desk(crew, book, now)
     line.rewrite(
-      draft(crew, book, line.delivery, new.text, tx.now, new.milestone),
+      draft(crew, book, line.delivery, new.text, now, new.milestone),
       desk.aired_for(line),
     )
     save(edit state, match_id, book, line_id, line)
@@ -162,10 +162,10 @@ fn remove(
   line_id: Str,
   removal: http.Later<Removal>,
 ) -> Response {
-  airtime.write(request, caller, id, (state, tx, match_id) => {
+  airtime.write(request, caller, id, (state, tx, match_id, now) => {
     line = access.writer_for(state, tx, match_id).line_to_remove(state, line_id)
     if removal.read().at_once == "false" {
-      audience = access.audience_for(state, match_id, line.language, tx.now)
+      audience = access.audience_for(state, match_id, line.language, now)
       if line.is_coming_down(audience.aired) {
         fail error.conflict(
           "its audience has yet to see the correction, so wait or send at_once=true",

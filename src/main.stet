@@ -28,7 +28,12 @@ claim never uses private_rows.read_as except [
   state.State.rules,
 ]
 
-// Nor can any route give an account to a request that the join code hasn't let in.
+// An entry has the clock's time. `State.rules` can only tell that to within a minute.
+claim before scoring.enter(_, _, _, entry) {
+  any airtime.time_of(_) returned now { entry.at == now }
+}
+
+// No route can give an account to a request that the join code hasn't let in.
 claim before members.sign_up_by_name(request, _) { access.permit_joining(request) returned _ }
 claim never uses members.sign_up_and_log_in except [members.sign_up_by_name]
 claim never uses members.sign_up except [members.sign_up_by_name]

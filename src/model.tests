@@ -464,10 +464,9 @@ fn Model.take_any_step(edit self, edit rng: Rng) {
   }
 }
 
-// The clock is set right after one delivery or one line. It's out by a whole number of ticks, and
-// by more than the minute that the store would smooth over.
+// The clock is set right after one delivery or one line. It's out by a whole number of ticks.
 fn Model.use_fast_clock(edit self, edit rng: Rng, language: Language, about: Int) {
-  @clock_error = tick * one_of(edit rng, [20, 25_000])
+  @clock_error = tick * one_of(edit rng, [5, 20, 25_000])
   move_clock(Duration.from_ms(@clock_error))
   if rng.below(2) == 0 {
     @record(any_ball_after(edit rng, @play().balls, @innings))

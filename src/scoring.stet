@@ -47,7 +47,7 @@ fn record(caller: SignedIn<Text>, request: Request, id: Str, ball: Ball) -> Resp
     crew = access.scorer_for(state, tx, id)
     var book = crew.scorebook(state)
     delivery = book.balls.size + 1
-    _ = enter(edit state, crew, edit book, Entry { at: tx.now, delivery, ball })
+    _ = enter(edit state, crew, edit book, Entry { at: airtime.time_of(tx), delivery, ball })
     Created(deliveries_in(book)[book.place_of(delivery) - 1]).respond()
   })
 }
@@ -88,7 +88,7 @@ fn correct(
   delivery: DeliveryId,
   ball: Ball,
 ) -> Response {
-  airtime.write(request, caller, id, (state, tx, match_id) => {
+  airtime.write(request, caller, id, (state, tx, match_id, now) => {
     crew = access.scorer_for(state, tx, match_id)
     var book = crew.scorebook(state)
     if not book.has(delivery) { fail error.not_found() }
@@ -97,7 +97,7 @@ fn correct(
     // An entry that changed nothing would still hold up the lines that are written after it.
     var returned_lines = List<LineId>()
     if book.ball(delivery) != ball {
-      returned_lines = enter(edit state, crew, edit book, Entry { at: tx.now, delivery, ball })
+      returned_lines = enter(edit state, crew, edit book, Entry { at: now, delivery, ball })
     }
 
     http.json_of(200, CorrectionView(book, delivery, old_labels, returned_lines))
@@ -112,13 +112,13 @@ fn put_before(
   delivery: DeliveryId,
   ball: Ball,
 ) -> Response {
-  airtime.write(request, caller, id, (state, tx, match_id) => {
+  airtime.write(request, caller, id, (state, tx, match_id, now) => {
     crew = access.scorer_for(state, tx, match_id)
     var book = crew.scorebook(state)
     if not book.has(delivery) { fail error.not_found() }
     old_labels = labels_by_id(book)
 
-    missed = Entry { at: tx.now, delivery: book.balls.size + 1, ball, before: delivery }
+    missed = Entry { at: now, delivery: book.balls.size + 1, ball, before: delivery }
     returned_lines = enter(edit state, crew, edit book, missed)
     Created(CorrectionView(book, missed.delivery, old_labels, returned_lines)).respond()
   })

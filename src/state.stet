@@ -47,6 +47,13 @@ pub LineIndexes is store.Indexes<(MatchId, LineId), Private<Line>> {
   }
 }
 
+// `at` is the time that it went by, and `tx_now` tells the rules which change it was.
+pub data PausedWrite { tx_now: Moment, at: Moment }
+
+// Whether the clock could show that time during this change. It can be behind `tx.now`, which
+// stands still through a step back of up to a minute.
+pub fn is_time_of(at: Moment, tx: Tx) -> Bool { at <= tx.now and tx.now - at <= 1m }
+
 // A `Private` row belongs to its match, and only access.stet can open it.
 pub type State {
   pub matches: store.Table<MatchId, Match, store.InMemory, MatchIndexes> = store.Table(),
@@ -54,8 +61,8 @@ pub type State {
   pub entries: store.Table<(MatchId, Int), Private<Entry>> = store.Table(),
   pub lines: store.Table<(MatchId, LineId), Private<Line>, store.InMemory, LineIndexes> =
     store.Table(),
-  // The time of each match's latest `airtime.write`.
-  pub last_paused: store.Table<MatchId, Moment, store.Unsaved> = store.Table(),
+  // Each match's latest `airtime.write`.
+  pub last_paused: store.Table<MatchId, PausedWrite, store.Unsaved> = store.Table(),
 }
 
 pub State is store.Tables
@@ -142,7 +149,7 @@ pub State is saved_state.Stored {
 
     // An entry that was stamped any earlier would air too soon.
     is_stamped = entries.all_changes(before.entries, ((id, _), _, new_row) => {
-      new_row?.read(private_rows.read_as(id))?.at == tx.now
+      new_row?.read(private_rows.read_as(id))?.at is some(at) and is_time_of(at, tx)
     })
 
     kept_is_stamped = tx.keeps_rule("an entry has the time at which it was made", is_stamped)
@@ -167,7 +174,7 @@ pub State is saved_state.Stored {
 
     // Otherwise viewers could get a wording while the change that takes it away was being saved.
     is_paused = lines.all_changes(before.lines, ((id, _), old_row, _) => {
-      old_row is none or last_paused.get(id) == tx.now
+      old_row is none or last_paused.get(id)?.tx_now == tx.now
     })
 
     kept_is_paused = tx.keeps_rule("a line only changes while its match is paused", is_paused)

@@ -13,7 +13,7 @@ fn is_allowed(user_id: Str, make_edit: fn(edit State)) -> Bool {
   before.entries.insert(("m", 1), entry_of(1))
   before.lines.insert(("m", "a"), Private("m", anns_line()))
   var after = copy before, tx = saved_state.fake_tx(user_id, Moment.epoch())
-  after.last_paused.put("m", tx.now)
+  after.last_paused.put("m", PausedWrite { tx_now: tx.now, at: tx.now })
   make_edit(edit after)
   saved_state.run_rules(before, after, edit tx)
   tx.broken_rule is none
@@ -67,7 +67,7 @@ test "a match keeps its teams and its languages" {
 
 test "an entry has the time at which it was made" {
   entry = Entry {
-    at: Moment.epoch() + each(-1ms, 1ms),
+    at: Moment.epoch() + each(-60_001ms, 1ms),
     delivery: 2,
     ball: samples.faced("kohli", 4),
   }
@@ -96,7 +96,7 @@ test "a line keeps its delivery, its language and its writer" {
 test "a line only changes while its match is paused" {
   line_id = each("a", "b")
   expect (line_id == "b") == is_allowed("ann", state => {
-    state.last_paused.put("m", Moment.epoch() - 1ms)
+    state.last_paused.put("m", PausedWrite { tx_now: Moment.epoch() - 1ms, at: Moment.epoch() })
     state.lines.put(("m", line_id), Private("m", anns_line("What a shot!")))
   })
 
