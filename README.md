@@ -153,7 +153,7 @@ These limits apply throughout:
 
 | Rule | Proved | Also only tested |
 |-|-|-|
-| 1. The score waits for the broadcast | Each entry has a time that was read for a write, at most a minute behind the store's time for its own. Viewers get the play up to the last entry that's as old as their delay, and no more. So an entry airs early only if a later one has an earlier time, and never holds up one that's due. No route can read the stored play except as the crew or as viewers | That this time is the machine's clock at that write |
+| 1. The score waits for the broadcast | Each entry is stamped with a write's time, which is the store's or up to a minute before it. Viewers get the play up to the last entry that's as old as their delay, and no more. So an entry airs early only if a later one has an earlier time, and never holds up one that's due. No route can read the stored play except as the crew or as viewers | That the stamp follows the machine's clock when it's set back |
 | 2. So does a line | It waits for its own delivery, each that it cites, and each named player's first in the innings, with the play and corrections that led up to those. It waits for no other play, and **only for what was recorded when it was written**. So naming a newcomer holds it for the play so far and as in 16, and not until they take part. While a rewrite is held, viewers keep the old wording, unless a correction takes it down | That a line does go on air once its wait is over, and that a feed lists every line that's on air |
 | 3. The score adds up | On every card, the batters' runs and the extras add up to the total. The total, the wickets and each batter's runs are what the innings' deliveries scored | Which kind of extra gets each run, and a card's overs, balls faced, ways out and order of batters |
 | 4. A line stays on its delivery | No route changes a line's delivery, language or writer, edits or removes an entry, or changes a match's teams. A correction moves no other delivery | |
