@@ -5,7 +5,8 @@ import server/scenarios { TestClient, anonymous, kill, start, wait }
 import ./ball { Ball }
 import ./samples { bowled, dismissal, faced }
 import ./scenes {
-  cards, celebrate, comment, correct, feed, hire, put_before, record, sign_up, with_server,
+  cards, celebrate, comment, correct, feed, hire, put_before, record, sign_up, with_crew,
+  with_server,
 }
 
 with scenarios
@@ -262,6 +263,26 @@ test "a viewer is at the end if every line that was left for them has gone" {
     for id in ids[..each(1..=3)] { _ = ann.delete("{game}/lines/{id}") }
     wait(3s)
     expect read_on(game, first.text_at("next")).is_empty()
+  })
+}
+
+test "a viewer carries on when the ball that they'd got to is struck out" {
+  with_crew((game, sam, ann) => {
+    for at, text in ["A", "B", "C"] {
+      _ = record(sam, game, faced("kohli", 1))
+      _ = comment(ann, game, "en", at + 1, text)
+    }
+
+    if each(false, true) { _ = put_before(sam, game, 1, faced("kohli", 0)) }
+    wait(30s)
+    first = page(game, 1)
+    expect (first.int_at("lines.size"), first.text_at("lines.0.text")) == (1, "C")
+
+    for delivery in [2, 3] { _ = correct(sam, game, delivery, faced("kohli", 0, :dead)) }
+    wait(30s)
+    rest = page(game, 1, first.text_at("next"))
+    expect (rest.int_at("lines.size"), rest.text_at("lines.0.text")) == (1, "A")
+    expect not rest.body.contains(`"next"`)
   })
 }
 

@@ -61,3 +61,51 @@ test "a newcomer's name that comes back while it waits for the clock never airs"
     expect consistently(40s, () => feed(game, "en").is_empty())
   })
 }
+
+test "a longer delay takes a newcomer's name back, though the score keeps its ball" {
+  with_crew((game, sam, ann) => {
+    _ = record(sam, game, faced("kohli", 0))
+    wait(2m)
+    line = "{game}/lines/{comment(ann, game, "en", 1, `In comes {player:gill}`).text_at("id")}"
+    wait(31s)
+    expect ann.get(line).text_at("status") == "on_air"
+    expect feed(game, "en") == ["0.1 In comes Shubman Gill"]
+
+    wait(9s)
+    _ = sam.put("{game}/feeds/en", `{"delay_seconds":60}`)
+    expect ann.get(line).text_at("status") == "held" and feed(game, "en").is_empty()
+    expect cards(anonymous(), "{game}/feeds/en/score") == ["0/0 (0.1)"]
+    wait(19s)
+    expect feed(game, "en").is_empty()
+    wait(2s)
+    expect feed(game, "en") == ["0.1 In comes Shubman Gill"]
+  })
+}
+
+test "a rewrite waits only for what it names, and the wording that it replaces never airs" {
+  with_crew((game, sam, ann) => {
+    _ = record(sam, game, faced("kohli", 0))
+    wait(30s)
+    lines = [`A {player:gill}`, `B {player:gill}`, `C {player:gill}`].map(text => {
+      "{game}/lines/{comment(ann, game, "en", 1, text).text_at("id")}"
+    })
+
+    wait(10s)
+    _ = record(sam, game, faced("gill", 1))
+    wait(5s)
+    hold_rewrite(ann, lines[1], `B {player:gill}`)
+    expect ann.put(lines[2], `{"text":"C"}`).status() == 200
+    for pause in [0s, 14s] {
+      wait(pause)
+      expect feed(game, "en") == ["0.1 C"]
+    }
+
+    for pause in [2s, 8s] {
+      wait(pause)
+      expect feed(game, "en") == ["0.1 C", "0.1 A Shubman Gill"]
+    }
+
+    wait(2s)
+    expect feed(game, "en") == ["0.1 C", "0.1 B Shubman Gill", "0.1 A Shubman Gill"]
+  })
+}

@@ -2,7 +2,7 @@ import json
 import tasks
 import server/scenarios { TestClient, anonymous, wait }
 import ./ball { Ball }
-import ./samples { bowled, faced }
+import ./samples { bowled, dismissal, faced }
 import ./scenes { cards, new_match, sign_up, with_server }
 
 with scenarios
@@ -73,6 +73,13 @@ fn expect_impossible(reply: scenarios.Reply) {
   expect (reply.status(), reply.text_at("error")) == (422, "impossible_delivery")
 }
 
+// Why that ball can't be recorded next.
+fn refusal(scorer: TestClient, game: Str, ball: Ball) -> Text {
+  reply = scenes.record(scorer, game, ball)
+  expect_impossible(reply)
+  reply.text_at("message")
+}
+
 test "a batter who's out faces no later ball in that innings, however it's entered" {
   with_server(() => {
     sam = sign_up("sam")
@@ -98,6 +105,29 @@ test "only a dead ball can follow the tenth wicket" {
     expect scenes.record(sam, game, Ball { ..faced("kohli", 0, :dead), penalty: 5 }).status() == 201
     wait(2m)
     expect anonymous().get(game).text_at("headline") == "India 5 all out (1.4)"
+  })
+}
+
+test "a ball that has several things wrong with it is refused for the first" {
+  with_server(() => {
+    sam = sign_up("sam")
+    game = "/matches/{sam.post("/matches", json.encode(samples.full_sides())).text_at("id")}"
+    _ = scenes.record(sam, game, bowled("kohli"))
+    expect refusal(sam, game, bowled("kohli")) == "that player is already out in that innings"
+    expect refusal(sam, game, faced("kohli", 4)) == "the batter is already out in that innings"
+    expect refusal(sam, game, Ball { innings: 1, batter: "head", bowler: "kohli", runs: 1 })
+      == "the other team bats in that innings"
+    run_out = Ball { ..dismissal("gill", :run_out), kind: :dead }
+    expect scenes.record(sam, game, run_out).status() == 201
+
+    for n in 1..=8 {
+      expect scenes.record(sam, game, bowled("batter-{n}")).status() == 201
+    }
+
+    expect refusal(sam, game, faced("kohli", 4)) == "the batter is already out in that innings"
+    expect refusal(sam, game, faced("pant", 4)) == "that innings is all out"
+    expect refusal(sam, game, Ball { ..dismissal("pant", :run_out), kind: :dead })
+      == "that innings is all out"
   })
 }
 

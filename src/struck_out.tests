@@ -1,9 +1,9 @@
 // The lines on a delivery that's struck out, or given to the other team.
 import json
-import server/scenarios { TestClient, consistently, wait }
+import server/scenarios { TestClient, anonymous, consistently, wait }
 import ./ball { Ball }
 import ./samples { bowled, faced }
-import ./scenes { celebrate, comment, correct, feed, hold_rewrite, record, with_crew }
+import ./scenes { cards, celebrate, comment, correct, feed, hire, hold_rewrite, record, with_crew }
 
 with scenarios
 
@@ -98,6 +98,50 @@ test "a dead ball keeps its lines unless it stops counting or changes sides" {
     }
 
     expect returned_by(sam, game, 1, struck_out) == [line]
+  })
+}
+
+test "a line stays returned when its ball is struck out and then restored" {
+  with_crew((game, sam, ann) => {
+    _ = record(sam, game, faced("kohli", 4))
+    four = comment(ann, game, "en", 1, "Four!").text_at("id")
+    wait(30s)
+    expect returned_by(sam, game, 1, struck_out) == [four]
+    wait(10s)
+    expect returned_by(sam, game, 1, faced("kohli", 4)).is_empty()
+
+    wait(19s)
+    expect cards(anonymous(), "{game}/feeds/en/score") == ["4/0 (0.1)"]
+    expect feed(game, "en") == ["0.1 Four!"]
+    wait(2s)
+    expect cards(anonymous(), "{game}/feeds/en/score").is_empty() and feed(game, "en").is_empty()
+    wait(10s)
+    expect cards(anonymous(), "{game}/feeds/en/score") == ["4/0 (0.1)"]
+    expect feed(game, "en").is_empty()
+    expect ann.get("{game}/lines/{four}").text_at("status") == "returned"
+  })
+}
+
+fn returned_texts(writer: TestClient, game: Str) -> List<Text> {
+  page = writer.get("{game}/returned-lines")
+  List.filled_by(page.int_at("lines.size"), at => page.text_at("lines.{at}.text"))
+}
+
+test "each line comes back once and oldest first, even to a writer who has left the crew" {
+  with_crew((game, sam, ann) => {
+    for runs in [4, 6] { _ = record(sam, game, faced("kohli", runs)) }
+    four = comment(ann, game, "en", 1, "Four").text_at("id")
+    ten_up = celebrate(ann, game, 2, "Ten up", `{"kind":"team_runs","runs":10}`).text_at("id")
+    four_up = celebrate(sam, game, 1, "Four up", `{"kind":"team_runs","runs":4}`).text_at("id")
+    _ = comment(ann, game, "en", 2, "Six")
+    ann_id = sam.get("{game}/commentators").text_at("commentators.0.id")
+    expect sam.delete("{game}/commentators/{ann_id}").status() == 204
+
+    expect returned_by(sam, game, 1, struck_out) == [four, ten_up, four_up]
+    expect returned_texts(sam, game) == ["Four up"]
+    expect ann.get("{game}/returned-lines").status() == 404
+    _ = hire(sam, game, "ann")
+    expect returned_texts(ann, game) == ["Four", "Ten up"]
   })
 }
 
