@@ -8,21 +8,16 @@ import ./access { Crew }
 import ./airtime
 import ./broadcast { Progress }
 import ./fixture { Language }
-import ./line { Line, Return, needs_no_review }
+import ./line { Line, Return }
 import ./milestone { Milestone }
 import ./paging { Paging }
-import ./scorebook { DeliveryId, Entry, Scorebook, place_in }
-import ./state { changes_one_match, database, LineId, MatchId, MemberId, State }
+import ./returns { max_lines_on_delivery, max_milestones }
+import ./scorebook { DeliveryId, Scorebook }
+import ./state { changes_one_match, database, LineId, MemberId, State }
 import ./template { Play }
 import ./wording { Source, Wording }
 
 const max_lines = 100_000
-const max_milestones = 5_000  // A correction may have to check them all.
-const max_lines_on_delivery = 5_000
-
-// It may have to save them all too, along with its own delivery's, each with two wordings, and
-// mustn't be refused for that.
-pub const max_review_bytes = (max_milestones + max_lines_on_delivery) * 2 * wording.max_saved_bytes
 
 pub fn add_routes(edit router: http.Router<Text>) {
   router.write("POST /matches/:id/lines", create)
@@ -261,126 +256,4 @@ fn list_returned(caller: SignedIn<Text>, request: Request, id: Str, paging: Pagi
     )
     LinesView { lines: page.items, next: page.next }
   })
-}
-
-// Sends back each line whose milestone a correction has taken away, and returns their ids. Call it
-// in the correction's own change, once `book` has the correction.
-pub fn return_unsupported(
-  edit state: State,
-  crew: Crew,
-  book: Scorebook,
-  correction: Entry,
-) -> List<LineId> {
-  proved require book.entries.last() == correction
-  claim crew.changed_no_words(old state, state)
-  claim identical(state.entries, old state.entries)
-  claim every key: (MatchId, LineId) {
-    if key.0 != crew.match_id() { identical(state.lines.row(key), (old state).lines.row(key)) }
-  }
-
-  spec earlier = book.entries[..book.entries.size - 1]
-  claim if succeeds and (old state).is_borne_out(crew.match_id(), earlier) {
-    state.is_borne_out(crew.match_id(), book.entries)
-  }
-
-  desk = Desk(crew, book, correction.at)
-  var returned = List<LineId>()
-  keys = state.lines.all_with_key(it => it.milestones, crew.match_id()).keys()
-  prove identical(book.entries[..], earlier + [correction])
-
-  // The lines that aren't reviewed below are as true as they were.
-  prove every line_id: LineId {
-    if state.line_at((crew.match_id(), line_id)) is some(line)
-        and line.is_borne_out(earlier)
-        and (place_in(book.entries, line.delivery) < place_in(book.entries, correction.delivery)
-          or not keys.has((crew.match_id(), line_id))) {
-      line.is_borne_out(book.entries)
-    }
-  } by {
-    if state.line_at((crew.match_id(), line_id)) is some(line) {
-      needs_no_review(line, earlier, correction)
-    }
-  }
-
-  for done, key in keys {
-    invariant crew.changed_no_words(old state, state)
-    invariant every other: (MatchId, LineId) {
-      keys[..done].has(other) or identical(state.lines.row(other), (old state).lines.row(other))
-    }
-
-    invariant every other in keys[..done] {
-      if (old state).is_borne_out(crew.match_id(), earlier) and state.line_at(other) is some(line) {
-        line.is_borne_out(book.entries)
-      }
-    }
-
-    line_id = key.1
-    var line = crew.line(state, line_id)
-    prove key.0 == crew.match_id()
-    prove not keys[..done].has(key)
-    prove identical((old state).line_at((crew.match_id(), line_id)), some(line))
-    prove if (old state).is_borne_out(crew.match_id(), earlier) { line.is_borne_out(earlier) }
-    if book.place_of(line.delivery) < book.place_of(correction.delivery) { continue }
-
-    verdict = line.review(book, correction, desk.aired_for(line))
-    prove if (old state).is_borne_out(crew.match_id(), earlier) { line.is_borne_out(book.entries) }
-    if verdict is :stands { continue }
-
-    state.lines.put((crew.match_id(), line_id), Private(crew.match_id(), line))
-    if verdict is :returned { returned.push(line_id) }
-  }
-
-  returned
-}
-
-// Sends back each line on the corrected delivery that isn't back already, and returns their ids.
-// Call it in the correction's own change, after `return_unsupported`.
-pub fn return_voided(
-  edit state: State,
-  crew: Crew,
-  book: Scorebook,
-  correction: Entry,
-) -> List<LineId> {
-  claim crew.changed_no_words(old state, state)
-  claim identical(state.entries, old state.entries)
-  claim every key: (MatchId, LineId) {
-    if key.0 != crew.match_id() { identical(state.lines.row(key), (old state).lines.row(key)) }
-  }
-
-  claim if succeeds and (old state).is_borne_out(crew.match_id(), book.entries) {
-    state.is_borne_out(crew.match_id(), book.entries)
-      and state.has_cleared(crew.match_id(), correction.delivery, book.entries.size)
-  }
-
-  desk = Desk(crew, book, correction.at)
-  var returned = List<LineId>()
-  keys = state.lines.all_with_key(it => it.delivery, (crew.match_id(), correction.delivery)).keys()
-  spec was_borne_out = state.is_borne_out(crew.match_id(), book.entries)
-  for done, key in keys {
-    invariant crew.changed_no_words(old state, state)
-    invariant every other: (MatchId, LineId) {
-      keys[..done].has(other) or identical(state.lines.row(other), (old state).lines.row(other))
-    }
-
-    invariant every other in keys[..done] {
-      if was_borne_out and state.line_at(other) is some(line) {
-        line.is_borne_out(book.entries) and line.is_gone_by(book.entries.size)
-      }
-    }
-
-    line_id = key.1
-    var line = crew.line(state, line_id)
-    prove key.0 == crew.match_id()
-    prove not keys[..done].has(key)
-    prove identical((old state).line_at((crew.match_id(), line_id)), some(line))
-    prove if was_borne_out { line.is_borne_out(book.entries) }
-    if line.is_withdrawn() { continue }
-
-    line.send_back(correction, book.revision(), desk.aired_for(line))
-    prove if was_borne_out { line.is_borne_out(book.entries) }
-    state.lines.put((crew.match_id(), line_id), Private(crew.match_id(), line))
-    returned.push(line_id)
-  }
-
-  returned
 }

@@ -59,10 +59,14 @@ pub fn Line.has_words_of(self, other: Line) -> Bool {
   }
 }
 
+// Both wordings are borne out, and if the line has been returned, then both have been ended.
 pub spec fn Line.is_borne_out(self, entries: [Entry]) -> Bool {
   opaque
   @wording.is_borne_out(entries, @delivery)
     and if @previous is some(previous) { previous.is_borne_out(entries, @delivery) } else { true }
+    and (@returned is none
+      or (@wording.airs_until is not none
+        and (@previous is none or @previous?.airs_until is not none)))
 }
 
 // `aired` is how far its audience has got.
@@ -97,7 +101,7 @@ pub fn Line.rewrite(edit self, take wording: Wording, aired: Progress) {
 
 // Returns the line to its writer, for the correction that made that revision of the scorebook.
 // `aired` is how far its audience has got.
-pub fn Line.send_back(edit self, correction: Entry, revision: Int, aired: Progress) {
+fn Line.send_back(edit self, correction: Entry, revision: Int, aired: Progress) {
   claim @returned == Return { at: correction.at, corrected_delivery: correction.delivery }
   claim @has_words_of(old self) and @is_gone_by(revision)
   claim every entries: List<Entry> {
@@ -124,15 +128,6 @@ pub fn Line.send_back(edit self, correction: Entry, revision: Int, aired: Progre
   @returned = Return { at: correction.at, corrected_delivery: correction.delivery }
 }
 
-// Whether corrections have ended both of its wordings, as they have for a line that's returned.
-pub fn Line.is_withdrawn(self) -> Bool {
-  claim every entries: List<Entry> {
-    if result and @is_borne_out(entries) { @is_gone_by(entries.size) }
-  }
-
-  @wording.airs_until is not none and (@previous is none or @previous?.airs_until is not none)
-}
-
 // Whether no audience that has reached that revision can read it.
 pub spec fn Line.is_gone_by(self, revision: Int) -> Bool {
   opaque
@@ -142,12 +137,20 @@ pub spec fn Line.is_gone_by(self, revision: Int) -> Bool {
 pub type Verdict = stands | previous_withdrawn | returned
 
 // Returns the line to its writer if the book, which ends with a correction, no longer supports its
-// milestone. If it's only the previous wording's milestone that's gone, that alone comes down.
-// `aired` is how far its audience has got.
-pub fn Line.review(edit self, book: Scorebook, correction: Entry, aired: Progress) -> Verdict {
+// milestone, or if that correction has voided its delivery. A line that's already back stays as it
+// is. If it's only the previous wording's milestone that's gone, that alone comes down. `aired` is
+// how far its audience has got.
+pub fn Line.review(
+  edit self,
+  book: Scorebook,
+  correction: Entry,
+  is_voided: Bool,
+  aired: Progress,
+) -> Verdict {
   require book.has(@delivery)
 
-  spec is_lost = (old @wording).is_refuted_by(book, old @delivery)
+  spec is_lost =
+    (is_voided and (old @returned) is none) or (old @wording).is_refuted_by(book, old @delivery)
   claim (result is :returned) == is_lost
   claim if is_lost { @returned is not none } else { @returned == old @returned }
   claim @has_words_of(old self)
@@ -158,10 +161,12 @@ pub fn Line.review(edit self, book: Scorebook, correction: Entry, aired: Progres
   claim if is_lost { @is_gone_by(book.entries.size) }
 
   // Nor, at any revision, a milestone that their score doesn't have.
-  claim if book.entries.size > 0
-      and (old self).is_borne_out(book.entries[..book.entries.size - 1]) {
-    @is_borne_out(book.entries)
-  }
+  spec was_borne_out =
+    book.entries.size > 0 and (old self).is_borne_out(book.entries[..book.entries.size - 1])
+  claim if was_borne_out { @is_borne_out(book.entries) }
+
+  // Nor a line on a voided delivery, even if it was already back.
+  claim if was_borne_out and is_voided { @is_gone_by(book.entries.size) }
 
   // A line that vanished early would tell them that the correction is coming. So until then they
   // keep the wording that they have, even if a rewrite would have replaced it.
@@ -178,7 +183,7 @@ pub fn Line.review(edit self, book: Scorebook, correction: Entry, aired: Progres
     }
   }
 
-  if @wording.is_refuted_by(book, @delivery) {
+  if (is_voided and @returned is none) or @wording.is_refuted_by(book, @delivery) {
     @send_back(correction, book.revision(), aired)
     return :returned
   }

@@ -17,6 +17,7 @@ import ./commentary
 import ./feeds
 import ./join_code
 import ./matches
+import ./returns
 import ./scoring
 import ./state { database }
 
@@ -70,7 +71,7 @@ pub fn main() {
     logged_params: ["id"],  // The log shows each write's :id, so it mustn't be a secret.
   }
 
-  store_options = saved_state.Options { max_change_bytes: commentary.max_review_bytes }
+  store_options = saved_state.Options { max_change_bytes: returns.max_review_bytes }
 
   // Check the settings first, since opening the data may upgrade it, and that can't be undone.
   http_config.validate(host)

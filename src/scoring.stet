@@ -8,10 +8,10 @@ import server/verbs { Verbs }
 import ./access { Crew }
 import ./airtime
 import ./ball { Ball }
-import ./commentary
 import ./laws
 import ./line { needs_no_review }
 import ./overs { Label }
+import ./returns
 import ./scorebook { DeliveryId, Entry, Scorebook, place_in }
 import ./scorecard { Scorecard, scorecards }
 import ./state { changes_one_match, database, LineId, State }
@@ -26,7 +26,7 @@ pub fn add_routes(edit router: http.Router<Text>) {
 
   // With every quota full, checking and returning the lines takes a second or two, and the request
   // needs room for all that it saves.
-  router.with(http.Options { cpu: 10s, memory: 2 * commentary.max_review_bytes }, group => {
+  router.with(http.Options { cpu: 10s, memory: 2 * returns.max_review_bytes }, group => {
     group.write("PUT /matches/:id/deliveries/:delivery", correct)
     group.write("POST /matches/:id/deliveries/:delivery/before", put_before)
   })
@@ -154,12 +154,7 @@ fn enter(edit state: State, crew: Crew, edit book: Scorebook, entry: Entry) -> L
 
   var returned = List<LineId>()
   if is_correction {
-    returned = commentary.return_unsupported(edit state, crew, book, entry)
-  }
-
-  if is_voiding {
-    returned.append(commentary.return_voided(edit state, crew, book, entry))
-    returned.sort()
+    returned = returns.review_lines(edit state, crew, book, entry, is_voiding)
   }
 
   // A delivery that goes last can't take a milestone away.
