@@ -2,24 +2,14 @@
 import json { Json }
 import server/scenarios { TestClient, anonymous, kill, start, wait }
 import ./ball { Ball, InningsNumber, Runs }
-import ./samples { bowled, faced }
+import ./fixture { DelaySeconds, Fixture, Language }
+import ./samples { bowled, faced, full_sides, with_delays }
 import ./scenes { correct, put_before, record, sign_up, with_crew, with_server }
 
 with scenarios
 
-fn fixture_json(india: Str = "India", delays: Str = `{"en":0}`) -> Text {
-  var fixture = samples.full_sides()
-  fixture.teams[0].name = india
-  json.encode(fixture).replace(`{"en":30,"hi":120}`, delays)
-}
-
-// The scenario is given the match's path and its scorer.
-fn with_match(fixture: Str, scenario: fn(Text, TestClient)) {
-  with_server(() => {
-    sam = sign_up("sam")
-    scenario("/matches/{sam.post("/matches", fixture).text_at("id")}", sam)
-  })
-}
+// Full sides, and one broadcast, which has no delay.
+fn live_match() -> Fixture { with_delays(full_sides(), [("en", 0)]) }
 
 fn head(innings: InningsNumber, runs: Runs) -> Ball {
   Ball { innings, batter: "head", bowler: "kohli", runs }
@@ -38,7 +28,7 @@ fn headline_of(game: Str, reader: TestClient = anonymous()) -> Text? {
 test "a match has no headline until something counts, and then nothing else changes" {
   with_server(() => {
     sam = sign_up("sam")
-    created = sam.post("/matches", fixture_json())
+    created = sam.post("/matches", json.encode(live_match()))
     game = "/matches/{created.text_at("id")}"
     expect not created.body.contains("headline")
     expect anonymous().get(game).body == created.body
@@ -54,7 +44,7 @@ test "a match has no headline until something counts, and then nothing else chan
 }
 
 test "everyone gets the same headline, and it outlasts a restart" {
-  with_match(fixture_json(), (game, sam) => {
+  with_crew(live_match(), (game, sam, _) => {
     readers = [sam, sign_up("bo"), anonymous()]
     for runs in [1, 0, 0, 6, 1, 2] { _ = record(sam, game, faced("kohli", runs)) }
     for ball in [faced("kohli", 0, :wide), bowled("kohli")] { _ = record(sam, game, ball) }
@@ -67,7 +57,7 @@ test "everyone gets the same headline, and it outlasts a restart" {
 }
 
 test "a side is all out until its tenth wicket is corrected" {
-  with_match(fixture_json(), (game, sam) => {
+  with_crew(live_match(), (game, sam, _) => {
     _ = record(sam, game, faced("kohli", 4))
     for n in 1..=10 { _ = record(sam, game, bowled("batter-{n}")) }
     expect headline_of(game) == "India 4 all out (1.5)"
@@ -81,7 +71,7 @@ test "a side is all out until its tenth wicket is corrected" {
 }
 
 test "a card with only penalty runs has its team" {
-  with_match(fixture_json(), (game, sam) => {
+  with_crew(live_match(), (game, sam, _) => {
     expect record(sam, game, Ball { ..head(1, 0), kind: :dead }).status() == 201
     _ = record(sam, game, Ball { ..faced("kohli", 0, :dead), penalty: 5 })
     expect headline_of(game) == "India 5/0 (0.0)"
@@ -89,7 +79,7 @@ test "a card with only penalty runs has its team" {
 }
 
 test "a headline has the innings by their numbers, and drops one that loses its card" {
-  with_match(fixture_json(), (game, sam) => {
+  with_crew(live_match(), (game, sam, _) => {
     for ball in [faced("kohli", 4), head(3, 2), head(2, 1)] { _ = record(sam, game, ball) }
     expect headline_of(game) == "India 4/0 (0.1), Australia 1/0 (0.1), Australia 2/0 (0.1)"
 
@@ -99,7 +89,7 @@ test "a headline has the innings by their numbers, and drops one that loses its 
 }
 
 test "a headline follows a missed ball" {
-  with_match(fixture_json(), (game, sam) => {
+  with_crew(live_match(), (game, sam, _) => {
     for _ in 0..6 { _ = record(sam, game, faced("kohli", 1)) }
     expect headline_of(game) == "India 6/0 (1.0)"
 
@@ -109,7 +99,9 @@ test "a headline follows a missed ball" {
 }
 
 test "a team's name is printed as it was given" {
-  with_match(fixture_json(india: `भारत {A}`), (game, sam) => {
+  var fixture = live_match()
+  fixture.teams[0].name = `भारत {A}`
+  with_crew(fixture, (game, sam, _) => {
     for ball in [head(1, 1), Ball { ..faced("kohli", 2), innings: 2 }] {
       _ = record(sam, game, ball)
     }
@@ -119,14 +111,14 @@ test "a team's name is printed as it was given" {
 }
 
 test "a headline waits for the slowest broadcast, even for the crew" {
-  delays = each(
-    `{"en":120,"hi":30,"ta":0}`,
-    `{"en":0,"hi":120,"ta":30}`,
-    `{"en":30,"hi":0,"ta":120}`,
-    `{"en":120,"hi":120}`,
+  delays: List<(Language, DelaySeconds)> = each(
+    [("en", 120), ("hi", 30), ("ta", 0)],
+    [("en", 0), ("hi", 120), ("ta", 30)],
+    [("en", 30), ("hi", 0), ("ta", 120)],
+    [("en", 120), ("hi", 120)],
   )
 
-  with_match(fixture_json(delays: delays), (game, sam) => {
+  with_crew(with_delays(full_sides(), delays), (game, sam, _) => {
     readers = [sam, sign_up("bo"), anonymous()]
     _ = record(sam, game, bowled("kohli"))
     wait(119s)
@@ -151,7 +143,7 @@ test "a headline doesn't give away a correction, a missed ball or who bats next"
 }
 
 test "a match with no broadcast has no headline, and a new delay applies at once" {
-  with_match(fixture_json(delays: `{}`), (game, sam) => {
+  with_crew(with_delays(full_sides(), []), (game, sam, _) => {
     _ = record(sam, game, faced("kohli", 4))
     wait(1h)
     _ = record(sam, game, bowled("kohli"))

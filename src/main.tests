@@ -1,11 +1,10 @@
 // Tests of the whole server, which find each route by themselves.
-import json
 import server/access_test { Customer }
 import server/request_search
 import server/scenarios { Reply, TestClient, anonymous, wait }
 import server/two_worlds
 import ./ball { Ball, Dismissal }
-import ./fixture { Player, PlayerId }
+import ./fixture { Fixture, Player, PlayerId }
 import ./samples { bowled, dismissal, faced }
 import ./scenes {
   celebrate, comment, correct, hire, hold_rewrite, new_match, put_before, record, sign_up,
@@ -16,20 +15,20 @@ with scenarios
 
 // A score has no text but its players' ids. So India get a batter for each way of being out, with
 // the customer's name in their id, by which the test can tell whose score it's been sent.
-fn fixture_for(name: Str) -> Text {
+fn fixture_for(name: Str) -> Fixture {
   var fixture = samples.final()
   fixture.title = "The final of {name}"
   for at, how in Dismissal.all {
     fixture.teams[0].players.push(Player { id: "{name}-{at}", name: how.name })
   }
 
-  json.encode(fixture)
+  fixture
 }
 
 // A customer is the crew of one match.
 fn set_up_customer(name: Str) -> Customer {
   (scorer, commentator, spare) = (sign_up(name), sign_up("{name}-voice"), sign_up("{name}-spare"))
-  game = "/matches/{scorer.post("/matches", fixture_for(name)).text_at("id")}"
+  game = new_match(scorer, fixture_for(name))
   _ = hire(scorer, game, "{name}-voice")
   spare_id = hire(scorer, game, "{name}-spare")
   for ball in [faced("kohli", 4), bowled("gill"), faced("kohli", 0, :dead)] {

@@ -6,9 +6,9 @@ with scenarios
 
 test "a member sets up a match" {
   with_server(() => {
-    expect anonymous().post("/matches", samples.final_json()).status() == 401
+    expect anonymous().post("/matches", samples.final_json).status() == 401
 
-    created = sign_up("sam").post("/matches", samples.final_json())
+    created = sign_up("sam").post("/matches", samples.final_json)
     expect created.status() == 201
     expect created.text_at("teams.0.players.0.names.hi") == "विराट कोहली"
     expect created.int_at("delay_seconds.hi") == 120
@@ -28,7 +28,7 @@ test "a match that makes no sense is refused" {
     ]
 
     for (right, wrong) in mistakes {
-      expect sam.post("/matches", samples.final_json().replace(right, wrong)).status() == 400
+      expect sam.post("/matches", samples.final_json.replace(right, wrong)).status() == 400
     }
   })
 }
@@ -68,7 +68,7 @@ test "only a member can be made a commentator" {
 test "a member's matches come in pages, newest first" {
   with_server(() => {
     sam = sign_up("sam")
-    for title in ["First", "Second"] { _ = new_match(sam, title) }
+    for title in ["First", "Second"] { _ = new_match(sam, Fixture { ..samples.final(), title }) }
     page = sam.get("/matches?limit=1")
     expect page.text_at("matches.0.title") == "Second"
     expect sam.get("/matches?from={page.text_at("next")}").text_at("matches.0.title") == "First"
@@ -101,10 +101,11 @@ test "a scorer has at most 10,000 matches, besides those that they commentate on
   with_server(() => {
     (sam, ann) = (sign_up("sam"), sign_up("ann"))
     _ = hire(ann, new_match(ann), "sam")
-    for _ in 0..10_000 { _ = new_match(sam) }
+    fixture = samples.final()
+    for _ in 0..10_000 { _ = new_match(sam, fixture) }
 
-    refused = sam.post("/matches", samples.final_json())
+    refused = sam.post("/matches", samples.final_json)
     expect (refused.status(), refused.text_at("error")) == (409, "quota")
-    expect ann.post("/matches", samples.final_json()).status() == 201
+    expect ann.post("/matches", samples.final_json).status() == 201
   })
 }

@@ -4,26 +4,14 @@ import tasks
 import server/scenarios { TestClient, anonymous, kill, start, wait }
 import ./ball { Ball }
 import ./samples { bowled, dismissal, faced }
-import ./scenes {
-  cards, celebrate, comment, correct, feed, hire, put_before, record, sign_up, with_crew,
-  with_server,
-}
+import ./scenes { cards, celebrate, comment, correct, feed, put_before, record, sign_up, with_crew }
 
 with scenarios
 
-const fixture = `
-  {"title":"The final","delay_seconds":{"en":3},"teams":[
-  {"name":"India","players":[
-    {"id":"kohli","name":"Kohli"},{"id":"gill","name":"Gill"},{"id":"rohit","name":"Rohit"}]},
-  {"name":"Australia","players":[{"id":"starc","name":"Starc"}]}]}
-  `
-
-// These balls have all aired. The scenario is given the match's path, Sam and Ann.
+// English is 3 seconds behind, and has shown these balls. The scenario is given the match's path,
+// Sam and Ann.
 fn after(balls: [Ball], scenario: fn(Text, TestClient, TestClient)) {
-  with_server(() => {
-    (sam, ann) = (sign_up("sam"), sign_up("ann"))
-    game = "/matches/{sam.post("/matches", fixture).text_at("id")}"
-    _ = hire(sam, game, "ann")
+  with_crew(samples.with_delays(samples.final(), [("en", 3)]), (game, sam, ann) => {
     for ball in balls { _ = record(sam, game, ball) }
     wait(3s)
     scenario(game, sam, ann)
@@ -104,11 +92,12 @@ test "a missed wicket stays off the air until its broadcast shows it" {
     _ = comment(ann, game, "en", 2, `{batter} for four, {total}/{wickets}`)
     expect put_before(sam, game, 2, bowled("kohli")).int_at("delivery.id") == 4
     _ = celebrate(ann, game, 4, "Bowled him!", `{"kind":"wicket","player":"kohli"}`)
-    expect english_cards(game) == ["6/0 (0.3)"] and feed(game, "en") == ["0.2 Gill for four, 5/0"]
+    expect english_cards(game) == ["6/0 (0.3)"]
+      and feed(game, "en") == ["0.2 Shubman Gill for four, 5/0"]
 
     wait(3s)
     expect english_cards(game) == ["6/1 (0.4)"]
-    expect feed(game, "en") == ["0.3 Gill for four, 5/1", "0.2 Bowled him!"]
+    expect feed(game, "en") == ["0.3 Shubman Gill for four, 5/1", "0.2 Bowled him!"]
     expect put_before(sam, game, 1, dismissal("kohli", :lbw)).status() == 422
     expect put_before(sam, game, 99, faced("kohli", 0)).status() == 404
     expect put_before(ann, game, 1, faced("kohli", 0)).status() == 403
@@ -157,16 +146,16 @@ test "a missed ball can have another put before it, and can be struck out" {
     wide = put_before(sam, game, 1, faced("kohli", 0, :wide))
     expect (wide.int_at("delivery.id"), wide.text_at("delivery.label")) == (7, "0.1")
     expect wide.json_at("renumbered") == "[]"
-    expect put_before(sam, game, 1, faced("rohit", 2)).int_at("delivery.id") == 8
-    expect put_before(sam, game, 7, faced("rohit", 1)).int_at("delivery.id") == 9
+    expect put_before(sam, game, 1, faced("pant", 2)).int_at("delivery.id") == 8
+    expect put_before(sam, game, 7, faced("pant", 1)).int_at("delivery.id") == 9
 
     expect listed(ann, game).map(it => it.id) == [9, 7, 8, 1, 2, 3, 4, 5, 6]
     expect listed(ann, game).map(it => it.label).join(" ") == "0.1 0.2 0.2 0.3 0.4 0.5 0.6 1.1 1.2"
     expect cards(ann, "{game}/score") == ["14/0 (1.2)"]
     expect ann.get("{game}/score").json_at("innings.0.batters")
-      == `{"rohit":{"runs":3,"balls":2},"kohli":{"runs":10,"balls":6}}`
+      == `{"pant":{"runs":3,"balls":2},"kohli":{"runs":10,"balls":6}}`
 
-    expect correct(sam, game, 8, faced("rohit", 0, :dead)).int_at("delivery.id") == 8
+    expect correct(sam, game, 8, faced("pant", 0, :dead)).int_at("delivery.id") == 8
     expect cards(ann, "{game}/score") == ["12/0 (1.1)"]
     expect listed(ann, game).last() == Listed { id: 6, label: "1.1" }
   })

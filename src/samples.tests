@@ -1,26 +1,24 @@
 // Values that several test files start from.
 import json
 import ./ball { Ball, Dismissal, Kind, Runs, Wicket }
-import ./fixture { Fixture, Player, PlayerId }
+import ./fixture { DelaySeconds, Fixture, Language, Player, PlayerId }
 import ./scorebook { DeliveryId, Entry, Scorebook }
 
 // English is 30 seconds behind the ground, and Hindi is two minutes behind.
-pub fn final_json(title: Str = "The final") -> Text {
-  teams = `
-    [
-    {"name":"India","players":[
-      {"id":"kohli","name":"Virat Kohli","names":{"hi":"विराट कोहली"}},
-      {"id":"gill","name":"Shubman Gill"},
-      {"id":"pant","name":"Rishabh Pant"}]},
-    {"name":"Australia","players":[
-      {"id":"starc","name":"Mitchell Starc"},
-      {"id":"lyon","name":"Nathan Lyon"}]}]
-    `
-  `{"title":` + json.quote(title) + `,"teams":` + teams + `,"delay_seconds":{"en":30,"hi":120}}`
-}
+pub const final_json = `
+  {"title":"The final","teams":[
+  {"name":"India","players":[
+    {"id":"kohli","name":"Virat Kohli","names":{"hi":"विराट कोहली"}},
+    {"id":"gill","name":"Shubman Gill"},
+    {"id":"pant","name":"Rishabh Pant"}]},
+  {"name":"Australia","players":[
+    {"id":"starc","name":"Mitchell Starc"},
+    {"id":"lyon","name":"Nathan Lyon"}]}],
+  "delay_seconds":{"en":30,"hi":120}}
+  `
 
 pub fn final() -> Fixture {
-  json.try_decode<Fixture>(final_json()) else panic("a valid sample")
+  json.try_decode<Fixture>(final_json) else panic("a valid sample")
 }
 
 // The same, but India have ten more batters, and Australia have Head.
@@ -32,6 +30,11 @@ pub fn full_sides() -> Fixture {
 
   fixture.teams[1].players.push(Player { id: "head", name: "Travis Head" })
   fixture
+}
+
+// That match, with only these broadcasts, each of which is so many seconds behind.
+pub fn with_delays(take fixture: Fixture, delays: [(Language, DelaySeconds)]) -> Fixture {
+  Fixture { ..fixture, delay_seconds: Map.of_pairs(delays) }
 }
 
 // A ball from Starc in India's first innings.

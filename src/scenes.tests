@@ -3,6 +3,7 @@
 import json
 import server/scenarios { Reply, TestClient, anonymous, as_user }
 import ./ball { Ball }
+import ./fixture { Fixture }
 import ./main
 import ./samples
 
@@ -12,9 +13,9 @@ pub fn sign_up(name: Str) -> TestClient {
   as_user(name).with_login(anonymous().post("/join", "name={name}&password={name}+password", :form))
 }
 
-// Sets up the sample match, and returns its path.
-pub fn new_match(scorer: TestClient, title: Str = "The final") -> Text {
-  id = scorer.post("/matches", samples.final_json(title)).text_at("id")
+// Sets up a match, and returns its path.
+pub fn new_match(scorer: TestClient, fixture: Fixture = samples.final()) -> Text {
+  id = scorer.post("/matches", json.encode(fixture)).text_at("id")
   "/matches/{id}"
 }
 
@@ -35,11 +36,11 @@ pub fn hire(scorer: TestClient, game: Str, name: Str) -> Text {
   scorer.post("{game}/commentators", json.object().put("name", name).finish()).text_at("id")
 }
 
-// Gives the scenario the sample match's path, its scorer Sam and its commentator Ann.
-pub fn with_crew(scenario: fn(Text, TestClient, TestClient)) {
+// Gives the scenario a new match's path, its scorer Sam and its commentator Ann.
+pub fn with_crew(fixture: Fixture = samples.final(), scenario: fn(Text, TestClient, TestClient)) {
   with_server(() => {
     (sam, ann) = (sign_up("sam"), sign_up("ann"))
-    game = new_match(sam)
+    game = new_match(sam, fixture)
     _ = hire(sam, game, "ann")
     scenario(game, sam, ann)
   })

@@ -1,4 +1,3 @@
-import json
 import tasks
 import server/scenarios { TestClient, anonymous, wait }
 import ./ball { Ball }
@@ -98,7 +97,7 @@ test "a batter who's out faces no later ball in that innings, however it's enter
 test "only a dead ball can follow the tenth wicket" {
   with_server(() => {
     sam = sign_up("sam")
-    game = "/matches/{sam.post("/matches", json.encode(samples.full_sides())).text_at("id")}"
+    game = new_match(sam, samples.full_sides())
     for n in 1..=10 { _ = scenes.record(sam, game, bowled("batter-{n}")) }
     expect_impossible(scenes.record(sam, game, faced("kohli", 6)))
 
@@ -111,7 +110,7 @@ test "only a dead ball can follow the tenth wicket" {
 test "a ball that has several things wrong with it is refused for the first" {
   with_server(() => {
     sam = sign_up("sam")
-    game = "/matches/{sam.post("/matches", json.encode(samples.full_sides())).text_at("id")}"
+    game = new_match(sam, samples.full_sides())
     _ = scenes.record(sam, game, bowled("kohli"))
     expect refusal(sam, game, bowled("kohli")) == "that player is already out in that innings"
     expect refusal(sam, game, faced("kohli", 4)) == "the batter is already out in that innings"
