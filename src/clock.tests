@@ -1,13 +1,12 @@
 // What viewers get when the machine's clock has been wrong.
-import server/scenarios { anonymous, kill, move_clock, start, wait }
+import server/scenarios { kill, move_clock, start, wait }
 import ./samples { faced }
-import ./scenes { cards, celebrate, comment, correct, feed, put_before, record, with_crew }
+import ./scenes { cards, celebrate, comment, correct, feed, path_of, put_before, record, with_crew }
 
 with scenarios
 
-fn english(game: Str) -> List<Text> {
-  cards(anonymous(), "{game}/feeds/en/score") + feed(game, "en")
-}
+// All that English viewers have.
+fn cards_and_feed(game: Str) -> List<Text> { cards(game, "en") + feed(game, "en") }
 
 test "the next entry frees a ball and a line that were entered while the clock was fast" {
   with_crew((game, sam, ann) => {
@@ -26,12 +25,12 @@ test "the next entry frees a ball and a line that were entered while the clock w
 
     expect entered.status() < 300
     wait(29s)
-    expect english(game) == ["4/0 (0.1)"]
+    expect cards_and_feed(game) == ["4/0 (0.1)"]
     wait(2s)
-    expect english(game) == [label, "0.2 Shubman Gill applauds"]
+    expect cards_and_feed(game) == [label, "0.2 Shubman Gill applauds"]
     kill()
     start([])
-    expect english(game) == [label, "0.2 Shubman Gill applauds"]
+    expect cards_and_feed(game) == [label, "0.2 Shubman Gill applauds"]
   })
 }
 
@@ -42,24 +41,24 @@ test "with no delay, a correction frees the match at once, without the line that
     _ = record(sam, game, faced("kohli", 6))
     _ = celebrate(ann, game, 1, "Five up", `{"kind":"team_runs","runs":5}`)
     move_clock(-24h)
-    expect english(game).is_empty()
+    expect cards_and_feed(game).is_empty()
 
     expect correct(sam, game, 1, faced("kohli", 4)).int_at("returned_lines.size") == 1
-    expect english(game) == ["4/0 (0.1)"]
+    expect cards_and_feed(game) == ["4/0 (0.1)"]
   })
 }
 
 test "a rewrite that was made while the clock was fast airs nothing early once it's set right" {
   with_crew((game, sam, ann) => {
     _ = record(sam, game, faced("kohli", 4))
-    line = "{game}/lines/{comment(ann, game, "en", 1, "Fore!").text_at("id")}"
+    line = path_of(game, comment(ann, game, "en", 1, "Fore!"))
     move_clock(24h)
     expect ann.put(line, `{"text":"Four!"}`).status() == 200
     move_clock(-24h)
     wait(29s)
-    expect english(game).is_empty()
+    expect cards_and_feed(game).is_empty()
     wait(1s)
-    expect english(game) == ["4/0 (0.1)", "0.1 Four!"]
+    expect cards_and_feed(game) == ["4/0 (0.1)", "0.1 Four!"]
   })
 }
 
@@ -72,17 +71,16 @@ test "the next entry frees a match even if the clock was only a little fast" {
     _ = record(sam, game, faced("kohli", 1))
     _ = comment(ann, game, "en", 2, `{player:gill} applauds`)
     wait(29s)
-    expect english(game).is_empty()
+    expect cards_and_feed(game).is_empty()
     wait(1s)
-    expect english(game) == ["7/0 (0.2)", "0.2 Shubman Gill applauds"]
+    expect cards_and_feed(game) == ["7/0 (0.2)", "0.2 Shubman Gill applauds"]
   })
 }
 
 test "a rewrite or a removal goes by what viewers have just after the clock is set back" {
   with_crew((game, sam, ann) => {
     _ = record(sam, game, faced("kohli", 4))
-    line =
-      "{game}/lines/{celebrate(ann, game, 1, "A", `{"kind":"team_runs","runs":4}`).text_at("id")}"
+    line = path_of(game, celebrate(ann, game, 1, "A", `{"kind":"team_runs","runs":4}`))
     wait(60s)
     _ = correct(sam, game, 1, faced("kohli", 1))
     scenes.hold_rewrite(ann, line, "B")

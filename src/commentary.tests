@@ -1,7 +1,7 @@
 import tasks
 import server/scenarios { TestClient, wait }
-import ./samples { bowled, faced }
-import ./scenes { celebrate, comment, correct, feed, hold_rewrite, with_crew }
+import ./samples { bowled, faced, kohli_out }
+import ./scenes { celebrate, comment, correct, feed, hold_rewrite, path_of, with_crew }
 
 with scenarios
 
@@ -13,7 +13,7 @@ test "the crew sees a line at once, and whether it's on air" {
     expect created.text_at("preview") == "Virat Kohli is away. 4/0"
 
     wait(30s)
-    expect ann.get("{game}/lines/{created.text_at("id")}").text_at("status") == "on_air"
+    expect ann.get(path_of(game, created)).text_at("status") == "on_air"
     expect comment(ann, game, "en", 1, "Lovely.").text_at("status") == "on_air"
     expect comment(ann, game, "hi", 1, "चौका!").text_at("status") == "held"
 
@@ -27,10 +27,10 @@ test "the crew sees a line at once, and whether it's on air" {
 test "a line stays on its delivery when a correction renumbers it" {
   with_crew((game, sam, ann) => {
     for batter in ["kohli", "kohli", "gill"] { _ = scenes.record(sam, game, faced(batter, 1)) }
-    id = comment(ann, game, "en", 3, `{batter} makes it {total}, after {ball@2}`).text_at("id")
+    written = comment(ann, game, "en", 3, `{batter} makes it {total}, after {ball@2}`)
     _ = correct(sam, game, 1, faced("kohli", 1, :wide))
 
-    line = ann.get("{game}/lines/{id}")
+    line = ann.get(path_of(game, written))
     expect (line.int_at("delivery"), line.text_at("label")) == (3, "0.2")
     expect line.text_at("preview") == "Shubman Gill makes it 4, after 0.1"
   })
@@ -97,7 +97,7 @@ test "a milestone that's on air comes back at once, and comes down when the corr
 test "a milestone that comes back while it's held never airs, even if the correction is undone" {
   with_crew((game, sam, ann) => {
     _ = scenes.record(sam, game, bowled("kohli"))
-    _ = celebrate(ann, game, 1, "Bowled him!", `{"kind":"wicket","player":"kohli"}`)
+    _ = celebrate(ann, game, 1, "Bowled him!", kohli_out)
     wait(10s)
     _ = correct(sam, game, 1, faced("kohli", 0, :no_ball))
     wait(10s)
@@ -129,13 +129,7 @@ test "whatever fails, a milestone that races its correction is refused or return
     _ = scenes.record(sam, game, bowled("kohli"))
     _ = simulate(() => tasks.map_index(3, task => {
       if task == 1 { return correct(sam, game, 1, faced("kohli", 0)) }
-      celebrate(
-        if task == 0 { ann } else { sam },
-        game,
-        1,
-        "Out!",
-        `{"kind":"wicket","player":"kohli"}`,
-      )
+      celebrate(if task == 0 { ann } else { sam }, game, 1, "Out!", kohli_out)
     }))
 
     is_corrected = sam.get("{game}/score").int_at("innings.0.wickets") == 0
@@ -149,7 +143,7 @@ test "whatever fails, a milestone that races its correction is refused or return
 test "a returned line is rewritten, and the audience sees the change with the correction" {
   with_crew((game, sam, ann) => {
     score_fifty(sam, game)
-    line = "{game}/lines/{celebrate(ann, game, 9, "Fifty!", fifty).text_at("id")}"
+    line = path_of(game, celebrate(ann, game, 9, "Fifty!", fifty))
     wait(60s)
     _ = correct(sam, game, 9, faced("kohli", 1))
     expect ann.put(line, `{"text":"Fifty!","milestone":` + fifty + `}`).status() == 409
@@ -167,7 +161,7 @@ test "a returned line is rewritten, and the audience sees the change with the co
 test "a rewrite replaces a line at once, unless it refers to something new" {
   with_crew((game, sam, ann) => {
     _ = scenes.record(sam, game, faced("kohli", 0))
-    line = "{game}/lines/{comment(ann, game, "en", 1, "Beatn").text_at("id")}"
+    line = path_of(game, comment(ann, game, "en", 1, "Beatn"))
     wait(60s)
     _ = scenes.record(sam, game, bowled("kohli"))
     _ = ann.put(line, `{"text":"Beaten"}`)
@@ -178,12 +172,10 @@ test "a rewrite replaces a line at once, unless it refers to something new" {
   })
 }
 
-const kohli_out = `{"kind":"wicket","player":"kohli"}`
-
 test "a line that comes back while its rewrite is held keeps its old wording until that airs" {
   with_crew((game, sam, ann) => {
     _ = scenes.record(sam, game, faced("kohli", 0))
-    line = "{game}/lines/{comment(ann, game, "en", 1, "Big appeal").text_at("id")}"
+    line = path_of(game, comment(ann, game, "en", 1, "Big appeal"))
     wait(60s)
     _ = correct(sam, game, 1, bowled("kohli"))
     hold_rewrite(ann, line, "Given!", kohli_out)
@@ -203,7 +195,7 @@ test "a line that comes back while its rewrite is held keeps its old wording unt
 test "the old wording stays up until the last of two held rewrites airs" {
   with_crew((game, sam, ann) => {
     _ = scenes.record(sam, game, faced("kohli", 0))
-    line = "{game}/lines/{comment(ann, game, "en", 1, "Beaten").text_at("id")}"
+    line = path_of(game, comment(ann, game, "en", 1, "Beaten"))
     wait(60s)
     _ = scenes.record(sam, game, faced("kohli", 0))
     hold_rewrite(ann, line, `Beaten, and again at {ball@2}`)
@@ -221,7 +213,7 @@ test "the old wording stays up until the last of two held rewrites airs" {
 test "an old wording comes down with its own milestone, though the rewrite isn't returned" {
   with_crew((game, sam, ann) => {
     _ = scenes.record(sam, game, bowled("kohli"))
-    line = "{game}/lines/{celebrate(ann, game, 1, "Bowled him!", kohli_out).text_at("id")}"
+    line = path_of(game, celebrate(ann, game, 1, "Bowled him!", kohli_out))
     wait(60s)
     _ = scenes.record(sam, game, faced("gill", 0))
     hold_rewrite(ann, line, `It was checked after {ball@2}`)
@@ -246,8 +238,7 @@ test "an old wording counts toward the 5,000 milestones until it's displaced or 
     first_run = `{"kind":"team_runs","runs":1}`
     for ball in [faced("kohli", 1), bowled("kohli")] { _ = scenes.record(sam, game, ball) }
     for _ in 0..4_998 { _ = celebrate(ann, game, 1, "Away", first_run) }
-    lines =
-      [1, 2].map(_ => "{game}/lines/{celebrate(ann, game, 2, "Out!", kohli_out).text_at("id")}")
+    lines = [1, 2].map(_ => path_of(game, celebrate(ann, game, 2, "Out!", kohli_out)))
     wait(60s)
     _ = scenes.record(sam, game, faced("gill", 0))
     for line in lines { hold_rewrite(ann, line, `It was checked after {ball@3}`) }
@@ -274,7 +265,7 @@ test "only its writer rewrites a line, and they or the scorer may remove it" {
     _ = scenes.hire(sam, game, "cy")
     _ = scenes.record(sam, game, faced("kohli", 4))
     for remover in [ann, sam] {
-      line = "{game}/lines/{comment(ann, game, "en", 1, "Four!").text_at("id")}"
+      line = path_of(game, comment(ann, game, "en", 1, "Four!"))
       wait(30s)
       for other in [cy, sam] { expect other.put(line, `{"text":"Six!"}`).status() == 403 }
       expect cy.delete(line).status() == 403

@@ -2,17 +2,10 @@ import server/scenarios { TestClient, anonymous, kill, start, wait }
 import ./ball { Ball, InningsNumber }
 import ./samples { bowled, faced }
 import ./scenes {
-  cards, comment, correct, feed, new_match, record, sign_up, with_crew, with_server,
+  cards, comment, correct, feed, live_cards, new_match, record, sign_up, with_crew, with_server,
 }
 
 with scenarios
-
-// The first innings as that audience has it, such as "4/1".
-fn score_in(game: Str, language: Str) -> Text {
-  score = anonymous().get("{game}/feeds/{language}/score")
-  if score.int_at("innings.size") == 0 { return "no play" }
-  "{score.int_at("innings.0.total")}/{score.int_at("innings.0.wickets")}"
-}
 
 test "each audience's score follows its own broadcast, across a crash" {
   with_server(() => {
@@ -22,17 +15,17 @@ test "each audience's score follows its own broadcast, across a crash" {
     wait(20s)
     _ = record(sam, game, bowled("kohli"))
     wait(9s)
-    expect score_in(game, "en") == "no play"
+    expect cards(game, "en").is_empty()
     wait(1s)
-    expect (score_in(game, "en"), score_in(game, "hi")) == ("4/0", "no play")
+    expect (cards(game, "en"), cards(game, "hi")) == (["4/0 (0.1)"], [])
 
     kill()
     start([])
-    expect score_in(game, "en") == "4/0"
+    expect cards(game, "en") == ["4/0 (0.1)"]
     wait(90s)
-    expect (score_in(game, "en"), score_in(game, "hi")) == ("4/1", "4/0")
+    expect (cards(game, "en"), cards(game, "hi")) == (["4/1 (0.2)"], ["4/0 (0.1)"])
     wait(20s)
-    expect score_in(game, "hi") == "4/1"
+    expect cards(game, "hi") == ["4/1 (0.2)"]
   })
 }
 
@@ -44,9 +37,9 @@ test "a wicket that's given on review waits for the broadcast of the review" {
     wait(60s)
     _ = correct(sam, game, 1, bowled("kohli"))
     wait(29s)
-    expect score_in(game, "en") == "0/0"
+    expect cards(game, "en") == ["0/0 (0.1)"]
     wait(32s)
-    expect (score_in(game, "en"), score_in(game, "hi")) == ("0/1", "0/0")
+    expect (cards(game, "en"), cards(game, "hi")) == (["0/1 (0.1)"], ["0/0 (0.1)"])
   })
 }
 
@@ -58,9 +51,9 @@ test "a scorer adds a language, or changes its delay" {
     expect anonymous().get("{game}/feeds/ta/score").status() == 404
 
     expect sam.put("{game}/feeds/ta", `{"delay_seconds":0}`).status() == 200
-    expect score_in(game, "ta") == "4/0"
+    expect cards(game, "ta") == ["4/0 (0.1)"]
     expect sam.put("{game}/feeds/ta", `{"delay_seconds":10}`).status() == 200
-    expect score_in(game, "ta") == "no play"
+    expect cards(game, "ta").is_empty()
     expect anonymous().get(game).json_at("delay_seconds") == `{"en":30,"hi":120,"ta":10}`
 
     expect sign_up("bo").put("{game}/feeds/en", `{"delay_seconds":0}`).status() == 404
@@ -187,10 +180,10 @@ test "an innings loses its card when its only ball is struck out, for each audie
 
     wait(3s)
     _ = correct(sam, game, 2, struck_out)
-    expect cards(sam, "{game}/score") == ["4/0 (0.1)"]
-    expect cards(anonymous(), "{game}/feeds/en/score") == ["4/0 (0.1)", "1/0 (0.1)"]
+    expect live_cards(sam, game) == ["4/0 (0.1)"]
+    expect cards(game, "en") == ["4/0 (0.1)", "1/0 (0.1)"]
     wait(3s)
-    expect cards(anonymous(), "{game}/feeds/en/score") == ["4/0 (0.1)"]
+    expect cards(game, "en") == ["4/0 (0.1)"]
     expect sam.get("{game}/deliveries").int_at("deliveries.size") == 2
   })
 }
@@ -201,6 +194,6 @@ test "a dead ball with a penalty begins an innings" {
       _ = record(sam, game, ball)
     }
 
-    expect cards(sam, "{game}/score") == ["4/0 (0.1)", "5/0 (0.0)"]
+    expect live_cards(sam, game) == ["4/0 (0.1)", "5/0 (0.0)"]
   })
 }

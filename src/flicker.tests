@@ -3,9 +3,9 @@ import random { Rng }
 import tasks
 import server/scenarios { Reply, TestClient, anonymous, set_disk_fault, wait }
 import ./plain_cricket { one_of }
-import ./samples { bowled, faced }
+import ./samples { bowled, faced, kohli_out }
 import ./scenes {
-  cards, celebrate, comment, correct, feed, hold_rewrite, put_before, record, with_crew,
+  cards, celebrate, comment, correct, feed, hold_rewrite, path_of, put_before, record, with_crew,
 }
 
 with scenarios
@@ -41,8 +41,6 @@ fn watch_write(game: Str, due: Moment, write: concurrent fn() -> Reply) -> Feeds
   feeds
 }
 
-const kohli_out = `{"kind":"wicket","player":"kohli"}`
-
 test "a line that's returned just before it's due never airs, however long that takes to save" {
   with_crew((game, sam, ann) => {
     due = Clock.now() + 30s
@@ -50,16 +48,16 @@ test "a line that's returned just before it's due never airs, however long that 
     _ = celebrate(ann, game, 1, "Out!", kohli_out)
 
     expect watch_write(game, due, () => correct(sam, game, 1, faced("kohli", 0))) == [[]]
-    expect cards(anonymous(), "{game}/feeds/en/score") == ["0/1 (0.1)"]
+    expect cards(game, "en") == ["0/1 (0.1)"]
     expect watch(game, due + 30s) == [[]]
-    expect cards(anonymous(), "{game}/feeds/en/score") == ["0/0 (0.1)"]
+    expect cards(game, "en") == ["0/0 (0.1)"]
   })
 }
 
 test "a rewrite that's replaced just before it's due never airs, however long that takes to save" {
   with_crew((game, sam, ann) => {
     _ = record(sam, game, faced("kohli", 0))
-    line = "{game}/lines/{comment(ann, game, "en", 1, "A").text_at("id")}"
+    line = path_of(game, comment(ann, game, "en", 1, "A"))
     wait(60s)
     due = Clock.now() + 30s
     _ = record(sam, game, faced("kohli", 0))
@@ -77,7 +75,7 @@ test "a returned line that's removed just before a longer delay replays it doesn
   with_crew((game, sam, ann) => {
     due = Clock.now() + 60s
     _ = record(sam, game, bowled("kohli"))
-    line = "{game}/lines/{celebrate(ann, game, 1, "Out!", kohli_out).text_at("id")}"
+    line = path_of(game, celebrate(ann, game, 1, "Out!", kohli_out))
     wait(40s)
     _ = correct(sam, game, 1, faced("kohli", 0))
     _ = sam.put("{game}/feeds/en", `{"delay_seconds":60}`)
@@ -101,12 +99,12 @@ test "a write holds back its own match's score and headline, and only until it h
       () => correct(sam, game, 1, faced("kohli", 6)),
       () => {
         wait(1500ms)
-        expect games.map(it => cards(anonymous(), "{it}/feeds/en/score").size) == [0, 1]
+        expect games.map(it => cards(it, "en").size) == [0, 1]
         expect games.map(it => anonymous().get(it).contains("headline")) == [false, true]
       },
     )
 
-    expect cards(anonymous(), "{game}/feeds/en/score") == ["4/0 (0.1)"]
+    expect cards(game, "en") == ["4/0 (0.1)"]
   })
 }
 
@@ -126,20 +124,20 @@ fn Write.send(self, game: Str, sam: TestClient, ann: TestClient, line: Str) -> R
 // Returns the lines' paths.
 fn set_up_lines(game: Str, sam: TestClient, ann: TestClient, due: Moment) -> List<Text> {
   _ = record(sam, game, faced("kohli", 0))
-  var ids = [1, 2].map(n => comment(ann, game, "en", 1, "Early {n}").text_at("id"))
+  var lines = [1, 2].map(n => path_of(game, comment(ann, game, "en", 1, "Early {n}")))
   wait(due - 30s - Clock.now())
   _ = record(sam, game, faced("kohli", 4))
-  ids.push(comment(ann, game, "en", 2, "Four").text_at("id"))
-  ids.push(celebrate(ann, game, 2, "Four up", `{"kind":"team_runs","runs":4}`).text_at("id"))
+  lines.push(path_of(game, comment(ann, game, "en", 2, "Four")))
+  lines.push(path_of(game, celebrate(ann, game, 2, "Four up", `{"kind":"team_runs","runs":4}`)))
   wait(1s)
   _ = record(sam, game, faced("kohli", 0))
-  hold_rewrite(ann, "{game}/lines/{ids[0]}", `Later 1 {ball@3}`)
+  hold_rewrite(ann, lines[0], `Later 1 {ball@3}`)
   wait(1s)
   _ = record(sam, game, faced("kohli", 0))
-  hold_rewrite(ann, "{game}/lines/{ids[1]}", `Later 2 {player:gill}`)
+  hold_rewrite(ann, lines[1], `Later 2 {player:gill}`)
   wait(25s)
   _ = record(sam, game, faced("kohli", 0))
-  ids.map(id => "{game}/lines/{id}")
+  lines
 }
 
 // No write's reason reaches the viewer while they watch. So their feed may only go forward: a line
@@ -172,7 +170,7 @@ fn race_writes(game: Str, sam: TestClient, ann: TestClient, edit rng: Rng) {
   }
 
   // Once they're saved, the play is no longer late.
-  expect cards(anonymous(), "{game}/feeds/en/score") == ["4/0 (0.4)"]
+  expect cards(game, "en") == ["4/0 (0.4)"]
 }
 
 test "whichever writes are being saved as lines air, none takes anything from a viewer" (

@@ -7,7 +7,7 @@ import ./ball { Ball, Dismissal }
 import ./fixture { Fixture, Player, PlayerId }
 import ./samples { bowled, dismissal, faced }
 import ./scenes {
-  celebrate, comment, correct, hire, hold_rewrite, new_match, put_before, record, sign_up,
+  celebrate, comment, correct, hire, hold_rewrite, new_match, path_of, put_before, record, sign_up,
   with_server,
 }
 
@@ -56,9 +56,9 @@ fn set_up_customer(name: Str) -> Customer {
   ]
 
   for (delivery, milestone) in milestones {
-    line = celebrate(scorer, game, delivery, "At last, says {name}", milestone).text_at("id")
+    line = path_of(game, celebrate(scorer, game, delivery, "At last, says {name}", milestone))
     body = `{"text":"There it is, says ` + name + `","milestone":` + milestone + `}`
-    expect scorer.put("{game}/lines/{line}", body).status() == 200
+    expect scorer.put(line, body).status() == 200
   }
 
   _ = correct(scorer, game, 2, faced("gill", 0, :dead))
@@ -112,13 +112,11 @@ fn hides_from_viewers(secret: fn(TestClient, Str, Str) -> Reply) {
 
     for runs in [0, 1] { _ = record(sam, game, faced("kohli", runs)) }
     _ = comment(sam, game, "hi", 1, `{total}/{wickets}`)
-    line = celebrate(sam, game, 2, "They're away", `{"kind":"team_runs","runs":1}`).text_at("id")
+    line = path_of(game, celebrate(sam, game, 2, "They're away", `{"kind":"team_runs","runs":1}`))
     wait(10m)
     _ = correct(sam, game, 2, dismissal("gill", :run_out, runs: 1))
     wait(8m)
-    _ = worlds.secretly(owner: sam, outsiders: [bo, anonymous()], () => {
-      secret(sam, game, "{game}/lines/{line}")
-    })
+    _ = worlds.secretly(owner: sam, outsiders: [bo, anonymous()], () => secret(sam, game, line))
 
     wait(2m)
     for language in ["en", "hi"] {

@@ -3,8 +3,11 @@ import json
 import tasks
 import server/scenarios { TestClient, anonymous, kill, start, wait }
 import ./ball { Ball }
-import ./samples { bowled, dismissal, faced }
-import ./scenes { cards, celebrate, comment, correct, feed, put_before, record, sign_up, with_crew }
+import ./samples { bowled, dismissal, faced, kohli_out }
+import ./scenes {
+  cards, celebrate, comment, correct, feed, live_cards, path_of, put_before, record, sign_up,
+  with_crew,
+}
 
 with scenarios
 
@@ -20,8 +23,6 @@ fn after(balls: [Ball], scenario: fn(Text, TestClient, TestClient)) {
 
 fn the_over() -> List<Ball> { [1, 0, 0, 6, 1, 2].map(runs => faced("kohli", runs)) }
 
-fn english_cards(game: Str) -> List<Text> { cards(anonymous(), "{game}/feeds/en/score") }
-
 data Listed is json.Json { id: Int, label: Text }
 data Listing is json.Json { deliveries: List<Listed> }
 
@@ -30,7 +31,7 @@ fn listed(crew: TestClient, game: Str) -> List<Listed> {
 }
 
 // The bodies of the English score and feed.
-fn english(game: Str) -> List<Text> {
+fn viewer_replies(game: Str) -> List<Text> {
   ["score", "lines"].map(route => "{anonymous().get("{game}/feeds/en/{route}").body}")
 }
 
@@ -39,7 +40,7 @@ test "a missed ball renumbers the later ones, for the crew at once and for viewe
     _ = comment(ann, game, "en", 2, `No run, {total}`)
     _ = comment(ann, game, "en", 4, `Six! {total}`)
     _ = comment(ann, game, "en", 6, `Two, after the six at {ball@4}`)
-    before = english(game)
+    before = viewer_replies(game)
 
     missed = put_before(sam, game, 3, faced("kohli", 4))
     expect (missed.status(), missed.int_at("delivery.id"), missed.text_at("delivery.label"))
@@ -48,7 +49,7 @@ test "a missed ball renumbers the later ones, for the crew at once and for viewe
     expect missed.json_at("renumbered")
       == `[{"id":3,"was":"0.3","now":"0.4"},{"id":4,"was":"0.4","now":"0.5"},`
         + `{"id":5,"was":"0.5","now":"0.6"},{"id":6,"was":"0.6","now":"1.1"}]`
-    expect english(game) == before and english_cards(game) == ["10/0 (1.0)"]
+    expect viewer_replies(game) == before and cards(game, "en") == ["10/0 (1.0)"]
 
     wait(3s)
     if each(false, true) {
@@ -57,7 +58,7 @@ test "a missed ball renumbers the later ones, for the crew at once and for viewe
     }
 
     expect listed(ann, game).map(it => it.id) == [1, 2, 7, 3, 4, 5, 6]
-    expect cards(ann, "{game}/score") == ["14/0 (1.1)"] and english_cards(game) == ["14/0 (1.1)"]
+    expect live_cards(ann, game) == ["14/0 (1.1)"] and cards(game, "en") == ["14/0 (1.1)"]
     expect feed(game, "en") == ["1.1 Two, after the six at 0.5", "0.5 Six! 11", "0.2 No run, 1"]
     next = record(sam, game, faced("kohli", 0))
     expect (next.int_at("id"), next.text_at("label")) == (8, "1.2")
@@ -91,12 +92,12 @@ test "a missed wicket stays off the air until its broadcast shows it" {
   after([faced("kohli", 1), faced("gill", 4), faced("gill", 1)], (game, sam, ann) => {
     _ = comment(ann, game, "en", 2, `{batter} for four, {total}/{wickets}`)
     expect put_before(sam, game, 2, bowled("kohli")).int_at("delivery.id") == 4
-    _ = celebrate(ann, game, 4, "Bowled him!", `{"kind":"wicket","player":"kohli"}`)
-    expect english_cards(game) == ["6/0 (0.3)"]
+    _ = celebrate(ann, game, 4, "Bowled him!", kohli_out)
+    expect cards(game, "en") == ["6/0 (0.3)"]
       and feed(game, "en") == ["0.2 Shubman Gill for four, 5/0"]
 
     wait(3s)
-    expect english_cards(game) == ["6/1 (0.4)"]
+    expect cards(game, "en") == ["6/1 (0.4)"]
     expect feed(game, "en") == ["0.3 Shubman Gill for four, 5/1", "0.2 Bowled him!"]
     expect put_before(sam, game, 1, dismissal("kohli", :lbw)).status() == 422
     expect put_before(sam, game, 99, faced("kohli", 0)).status() == 404
@@ -117,7 +118,7 @@ test "an innings' last ball goes in before the next innings' first" {
 
     _ = comment(ann, game, "en", 3, "Six to finish")
     wait(3s)
-    expect english_cards(game) == ["10/0 (0.2)", "1/0 (0.1)"]
+    expect cards(game, "en") == ["10/0 (0.2)", "1/0 (0.1)"]
     expect feed(game, "en") == ["0.1 The chase is on", "0.2 Six to finish"]
   })
 }
@@ -125,13 +126,13 @@ test "an innings' last ball goes in before the next innings' first" {
 test "a milestone that a missed ball moves comes back, and stays on air until that ball does" {
   after(the_over(), (game, sam, ann) => {
     ten = `{"kind":"team_runs","runs":10}`
-    id = celebrate(ann, game, 6, "Ten up", ten).text_at("id")
+    written = celebrate(ann, game, 6, "Ten up", ten)
     _ = celebrate(ann, game, 4, "He's away", `{"kind":"batter_runs","player":"kohli","runs":6}`)
 
     expect put_before(sam, game, 3, faced("kohli", 4)).json_at("returned_lines")
-      == json.encode([id])
-    expect ann.get("{game}/lines/{id}").int_at("returned.corrected_delivery") == 7
-    refused = ann.delete("{game}/lines/{id}")
+      == json.encode([written.text_at("id")])
+    expect ann.get(path_of(game, written)).int_at("returned.corrected_delivery") == 7
+    refused = ann.delete(path_of(game, written))
     expect (refused.status(), refused.text_at("error")) == (409, "still_on_air")
     expect celebrate(ann, game, 4, "Ten up with a six", ten).text_at("status") == "held"
     expect feed(game, "en") == ["0.6 Ten up", "0.4 He's away"]
@@ -151,12 +152,12 @@ test "a missed ball can have another put before it, and can be struck out" {
 
     expect listed(ann, game).map(it => it.id) == [9, 7, 8, 1, 2, 3, 4, 5, 6]
     expect listed(ann, game).map(it => it.label).join(" ") == "0.1 0.2 0.2 0.3 0.4 0.5 0.6 1.1 1.2"
-    expect cards(ann, "{game}/score") == ["14/0 (1.2)"]
+    expect live_cards(ann, game) == ["14/0 (1.2)"]
     expect ann.get("{game}/score").json_at("innings.0.batters")
       == `{"pant":{"runs":3,"balls":2},"kohli":{"runs":10,"balls":6}}`
 
     expect correct(sam, game, 8, faced("pant", 0, :dead)).int_at("delivery.id") == 8
-    expect cards(ann, "{game}/score") == ["12/0 (1.1)"]
+    expect live_cards(ann, game) == ["12/0 (1.1)"]
     expect listed(ann, game).last() == Listed { id: 6, label: "1.1" }
   })
 }
@@ -170,7 +171,7 @@ test "any number of missed balls can go in one gap" {
     all = listed(ann, game)
     expect all.map(it => it.id) == List.filled_by(301, at => 301 - at)
     expect (all[0].label, all[300].label) == ("0.1", "50.1")
-    expect cards(ann, "{game}/score") == ["301/0 (50.1)"]
+    expect live_cards(ann, game) == ["301/0 (50.1)"]
   })
 }
 
@@ -232,24 +233,24 @@ test "a viewer carries on wherever a missed ball goes, even if their last line h
 test "a viewer isn't sent their last line again if a missed ball takes it down and it's rewritten" {
   after(the_over(), (game, sam, ann) => {
     _ = comment(ann, game, "en", 1, "Away")
-    ten = celebrate(ann, game, 6, "Ten up", `{"kind":"team_runs","runs":10}`).text_at("id")
+    ten = path_of(game, celebrate(ann, game, 6, "Ten up", `{"kind":"team_runs","runs":10}`))
     first = page(game, 1)
     _ = put_before(sam, game, 3, faced("kohli", 4))
     _ = comment(ann, game, "en", record(sam, game, faced("kohli", 0)).int_at("id"), "New over")
     wait(3s)
 
     expect read_on(game, first.text_at("next")) == ["Away"]
-    expect ann.put("{game}/lines/{ten}", `{"text":"Two more"}`).text_at("status") == "on_air"
+    expect ann.put(ten, `{"text":"Two more"}`).text_at("status") == "on_air"
     expect read_on(game, first.text_at("next")) == ["Away"]
   })
 }
 
 test "a viewer is at the end if every line that was left for them has gone" {
   after(the_over(), (game, sam, ann) => {
-    ids = [1, 2, 3].map(delivery => comment(ann, game, "en", delivery, "A single").text_at("id"))
+    lines = [1, 2, 3].map(delivery => path_of(game, comment(ann, game, "en", delivery, "A single")))
     first = page(game, 2)
     _ = put_before(sam, game, 1, faced("kohli", 0))
-    for id in ids[..each(1..=3)] { _ = ann.delete("{game}/lines/{id}") }
+    for line in lines[..each(1..=3)] { _ = ann.delete(line) }
     wait(3s)
     expect read_on(game, first.text_at("next")).is_empty()
   })

@@ -1,7 +1,9 @@
 // Lines that name a player who has yet to take part in the innings.
-import server/scenarios { anonymous, consistently, kill, start, wait }
+import server/scenarios { consistently, kill, start, wait }
 import ./samples { bowled, faced }
-import ./scenes { cards, celebrate, comment, correct, feed, hold_rewrite, record, with_crew }
+import ./scenes {
+  cards, celebrate, comment, correct, feed, hold_rewrite, path_of, record, with_crew,
+}
 
 with scenarios
 
@@ -11,7 +13,7 @@ test "a newcomer's name waits for the moment when it was written, across a resta
     _ = record(sam, game, faced("kohli", 0))
     wait(20s)
     _ = comment(ann, game, "en", 1, `No run for {player:kohli}`)
-    line = "{game}/lines/{comment(ann, game, "en", 1, `In comes {player:gill}`).text_at("id")}"
+    line = path_of(game, comment(ann, game, "en", 1, `In comes {player:gill}`))
     wait(5s)
     _ = record(sam, game, bowled("kohli"))
 
@@ -25,16 +27,16 @@ test "a newcomer's name waits for the moment when it was written, across a resta
 
     wait(began + 51s - Clock.now())
     expect feed(game, "en") == ["0.1 In comes Shubman Gill", "0.1 No run for Virat Kohli"]
-    expect cards(anonymous(), "{game}/feeds/en/score") == ["0/0 (0.1)"]
+    expect cards(game, "en") == ["0/0 (0.1)"]
     wait(5s)
-    expect cards(anonymous(), "{game}/feeds/en/score") == ["0/1 (0.2)"]
+    expect cards(game, "en") == ["0/1 (0.2)"]
   })
 }
 
 test "a newcomer's name waits in a rewrite too, and a new delay applies to it at once" {
   with_crew((game, sam, ann) => {
     _ = record(sam, game, faced("kohli", 0))
-    line = "{game}/lines/{comment(ann, game, "en", 1, "Quiet").text_at("id")}"
+    line = path_of(game, comment(ann, game, "en", 1, "Quiet"))
     wait(5m)
     hold_rewrite(ann, line, `{player:gill} is padded up`)
     wait(29s)
@@ -66,7 +68,7 @@ test "a longer delay takes a newcomer's name back, though the score keeps its ba
   with_crew((game, sam, ann) => {
     _ = record(sam, game, faced("kohli", 0))
     wait(2m)
-    line = "{game}/lines/{comment(ann, game, "en", 1, `In comes {player:gill}`).text_at("id")}"
+    line = path_of(game, comment(ann, game, "en", 1, `In comes {player:gill}`))
     wait(31s)
     expect ann.get(line).text_at("status") == "on_air"
     expect feed(game, "en") == ["0.1 In comes Shubman Gill"]
@@ -74,7 +76,7 @@ test "a longer delay takes a newcomer's name back, though the score keeps its ba
     wait(9s)
     _ = sam.put("{game}/feeds/en", `{"delay_seconds":60}`)
     expect ann.get(line).text_at("status") == "held" and feed(game, "en").is_empty()
-    expect cards(anonymous(), "{game}/feeds/en/score") == ["0/0 (0.1)"]
+    expect cards(game, "en") == ["0/0 (0.1)"]
     wait(19s)
     expect feed(game, "en").is_empty()
     wait(2s)
@@ -87,7 +89,7 @@ test "a rewrite waits only for what it names, and the wording that it replaces n
     _ = record(sam, game, faced("kohli", 0))
     wait(30s)
     lines = [`A {player:gill}`, `B {player:gill}`, `C {player:gill}`].map(text => {
-      "{game}/lines/{comment(ann, game, "en", 1, text).text_at("id")}"
+      path_of(game, comment(ann, game, "en", 1, text))
     })
 
     wait(10s)

@@ -1,9 +1,9 @@
 // Removing a line while a review is on its way to its audience.
 import tasks
 import server/scenarios { TestClient, anonymous, wait }
-import ./samples { dismissal, faced }
+import ./samples { dismissal, faced, kohli_out }
 import ./scenes {
-  celebrate, comment, correct, feed, hire, hold_rewrite, record, sign_up, with_crew,
+  celebrate, comment, correct, feed, hire, hold_rewrite, path_of, record, sign_up, with_crew,
 }
 
 with scenarios
@@ -14,8 +14,7 @@ fn with_wicket(scenario: fn(Text, Text, TestClient, TestClient)) {
   with_crew((game, sam, ann) => {
     _ = sam.put("{game}/feeds/en", `{"delay_seconds":3}`)
     _ = record(sam, game, dismissal("kohli", :lbw))
-    id = celebrate(ann, game, 1, "Out!", `{"kind":"wicket","player":"kohli"}`).text_at("id")
-    scenario(game, "{game}/lines/{id}", sam, ann)
+    scenario(game, path_of(game, celebrate(ann, game, 1, "Out!", kohli_out)), sam, ann)
   })
 }
 
@@ -78,10 +77,10 @@ test "a line is removed at once if the remover asks for that" {
 
 test "a line that the correction leaves alone is removed at once" {
   with_wicket((game, _, sam, ann) => {
-    appeal = comment(ann, game, "en", 1, "Huge appeal").text_at("id")
+    appeal = path_of(game, comment(ann, game, "en", 1, "Huge appeal"))
     wait(3s)
     overturn(sam, game)
-    expect ann.delete("{game}/lines/{appeal}").status() == 204
+    expect ann.delete(appeal).status() == 204
     expect feed(game, "en") == ["0.1 Out!"]
   })
 }

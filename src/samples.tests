@@ -51,6 +51,9 @@ pub fn dismissal(player: PlayerId, how: Dismissal, runs: Runs = 0) -> Ball {
   Ball { ..faced("kohli", runs), wicket: Wicket { player, how } }
 }
 
+// The milestone of Kohli's wicket, as it's sent.
+pub const kohli_out = `{"kind":"wicket","player":"kohli"}`
+
 pub fn second(n: Int) -> Moment { Moment.epoch() + Duration.from_seconds(n) }
 
 // A book in which delivery n was recorded at second n.

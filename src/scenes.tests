@@ -51,6 +51,9 @@ pub fn comment(writer: TestClient, game: Str, language: Str, delivery: Int, text
   writer.post("{game}/lines", body.finish())
 }
 
+// The path of the line that `comment` or `celebrate` has written.
+pub fn path_of(game: Str, written: Reply) -> Text { "{game}/lines/{written.text_at("id")}" }
+
 // What that audience reads, from the top of their feed down.
 pub fn feed(game: Str, language: Str) -> List<Text> {
   page = anonymous().get("{game}/feeds/{language}/lines?limit=100")
@@ -59,9 +62,15 @@ pub fn feed(game: Str, language: Str) -> List<Text> {
   })
 }
 
-// Each card in the score at that path, such as "4/0 (0.1)".
-pub fn cards(reader: TestClient, path: Str) -> List<Text> {
-  score = reader.get(path)
+// Each card in that audience's score, such as "4/0 (0.1)".
+pub fn cards(game: Str, language: Str) -> List<Text> {
+  cards_in(anonymous().get("{game}/feeds/{language}/score"))
+}
+
+// The same, of the live score that the crew has.
+pub fn live_cards(crew: TestClient, game: Str) -> List<Text> { cards_in(crew.get("{game}/score")) }
+
+fn cards_in(score: Reply) -> List<Text> {
   List.filled_by(score.int_at("innings.size"), at => {
     (total, wickets) = (score.int_at("innings.{at}.total"), score.int_at("innings.{at}.wickets"))
     "{total}/{wickets} ({score.text_at("innings.{at}.overs")})"

@@ -2,7 +2,7 @@ import tasks
 import server/scenarios { TestClient, anonymous, wait }
 import ./ball { Ball }
 import ./samples { bowled, dismissal, faced }
-import ./scenes { cards, new_match, sign_up, with_server }
+import ./scenes { live_cards, new_match, sign_up, with_server }
 
 with scenarios
 
@@ -143,7 +143,7 @@ test "a correction may add a wicket that later balls contradict, and they can th
 
     expect scenes.correct(sam, game, 2, faced("gill", 1)).status() == 200
     expect scenes.correct(sam, game, 3, faced("kohli", 0, :dead)).status() == 200
-    expect cards(sam, "{game}/score") == ["1/1 (0.2)"]
+    expect live_cards(sam, game) == ["1/1 (0.2)"]
   })
 }
 

@@ -1,41 +1,45 @@
 // The lines on a delivery that's struck out, or given to the other team.
 import json
-import server/scenarios { TestClient, anonymous, consistently, wait }
+import server/scenarios { TestClient, consistently, wait }
 import ./ball { Ball }
-import ./samples { bowled, faced }
-import ./scenes { cards, celebrate, comment, correct, feed, hire, hold_rewrite, record, with_crew }
+import ./samples { bowled, faced, kohli_out }
+import ./scenes {
+  cards, celebrate, comment, correct, feed, hire, hold_rewrite, path_of, record, with_crew,
+}
 
 with scenarios
 
 const struck_out = Ball { innings: 1, batter: "kohli", bowler: "starc", kind: :dead }
 const australias_six = Ball { innings: 2, batter: "lyon", bowler: "kohli", runs: 6 }
 
+// Makes the correction, and gives the paths of the lines that it returns.
 fn returned_by(scorer: TestClient, game: Str, delivery: Int, ball: Ball) -> List<Text> {
-  json.decode<List<Text>>(correct(scorer, game, delivery, ball).json_at("returned_lines"))
+  ids = json.decode<List<Text>>(correct(scorer, game, delivery, ball).json_at("returned_lines"))
+  ids.map(id => "{game}/lines/{id}")
 }
 
 test "striking a delivery out returns its lines, and repairs those that only cite it" {
   with_crew((game, sam, ann) => {
     for runs in [4, 1] { _ = record(sam, game, faced("kohli", runs)) }
-    four = comment(ann, game, "en", 1, `Four more, {total}`).text_at("id")
+    four = path_of(game, comment(ann, game, "en", 1, `Four more, {total}`))
     _ = comment(ann, game, "en", 2, `After {ball@1}, {total}`)
     wait(60s)
     _ = record(sam, game, faced("kohli", 0))
-    see = comment(ann, game, "en", 1, `See {ball@3}`).text_at("id")
+    see = path_of(game, comment(ann, game, "en", 1, `See {ball@3}`))
     wait(5s)
 
     expect returned_by(sam, game, 1, struck_out) == [four, see]
-    for id in [four, see] {
-      expect ann.get("{game}/lines/{id}").int_at("returned.corrected_delivery") == 1
+    for line in [four, see] {
+      expect ann.get(line).int_at("returned.corrected_delivery") == 1
     }
 
-    refused = ann.delete("{game}/lines/{four}")
+    refused = ann.delete(four)
     expect (refused.status(), refused.text_at("error")) == (409, "still_on_air")
     expect consistently(29s, () => feed(game, "en") == ["0.2 After 0.1, 5", "0.1 Four more, 4"])
     wait(1s)
     expect feed(game, "en") == ["0.1 After 0.1, 1"]
 
-    expect ann.put("{game}/lines/{four}", `{"text":"Dead ball"}`).text_at("status") == "on_air"
+    expect ann.put(four, `{"text":"Dead ball"}`).text_at("status") == "on_air"
     expect feed(game, "en") == ["0.1 After 0.1, 1", "0.1 Dead ball"]
   })
 }
@@ -43,9 +47,9 @@ test "striking a delivery out returns its lines, and repairs those that only cit
 test "a delivery's lines follow it to another batter, but not to the other team" {
   with_crew((game, sam, ann) => {
     _ = record(sam, game, faced("kohli", 6))
-    six = comment(ann, game, "en", 1, `Six for {batter}`).text_at("id")
+    six = path_of(game, comment(ann, game, "en", 1, `Six for {batter}`))
     five =
-      celebrate(ann, game, 1, "India reach five", `{"kind":"team_runs","runs":5}`).text_at("id")
+      path_of(game, celebrate(ann, game, 1, "India reach five", `{"kind":"team_runs","runs":5}`))
     wait(30s)
     expect returned_by(sam, game, 1, faced("gill", 6)).is_empty()
     wait(30s)
@@ -63,17 +67,17 @@ test "a delivery's lines follow it to another batter, but not to the other team"
 test "an old wording comes down with its delivery, and a returned line isn't listed again" {
   with_crew((game, sam, ann) => {
     _ = record(sam, game, bowled("kohli"))
-    out = celebrate(ann, game, 1, "Out!", `{"kind":"wicket","player":"kohli"}`).text_at("id")
-    appeal = comment(ann, game, "en", 1, "Big appeal").text_at("id")
-    hindi = comment(ann, game, "hi", 1, "आउट!").text_at("id")
+    out = path_of(game, celebrate(ann, game, 1, "Out!", kohli_out))
+    appeal = path_of(game, comment(ann, game, "en", 1, "Big appeal"))
+    hindi = path_of(game, comment(ann, game, "hi", 1, "आउट!"))
     wait(60s)
     expect returned_by(sam, game, 1, faced("kohli", 0)) == [out]
-    first_return = ann.get("{game}/lines/{out}").json_at("returned")
-    hold_rewrite(ann, "{game}/lines/{appeal}", "Not out")
+    first_return = ann.get(out).json_at("returned")
+    hold_rewrite(ann, appeal, "Not out")
 
     wait(10s)
     expect returned_by(sam, game, 1, each(struck_out, australias_six)) == [appeal, hindi]
-    expect ann.get("{game}/lines/{out}").json_at("returned") == first_return
+    expect ann.get(out).json_at("returned") == first_return
     _ = comment(ann, game, "en", 1, "Scrub that")
     wait(29s)
     expect feed(game, "en") == ["0.1 Big appeal"]
@@ -86,7 +90,7 @@ test "an old wording comes down with its delivery, and a returned line isn't lis
 test "a dead ball keeps its lines unless it stops counting or changes sides" {
   with_crew((game, sam, ann) => {
     _ = record(sam, game, struck_out)
-    line = comment(ann, game, "en", 1, "He pulls out of his run-up").text_at("id")
+    line = path_of(game, comment(ann, game, "en", 1, "He pulls out of his run-up"))
     expect returned_by(sam, game, 1, Ball { ..struck_out, batter: "gill" }).is_empty()
     if each(false, true) {
       expect returned_by(sam, game, 1, Ball { ..australias_six, kind: :dead, runs: 0 }) == [line]
@@ -104,21 +108,21 @@ test "a dead ball keeps its lines unless it stops counting or changes sides" {
 test "a line stays returned when its ball is struck out and then restored" {
   with_crew((game, sam, ann) => {
     _ = record(sam, game, faced("kohli", 4))
-    four = comment(ann, game, "en", 1, "Four!").text_at("id")
+    four = path_of(game, comment(ann, game, "en", 1, "Four!"))
     wait(30s)
     expect returned_by(sam, game, 1, struck_out) == [four]
     wait(10s)
     expect returned_by(sam, game, 1, faced("kohli", 4)).is_empty()
 
     wait(19s)
-    expect cards(anonymous(), "{game}/feeds/en/score") == ["4/0 (0.1)"]
+    expect cards(game, "en") == ["4/0 (0.1)"]
     expect feed(game, "en") == ["0.1 Four!"]
     wait(2s)
-    expect cards(anonymous(), "{game}/feeds/en/score").is_empty() and feed(game, "en").is_empty()
+    expect cards(game, "en").is_empty() and feed(game, "en").is_empty()
     wait(10s)
-    expect cards(anonymous(), "{game}/feeds/en/score") == ["4/0 (0.1)"]
+    expect cards(game, "en") == ["4/0 (0.1)"]
     expect feed(game, "en").is_empty()
-    expect ann.get("{game}/lines/{four}").text_at("status") == "returned"
+    expect ann.get(four).text_at("status") == "returned"
   })
 }
 
@@ -130,9 +134,9 @@ fn returned_texts(writer: TestClient, game: Str) -> List<Text> {
 test "each line comes back once and oldest first, even to a writer who has left the crew" {
   with_crew((game, sam, ann) => {
     for runs in [4, 6] { _ = record(sam, game, faced("kohli", runs)) }
-    four = comment(ann, game, "en", 1, "Four").text_at("id")
-    ten_up = celebrate(ann, game, 2, "Ten up", `{"kind":"team_runs","runs":10}`).text_at("id")
-    four_up = celebrate(sam, game, 1, "Four up", `{"kind":"team_runs","runs":4}`).text_at("id")
+    four = path_of(game, comment(ann, game, "en", 1, "Four"))
+    ten_up = path_of(game, celebrate(ann, game, 2, "Ten up", `{"kind":"team_runs","runs":10}`))
+    four_up = path_of(game, celebrate(sam, game, 1, "Four up", `{"kind":"team_runs","runs":4}`))
     _ = comment(ann, game, "en", 2, "Six")
     ann_id = sam.get("{game}/commentators").text_at("commentators.0.id")
     expect sam.delete("{game}/commentators/{ann_id}").status() == 204
@@ -149,18 +153,18 @@ test "a delivery has at most 5,000 lines, in all its languages together" {
   set_time_limit(5m)
   with_crew((game, sam, ann) => {
     for _ in 0..2 { _ = record(sam, game, faced("kohli", 1)) }
-    ids = List.filled_by(5_000, n => {
-      comment(ann, game, if n % 2 == 0 { "en" } else { "hi" }, 1, "A single").text_at("id")
+    lines = List.filled_by(5_000, n => {
+      path_of(game, comment(ann, game, if n % 2 == 0 { "en" } else { "hi" }, 1, "A single"))
     })
 
     refused = comment(sam, game, "en", 1, "A single")
     expect (refused.status(), refused.text_at("error")) == (409, "quota")
     expect comment(ann, game, "en", 2, `As at {ball@1}`).status() == 201
-    expect ann.put("{game}/lines/{ids[0]}", `{"text":"One"}`).status() == 200
-    expect returned_by(sam, game, 1, struck_out) == ids
+    expect ann.put(lines[0], `{"text":"One"}`).status() == 200
+    expect returned_by(sam, game, 1, struck_out) == lines
 
     expect comment(ann, game, "en", 1, "Dead ball").status() == 409
-    expect ann.delete("{game}/lines/{ids[1]}").status() == 204
+    expect ann.delete(lines[1]).status() == 204
     expect comment(ann, game, "en", 1, "Dead ball").status() == 201
   })
 }
