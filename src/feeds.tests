@@ -1,5 +1,5 @@
-import server/scenarios { TestClient, anonymous, kill, start, wait }
-import ./ball { Ball, InningsNumber }
+import server/scenarios { anonymous, kill, start, wait }
+import ./ball { Ball }
 import ./samples { bowled, faced }
 import ./scenes {
   cards, comment, correct, feed, live_cards, new_match, record, sign_up, with_crew, with_server,
@@ -101,41 +101,6 @@ test "a line that looks ahead waits, and doesn't hold up the others" {
     expect feed(game, "en") == ["0.1 Beaten"]
     wait(30s)
     expect feed(game, "en") == ["0.1 Beaten", "0.1 That set up the wicket at 0.2"]
-  })
-}
-
-// Kohli is bowled while English is still on the ball before, and a line on that ball names Gill.
-fn expect_next_batter_to_wait(game: Str, sam: TestClient, ann: TestClient, innings: InningsNumber) {
-  dot = record(sam, game, Ball { ..faced("kohli", 0), innings }).int_at("id")
-  wait(60s)
-  for ball in [bowled("kohli"), faced("gill", 0)] {
-    _ = record(sam, game, Ball { ..ball, innings })
-  }
-
-  _ = comment(ann, game, "en", dot, `{player:gill} walks out`)
-  wait(29s)
-  expect feed(game, "en").is_empty()
-  wait(1s)
-  expect feed(game, "en").size == 1
-}
-
-test "the next batter's name waits for the wicket, though they played in an earlier innings" {
-  with_crew((game, sam, ann) => {
-    _ = record(sam, game, each(faced("gill", 4), Ball {
-      innings: 2,
-      batter: "lyon",
-      bowler: "gill",
-    }))
-
-    expect_next_batter_to_wait(game, sam, ann, 3)
-  })
-}
-
-test "the next batter's name waits for the wicket, though it's on a ball that was struck out" {
-  with_crew((game, sam, ann) => {
-    _ = record(sam, game, faced("gill", 4))
-    _ = correct(sam, game, 1, faced("gill", 0, :dead))
-    expect_next_batter_to_wait(game, sam, ann, 1)
   })
 }
 

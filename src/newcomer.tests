@@ -1,11 +1,47 @@
-// Lines that name a player who has yet to take part in the innings.
-import server/scenarios { consistently, kill, start, wait }
+// Lines that name a player whom viewers have yet to see take part in the innings.
+import server/scenarios { TestClient, consistently, kill, start, wait }
+import ./ball { Ball, InningsNumber }
 import ./samples { bowled, faced }
 import ./scenes {
   cards, celebrate, comment, correct, feed, hold_rewrite, path_of, record, with_crew,
 }
 
 with scenarios
+
+// Kohli is bowled while English is still on the ball before, and a line on that ball names Gill.
+fn expect_next_batter_to_wait(game: Str, sam: TestClient, ann: TestClient, innings: InningsNumber) {
+  dot = record(sam, game, Ball { ..faced("kohli", 0), innings }).int_at("id")
+  wait(60s)
+  for ball in [bowled("kohli"), faced("gill", 0)] {
+    _ = record(sam, game, Ball { ..ball, innings })
+  }
+
+  _ = comment(ann, game, "en", dot, `{player:gill} walks out`)
+  wait(29s)
+  expect feed(game, "en").is_empty()
+  wait(1s)
+  expect feed(game, "en").size == 1
+}
+
+test "the next batter's name waits for the wicket, though they played in an earlier innings" {
+  with_crew((game, sam, ann) => {
+    _ = record(sam, game, each(faced("gill", 4), Ball {
+      innings: 2,
+      batter: "lyon",
+      bowler: "gill",
+    }))
+
+    expect_next_batter_to_wait(game, sam, ann, 3)
+  })
+}
+
+test "the next batter's name waits for the wicket, though it's on a ball that was struck out" {
+  with_crew((game, sam, ann) => {
+    _ = record(sam, game, faced("gill", 4))
+    _ = correct(sam, game, 1, faced("gill", 0, :dead))
+    expect_next_batter_to_wait(game, sam, ann, 1)
+  })
+}
 
 test "a newcomer's name waits for the moment when it was written, across a restart" {
   with_crew((game, sam, ann) => {
