@@ -75,6 +75,8 @@ fn admit(state: State, member: Str, match_id: Str) -> Crew {
 
 pub fn Crew.match_id(self) -> Str { @reader.owner }
 
+pub fn Crew.entries(self, state: State) -> List<Entry> { entries_of(state, @reader) }
+
 pub fn Crew.scorebook(self, state: State) -> Scorebook {
   claim state.has_scorebook(@reader.owner, result.entries)
 
@@ -144,7 +146,7 @@ fn entries_of(state: State, reader: Reader) -> List<Entry> {
 pub check Audience {
   pub readonly fixture: Fixture,
   pub readonly book: Scorebook,
-  pub readonly aired: Progress,
+  progress: Progress,
   reader: Reader,
 }
 
@@ -152,7 +154,7 @@ pub fn audience_for(state: State, match_id: Str, language: Str, now: Moment) -> 
   claim if succeeds {
     state.matches.row(match_id) is some(game)
       and game.fixture.delay_seconds.get(language) is some(delay)
-      and result.aired == Progress { revision: result.book.entries.size, delay, now }
+      and result.progress == Progress { revision: result.book.entries.size, delay, now }
       and broadcast.ends_when_due(result.book.entries, delay, now)
   }
 
@@ -163,9 +165,9 @@ pub fn audience_for(state: State, match_id: Str, language: Str, now: Moment) -> 
     if succeeds
         and state.has_scorebook(match_id, entries)
         and state.matches.row(match_id)?.fixture.delay_seconds.get(language) is some(delay) {
-      aired = result.book.entries.size
+      revision = result.book.entries.size
       result.book.entries.is_prefix_of(entries)
-        and every entry in entries[aired..] { not broadcast.is_due(entry.at, delay, now) }
+        and every entry in entries[revision..] { not broadcast.is_due(entry.at, delay, now) }
     }
   }
 
@@ -173,9 +175,9 @@ pub fn audience_for(state: State, match_id: Str, language: Str, now: Moment) -> 
   delay = error.found(fixture.delay_seconds.get(language))
   reader = private_rows.read_as(match_id)
   var entries = entries_of(state, reader)
-  aired = Progress { revision: broadcast.aired_revision(entries, delay, now), delay, now }
-  entries.truncate(aired.revision)
-  Audience { fixture, book: Scorebook(entries), aired, reader }
+  progress = Progress(entries, delay, now)
+  entries.truncate(progress.revision)
+  Audience { fixture, book: Scorebook(entries), progress, reader }
 }
 
 // For a reply that goes to the viewers of every language. Returns none if the match has no
@@ -199,9 +201,9 @@ pub fn slowest_audience(state: State, match_id: Str, now: Moment) -> Audience? {
         and result is some(audience)
         and state.has_scorebook(match_id, entries)
         and state.matches.row(match_id) is some(game) {
-      aired = audience.book.entries.size
+      revision = audience.book.entries.size
       audience.book.entries.is_prefix_of(entries) and any _, delay in game.fixture.delay_seconds {
-        every entry in entries[aired..] { not broadcast.is_due(entry.at, delay, now) }
+        every entry in entries[revision..] { not broadcast.is_due(entry.at, delay, now) }
       }
     }
   }
@@ -213,36 +215,37 @@ pub fn slowest_audience(state: State, match_id: Str, now: Moment) -> Audience? {
 
 pub data AiredLine { delivery: DeliveryId, wording: Wording }
 
-// This mustn't call `Wording.is_shown_at`, or one slip there would change the code and its claims.
-spec fn Audience.is_due(self, wording: Wording) -> Bool {
-  wording.airs_from <= @aired.revision
-    and if wording.written_at is some(at) and wording.airs_from == @aired.revision {
-      broadcast.is_due(at, @aired.delay, @aired.now)
+// Whether its wait is over, and no correction that they've seen has ended it. This mustn't call
+// `Wording.is_shown_at`, or one slip there would change the code and its claims.
+spec fn Audience.may_read(self, wording: Wording) -> Bool {
+  wording.airs_from <= @progress.revision
+    and if wording.written_at is some(at) and wording.airs_from == @progress.revision {
+      broadcast.is_due(at, @progress.delay, @progress.now)
     } else {
       true
     }
-    and not (wording.airs_until is some(end) and end <= @aired.revision)
+    and not (wording.airs_until is some(end) and end <= @progress.revision)
 }
 
 // Returns none if the line isn't on air.
 pub fn Audience.open(self, stored: Private<Line>) -> AiredLine? {
-  claim if result is some(aired) {
-    @is_due(aired.wording) and aired.delivery == stored.read(@reader)?.delivery
+  claim if result is some(shown) {
+    @may_read(shown.wording) and shown.delivery == stored.read(@reader)?.delivery
   }
 
-  // Nor is a line kept from them once it's due. Until then they have its old wording, or nothing.
+  // Nor is a wording kept from them if they may read it. The latest one comes first.
   claim if stored.read(@reader) is some(line) {
-    if @is_due(line.wording) {
-      result is some(aired) and identical(aired.wording, line.wording)
-    } else if line.previous is some(kept) and @is_due(kept) {
-      result is some(aired) and identical(aired.wording, kept)
+    if @may_read(line.wording) {
+      result is some(shown) and identical(shown.wording, line.wording)
+    } else if line.previous is some(kept) and @may_read(kept) {
+      result is some(shown) and identical(shown.wording, kept)
     } else {
       result is none
     }
   }
 
   line = stored.read(@reader) else panic("a line belongs to the match in its key")
-  AiredLine { delivery: line.delivery, wording: try line.shown_at(@aired) }
+  AiredLine { delivery: line.delivery, wording: try line.shown_at(@progress) }
 }
 
 // The harm that returning a line is there to prevent, from a viewer's side. In any state that the
@@ -258,8 +261,8 @@ pub proof fn never_celebrates_falsely(
   require state.has_true_milestones() and state.has_scorebook(match_id, entries)
   claim if audience_for(state, match_id, language, now) returns audience
       and state.lines.row((match_id, line_id)) is some(stored)
-      and audience.open(stored) is some(aired)
-      and aired.wording.milestone is some(claimed) {
-    claimed.happens_on(audience.book.balls, place_in(audience.book.entries, aired.delivery))
+      and audience.open(stored) is some(shown)
+      and shown.wording.milestone is some(claimed) {
+    claimed.happens_on(audience.book.balls, place_in(audience.book.entries, shown.delivery))
   }
 }

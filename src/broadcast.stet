@@ -5,6 +5,27 @@ import ./scorebook { Entry }
 // How far a broadcast has got, both in the scorebook and by the clock.
 pub data Progress { revision: Int, delay: DelaySeconds, now: Moment }
 
+// If the clock was set back, nothing can tell which time was right, so an entry counts as made no
+// later than any that comes after it.
+pub fn Progress.new(entries: [Entry], delay: DelaySeconds, now: Moment) -> Progress {
+  claim result.delay == delay and result.now == now
+  claim 0 <= result.revision <= entries.size
+  claim ends_when_due(entries[..result.revision], delay, now)
+
+  // Whatever times the other entries have, none holds up one whose own delay is over.
+  claim every entry in entries[result.revision..] { not is_due(entry.at, delay, now) }
+
+  // Nor does one air before its own delay is over, unless a later one has an earlier time.
+  claim every at, entry in entries[..result.revision] {
+    is_due(entry.at, delay, now) or any later in entries[at..] { later.at < entry.at }
+  }
+
+  var progress = Progress { revision: 0, delay, now }
+  last_shown = entries.find_last_where(entry => progress.has_reached(entry.at))
+  if last_shown is some(at) { progress.revision = at + 1 }
+  progress
+}
+
 // Whether it has shown that moment at the ground.
 pub fn Progress.has_reached(self, at: Moment) -> Bool {
   claim result == is_due(at, @delay, @now)
@@ -17,24 +38,6 @@ pub spec fn Progress.covers(self, other: Progress) -> Bool {
   @revision >= other.revision and every at: Moment {
     is_due(at, @delay, @now) or not is_due(at, other.delay, other.now)
   }
-}
-
-// Returns the revision that the broadcast has reached. If the clock was set back, nothing can tell
-// which time was right, so an entry counts as made no later than any that comes after it.
-pub fn aired_revision(entries: [Entry], delay: DelaySeconds, now: Moment) -> Size {
-  claim result <= entries.size
-  claim ends_when_due(entries[..result], delay, now)
-
-  // Whatever times the other entries have, none holds up one whose own delay is over.
-  claim every entry in entries[result..] { not is_due(entry.at, delay, now) }
-
-  // Nor does one air before its own delay is over, unless a later one has an earlier time.
-  claim every at, entry in entries[..result] {
-    is_due(entry.at, delay, now) or any later in entries[at..] { later.at < entry.at }
-  }
-
-  last = entries.find_last_where(entry => now - entry.at >= Duration.from_seconds(delay))
-  last.map(at => at + 1) else 0
 }
 
 // Whether all of these count as due, since the last of them is.
@@ -51,15 +54,14 @@ pub spec fn is_due(at: Moment, delay: Int, now: Moment) -> Bool {
   (now - at).micros() >= delay * 1_000_000
 }
 
+// For a request that goes through many lines, in any of the languages.
 pub fn progress_of_each(
   fixture: Fixture,
   entries: [Entry],
   now: Moment,
 ) -> Map<Language, Progress> {
   var found = Map<Language, Progress>()
-  for language, delay in fixture.delay_seconds {
-    found[language] = Progress { revision: aired_revision(entries, delay, now), delay, now }
-  }
+  for language, delay in fixture.delay_seconds { found[language] = Progress(entries, delay, now) }
 
   found
 }

@@ -12,7 +12,7 @@ import ./line { Line, Return }
 import ./milestone { Milestone }
 import ./paging { Paging }
 import ./returns { max_lines_on_delivery, max_milestones }
-import ./scorebook { DeliveryId, Scorebook }
+import ./scorebook { DeliveryId, Entry, Scorebook }
 import ./state { changes_one_match, database, LineId, MemberId, State }
 import ./template { Play }
 import ./wording { Source, Wording }
@@ -47,18 +47,13 @@ data LineView is Json {
 data LinesView is Json { lines: List<LineView>, next: Text? }
 
 // What the crew's view of any line is made from.
-type Desk { play: Play, aired: Map<Language, Progress> }
+type Desk { play: Play, progress: Map<Language, Progress> }
 
 fn Desk.new(crew: Crew, book: Scorebook, now: Moment) -> Desk {
   Desk {
     play: Play(crew.fixture, book),
-    aired: broadcast.progress_of_each(crew.fixture, book.entries, now),
+    progress: broadcast.progress_of_each(crew.fixture, book.entries, now),
   }
-}
-
-// How far the line's audience has got.
-fn Desk.aired_for(self, line: Line) -> Progress {
-  @aired.get(line.language) else panic("a language is never removed")
 }
 
 fn Desk.view(self, id: Str, line: Line) -> LineView {
@@ -73,7 +68,7 @@ fn Desk.view(self, id: Str, line: Line) -> LineView {
     milestone: line.wording.milestone,
     status: if line.returned is not none {
       :returned
-    } else if line.wording.is_shown_at(@aired_for(line)) {
+    } else if line.wording.is_shown_at(@progress[line.language]) {
       :on_air
     } else {
       :held
@@ -134,13 +129,10 @@ fn rewrite(
     crew = access.writer_for(state, tx, match_id)
     var line = crew.line_to_rewrite(state, line_id)
     book = crew.scorebook(state)
-    desk = Desk(crew, book, now)
-    line.rewrite(
-      draft(crew, book, line.delivery, new.text, now, new.milestone),
-      desk.aired_for(line),
-    )
+    progress = progress_for(line, crew, book.entries, now)
+    line.rewrite(draft(crew, book, line.delivery, new.text, now, new.milestone), progress)
     save(edit state, match_id, book, line_id, line)
-    http.json_of(200, desk.view(line_id, line))
+    http.json_of(200, Desk(crew, book, now).view(line_id, line))
   })
 }
 
@@ -158,10 +150,11 @@ fn remove(
   removal: http.Later<Removal>,
 ) -> Response {
   airtime.write(request, caller, id, (state, tx, match_id, now) => {
-    line = access.writer_for(state, tx, match_id).line_to_remove(state, line_id)
+    crew = access.writer_for(state, tx, match_id)
+    line = crew.line_to_remove(state, line_id)
     if removal.read().at_once == "false" {
-      audience = access.audience_for(state, match_id, line.language, now)
-      if line.is_coming_down(audience.aired) {
+      progress = progress_for(line, crew, crew.entries(state), now)
+      if line.is_coming_down(progress) {
         fail error.conflict(
           "its audience has yet to see the correction, so wait or send at_once=true",
           code: "still_on_air",
@@ -172,6 +165,12 @@ fn remove(
     state.lines.remove((match_id, line_id))
     http.empty(204)
   })
+}
+
+// How far the line's audience has got.
+fn progress_for(line: Line, crew: Crew, entries: [Entry], now: Moment) -> Progress {
+  delay = crew.fixture.delay_seconds.get(line.language) else panic("a language is never removed")
+  Progress(entries, delay, now)
 }
 
 // `book` is the scorebook that the line was checked against.

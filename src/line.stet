@@ -20,35 +20,37 @@ pub data Line {
   returned: Return? = none,
 }
 
-// Returns what the line says to an audience whose broadcast has reached `aired`, if anything.
-pub fn Line.shown_at(self, aired: Progress) -> Wording? {
-  if @wording.is_shown_at(aired) { return @wording }
-  if @previous is some(previous) and previous.is_shown_at(aired) { previous } else { none }
+// Returns what the line says to an audience whose broadcast has reached `progress`, if anything.
+pub fn Line.shown_at(self, progress: Progress) -> Wording? {
+  if @wording.is_shown_at(progress) { return @wording }
+  if @previous is some(previous) and previous.is_shown_at(progress) { previous } else { none }
 }
 
-// Whether an audience that has reached `aired` is reading a wording that a correction on its way to
-// them has ended. If the line vanished now, they could guess what that correction says.
-pub fn Line.is_coming_down(self, aired: Progress) -> Bool {
+// Whether an audience that has reached `progress` is reading a wording that a correction on its way
+// to them has ended. If the line vanished now, they could guess what that correction says.
+pub fn Line.is_coming_down(self, progress: Progress) -> Bool {
   claim result
-    == (@shown_at(aired) is some(seen) and seen.airs_until is some(end) and aired.revision < end)
+    == (@shown_at(progress) is some(seen)
+      and seen.airs_until is some(end)
+      and progress.revision < end)
 
   // Otherwise, nothing that's on its way to them would have taken the line off their feed.
   claim every later: Progress {
-    if not result and @shown_at(aired) is not none and later.covers(aired) {
+    if not result and @shown_at(progress) is not none and later.covers(progress) {
       @shown_at(later) is not none
     }
   }
 
   // Nor does any of it overturn the milestone that they're reading about.
   claim every entries: List<Entry> {
-    if not result and @is_borne_out(entries) and @shown_at(aired)?.milestone is some(claimed) {
+    if not result and @is_borne_out(entries) and @shown_at(progress)?.milestone is some(claimed) {
       every revision in 0..=entries.size {
-        revision < aired.revision or claimed.holds_in(entries[..revision], @delivery)
+        revision < progress.revision or claimed.holds_in(entries[..revision], @delivery)
       }
     }
   }
 
-  @shown_at(aired)?.airs_until is not none
+  @shown_at(progress)?.airs_until is not none
 }
 
 // Whether the two say the same, in both wordings, though they may air at different times.
@@ -69,20 +71,20 @@ pub spec fn Line.is_borne_out(self, entries: [Entry]) -> Bool {
         and (@previous is none or @previous?.airs_until is not none)))
 }
 
-// `aired` is how far its audience has got.
-pub fn Line.rewrite(edit self, take wording: Wording, aired: Progress) {
+// `progress` is how far its audience has got.
+pub fn Line.rewrite(edit self, take wording: Wording, progress: Progress) {
   claim identical(@wording, old wording) and @returned is none
 
   // Until the new wording airs, the audience can't tell that anything has happened.
-  claim if not (old wording).is_due_at(aired) {
-    @shown_at(aired)?.parts == (old self).shown_at(aired)?.parts
+  claim if not (old wording).is_due_at(progress) {
+    @shown_at(progress)?.parts == (old self).shown_at(progress)?.parts
   }
 
   // What they're reading stays up for all of that time, unless a correction has already ended it.
   claim every later: Progress {
-    if later.covers(aired)
+    if later.covers(progress)
         and not (old wording).is_due_at(later)
-        and (old self).shown_at(aired) is some(seen)
+        and (old self).shown_at(progress) is some(seen)
         and seen.is_shown_at(later) {
       @shown_at(later)?.parts == seen.parts
     }
@@ -94,14 +96,14 @@ pub fn Line.rewrite(edit self, take wording: Wording, aired: Progress) {
     }
   }
 
-  @previous = if wording.is_due_at(aired) { none } else { @shown_at(aired) }
+  @previous = if wording.is_due_at(progress) { none } else { @shown_at(progress) }
   @wording = wording
   @returned = none
 }
 
 // Returns the line to its writer, for the correction that made that revision of the scorebook.
-// `aired` is how far its audience has got.
-fn Line.send_back(edit self, correction: Entry, revision: Int, aired: Progress) {
+// `progress` is how far its audience has got.
+fn Line.send_back(edit self, correction: Entry, revision: Int, progress: Progress) {
   claim @returned == Return { at: correction.at, corrected_delivery: correction.delivery }
   claim @has_words_of(old self) and @is_gone_by(revision)
   claim every entries: List<Entry> {
@@ -111,8 +113,8 @@ fn Line.send_back(edit self, correction: Entry, revision: Int, aired: Progress) 
   // A line that vanished early would tell them that the correction is coming. So until then they
   // keep the wording that they have, even if a rewrite would have replaced it.
   claim every later: Progress {
-    if aired.revision <= later.revision < revision
-        and (old self).shown_at(aired) is some(seen)
+    if progress.revision <= later.revision < revision
+        and (old self).shown_at(progress) is some(seen)
         and seen.is_shown_at(later) {
       @shown_at(later)?.parts == seen.parts
     }
@@ -120,32 +122,32 @@ fn Line.send_back(edit self, correction: Entry, revision: Int, aired: Progress) 
 
   // If they have none, they never get one.
   claim every later: Progress {
-    if (old self).shown_at(aired) is none and later.covers(aired) { @shown_at(later) is none }
+    if (old self).shown_at(progress) is none and later.covers(progress) { @shown_at(later) is none }
   }
 
-  @wording.withdraw(revision, aired)
-  if edit @previous is some(previous) { previous.withdraw(revision, aired) }
+  @wording.withdraw(revision, progress)
+  if edit @previous is some(previous) { previous.withdraw(revision, progress) }
   @returned = Return { at: correction.at, corrected_delivery: correction.delivery }
 }
 
 // Whether no audience that has reached that revision can read it.
 pub spec fn Line.is_gone_by(self, revision: Int) -> Bool {
   opaque
-  every aired: Progress { aired.revision < revision or @shown_at(aired) is none }
+  every progress: Progress { progress.revision < revision or @shown_at(progress) is none }
 }
 
 pub type Verdict = stands | previous_withdrawn | returned
 
 // Returns the line to its writer if the book, which ends with a correction, no longer supports its
 // milestone, or if that correction has voided its delivery. A line that's already back stays as it
-// is. If it's only the previous wording's milestone that's gone, that alone comes down. `aired` is
-// how far its audience has got.
+// is. If it's only the previous wording's milestone that's gone, that alone comes down. `progress`
+// is how far its audience has got.
 pub fn Line.review(
   edit self,
   book: Scorebook,
   correction: Entry,
   is_voided: Bool,
-  aired: Progress,
+  progress: Progress,
 ) -> Verdict {
   require book.has(@delivery)
 
@@ -170,26 +172,26 @@ pub fn Line.review(
 
   // A line that vanished early would tell them that the correction is coming. So until then they
   // keep the wording that they have, even if a rewrite would have replaced it.
-  claim if aired.revision < book.entries.size {
-    @shown_at(aired)?.parts == (old self).shown_at(aired)?.parts
+  claim if progress.revision < book.entries.size {
+    @shown_at(progress)?.parts == (old self).shown_at(progress)?.parts
   }
 
   claim every later: Progress {
     if is_lost
-        and aired.revision <= later.revision < book.entries.size
-        and (old self).shown_at(aired) is some(seen)
+        and progress.revision <= later.revision < book.entries.size
+        and (old self).shown_at(progress) is some(seen)
         and seen.is_shown_at(later) {
       @shown_at(later)?.parts == seen.parts
     }
   }
 
   if (is_voided and @returned is none) or @wording.is_refuted_by(book, @delivery) {
-    @send_back(correction, book.revision(), aired)
+    @send_back(correction, book.revision(), progress)
     return :returned
   }
 
   if edit @previous is some(previous) and previous.is_refuted_by(book, @delivery) {
-    previous.withdraw(book.revision(), aired)
+    previous.withdraw(book.revision(), progress)
     return :previous_withdrawn
   }
 

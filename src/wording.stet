@@ -213,15 +213,16 @@ fn first_ball_of(player: Str, about: DeliveryId, book: Scorebook) -> Size? {
   book.balls.find_where(ball => ball.innings == innings and ball.involves(player))
 }
 
-// Whether its wait is over. If it has a `written_at`, then `airs_from` is the revision at which it
-// was written, and it counts as made no later than the entries after that.
-pub fn Wording.is_due_at(self, aired: Progress) -> Bool {
-  is_waiting = @written_at is some(at) and not aired.has_reached(at)
-  @airs_from < aired.revision or (@airs_from == aired.revision and not is_waiting)
+// Whether its wait is over, even if it has ended since. If it has a `written_at`, then `airs_from`
+// is the revision at which it was written, and it counts as made no later than the entries after
+// that.
+pub fn Wording.is_due_at(self, progress: Progress) -> Bool {
+  is_waiting = @written_at is some(at) and not progress.has_reached(at)
+  @airs_from < progress.revision or (@airs_from == progress.revision and not is_waiting)
 }
 
-pub fn Wording.is_shown_at(self, aired: Progress) -> Bool {
-  @is_due_at(aired) and not (@airs_until is some(end) and end <= aired.revision)
+pub fn Wording.is_shown_at(self, progress: Progress) -> Bool {
+  @is_due_at(progress) and not (@airs_until is some(end) and end <= progress.revision)
 }
 
 pub fn Wording.has_words_of(self, other: Wording) -> Bool {
@@ -257,9 +258,9 @@ pub fn Wording.is_refuted_by(self, book: Scorebook, delivery: DeliveryId) -> Boo
 }
 
 // Takes it off the air from that revision on, unless it already ends sooner. If its audience, who
-// have reached `aired`, are still waiting for it, then it never airs.
-pub fn Wording.withdraw(edit self, revision: Int, aired: Progress) {
-  end = if @is_due_at(aired) { revision } else { min(revision, @airs_from) }
+// have reached `progress`, are still waiting for it, then it never airs.
+pub fn Wording.withdraw(edit self, revision: Int, progress: Progress) {
+  end = if @is_due_at(progress) { revision } else { min(revision, @airs_from) }
   @airs_until = min(end, @airs_until else end)
 }
 
@@ -298,13 +299,8 @@ pub proof fn never_spoils(
     none
   }
 
-  spec aired = Progress {
-    revision: broadcast.aired_revision(later.entries, delay, now),
-    delay,
-    now,
-  }
-
-  claim if drafted is some(written) and written.is_shown_at(aired) {
+  spec progress = Progress(later.entries, delay, now)
+  claim if drafted is some(written) and written.is_shown_at(progress) {
     every at, entry in book.entries {
       if entry.delivery == delivery
           or any part in written.parts { part is :fact(_, cited) and cited == entry.delivery } {
@@ -315,7 +311,7 @@ pub proof fn never_spoils(
 
   // Nor can they read a newcomer's name before they've seen the moment when it was written.
   claim if drafted is some(written)
-      and written.is_shown_at(aired)
+      and written.is_shown_at(progress)
       and any part in written.parts { is_newcomer(part, delivery, book) } {
     broadcast.counts_as_due(written_at, later.entries[book.entries.size..], delay, now)
   }
