@@ -55,16 +55,15 @@ pub fn Ball.batter_runs(self) -> Int {
   if @kind.is_off_the_bat { @runs } else { 0 }
 }
 
-pub fn Ball.counts_for_nothing(self) -> Bool {
-  @kind is :dead and @penalty == 0 and @wicket is none
-}
+// Every delivery counts but a dead ball with no penalty and no wicket.
+pub fn Ball.counts(self) -> Bool { not (@kind is :dead and @penalty == 0 and @wicket is none) }
 
 pub fn Ball.dismisses(self, player: Str) -> Bool {
   @wicket is some(wicket) and wicket.player == player
 }
 
 pub fn Ball.involves(self, player: Str) -> Bool {
-  not @counts_for_nothing() and (@batter == player or @bowler == player or @dismisses(player))
+  @counts() and (@batter == player or @bowler == player or @dismisses(player))
 }
 
 // Returns why no delivery could go this way, or none if one could.

@@ -44,9 +44,9 @@ fn standings(fixture: Fixture, balls: [Ball]) -> List<Standing> {
     .map(card => Standing { team: batting_team(fixture, balls, card.innings).name, card })
 }
 
-// A ball that counts for nothing may have a batter from either side.
+// A ball that doesn't count may have a batter from either side.
 fn batting_team(fixture: Fixture, balls: [Ball], innings: InningsNumber) -> read Team {
-  first = balls.first_where(ball => ball.innings == innings and not ball.counts_for_nothing())
+  first = balls.first_where(ball => ball.innings == innings and ball.counts())
     else panic("an innings with a card has a delivery that counts")
 
   team = fixture.team_of(first.batter) else panic("a batter is checked before they're saved")

@@ -3,8 +3,8 @@
 // the book's revision n, from which everything is rebuilt as it stood at that time.
 part proofs/scorebook
 
-import ./ball { Ball }
-import ./fixture { Fixture }
+import ./ball { Ball, InningsNumber }
+import ./fixture { Fixture, PlayerId }
 import ./laws
 
 // Counts a match's deliveries from 1, legal or not, as they were entered. Unlike a label, it never
@@ -214,8 +214,7 @@ pub fn Scorebook.has_ball_voided_by(self, fixture: Fixture, entry: Entry) -> Boo
   if not @has(entry.delivery) { return false }
 
   (was, now) = (@ball(entry.delivery), entry.ball)
-  (now.counts_for_nothing() and not was.counts_for_nothing())
-    or fixture.team_of(now.batter) != fixture.team_of(was.batter)
+  (was.counts() and not now.counts()) or fixture.team_of(now.batter) != fixture.team_of(was.batter)
 }
 
 // Returns why the entry can't go in this book, or none if it can. This stops slips of the pen, and
@@ -223,12 +222,29 @@ pub fn Scorebook.has_ball_voided_by(self, fixture: Fixture, entry: Entry) -> Boo
 pub fn Scorebook.objection(self, fixture: Fixture, entry: Entry) -> Literal? {
   // However it's entered, no ball is bowled to a batter who was out by its turn.
   spec place = place_in(@entries, entry.delivery)
-  spec earlier = @balls[..if place > 0 { place - 1 } else { gap_for(@entries, entry) }]
-  claim if result is none { not laws.comes_too_late(entry.ball, earlier) }
+  spec played = @balls[..if place > 0 { place - 1 } else { gap_for(@entries, entry) }]
+  claim if result is none { not laws.comes_too_late(entry.ball, played) }
 
   ball = entry.ball
-  if ball.impossibility() is some(reason) { return reason }
+  if (ball.impossibility() else wrong_players(fixture, ball)) is some(reason) { return reason }
+  if not ball.counts() { return none }
 
+  (earlier, later) = @play_around(entry)
+  clash_with_innings(fixture, ball, earlier, later) else bowled_too_late(ball, earlier)
+}
+
+// The play before the entry's delivery, and after it. Neither has a ball that the entry replaces.
+fn Scorebook.play_around(self, entry: Entry) -> ([Ball], [Ball]) {
+  if @has(entry.delivery) {
+    place = @place_of(entry.delivery)
+    return (@balls[..place - 1], @balls[place..])
+  }
+
+  gap = if entry.before is some(next) { @place_of(next) - 1 } else { @balls.size }
+  (@balls[..gap], @balls[gap..])
+}
+
+fn wrong_players(fixture: Fixture, ball: Ball) -> Literal? {
   batting = fixture.team_of(ball.batter) else return "the batter isn't in either team"
   bowling = fixture.team_of(ball.bowler) else return "the bowler isn't in either team"
   if batting == bowling { return "the batter and the bowler are in the same team" }
@@ -236,35 +252,51 @@ pub fn Scorebook.objection(self, fixture: Fixture, entry: Entry) -> Literal? {
     return "the player who's out isn't in the batting team"
   }
 
-  if ball.counts_for_nothing() { return none }
-
-  var wickets = 0
-  for at, other in @balls {
-    is_replaced = @order[at] == entry.delivery
-    if is_replaced or other.innings != ball.innings or other.counts_for_nothing() { continue }
-    if fixture.team_of(other.batter) != batting { return "the other team bats in that innings" }
-    if ball.wicket is some(wicket) and other.dismisses(wicket.player) {
-      return "that player is already out in that innings"
-    }
-
-    if other.wicket is not none { wickets += 1 }
-  }
-
-  if ball.wicket is not none and wickets >= max_wickets { return "that innings is all out" }
-  if ball.kind is :dead { return none }
-
-  // Later balls may contradict this one, so that the scorer can mend those next.
-  played = @balls_before(entry)
-  if played.any(other => other.innings == ball.innings and other.dismisses(ball.batter)) {
-    return "the batter is already out in that innings"
-  }
-
-  fallen = played.count(other => other.innings == ball.innings and other.wicket is not none)
-  if fallen >= max_wickets { "that innings is all out" } else { none }
+  none
 }
 
-// The play that leads up to the entry's delivery.
-fn Scorebook.balls_before(self, entry: Entry) -> [Ball] {
-  next = if @has(entry.delivery) { entry.delivery } else { entry.before else return @balls }
-  @balls[..@place_of(next) - 1]
+// An innings has one batting side, one dismissal for each player and at most ten in all. No
+// scorecard could show anything else, so later balls matter here as much as earlier ones.
+fn clash_with_innings(fixture: Fixture, ball: Ball, earlier: [Ball], later: [Ball]) -> Literal? {
+  if other_team_bats(fixture, ball, earlier) or other_team_bats(fixture, ball, later) {
+    return "the other team bats in that innings"
+  }
+
+  wicket = try ball.wicket
+  out = players_out(earlier, ball.innings) + players_out(later, ball.innings)
+  why_not_in(wicket.player, out, "that player is already out in that innings")
+}
+
+// The batter has to be in when the ball is bowled, so only earlier wickets matter here. That lets
+// the scorer add a wicket that later balls contradict, and mend those next.
+fn bowled_too_late(ball: Ball, earlier: [Ball]) -> Literal? {
+  claim (result is not none) == laws.comes_too_late(ball, earlier)
+
+  if ball.kind is :dead { return none }
+
+  out = players_out(earlier, ball.innings)
+  why_not_in(ball.batter, out, "the batter is already out in that innings")
+}
+
+fn other_team_bats(fixture: Fixture, ball: Ball, others: [Ball]) -> Bool {
+  batting = fixture.team_of(ball.batter)
+  others.any(other => {
+    other.innings == ball.innings and other.counts() and fixture.team_of(other.batter) != batting
+  })
+}
+
+fn players_out(balls: [Ball], innings: InningsNumber) -> List<PlayerId> {
+  spec played = laws.innings_of(balls, innings)
+  claim result.size == laws.wickets(played)
+  claim every player: PlayerId {
+    result.has(player) == any ball in played { ball.wicket?.player == player }
+  }
+
+  balls.filter_map(ball => if ball.innings == innings { ball.wicket?.player } else { none })
+}
+
+// Returns why the player can't be batting once those players are out, or none if they can.
+fn why_not_in(player: PlayerId, out: [PlayerId], if_already_out: Literal) -> Literal? {
+  if out.has(player) { return if_already_out }
+  if out.size >= max_wickets { "that innings is all out" } else { none }
 }

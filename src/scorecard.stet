@@ -71,7 +71,7 @@ pub fn scorecards(balls: [Ball]) -> List<Scorecard> {
   var cards = List<Scorecard>()
   for innings in 1..=4 {
     played = balls.filter(ball => ball.innings == innings)
-    if played.any(ball => not ball.counts_for_nothing()) { cards.push(scorecard(innings, played)) }
+    if played.any(ball => ball.counts()) { cards.push(scorecard(innings, played)) }
   }
 
   cards
