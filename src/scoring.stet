@@ -88,27 +88,30 @@ fn correct(
   delivery: DeliveryId,
   ball: Ball,
 ) -> Response {
-  airtime.write(request, caller, id, (state, tx, match_id, now) => {
-    crew = access.scorer_for(state, tx, match_id)
-    var book = crew.scorebook(state)
-    if not book.has(delivery) { fail error.not_found() }
-    old_labels = labels_by_id(book)
-
-    // An entry that changed nothing would still hold up the lines that are written after it.
-    var returned_lines = List<LineId>()
-    if book.ball(delivery) != ball {
-      returned_lines = enter(edit state, crew, edit book, Entry { at: now, delivery, ball })
-    }
-
-    http.json_of(200, CorrectionView(book, delivery, old_labels, returned_lines))
-  })
+  amend(caller, request, id, :replace, delivery, ball)
 }
 
-// Puts a missed ball in just before `delivery`.
 fn put_before(
   caller: SignedIn<Text>,
   request: Request,
   id: Str,
+  delivery: DeliveryId,
+  ball: Ball,
+) -> Response {
+  amend(caller, request, id, :put_before, delivery, ball)
+}
+
+// Whether a ball replaces the delivery that's named, or was missed and goes just before it.
+table Amendment | status: u16 {
+  replace       | 200
+  put_before    | 201
+}
+
+fn amend(
+  caller: SignedIn<Text>,
+  request: Request,
+  id: Str,
+  amendment: Amendment,
   delivery: DeliveryId,
   ball: Ball,
 ) -> Response {
@@ -118,9 +121,18 @@ fn put_before(
     if not book.has(delivery) { fail error.not_found() }
     old_labels = labels_by_id(book)
 
-    missed = Entry { at: now, delivery: book.balls.size + 1, ball, before: delivery }
-    returned_lines = enter(edit state, crew, edit book, missed)
-    Created(CorrectionView(book, missed.delivery, old_labels, returned_lines)).respond()
+    entry = match amendment {
+      :replace => Entry { at: now, delivery, ball }
+      :put_before => Entry { at: now, delivery: book.balls.size + 1, ball, before: delivery }
+    }
+
+    // An entry that changed nothing would still hold up the lines that are written after it.
+    var returned_lines = List<LineId>()
+    if not book.has(entry.delivery) or book.ball(entry.delivery) != ball {
+      returned_lines = enter(edit state, crew, edit book, entry)
+    }
+
+    http.json_of(amendment.status, CorrectionView(book, entry.delivery, old_labels, returned_lines))
   })
 }
 
