@@ -41,6 +41,12 @@ fn PauseList.now_in(self, match_id: Str) -> Moment {
 pub fn time_of(tx: Tx) -> Moment {
   claim is_time_of(result, tx)
 
+  // Any earlier time in that minute would air the play too soon, so this says just which it is.
+  claim any Clock.now returned clock {
+    behind = tx.now.micros() - clock.ms() * 1_000
+    if 0 <= behind <= 60_000_000 { result.micros() == clock.ms() * 1_000 } else { result == tx.now }
+  }
+
   clock = Moment.from_ms(Clock.now().ms())
   if is_time_of(clock, tx) { clock } else { tx.now }
 }
