@@ -35,6 +35,11 @@ pub type Scorecard {
 
 pub Scorecard is Json
 
+// A match's score, as the crew and viewers are both sent it.
+pub data ScoreView is Json { innings: List<Scorecard> }
+
+pub fn ScoreView.new(balls: [Ball]) -> ScoreView { ScoreView { innings: scorecards(balls) } }
+
 // A batter who isn't on the card has no runs.
 pub spec fn Scorecard.runs_of(self, batter: Str) -> Int { runs_in(@batters, batter) }
 

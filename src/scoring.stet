@@ -13,7 +13,7 @@ import ./line { needs_no_review }
 import ./overs { Label }
 import ./returns
 import ./scorebook { DeliveryId, Entry, Scorebook, place_in }
-import ./scorecard { Scorecard, scorecards }
+import ./scorecard { ScoreView }
 import ./state { changes_one_match, database, LineId, State }
 
 // A five-day Test has about 2,700 deliveries.
@@ -195,11 +195,9 @@ fn list(caller: SignedIn<Text>, request: Request, id: Str) -> DeliveriesView {
   })
 }
 
-data ScoreView is Json { innings: List<Scorecard> }
-
 fn show_score(caller: SignedIn<Text>, request: Request, id: Str) -> ScoreView {
   database.read(request, state => {
     book = access.crew_for(state, caller, id).scorebook(state)
-    ScoreView { innings: scorecards(book.balls) }
+    ScoreView(book.balls)
   })
 }
