@@ -200,10 +200,10 @@ The tests also do these:
 - Return 5,000 lines, each with two wordings of the longest kind, by a correction and by a missed
   ball, and 10,000 by striking a ball out.
 
-`slow/largest.py tmp/main` fills one match to its quotas on entries, lines and milestones, and is
+`slow/fill_every_quota.py tmp/main` fills one match to its quotas on entries, lines and milestones, and is
 the only test of the first two. It does so once with every ball recorded in its turn, and once with
 nearly all of them missed. There, the slowest read took about 0.2 s, and the server about 670 MB at
 its peak. The slowest write struck out a ball and returned 10,000 lines, and took 2 to 3 s, so play
 may air that late. Most of the match's lines are short. With all 100,000 at 4,000 bytes, one
-match took 1.2 GB of memory and 1.8 GB of disk. `slow/heaviest.py tmp/main` checks that no other
+match took 1.2 GB of memory and 1.8 GB of disk. `slow/write_around_corrections.py tmp/main` checks that no other
 write fails around such a correction.

@@ -1,6 +1,6 @@
 // Plays a match the length of a Test on the built server, with real sockets, files and time, and
-// makes the corrections and the missed ball that have the most to save. slow/largest.py fills every
-// quota.
+// makes the corrections and the missed ball that have the most to save. slow/fill_every_quota.py
+// goes further.
 import exec
 import json { Json }
 import settings

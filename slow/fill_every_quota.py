@@ -1,58 +1,28 @@
 #!/usr/bin/env python3
-"""Fills one match to every quota, and times each route on it. It does that once with every
-ball recorded in its turn, and once with nearly all of them missed. This takes a few minutes.
+"""Fills one match to every quota, and times each route on it. It does that once with every ball
+recorded in its turn, and once with nearly all of them missed. It takes five to ten minutes, and
+longer on a slow machine.
 
-Usage: slow/largest.py PROGRAM [PORT]
+Usage: slow/fill_every_quota.py PROGRAM [PORT]
 """
-import http.client
-import json
-import os
-import subprocess
-import sys
-import tempfile
 import time
 
+from server import running
+
 ENTRIES, LINES, MILESTONES, ON_DELIVERY, LANGUAGES, SQUAD = 10_000, 100_000, 5_000, 5_000, 32, 30
-HOLD_SECONDS = 90  # Long enough to rewrite every line that a correction returns.
-program, port = os.path.abspath(sys.argv[1]), int(sys.argv[2]) if len(sys.argv) > 2 else 8391
-
-
-class Server:
-    def __init__(self, folder):
-        self.process = subprocess.Popen(
-            [program], cwd=folder, env={**os.environ, "PORT": str(port)},
-            stdout=subprocess.PIPE, stderr=subprocess.DEVNULL)
-        assert self.process.stdout.readline(), "the server didn't start"
-        self.connection = http.client.HTTPConnection("127.0.0.1", port)
-        self.headers = {"content-type": "application/json"}
-
-    def call(self, method, path, body=None, status=200):
-        self.connection.request(method, path, body and json.dumps(body), self.headers)
-        response = self.connection.getresponse()
-        reply = response.read()
-        assert response.status == status, (method, path, response.status, reply[:200])
-        return json.loads(reply) if reply else None
-
-    def timed(self, name, *request, **expected):
-        began = time.monotonic()
-        reply = self.call(*request, **expected)
-        print(f"{(time.monotonic() - began) * 1000:7.1f} ms  {name}", flush=True)
-        return reply
 
 
 def player(team, number):
     return f"{team}-{number}".rjust(32, "x")
 
 
-def longest_text(batter, delivery):
+def longest_text(batter, delivery, newcomer=None):
     """It has all the bytes and references that a line may, and some escaped braces."""
-    references = f"{{runs:{batter}@{delivery}}}." * 20
+    references = "".join(f"{{runs:{name}@{delivery}}}." for name in [batter] * 19 + [newcomer or batter])
     return (references + "{{" * 100).ljust(4000, ".")
 
 
 def fill(server, has_missed_balls):
-    token = server.call("POST", "/join", {"name": "sam", "password": "a long password"})["token"]
-    server.headers["authorization"] = f"Bearer {token}"
     languages = [f"l{n}" for n in range(LANGUAGES)]
     names = {language: "n" * 200 for language in languages}
     teams = [
@@ -73,8 +43,6 @@ def fill(server, has_missed_balls):
         server.call("POST", f"{game}/deliveries" + ("/1/before" if has_missed_balls else ""), ball, 201)
     server.call("POST", f"{game}/deliveries", ball, 201)
 
-    # Each milestone line, and each on the first delivery, is rewritten while the last ball is held.
-    # So it has two wordings to check and to save.
     milestone = {"kind": "batter_runs", "player": batter, "runs": last - 1}
     line = {"language": "l1", "delivery": last - 1, "text": longest_text(batter, last - 1), "milestone": milestone}
     celebrations = [server.call("POST", f"{game}/lines", line, 201)["id"] for _ in range(MILESTONES)]
@@ -83,14 +51,18 @@ def fill(server, has_missed_balls):
     line = {"language": "l1", "delivery": 1, "text": longest_text(batter, 1)}
     reports = [server.call("POST", f"{game}/lines", line, 201)["id"] for _ in range(ON_DELIVERY)]
     server.call("POST", f"{game}/lines", line, 409)
-    time.sleep(HOLD_SECONDS)
-    server.call("PUT", f"{game}/feeds/l1", {"delay_seconds": HOLD_SECONDS})
     server.timed("record", "POST", f"{game}/deliveries", ball, status=201)
-    rewrite = {"text": longest_text(batter, last), "milestone": milestone}
-    for line_id in celebrations:
-        assert server.call("PUT", f"{game}/lines/{line_id}", rewrite)["status"] == "held"
-    for line_id in reports:
-        assert server.call("PUT", f"{game}/lines/{line_id}", {"text": rewrite["text"]})["status"] == "held"
+
+    # Each of those lines gets a rewrite that's held, so that it has two wordings to check and to
+    # save. A newcomer's name holds a rewrite from when it's written, however long they all take.
+    server.call("PUT", f"{game}/feeds/l1", {"delay_seconds": 1})
+    time.sleep(1.1)
+    assert server.call("GET", f"{game}/lines/{celebrations[0]}")["status"] == "on_air", "the lines haven't aired"
+    rewrites_began = time.monotonic()
+    text = longest_text(batter, last, newcomer=player("a", SQUAD - 2))
+    rewrites = [(line_id, {"text": text, "milestone": milestone}) for line_id in celebrations]
+    for line_id, rewrite in rewrites + [(line_id, {"text": text}) for line_id in reports]:
+        assert server.call("PUT", f"{game}/lines/{line_id}", rewrite)["status"] == "held", "a rewrite wasn't held"
     server.call("PUT", f"{game}/feeds/l1", {"delay_seconds": 0})
 
     line = {"language": "l0", "delivery": last, "text": longest_text(batter, last)}
@@ -120,8 +92,8 @@ def fill(server, has_missed_balls):
     total, overs = (last + 1, "1666.4") if has_missed_balls else (last - 1, "1666.1")
     assert server.call("GET", game)["headline"] == f"a {total}/0 ({overs})"
 
-    # That audience goes back to before the corrections, so the returned lines are on air again.
-    server.call("PUT", f"{game}/feeds/l1", {"delay_seconds": HOLD_SECONDS})
+    # That audience goes back to when the rewrites began, so the returned lines are on air again.
+    server.call("PUT", f"{game}/feeds/l1", {"delay_seconds": int(time.monotonic() - rewrites_began)})
     returned = f"{game}/lines/{celebrations[0]}"
     server.timed("refuse to remove a returned line", "DELETE", returned, status=409)
     server.timed("remove it at once", "DELETE", f"{returned}?at_once=true", status=204)
@@ -131,15 +103,9 @@ def fill(server, has_missed_balls):
 
 for has_missed_balls in [False, True]:
     print("With missed balls" if has_missed_balls else "Recorded in turn")
-    with tempfile.TemporaryDirectory() as data:
-        server = Server(data)
-        try:
-            game, total = fill(server, has_missed_balls)
-            print(next(row for row in open(f"/proc/{server.process.pid}/status") if "VmHWM" in row), end="")
-            server.process.kill()
-            server.process.wait()
-            server = Server(data)
-            assert server.call("GET", f"{game}/feeds/l0/score")["innings"][0]["total"] == total
-        finally:
-            server.process.kill()
-            server.process.wait()
+    with running(default_port=8391) as server:
+        game, total = fill(server, has_missed_balls)
+        print(f"{server.peak_memory()} of memory at its peak", flush=True)
+        server.kill()
+        server.start()
+        assert server.call("GET", f"{game}/feeds/l0/score")["innings"][0]["total"] == total
