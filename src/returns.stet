@@ -124,5 +124,7 @@ fn union(first: [(MatchId, LineId)], second: [(MatchId, LineId)]) -> List<(Match
   claim every key in result { first.has(key) or second.has(key) }
   claim every later, key in result { not result[..later].has(key) }
 
-  Set.of(first + second).keys().sorted()
+  var keys = (first + second).sorted()
+  keys.dedup()
+  keys
 }
