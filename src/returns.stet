@@ -16,8 +16,9 @@ pub const max_lines_on_delivery = 5_000
 // rests on a milestone and every line on its own delivery, and each may have two wordings.
 pub const max_review_bytes = (max_milestones + max_lines_on_delivery) * 2 * wording.max_saved_bytes
 
-// Returns each line whose milestone the correction has taken away, and if it voids its delivery,
-// each line on that too. The result is their ids, oldest first. Call this in the correction's own
+// Sends back each line whose milestone the correction has taken away. If it `is_voiding`, which is
+// to say that it strikes its delivery out or gives it to the other team, then each line on that
+// delivery goes back too. Returns their ids, oldest first. Call this in the correction's own
 // change, once `book` has the correction.
 pub fn review_lines(
   edit state: State,
