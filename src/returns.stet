@@ -95,13 +95,10 @@ pub fn review_lines(
   returned
 }
 
+type LineKeys = List<(MatchId, LineId)>
+
 // The keys of the lines that a correction of that delivery could take down, oldest first.
-fn lines_at_risk(
-  state: State,
-  match_id: Str,
-  delivery: Int,
-  is_voiding: Bool,
-) -> List<(MatchId, LineId)> {
+fn lines_at_risk(state: State, match_id: Str, delivery: Int, is_voiding: Bool) -> LineKeys {
   claim every key in result { key.0 == match_id }
   claim every later, key in result { not result[..later].has(key) }
   claim every line_id: LineId {
@@ -119,10 +116,10 @@ fn lines_at_risk(
 }
 
 // The keys that are in either list, once each and in order.
-fn union(first: [(MatchId, LineId)], second: [(MatchId, LineId)]) -> List<(MatchId, LineId)> {
-  claim every key in first { result.has(key) }
-  claim every key in second { result.has(key) }
-  claim every key in result { first.has(key) or second.has(key) }
+fn union(take first: LineKeys, take second: LineKeys) -> LineKeys {
+  claim every key in old first { result.has(key) }
+  claim every key in old second { result.has(key) }
+  claim every key in result { (old first).has(key) or (old second).has(key) }
   claim every later, key in result { not result[..later].has(key) }
 
   var keys = (first + second).sorted()
