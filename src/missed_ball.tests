@@ -3,6 +3,7 @@ import json
 import tasks
 import server/scenarios { TestClient, anonymous, kill, start, wait }
 import ./ball { Ball }
+import ./fixture { Fixture }
 import ./samples { bowled, dismissal, faced, kohli_out }
 import ./scenes {
   cards, celebrate, comment, correct, feed, live_cards, path_of, put_before, record, sign_up,
@@ -11,10 +12,18 @@ import ./scenes {
 
 with scenarios
 
+// With the sample's longer names, the last simulation here has more faults than `--thorough` tries.
+const short_names = `
+  {"title":"The final","delay_seconds":{"en":3},"teams":[
+  {"name":"India","players":[
+    {"id":"kohli","name":"Kohli"},{"id":"gill","name":"Gill"},{"id":"rohit","name":"Rohit"}]},
+  {"name":"Australia","players":[{"id":"starc","name":"Starc"}]}]}
+  `
+
 // English is 3 seconds behind, and has shown these balls. The scenario is given the match's path,
 // Sam and Ann.
 fn after(balls: [Ball], scenario: fn(Text, TestClient, TestClient)) {
-  with_crew(samples.with_delays(samples.final(), [("en", 3)]), (game, sam, ann) => {
+  with_crew(json.decode<Fixture>(short_names), (game, sam, ann) => {
     for ball in balls { _ = record(sam, game, ball) }
     wait(3s)
     scenario(game, sam, ann)
@@ -93,12 +102,11 @@ test "a missed wicket stays off the air until its broadcast shows it" {
     _ = comment(ann, game, "en", 2, `{batter} for four, {total}/{wickets}`)
     expect put_before(sam, game, 2, bowled("kohli")).int_at("delivery.id") == 4
     _ = celebrate(ann, game, 4, "Bowled him!", kohli_out)
-    expect cards(game, "en") == ["6/0 (0.3)"]
-      and feed(game, "en") == ["0.2 Shubman Gill for four, 5/0"]
+    expect cards(game, "en") == ["6/0 (0.3)"] and feed(game, "en") == ["0.2 Gill for four, 5/0"]
 
     wait(3s)
     expect cards(game, "en") == ["6/1 (0.4)"]
-    expect feed(game, "en") == ["0.3 Shubman Gill for four, 5/1", "0.2 Bowled him!"]
+    expect feed(game, "en") == ["0.3 Gill for four, 5/1", "0.2 Bowled him!"]
     expect put_before(sam, game, 1, dismissal("kohli", :lbw)).status() == 422
     expect put_before(sam, game, 99, faced("kohli", 0)).status() == 404
     expect put_before(ann, game, 1, faced("kohli", 0)).status() == 403
@@ -147,16 +155,16 @@ test "a missed ball can have another put before it, and can be struck out" {
     wide = put_before(sam, game, 1, faced("kohli", 0, :wide))
     expect (wide.int_at("delivery.id"), wide.text_at("delivery.label")) == (7, "0.1")
     expect wide.json_at("renumbered") == "[]"
-    expect put_before(sam, game, 1, faced("pant", 2)).int_at("delivery.id") == 8
-    expect put_before(sam, game, 7, faced("pant", 1)).int_at("delivery.id") == 9
+    expect put_before(sam, game, 1, faced("rohit", 2)).int_at("delivery.id") == 8
+    expect put_before(sam, game, 7, faced("rohit", 1)).int_at("delivery.id") == 9
 
     expect listed(ann, game).map(it => it.id) == [9, 7, 8, 1, 2, 3, 4, 5, 6]
     expect listed(ann, game).map(it => it.label).join(" ") == "0.1 0.2 0.2 0.3 0.4 0.5 0.6 1.1 1.2"
     expect live_cards(ann, game) == ["14/0 (1.2)"]
     expect ann.get("{game}/score").json_at("innings.0.batters")
-      == `{"pant":{"runs":3,"balls":2},"kohli":{"runs":10,"balls":6}}`
+      == `{"rohit":{"runs":3,"balls":2},"kohli":{"runs":10,"balls":6}}`
 
-    expect correct(sam, game, 8, faced("pant", 0, :dead)).int_at("delivery.id") == 8
+    expect correct(sam, game, 8, faced("rohit", 0, :dead)).int_at("delivery.id") == 8
     expect live_cards(ann, game) == ["12/0 (1.1)"]
     expect listed(ann, game).last() == Listed { id: 6, label: "1.1" }
   })
